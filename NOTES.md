@@ -1,0 +1,16 @@
+# Notes
+
+## Open questions
+- **What gives way when the line has too few boxes?** SPEC.md reserves food for restricted diets, and also asks for as many households as possible. Here restricted diets always get the food first. They give up a place on the line only if more households are fed that way, and their food then stays on the shelf.
+- **Is a box of exactly the lifting limit "under" it?** It's taken not to be.
+- **What makes one purchase better than another?** SPEC.md gives no prices, so the command buys as little food as it can.
+- **Does old stock expire?** SPEC.md gives no expiry dates. All that's listed is taken as fit to eat, and the oldest is favored, so staff have to leave expired lots out.
+
+## Rules that must always hold
+1. Every box has at least the promised amount of each category, in whole packages, and no package counts twice.
+2. Nobody gets a food that their diet rules out.
+3. Every box weighs less than the lifting limit.
+4. The plan never takes more of an item than the warehouse has.
+5. The line is never asked for more different boxes than it can handle, nor for more boxes than there are households.
+6. General boxes never take food that would have fed a household with a restricted diet.
+7. If we buy what the report lists, we can pack the boxes that it shows, and rules 1 to 5 hold for them too.
