@@ -2,7 +2,7 @@
 import big { Nat }
 import unicode
 
-type Written = Decimal(4)
+pub type Written = Decimal(4)
 
 // A million of any unit is far beyond a food box, and keeps a weight in micrograms inside an Int.
 pub type Number = Written where 0 <= it <= 1_000_000

@@ -1,0 +1,47 @@
+// What staff supply, with names resolved to positions and amounts to whole numbers.
+import time
+import ./quantity { Quantity }
+
+// These ranges are far beyond any warehouse, and keep the search's products inside an Int.
+pub type Count = Int where 0 <= it <= 100_000_000
+pub type Micrograms = Int where 0 <= it <= 1_000_000_000_000_000
+
+// Each category's minimum is divided into equal parts, and a package is worth a whole number of
+// them. So three packages that are each a third of the minimum add up to it exactly.
+pub const max_parts = 1_000_000_000_000
+pub type Parts = Int where 0 <= it <= max_parts
+
+pub data Category { name: Text, minimum: Quantity, parts: Parts }
+
+pub data Diet { name: Text, households: Count, is_restricted: Bool }
+
+pub data Lot { received: time.Date, packages: Count }
+
+// What one package counts for in one category. Both are zero if the food isn't approved for it.
+pub data Worth {
+  parts: Parts = 0,  // Rounded down, and never more than the whole minimum. The rules use this.
+  share: F64 = 0.0,  // The fraction of the minimum, which may be over 1. Only preferences use this.
+}
+
+pub data Item {
+  name: Text,
+  food: Size,  // The sizes and brands of one food have the same number.
+  size: Quantity,
+  weight: Micrograms,
+  lots: List<Lot>,     // The oldest is first.
+  worth: List<Worth>,  // By category.
+  suits: List<Bool>,   // By diet.
+}
+
+pub fn Item.stock(self) -> Int { @lots.sum(lot => lot.packages) }
+
+pub data PackingLine { max_designs: Size, lifting_limit: Micrograms, empty_box: Micrograms }
+
+pub data Problem {
+  categories: List<Category>,
+  diets: List<Diet>,
+  items: List<Item>,
+  line: PackingLine,
+}
+
+pub fn Problem.households(self) -> Int { @diets.sum(diet => diet.households) }
