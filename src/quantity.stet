@@ -69,6 +69,10 @@ pub fn Ratio.times(self, other: Ratio) -> Ratio {
 // Returns none if it doesn't fit in an Int.
 pub fn Ratio.denominator(self) -> Int? { to_int(@bottom) }
 
+pub fn Ratio.to_float(self) -> F64 {
+  @top.to_integer().divide_to_float(@bottom.to_integer()) else panic("quantities are bounded")
+}
+
 pub type Rounding = down | up
 
 // Returns this fraction of `whole`, or none if that doesn't fit in an Int.
@@ -90,6 +94,10 @@ pub fn Quantity.per(self, other: Quantity) -> Ratio? {
     Nat.from_u64(u64(@number.units)).mul(Nat.from_u64(size)),
     Nat.from_u64(u64(other.number.units)).mul(Nat.from_u64(other_size)),
   )
+}
+
+pub fn Quantity.is_same_as(self, other: Quantity) -> Bool {
+  @per(other) is some(ratio) and ratio.top == ratio.bottom
 }
 
 // Returns none if this isn't a weight.
