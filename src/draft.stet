@@ -1,0 +1,175 @@
+// A plan while it's being searched for. Its boxes may be too heavy, and it may overdraw the stock.
+import random
+import ./plan { Design, Entry }
+import ./portion { Offer, Pick, Portion, Request }
+import ./problem { Problem }
+
+// The search's random choices, and its work so far. It counts steps and not seconds, so that the
+// same files give the same plan on any machine.
+pub data Effort { rng: random.Rng = random.new(1), steps: Int = 0 }
+
+pub fn Effort.shuffled(edit self, size: Size) -> List<Size> {
+  var order = List<Size>.filled_by(size, index => index)
+  @rng.shuffle(edit order)
+  order
+}
+
+pub type Draft {
+  pub readonly problem: read Problem,
+  pub readonly designs: List<Design> = [],
+  pub readonly left: List<Int>,  // The packages that no box uses, by item. Negative if overdrawn.
+  approved: Frozen<List<List<Size>>>,  // The items that count toward each category.
+}
+
+pub fn Draft.new(given: Problem) -> Draft {
+  items = List<Size>.filled_by(given.items.size, index => index)
+  approved = List.filled_by(given.categories.size, category => {
+    items.filter(item => given.items[item].worth[category].parts > 0)
+  })
+
+  Draft {
+    problem: given,
+    left: given.items.map(item => item.stock()),
+    approved: Frozen.of(approved),
+  }
+}
+
+pub fn Draft.served(self) -> Int { @designs.sum(design => design.count()) }
+
+pub fn Draft.unserved(self, diet: Size) -> Int {
+  @problem.diets[diet].households - plan.households_of_diet(@designs, diet)
+}
+
+// Adds a design with no food or households, and returns its position.
+pub fn Draft.open(edit self) -> Size {
+  @designs.push(Design { households: List.filled(@problem.diets.size, 0), entries: [] })
+  @designs.size - 1
+}
+
+pub fn Draft.drop_unused(edit self) { @designs.retain(design => design.count() > 0) }
+
+// Gives a design to more or fewer households, without changing what's in it.
+pub fn Draft.adjust(edit self, at: Size, diet: Size, change: Int) {
+  @designs[at].households[diet] += change
+  for entry in @designs[at].entries { @left[entry.item] -= change * entry.packages }
+}
+
+// Returns how many more of a design the stock allows, as it is.
+pub fn Draft.headroom(self, at: Size) -> Int {
+  design = @designs[at]
+  room = design.entries.map(entry => @left[entry.item] / design.packages_of(entry.item))
+  max(room.min() else 0, 0)
+}
+
+// Returns how much weight a box could still take. It's negative if the box is too heavy.
+pub fn Draft.spare_weight(self, at: Size) -> Int {
+  @problem.line.lifting_limit - 1 - @designs[at].weight(@problem)
+}
+
+pub fn Draft.suits(self, at: Size, diet: Size) -> Bool {
+  @designs[at].entries.all(entry => @problem.items[entry.item].suits[diet])
+}
+
+fn Draft.may_hold(self, at: Size, item: Size) -> Bool {
+  suits = @problem.items[item].suits
+  for diet, count in @designs[at].households {
+    if count > 0 and not suits[diet] { return false }
+  }
+
+  true
+}
+
+// Whether a box has its food for this category, and all of its households may eat that.
+pub fn Draft.is_filled(self, at: Size, category: Size) -> Bool {
+  entries = @designs[at].entries
+  entries.any(entry => entry.category == category)
+    and entries.all(entry => entry.category != category or @may_hold(at, entry.item))
+}
+
+// Puts a box's food for one category back on the shelf, and returns what it was.
+pub fn Draft.empty(edit self, at: Size, category: Size) -> ignorable List<Pick> {
+  count = @designs[at].count()
+  var picks = List<Pick>()
+  for entry in @designs[at].entries {
+    if entry.category != category { continue }
+    picks.push(Pick { item: entry.item, packages: entry.packages })
+    @left[entry.item] += count * entry.packages
+  }
+
+  @designs[at].entries.retain(entry => entry.category != category)
+  picks
+}
+
+pub data Terms {
+  // What it costs to go over the lifting limit by as much again. If none, it isn't allowed.
+  overweight_price: F64? = none,
+  lowest_price: F64 = 0.0,  // No portion that meets a minimum costs less.
+  spreads: Bool = false,
+}
+
+// The cost of adding a pick to some others, given how much of its item other boxes leave.
+pub type Price = fn([Pick], Pick, Int) -> F64
+
+// Lists the items that a box may use, roughly from the cheapest up.
+fn Draft.offers(self, at: Size, category: Size, edit effort: Effort, price: Price) -> List<Offer> {
+  count = @designs[at].count()
+  var ranked = List<(F64, Offer)>()
+  for item in @approved[category] {
+    if not @may_hold(at, item) { continue }
+    stocked = @problem.items[item]
+    parts = stocked.worth[category].parts
+    unit_price = price([], Pick { item, packages: 1 }, @left[item]) / F64(parts)
+    offer = Offer { item, parts, weight: stocked.weight, in_stock: max(@left[item], 0) / count }
+    ranked.push((unit_price * (1.0 + effort.rng.float() / 2.0), offer))
+  }
+
+  ranked.sort_by(((rank, _)) => rank)
+  ranked.map(((_, offer)) => offer)
+}
+
+// Chooses a box's food for one category afresh, keeping what it has unless something is cheaper. If
+// nothing fits, it leaves the category empty and returns false.
+pub fn Draft.refill(
+  edit self,
+  at: Size,
+  category: Size,
+  terms: Terms,
+  edit effort: Effort,
+  price: Price,
+) -> ignorable Bool {
+  was_filled = @is_filled(at, category)
+  before = @empty(at, category)
+  offers = @offers(at, category, edit effort, price)
+  limit = @problem.line.lifting_limit
+  parts = @problem.categories[category].parts
+  spare = @spare_weight(at)
+  request = Request {
+    parts,
+    max_weight: if terms.overweight_price is none { spare } else { limit },
+    free_weight: spare,
+    weight_price: (terms.overweight_price else 0.0) / F64(limit),
+    lowest_price: terms.lowest_price / F64(parts),
+    spreads: terms.spreads,
+    max_steps: 300 + 10 * offers.size,
+  }
+
+  weight = before.sum(pick => pick.packages * @problem.items[pick.item].weight)
+  var cost = request.weight_cost(F64(weight))
+  for index, pick in before { cost += price(before[..index], pick, @left[pick.item]) }
+  can_stay = was_filled and weight <= request.max_weight
+  current = if can_stay { Portion { picks: before, cost } } else { none }
+
+  answer = portion.cheapest(request, offers, current, (picks, pick) => {
+    price(picks, pick, @left[pick.item])
+  })
+
+  effort.steps += answer.steps + @designs[at].entries.size + @approved[category].size
+  chosen = answer.portion else return false
+  count = @designs[at].count()
+  for pick in chosen.picks {
+    @designs[at].entries.push(Entry { item: pick.item, category, packages: pick.packages })
+    @left[pick.item] -= count * pick.packages
+  }
+
+  true
+}

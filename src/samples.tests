@@ -1,0 +1,49 @@
+// Small warehouses for the tests.
+import ./input
+import ./plan { Design }
+import ./problem { PackingLine, Problem }
+
+// A box needs 12 oz of grains and 12 oz of protein. Each food counts ounce for ounce, and beans
+// count toward either category.
+pub fn warehouse(
+  stock: [Str],
+  households: Str,
+  max_designs: Size,
+  limit_oz: Size = 1000,
+) -> Problem {
+  var equivalents = "food,category,amount,counts_as\n"
+  for food in ["rice", "pasta", "oats", "beans"] { equivalents += "{food},grains,1 oz,1 oz\n" }
+  for food in ["tuna", "beef", "tofu", "beans"] { equivalents += "{food},protein,1 oz,1 oz\n" }
+  files = input.Files {
+    requirements: "category,minimum\ngrains,12 oz\nprotein,12 oz\n",
+    equivalents,
+    inventory: "item,food,size,weight,suits,packages,received\n" + stock.join("\n"),
+    households: "diet,households\n" + households.replace(" ", "\n"),
+  }
+
+  line = PackingLine { max_designs, lifting_limit: limit_oz * 28_349_523, empty_box: 0 }
+  input.read_problem(files, line) catch e { panic("{e.message}") }
+}
+
+// Returns a row of the inventory, for an item that's named as in "rice 6".
+pub fn lot(
+  food: Str,
+  ounces: Int,
+  packages: Int,
+  suits: Str = "gf;veg",
+  weight: Int? = none,
+  received: Str = "2027-01-01",
+) -> Text {
+  "{food} {ounces},{food},{ounces} oz,{weight else ounces} oz,{suits},{packages},{received}"
+}
+
+// Describes each design as in "[3, 0]: 2 rice 6, 1 tuna 12", in a fixed order.
+pub fn describe(given: Problem, designs: [Design]) -> List<Text> {
+  lines = designs.map(design => {
+    entries = design.entries.sorted_by(entry => (entry.category, entry.item))
+    contents = entries.map(entry => "{entry.packages} {given.items[entry.item].name}")
+    "{design.households}: {contents.join(", ")}"
+  })
+
+  lines.sorted()
+}
