@@ -27,6 +27,19 @@ pub fn households_of_diet(designs: [Design], diet: Int) -> Int {
   designs.sum(design => design.households[diet])
 }
 
+pub fn Design.restricted_households(self, problem: Problem) -> Int {
+  var total = 0
+  for diet, count in @households {
+    if problem.diets[diet].is_restricted { total += count }
+  }
+
+  total
+}
+
+pub fn restricted_households(problem: Problem, designs: [Design]) -> Int {
+  designs.sum(design => design.restricted_households(problem))
+}
+
 // The rules, in the words of NOTES.md. They share no code with the check below.
 
 spec fn parts_in_one_package(problem: Problem, entry: Entry) -> Int {

@@ -1,0 +1,85 @@
+// Improves a draft by trying random changes to it.
+import ./draft { Draft, Effort }
+
+// Higher is better, and an earlier field outranks a later one.
+pub data Score { restricted: Int = 0, households: Int, merit: F64 = 0.0 }
+
+pub fn Score.is_below(self, other: Score) -> Bool {
+  if @restricted != other.restricted { return @restricted < other.restricted }
+  if @households != other.households { return @households < other.households }
+  @merit < other.merit - 1e-9 * other.merit.abs()
+}
+
+pub data Limits {
+  patience: Int,   // The search ends after this many changes in a row that find nothing better,
+  max_steps: Int,  // or after this much work.
+}
+
+// A change is kept if it's no worse than the draft was this many changes ago, which lets the search
+// leave a dead end. This is known as late acceptance.
+const memory = 30
+
+// Returns the best draft that it sees, which may be `start`. A change returns false if it has
+// spoiled the draft. The search stops early if it reaches `ideal`.
+pub fn improve(
+  take start: Draft,
+  ideal: Score,
+  limits: Limits,
+  edit effort: Effort,
+  score: fn(Draft) -> Score,
+  change: fn(edit Draft, edit Effort) -> Bool,
+) -> Draft {
+  last_step = effort.steps + limits.max_steps
+  var best = start, best_score = score(start), current = start, current_score = best_score
+  var history = List.filled(memory, best_score), turn = 0, best_turn = 0
+  while best_score.is_below(ideal)
+      and turn - best_turn < limits.patience
+      and effort.steps < last_step {
+    turn += 1
+    effort.steps += current.left.size + current.designs.sum(design => design.entries.size)
+    var trial = current
+    if not change(edit trial, edit effort) { continue }
+    trial_score = score(trial)
+    if not (trial_score.is_below(current_score) and trial_score.is_below(history[turn % memory])) {
+      current = trial
+      current_score = trial_score
+    }
+
+    history[turn % memory] = current_score
+    if best_score.is_below(current_score) {
+      best = current
+      best_score = current_score
+      best_turn = turn
+    }
+  }
+
+  best
+}
+
+// Chooses a design that has households, and one of their diets.
+pub fn random_group(boxes: Draft, edit effort: Effort) -> (Size, Size)? {
+  var groups = List<(Size, Size)>()
+  for at, design in boxes.designs {
+    for diet, count in design.households {
+      if count > 0 { groups.push((at, diet)) }
+    }
+  }
+
+  effort.rng.choice(groups)
+}
+
+// Chooses from 1 to `most` households to move. Good counts are those at which some item just runs
+// out, so it often goes by the stock.
+pub fn random_amount(boxes: Draft, at: Size, most: Int, edit effort: Effort) -> Int {
+  item = effort.rng.below(boxes.left.size)
+  per_box = effort.rng.between(1, 3)
+  amount = match effort.rng.below(6) {
+    0 => most
+    1 => effort.rng.between(1, most)
+    2 => boxes.left[item].abs() / per_box
+    3 => boxes.designs[at].count() - boxes.problem.items[item].stock() / per_box
+    else => F64(most).pow(effort.rng.float()).to_int_clamped(1, most)
+  }
+
+  if 1 <= amount <= most { amount } else { effort.rng.between(1, most) }
+}

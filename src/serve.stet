@@ -1,0 +1,121 @@
+// Looks for the boxes and counts that feed the most households, with restricted diets first.
+//
+// Each change takes some households out of the draft, and then adds as many as it can.
+import ./draft { Draft, Effort }
+import ./plan
+import ./search { Limits, Score }
+import ./settle { settle }
+
+pub data Scope { has_general: Bool = true }
+
+fn Scope.diets(self, boxes: Draft) -> List<Size> {
+  diets = boxes.problem.diets
+  List<Size>
+    .filled_by(diets.size, diet => diet)
+    .filter(diet => @has_general or diets[diet].is_restricted)
+}
+
+// Gives a design to as many more households of a diet as it can, reworking any box to make room.
+fn grow(edit boxes: Draft, at: Size, diet: Size, edit effort: Effort) {
+  var step = 1
+  while boxes.unserved(diet) > 0 {
+    if boxes.designs[at].count() > 0 and boxes.suits(at, diet) {
+      boxes.adjust(at, diet, min(boxes.headroom(at), boxes.unserved(diet)))
+      if boxes.unserved(diet) == 0 { return }
+    }
+
+    step = min(step, boxes.unserved(diet))
+    var trial = boxes
+    trial.adjust(at, diet, step)
+    if settle(edit trial, at, edit effort) {
+      boxes = trial
+      step *= 4
+    } else if step == 1 {
+      return
+    } else {
+      step = step.ceil_div(8)
+    }
+  }
+}
+
+// Making a box suit one more diet seldom pays, so it's tried only with the chance `of_sharing`.
+fn add_diet(edit boxes: Draft, diet: Size, of_sharing: F64, last: Size?, edit effort: Effort) {
+  var order = effort.shuffled(boxes.designs.size + 1)  // The extra one stands for a new design.
+  order.sort_by(at => at == last)
+  existing = boxes.designs.size
+  for at in order {
+    if boxes.unserved(diet) == 0 { return }
+    if at == existing {
+      add_design(edit boxes, diet, edit effort)
+    } else if boxes.suits(at, diet) or effort.rng.chance(of_sharing) {
+      grow(edit boxes, at, diet, edit effort)
+    }
+  }
+}
+
+fn add_design(edit boxes: Draft, diet: Size, edit effort: Effort) -> ignorable Bool {
+  before = boxes.designs.size
+  if before == boxes.problem.line.max_designs { return false }
+  at = boxes.open()
+  grow(edit boxes, at, diet, edit effort)
+  boxes.drop_unused()
+  boxes.designs.size > before
+}
+
+// `last` is the design that just shrank. The others get the first go at the food that it freed.
+fn add_households(
+  edit boxes: Draft,
+  scope: Scope,
+  of_sharing: F64,
+  last: Size?,
+  edit effort: Effort,
+) {
+  var diets = scope.diets(boxes)
+  effort.rng.shuffle(edit diets)
+  diets.sort_by(diet => not boxes.problem.diets[diet].is_restricted)
+  for diet in diets { add_diet(edit boxes, diet, of_sharing, last, edit effort) }
+  for diet in diets {
+    while boxes.unserved(diet) > 0 and add_design(edit boxes, diet, edit effort) {}
+  }
+}
+
+// Returns the design that lost households, if it's still there.
+fn remove_households(edit boxes: Draft, edit effort: Effort) -> Size? {
+  (at, diet) = try search.random_group(boxes, edit effort)
+  if effort.rng.chance(0.15) {
+    for each_diet, count in copy boxes.designs[at].households {
+      boxes.adjust(at, each_diet, -count)
+    }
+  } else {
+    most = boxes.designs[at].households[diet]
+    boxes.adjust(at, diet, -search.random_amount(boxes, at, most, edit effort))
+  }
+
+  if boxes.designs[at].count() > 0 { return at }
+  boxes.drop_unused()
+  none
+}
+
+fn score(boxes: Draft) -> Score {
+  Score {
+    restricted: plan.restricted_households(boxes.problem, boxes.designs),
+    households: boxes.served(),
+  }
+}
+
+pub fn serve(take start: Draft, scope: Scope, limits: Limits, edit effort: Effort) -> Draft {
+  diets = scope.diets(start).map(diet => start.problem.diets[diet])
+  ideal = Score {
+    restricted: diets.filter(diet => diet.is_restricted).sum(diet => diet.households),
+    households: diets.sum(diet => diet.households),
+  }
+
+  var first = start
+  add_households(edit first, scope, 1.0, none, edit effort)
+  search.improve(first, ideal, limits, edit effort, score, (edit boxes, edit work) => {
+    var last = remove_households(edit boxes, edit work)
+    while work.rng.chance(0.4) { last = remove_households(edit boxes, edit work) }
+    add_households(edit boxes, scope, 0.3, last, edit work)
+    true
+  })
+}
