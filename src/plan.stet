@@ -153,3 +153,14 @@ pub fn is_valid(problem: Problem, designs: [Design]) -> Bool {
 
   designs.size <= problem.line.max_designs
 }
+
+// Only a Plan can be printed.
+pub type Plan { pub readonly problem: Problem, pub readonly designs: List<Design> }
+  claim follows_the_rules(@problem, @designs)
+
+pub fn Plan.checked(take given: Problem, take designs: List<Design>) -> Plan {
+  if not is_valid(given, designs) { panic("the search made a plan that breaks a rule") }
+  Plan { problem: given, designs }
+}
+
+pub fn Plan.served(self) -> Int { @designs.sum(design => design.count()) }

@@ -35,7 +35,7 @@ pub data Item {
 
 pub fn Item.stock(self) -> Int { @lots.sum(lot => lot.packages) }
 
-pub data PackingLine { max_designs: Size, lifting_limit: Micrograms, empty_box: Micrograms }
+pub data PackingLine { max_designs: Int, lifting_limit: Micrograms, empty_box: Micrograms }
 
 pub data Problem {
   categories: List<Category>,

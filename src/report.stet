@@ -1,0 +1,73 @@
+// Writes a plan out for the staff.
+import unicode { format_table }
+import ./plan { Design, Plan }
+import ./problem { Problem }
+import ./quantity { Quantity }
+
+fn households(count: Int) -> Text {
+  if count == 1 { "1 household" } else { "{count.with_commas()} households" }
+}
+
+// Shows this fraction of a quantity, to two decimals.
+fn fraction_of(whole: Quantity, fraction: F64) -> Text {
+  number = F64(whole.number.units) / 10_000.0 * fraction
+  "{number.to_fixed(2).without_trailing_zeros()} {whole.unit}"
+}
+
+fn indented(rows: [List<Text>], alignments: [unicode.Align]) -> Text {
+  format_table(rows, alignments).lines().map(line => "  {line}\n").join("")
+}
+
+fn summary(made: Plan) -> Text {
+  var rows: List<List<Text>> = [["Diet", "Households", "Served", "Short"]]
+  for index, diet in made.problem.diets {
+    served = plan.households_of_diet(made.designs, index)
+    counts = [diet.households, served, diet.households - served]
+    rows.push([diet.name] + counts.map(count => count.with_commas()))
+  }
+
+  "This plan serves {made.served().with_commas()} of {households(made.problem.households())}.\n\n"
+    + indented(rows, [:left, :right, :right, :right])
+}
+
+fn recipients(given: Problem, design: Design) -> Text {
+  var groups = List<Text>()
+  for diet, count in design.households {
+    if count > 0 {
+      groups.push("{count.with_commas()} for {given.diets[diet].name}")
+    }
+  }
+
+  groups.join(", ")
+}
+
+fn contents(given: Problem, design: Design) -> Text {
+  var rows: List<List<Text>> = [["Category", "Packages", "Item", "Size", "Provides", "Minimum"]]
+  for index, category in given.categories {
+    entries = design.entries.filter(entry => entry.category == index).sorted_by(entry => entry.item)
+    share = entries.sum(entry => F64(entry.packages) * given.items[entry.item].worth[index].share)
+    for position, entry in entries {
+      item = given.items[entry.item]
+      cells: List<Text> = [entry.packages.with_commas(), item.name, "{item.size}"]
+      totals: List<Text> = [fraction_of(category.minimum, share), "{category.minimum}"]
+      rows.push(if position == 0 { [category.name] + cells + totals } else { [Text()] + cells })
+    }
+  }
+
+  indented(rows, [:left, :right, :left, :right, :right, :right])
+}
+
+fn boxes(made: Plan, limit: Quantity) -> Text {
+  var text = ""
+  for index, design in made.designs {
+    load = F64(design.weight(made.problem)) / F64(made.problem.line.lifting_limit)
+    text += "\nBox {index + 1}: pack {design.count().with_commas()} "
+    text += "({recipients(made.problem, design)}). Each weighs {fraction_of(limit, load)}.\n"
+    text += contents(made.problem, design)
+  }
+
+  text
+}
+
+// `limit` is the lifting limit as it was given. Weights are shown in its unit.
+pub fn report(made: Plan, limit: Quantity) -> Text { summary(made) + boxes(made, limit) }
