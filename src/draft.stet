@@ -34,7 +34,11 @@ pub fn Draft.new(given: Problem) -> Draft {
   }
 }
 
-pub fn Draft.served(self) -> Int { @designs.sum(design => design.count()) }
+pub fn Draft.served(self) -> Int { plan.served(@designs) }
+
+pub fn Draft.is_line_full(self) -> Bool {
+  @designs.count(design => design.is_packed) >= @problem.line.max_designs
+}
 
 pub fn Draft.unserved(self, diet: Size) -> Int {
   @problem.diets[diet].households - plan.households_of_diet(@designs, diet)
@@ -52,6 +56,15 @@ pub fn Draft.drop_unused(edit self) { @designs.retain(design => design.count() >
 pub fn Draft.adjust(edit self, at: Size, diet: Size, change: Int) {
   @designs[at].households[diet] += change
   for entry in @designs[at].entries { @left[entry.item] -= change * entry.packages }
+}
+
+// Takes a design off the line, and keeps the food of its restricted households.
+pub fn Draft.reserve(edit self, at: Size) {
+  for index, diet in @problem.diets {
+    if not diet.is_restricted { @adjust(at, index, -@designs[at].households[index]) }
+  }
+
+  @designs[at].is_packed = false
 }
 
 // Returns how many more of a design the stock allows, as it is.

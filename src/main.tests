@@ -59,6 +59,16 @@ test "it prints each box and how many to pack" with scenarios {
   })
 }
 
+test "it shows food that's reserved for a box the line can't take" with scenarios {
+  with_tool(() => {
+    output = run_command("in --boxes 1 --limit 40lb").stdout
+    expect output.starts_with("This plan serves 10 of 14 households.")
+    expect output.contains("\n  gluten-free           4       0      4\n")
+    expect output.contains("but its food is set aside (4 for gluten-free).\n")
+    expect not output.contains("Box 2")
+  })
+}
+
 test "wrong options are refused" with scenarios {
   with_tool(() => {
     expect run_command("in --boxes 2 --limit 40")

@@ -7,6 +7,8 @@ pub data Entry { item: Size, category: Size, packages: Size }
 pub data Design {
   households: List<Size>,  // How many of each diet get this box.
   entries: List<Entry>,
+  // If false, the line has no room for this box, but its food is reserved for its households.
+  is_packed: Bool = true,
 }
 
 pub fn Design.count(self) -> Int { @households.sum() }
@@ -23,6 +25,13 @@ pub fn packages_used(designs: [Design], item: Int) -> Int {
   designs.sum(design => design.count() * design.packages_of(item))
 }
 
+pub fn packed(designs: [Design]) -> List<Design> { designs.filter(design => design.is_packed) }
+
+pub fn served(designs: [Design]) -> Int {
+  designs.sum(design => if design.is_packed { design.count() } else { 0 })
+}
+
+// This counts those whose food is only reserved too, as `restricted_households` does.
 pub fn households_of_diet(designs: [Design], diet: Int) -> Int {
   designs.sum(design => design.households[diet])
 }
@@ -104,7 +113,7 @@ pub spec fn follows_the_rules(problem: Problem, designs: [Design]) -> Bool {
   })
     and is_within_stock(problem, designs)
     and is_within_demand(problem, designs)
-    and designs.size <= problem.line.max_designs
+    and designs.count(design => design.is_packed) <= problem.line.max_designs
 }
 
 pub fn Design.parts_in(self, problem: Problem, category: Int) -> Int {
@@ -151,7 +160,7 @@ pub fn is_valid(problem: Problem, designs: [Design]) -> Bool {
     if households_of_diet(designs, index) > diet.households { return false }
   }
 
-  designs.size <= problem.line.max_designs
+  designs.count(design => design.is_packed) <= problem.line.max_designs
 }
 
 // Only a Plan can be printed.
@@ -159,8 +168,10 @@ pub type Plan { pub readonly problem: Problem, pub readonly designs: List<Design
   claim follows_the_rules(@problem, @designs)
 
 pub fn Plan.checked(take given: Problem, take designs: List<Design>) -> Plan {
+  claim identical(result.problem, old given) and identical(result.designs, old designs)
+
   if not is_valid(given, designs) { panic("the search made a plan that breaks a rule") }
   Plan { problem: given, designs }
 }
 
-pub fn Plan.served(self) -> Int { @designs.sum(design => design.count()) }
+pub fn Plan.served(self) -> Int { served(@designs) }

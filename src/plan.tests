@@ -75,6 +75,12 @@ test "stock is shared by all boxes and categories" {
   expect not is_valid(warehouse(), [pasta_box(1, 0), lentil_box(0, 2)])
 }
 
+test "reserved food takes up stock, but no place on the line" {
+  reserved = Design { ..lentil_box(0, 1), is_packed: false }
+  expect is_valid(warehouse(), [pasta_box(1, 0), pasta_box(2, 0), reserved])
+  expect not is_valid(warehouse(), [lentil_box(1, 0), pasta_box(1, 0), reserved])
+}
+
 test "too many designs or too many boxes are refused" {
   expect not is_valid(warehouse(), [pasta_box(1, 0), pasta_box(1, 0), pasta_box(1, 0)])
   expect not is_valid(warehouse(), [pasta_box(3, 0), lentil_box(1, 0)])

@@ -1,16 +1,78 @@
 // Runs the searches in order, and has their result checked.
 import ./draft { Draft, Effort }
-import ./plan { Plan }
+import ./plan { Plan, restricted_households }
 import ./problem { Problem }
 import ./search { Limits }
-import ./serve { Scope, serve }
+import ./serve { Scope, restricted_boxes, serve }
 
 pub fn search_limits(factor: Int) -> Limits {
-  Limits { patience: 3000 * factor, max_steps: 40_000_000 * factor }
+  Limits { patience: 3000 * factor, max_steps: 60_000_000 * factor }
+}
+
+// Plans for the restricted diets as if they had the warehouse and the line to themselves.
+fn restricted_first(given: Problem, limits: Limits) -> Draft {
+  var effort = Effort {}
+  serve(Draft.new(given), Scope { has_general: false }, limits, edit effort)
+}
+
+// Returns the smallest restricted box that may give up its place on the line. A diet's only box
+// keeps its place, unless the general households have no box of their own.
+fn box_to_give_way(boxes: Draft) -> Size? {
+  given = boxes.problem
+  candidates = restricted_boxes(boxes)
+  has_general_box = candidates.size < plan.packed(boxes.designs).size
+  spare = candidates.filter(at => {
+    for diet, count in boxes.designs[at].households {
+      if count == 0 or not given.diets[diet].is_restricted { continue }
+      if candidates.count(other => boxes.designs[other].households[diet] > 0) == 1 { return false }
+    }
+
+    true
+  })
+
+  choices = if spare.is_empty() and not has_general_box { candidates } else { spare }
+  choices.min_by(at => boxes.designs[at].restricted_households(given))
+}
+
+fn is_general_short(boxes: Draft) -> Bool {
+  for index, diet in boxes.problem.diets {
+    if not diet.is_restricted and boxes.unserved(index) > 0 { return true }
+  }
+
+  false
+}
+
+// A box for a handful of households can keep hundreds waiting. This takes such boxes off the line
+// for as long as that feeds more households, and leaves their food reserved.
+fn share_the_line(take start: Draft, limits: Limits, edit effort: Effort) -> Draft {
+  var boxes = start
+  while is_general_short(boxes) and boxes.is_line_full() {
+    at = box_to_give_way(boxes) else break
+    var trial = boxes
+    trial.reserve(at)
+    scope = Scope { max_restricted_designs: restricted_boxes(trial).size }
+    shared = serve(trial, scope, limits, edit effort)
+    if shared.served() <= boxes.served() { break }
+    boxes = shared
+  }
+
+  boxes
 }
 
 pub fn make_plan(given: Problem, limits: Limits) -> Plan {
+  claim identical(result.problem, given)
+
+  // The general households cost no restricted household its food.
+  claim restricted_households(given, result.designs)
+    >= restricted_households(given, restricted_first(given, limits).designs)
+
+  first = restricted_first(given, limits)
+  owed = restricted_households(given, first.designs)
   var effort = Effort {}
-  boxes = serve(Draft.new(given), Scope {}, limits, edit effort)
-  Plan.checked(given, boxes.designs.sorted_by(design => -design.count()))
+  everyone = serve(first, Scope {}, limits, edit effort)
+  boxes = share_the_line(everyone, limits, edit effort)
+
+  designs = boxes.designs.sorted_by(design => -design.count())
+  if restricted_households(given, designs) < owed { panic("a general box took reserved food") }
+  Plan.checked(given, designs)
 }

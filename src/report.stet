@@ -21,7 +21,7 @@ fn indented(rows: [List<Text>], alignments: [unicode.Align]) -> Text {
 fn summary(made: Plan) -> Text {
   var rows: List<List<Text>> = [["Diet", "Households", "Served", "Short"]]
   for index, diet in made.problem.diets {
-    served = plan.households_of_diet(made.designs, index)
+    served = plan.households_of_diet(plan.packed(made.designs), index)
     counts = [diet.households, served, diet.households - served]
     rows.push([diet.name] + counts.map(count => count.with_commas()))
   }
@@ -59,7 +59,7 @@ fn contents(given: Problem, design: Design) -> Text {
 
 fn boxes(made: Plan, limit: Quantity) -> Text {
   var text = ""
-  for index, design in made.designs {
+  for index, design in plan.packed(made.designs) {
     load = F64(design.weight(made.problem)) / F64(made.problem.line.lifting_limit)
     text += "\nBox {index + 1}: pack {design.count().with_commas()} "
     text += "({recipients(made.problem, design)}). Each weighs {fraction_of(limit, load)}.\n"
@@ -69,5 +69,18 @@ fn boxes(made: Plan, limit: Quantity) -> Text {
   text
 }
 
+fn reserves(made: Plan) -> Text {
+  var text = ""
+  for design in made.designs.filter(design => not design.is_packed) {
+    text += "\nReserved: the line has no room for this box, but its food is set aside "
+    text += "({recipients(made.problem, design)}).\n"
+    text += contents(made.problem, design)
+  }
+
+  text
+}
+
 // `limit` is the lifting limit as it was given. Weights are shown in its unit.
-pub fn report(made: Plan, limit: Quantity) -> Text { summary(made) + boxes(made, limit) }
+pub fn report(made: Plan, limit: Quantity) -> Text {
+  summary(made) + boxes(made, limit) + reserves(made)
+}

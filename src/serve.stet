@@ -6,7 +6,25 @@ import ./plan
 import ./search { Limits, Score }
 import ./settle { settle }
 
-pub data Scope { has_general: Bool = true }
+pub data Scope {
+  has_general: Bool = true,
+  max_restricted_designs: Int? = none,  // The other places on the line are for general boxes.
+}
+
+pub fn is_restricted_box(boxes: Draft, at: Size) -> Bool {
+  boxes.designs[at].is_packed and boxes.designs[at].restricted_households(boxes.problem) > 0
+}
+
+pub fn restricted_boxes(boxes: Draft) -> List<Size> {
+  List<Size>.filled_by(boxes.designs.size, at => at).filter(at => is_restricted_box(boxes, at))
+}
+
+fn Scope.allows(self, boxes: Draft, at: Size, diet: Size) -> Bool {
+  if not boxes.designs[at].is_packed { return false }
+  if not boxes.problem.diets[diet].is_restricted or is_restricted_box(boxes, at) { return true }
+  most = @max_restricted_designs else return true
+  restricted_boxes(boxes).size < most
+}
 
 fn Scope.diets(self, boxes: Draft) -> List<Size> {
   diets = boxes.problem.diets
@@ -16,7 +34,8 @@ fn Scope.diets(self, boxes: Draft) -> List<Size> {
 }
 
 // Gives a design to as many more households of a diet as it can, reworking any box to make room.
-fn grow(edit boxes: Draft, at: Size, diet: Size, edit effort: Effort) {
+fn grow(edit boxes: Draft, at: Size, diet: Size, scope: Scope, edit effort: Effort) {
+  if not scope.allows(boxes, at, diet) { return }
   var step = 1
   while boxes.unserved(diet) > 0 {
     if boxes.designs[at].count() > 0 and boxes.suits(at, diet) {
@@ -39,25 +58,32 @@ fn grow(edit boxes: Draft, at: Size, diet: Size, edit effort: Effort) {
 }
 
 // Making a box suit one more diet seldom pays, so it's tried only with the chance `of_sharing`.
-fn add_diet(edit boxes: Draft, diet: Size, of_sharing: F64, last: Size?, edit effort: Effort) {
+fn add_diet(
+  edit boxes: Draft,
+  diet: Size,
+  scope: Scope,
+  of_sharing: F64,
+  last: Size?,
+  edit effort: Effort,
+) {
   var order = effort.shuffled(boxes.designs.size + 1)  // The extra one stands for a new design.
   order.sort_by(at => at == last)
   existing = boxes.designs.size
   for at in order {
     if boxes.unserved(diet) == 0 { return }
     if at == existing {
-      add_design(edit boxes, diet, edit effort)
+      add_design(edit boxes, diet, scope, edit effort)
     } else if boxes.suits(at, diet) or effort.rng.chance(of_sharing) {
-      grow(edit boxes, at, diet, edit effort)
+      grow(edit boxes, at, diet, scope, edit effort)
     }
   }
 }
 
-fn add_design(edit boxes: Draft, diet: Size, edit effort: Effort) -> ignorable Bool {
+fn add_design(edit boxes: Draft, diet: Size, scope: Scope, edit effort: Effort) -> ignorable Bool {
+  if boxes.is_line_full() { return false }
   before = boxes.designs.size
-  if before == boxes.problem.line.max_designs { return false }
   at = boxes.open()
-  grow(edit boxes, at, diet, edit effort)
+  grow(edit boxes, at, diet, scope, edit effort)
   boxes.drop_unused()
   boxes.designs.size > before
 }
@@ -73,9 +99,12 @@ fn add_households(
   var diets = scope.diets(boxes)
   effort.rng.shuffle(edit diets)
   diets.sort_by(diet => not boxes.problem.diets[diet].is_restricted)
-  for diet in diets { add_diet(edit boxes, diet, of_sharing, last, edit effort) }
   for diet in diets {
-    while boxes.unserved(diet) > 0 and add_design(edit boxes, diet, edit effort) {}
+    add_diet(edit boxes, diet, scope, of_sharing, last, edit effort)
+  }
+
+  for diet in diets {
+    while boxes.unserved(diet) > 0 and add_design(edit boxes, diet, scope, edit effort) {}
   }
 }
 

@@ -1,0 +1,56 @@
+import ./samples { describe, lot, warehouse }
+
+const quick = Limits { patience: 300, max_steps: 10_000_000 }
+
+// Returns the boxes to pack, and those whose food is only reserved.
+fn planned(given: Problem) -> (List<Text>, List<Text>) {
+  designs = make_plan(given, quick).designs
+  (
+    describe(given, plan.packed(designs)),
+    describe(given, designs.filter(design => not design.is_packed)),
+  )
+}
+
+test "scarce food goes to a restricted diet, even if it would feed more general households" {
+  // Ten tofu make five vegetarian boxes, or with the tuna, ten general ones.
+  stock = [lot("rice", 12, 99), lot("tofu", 6, 10), lot("tuna", 6, 10, "")]
+  expect planned(warehouse(stock, "general,20 veg,5", 2))
+    == (["[0, 5]: 1 rice 12, 2 tofu 6", "[5, 0]: 1 rice 12, 2 tuna 6"], [])
+
+  // Two tuna are too heavy for one box, so now the general households get nothing.
+  heavy = [lot("rice", 12, 99), lot("tofu", 6, 10), lot("tuna", 6, 10, "", 10)]
+  expect planned(warehouse(heavy, "general,20 veg,5", 2, 30))
+    == (["[0, 5]: 1 rice 12, 2 tofu 6"], [])
+}
+
+test "a small diet keeps its only box, though a second general box would feed more" {
+  stock = [
+    lot("rice", 12, 5),
+    lot("pasta", 12, 600, ""),
+    lot("oats", 12, 400, ""),
+    lot("tuna", 12, 2000),
+  ]
+  expect planned(warehouse(stock, "general,1000 gf,5", 2))
+    == (["[0, 5]: 1 rice 12, 1 tuna 12", "[600, 0]: 1 pasta 12, 1 tuna 12"], [])
+}
+
+test "a diet's second box gives way to a larger general box, and keeps its food" {
+  stock = [
+    lot("rice", 12, 50),
+    lot("rice", 16, 2),
+    lot("pasta", 12, 600, ""),
+    lot("oats", 12, 400, ""),
+    lot("tuna", 12, 1000),
+  ]
+  (packed, reserved) = planned(warehouse(stock, "general,1000 gf,60", 2))
+  expect packed == ["[0, 50]: 1 rice 12, 1 tuna 12", "[600, 0]: 1 pasta 12, 1 tuna 12"]
+  expect reserved == ["[0, 2]: 1 rice 16, 1 tuna 12"]
+}
+
+test "a line with one design serves the larger group" {
+  stock = [lot("rice", 12, 5), lot("pasta", 12, 100, ""), lot("tuna", 12, 100)]
+  gluten_free: List<Text> = ["[0, 5]: 1 rice 12, 1 tuna 12"]
+  expect planned(warehouse(stock, "general,100 gf,5", 1))
+    == (["[95, 0]: 1 pasta 12, 1 tuna 12"], gluten_free)
+  expect planned(warehouse(stock, "general,5 gf,5", 1)) == (gluten_free, [])
+}
