@@ -156,11 +156,13 @@ pub fn Draft.refill(
   limit = @problem.line.lifting_limit
   parts = @problem.categories[category].parts
   spare = @spare_weight(at)
+  overweight_price = terms.overweight_price else 0.0
   request = Request {
     parts,
     max_weight: if terms.overweight_price is none { spare } else { limit },
     free_weight: spare,
-    weight_price: (terms.overweight_price else 0.0) / F64(limit),
+    weight_price: overweight_price / F64(limit),
+    weight_fee: overweight_price / 20.0,
     lowest_price: terms.lowest_price / F64(parts),
     spreads: terms.spreads,
     max_steps: 300 + 10 * offers.size,

@@ -1,3 +1,4 @@
+import ./model { Tiny }
 import ./samples { describe, lot, warehouse }
 
 const quick = Limits { patience: 300, max_steps: 10_000_000 }
@@ -53,4 +54,21 @@ test "a line with one design serves the larger group" {
   expect planned(warehouse(stock, "general,100 gf,5", 1))
     == (["[95, 0]: 1 pasta 12, 1 tuna 12"], gluten_free)
   expect planned(warehouse(stock, "general,5 gf,5", 1)) == (gluten_free, [])
+}
+
+test "in a tiny warehouse, no plan serves more" { expect_most_served(Tiny.new(each(0..300))) }
+
+test "a box that's over the limit by a hair is reworked" {
+  expect_most_served(Tiny.new(each(229, 890, 1149)))
+}
+
+fn expect_most_served(tiny: Tiny) {
+  (restricted, in_all) = tiny.most_served()
+  made = make_plan(tiny.problem(), quick)
+  expect restricted_households(made.problem, made.designs) == restricted
+  if made.designs.all(design => design.is_packed) {
+    expect made.served() == in_all
+  } else {
+    expect made.served() > in_all
+  }
 }

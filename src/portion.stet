@@ -14,6 +14,7 @@ pub data Request {
   max_weight: Int,   // A portion never weighs more.
   free_weight: Int,  // Weight above this is charged for.
   weight_price: F64,
+  weight_fee: F64 = 0.0,    // This is charged too, however small the excess is.
   lowest_price: F64 = 0.0,  // No part costs less. It only serves to cut the search short.
   spreads: Bool = false,    // Whether to begin with a few of each offer, or many of the first.
   max_steps: Int,
@@ -22,7 +23,8 @@ pub data Request {
 pub data Portion { picks: List<Pick>, cost: F64 }
 
 pub fn Request.weight_cost(self, weight: F64) -> F64 {
-  @weight_price * max(weight - F64(@free_weight), 0.0)
+  excess = weight - F64(@free_weight)
+  if excess > 0.0 { @weight_fee + @weight_price * excess } else { 0.0 }
 }
 
 type Partial { missing: Int, weight: Int, cost: F64 }
