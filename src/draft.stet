@@ -50,6 +50,13 @@ pub fn Draft.open(edit self) -> Size {
   @designs.size - 1
 }
 
+// Adds a design with the same food as another and no households, and returns its position.
+pub fn Draft.duplicate(edit self, original: Size) -> Size {
+  at = @open()
+  @designs[at].entries = @designs[original].entries
+  at
+}
+
 pub fn Draft.drop_unused(edit self) { @designs.retain(design => design.count() > 0) }
 
 // Gives a design to more or fewer households, without changing what's in it.
@@ -72,6 +79,23 @@ pub fn Draft.headroom(self, at: Size) -> Int {
   design = @designs[at]
   room = design.entries.map(entry => @left[entry.item] / design.packages_of(entry.item))
   max(room.min() else 0, 0)
+}
+
+// Serves whoever can be served without changing the contents of any box.
+pub fn Draft.top_up(edit self) {
+  for at in 0..@designs.size {
+    if not @is_line_full() { @designs[at].is_packed = true }
+  }
+
+  for is_restricted in [true, false] {
+    for index, diet in @problem.diets {
+      if diet.is_restricted != is_restricted { continue }
+      for at in 0..@designs.size {
+        if not (@designs[at].is_packed and @suits(at, index)) { continue }
+        @adjust(at, index, min(@headroom(at), @unserved(index)))
+      }
+    }
+  }
 }
 
 // Returns how much weight a box could still take. It's negative if the box is too heavy.

@@ -2,6 +2,7 @@
 import ./draft { Draft, Effort }
 import ./plan { Plan, restricted_households }
 import ./problem { Problem }
+import ./refine { refine }
 import ./search { Limits }
 import ./serve { Scope, restricted_boxes, serve }
 
@@ -70,7 +71,7 @@ pub fn make_plan(given: Problem, limits: Limits) -> Plan {
   owed = restricted_households(given, first.designs)
   var effort = Effort {}
   everyone = serve(first, Scope {}, limits, edit effort)
-  boxes = share_the_line(everyone, limits, edit effort)
+  boxes = refine(share_the_line(everyone, limits, edit effort), limits, edit effort)
 
   designs = boxes.designs.sorted_by(design => -design.count())
   if restricted_households(given, designs) < owed { panic("a general box took reserved food") }

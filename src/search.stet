@@ -23,7 +23,7 @@ const memory = 30
 // spoiled the draft. The search stops early if it reaches `ideal`.
 pub fn improve(
   take start: Draft,
-  ideal: Score,
+  ideal: Score?,
   limits: Limits,
   edit effort: Effort,
   score: fn(Draft) -> Score,
@@ -32,9 +32,8 @@ pub fn improve(
   last_step = effort.steps + limits.max_steps
   var best = start, best_score = score(start), current = start, current_score = best_score
   var history = List.filled(memory, best_score), turn = 0, best_turn = 0
-  while best_score.is_below(ideal)
-      and turn - best_turn < limits.patience
-      and effort.steps < last_step {
+  while turn - best_turn < limits.patience and effort.steps < last_step {
+    if ideal is some(goal) and not best_score.is_below(goal) { break }
     turn += 1
     effort.steps += current.left.size + current.designs.sum(design => design.entries.size)
     var trial = current
@@ -82,4 +81,31 @@ pub fn random_amount(boxes: Draft, at: Size, most: Int, edit effort: Effort) -> 
   }
 
   if 1 <= amount <= most { amount } else { effort.rng.between(1, most) }
+}
+
+// Moves some households, or all of a box's, to another design or a new one. Returns that design,
+// whose food may no longer suit or suffice.
+pub fn move_households(edit boxes: Draft, edit effort: Effort) -> Size? {
+  (from, diet) = try random_group(boxes, edit effort)
+  var to = effort.rng.below(boxes.designs.size)
+  if not (boxes.designs[from].is_packed and boxes.designs[to].is_packed) { return none }
+  if to == from {
+    if boxes.is_line_full() { return none }
+    to = boxes.duplicate(from)
+  }
+
+  var moving = copy boxes.designs[from].households
+  if effort.rng.chance(0.9) {
+    amount = random_amount(boxes, from, moving[diet], edit effort)
+    moving = List.filled_by(moving.size, each_diet => if each_diet == diet { amount } else { 0 })
+  }
+
+  for each_diet, count in moving {
+    boxes.adjust(from, each_diet, -count)
+    boxes.adjust(to, each_diet, count)
+  }
+
+  if boxes.designs[from].count() > 0 { return to }
+  boxes.drop_unused()
+  if to > from { to - 1 } else { to }
 }

@@ -1,0 +1,51 @@
+import ./samples { describe, lot, warehouse }
+import ./serve { Scope, serve }
+
+fn refined(given: Problem) -> List<Text> {
+  var effort = Effort {}
+  limits = Limits { patience: 300, max_steps: 10_000_000 }
+  boxes = refine(serve(Draft.new(given), Scope {}, limits, edit effort), limits, edit effort)
+  expect plan.is_valid(given, boxes.designs)
+  describe(given, boxes.designs)
+}
+
+fn old_lot(food: Str, ounces: Int, packages: Int) -> Text {
+  lot(food, ounces, packages, received: "2025-01-01")
+}
+
+test "a category is filled with different foods" {
+  stock = [lot("rice", 4, 99), lot("oats", 4, 99), lot("pasta", 4, 99), lot("tuna", 12, 99)]
+  expect refined(warehouse(stock, "general,10", 3))
+    == ["[10]: 1 rice 4, 1 oats 4, 1 pasta 4, 1 tuna 12"]
+}
+
+test "two sizes of one food aren't variety" {
+  stock = [lot("rice", 7, 99), lot("rice", 5, 99), lot("oats", 5, 99), lot("tuna", 12, 99)]
+  expect refined(warehouse(stock, "general,10", 1)) == ["[10]: 1 rice 7, 1 oats 5, 1 tuna 12"]
+}
+
+test "older stock goes first" {
+  stock = [
+    lot("rice", 12, 99),
+    old_lot("oats", 12, 99),
+    old_lot("tuna", 12, 99),
+    lot("beef", 12, 99),
+  ]
+  expect refined(warehouse(stock, "general,10", 3)) == ["[10]: 1 oats 12, 1 tuna 12"]
+}
+
+test "a spare design clears an old lot that's too small for the main box" {
+  stock = [lot("rice", 12, 999), old_lot("oats", 12, 137), lot("tuna", 12, 999)]
+  expect refined(warehouse(stock, "general,500", 2))
+    == ["[137]: 1 oats 12, 1 tuna 12", "[363]: 1 rice 12, 1 tuna 12"]
+}
+
+test "an old sack isn't wasted on a small need" {
+  stock = [lot("rice", 12, 99), old_lot("oats", 48, 99), lot("tuna", 12, 99)]
+  expect refined(warehouse(stock, "general,10", 2)) == ["[10]: 1 rice 12, 1 tuna 12"]
+}
+
+test "no household is given up for older stock" {
+  stock = [lot("rice", 12, 10), old_lot("oats", 12, 9), lot("tuna", 12, 99)]
+  expect refined(warehouse(stock, "general,10", 1)) == ["[10]: 1 rice 12, 1 tuna 12"]
+}
