@@ -4,7 +4,9 @@ import server/scenarios { CommandResult, run_command, start_command, write_file 
 const inventory = """
   item,food,size,weight,suits,packages,received
   Rice,rice,1 lb,17 oz,gluten-free,8,2026-10-01
-  Pasta,pasta,2 lb,33 oz,,20,2026-11-01
+  Pasta,pasta,2 lb,33 oz,,13,2026-11-01
+  Pasta,pasta,2 lb,33 oz,,7,2026-02-01
+  Candy,candy,1 bar,2 oz,,5,2026-02-01
   Tuna,tuna,5 oz,6 oz,gluten-free,14,2026-12-01
   Chicken,chicken,10 oz,12 oz,gluten-free,14,2026-12-01
   """
@@ -50,6 +52,18 @@ const full_plan = """
     protein          1  Tuna      5 oz     15 oz    15 oz
                      1  Chicken  10 oz
 
+  Packages to pull from each lot:
+    Item     Received    Pull  Left
+    Rice     2026-10-01     8     0
+    Pasta    2026-02-01     7     0
+    Pasta    2026-11-01     3    10
+    Candy    2026-02-01     0     5
+    Tuna     2026-12-01    14     0
+    Chicken  2026-12-01    14     0
+
+  These weren't used, because equivalents.csv doesn't list their food:
+    Candy
+
   """
 
 test "it prints each box and how many to pack" with scenarios {
@@ -65,6 +79,8 @@ test "it shows food that's reserved for a box the line can't take" with scenario
     expect output.starts_with("This plan serves 10 of 14 households.")
     expect output.contains("\n  gluten-free           4       0      4\n")
     expect output.contains("but its food is set aside (4 for gluten-free).\n")
+    expect output.contains("\n  Rice     2026-10-01     0        8     0\n")
+    expect output.contains("\n  Tuna     2026-12-01    10        4     0\n")
     expect not output.contains("Box 2")
   })
 }

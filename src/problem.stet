@@ -31,7 +31,7 @@ pub data Item {
   lots: List<Lot>,     // The oldest is first.
   worth: List<Worth>,  // By category.
   suits: List<Bool>,   // By diet.
-}
+} where every at in 1..lots.size { lots[at - 1].received <= lots[at].received }
 
 pub fn Item.stock(self) -> Int { @lots.sum(lot => lot.packages) }
 
@@ -45,3 +45,30 @@ pub data Problem {
 }
 
 pub fn Problem.households(self) -> Int { @diets.sum(diet => diet.households) }
+
+// Returns how many packages to take from each lot.
+pub fn Item.pull(self, packages: Size) -> List<Int> {
+  require packages <= @stock()
+  claim result.size == @lots.size and result.sum() == packages
+  claim every at in 0..result.size { 0 <= result[at] <= @lots[at].packages }
+
+  // No lot is opened while an earlier one has anything left.
+  claim every later in 0..result.size {
+    every earlier in 0..later {
+      result[later] == 0 or result[earlier] == @lots[earlier].packages
+    }
+  }
+
+  var pulled = List<Int>(), missing: Int = packages
+  for at, lot in @lots {
+    invariant pulled.size == at and pulled.sum() + missing == packages
+    invariant 0 <= missing <= @lots[at..].sum(later => later.packages)
+    invariant missing == 0 or every earlier in 0..at { pulled[earlier] == @lots[earlier].packages }
+
+    taken = min(missing, lot.packages)
+    pulled.push(taken)
+    missing -= taken
+  }
+
+  pulled
+}

@@ -80,7 +80,34 @@ fn reserves(made: Plan) -> Text {
   text
 }
 
+// Reserved food stays on the shelf, so the packed boxes get the oldest lots.
+fn pull_list(made: Plan) -> Text {
+  packed = plan.packed(made.designs)
+  var rows: List<List<Text>> = [["Item", "Received", "Pull", "Reserve", "Left"]]
+  for index, item in made.problem.items {
+    pulled = item.pull(plan.packages_used(packed, index))
+    claimed = item.pull(plan.packages_used(made.designs, index))
+    for at, lot in item.lots {
+      counts = [pulled[at], claimed[at] - pulled[at], lot.packages - claimed[at]]
+      rows.push([item.name, "{lot.received}"] + counts.map(count => count.with_commas()))
+    }
+  }
+
+  if packed.size == made.designs.size {
+    for edit row in rows { _ = row.remove(3) }
+  }
+
+  "\nPackages to pull from each lot:\n" + indented(rows, [:left, :left, :right, :right, :right])
+}
+
+fn unapproved(given: Problem) -> Text {
+  items = given.items.filter(item => item.worth.all(worth => worth.parts == 0))
+  if items.is_empty() { return "" }
+  names = items.map(item => "  {item.name}\n").join("")
+  "\nThese weren't used, because equivalents.csv doesn't list their food:\n{names}"
+}
+
 // `limit` is the lifting limit as it was given. Weights are shown in its unit.
 pub fn report(made: Plan, limit: Quantity) -> Text {
-  summary(made) + boxes(made, limit) + reserves(made)
+  summary(made) + boxes(made, limit) + reserves(made) + pull_list(made) + unapproved(made.problem)
 }
