@@ -74,6 +74,18 @@ pub fn Draft.reserve(edit self, at: Size) {
   @designs[at].is_packed = false
 }
 
+pub fn Draft.clear_households(edit self, at: Size) {
+  for diet in 0..@problem.diets.size { @adjust(at, diet, -@designs[at].households[diet]) }
+}
+
+pub fn Draft.drop_reserved(edit self) {
+  for at in 0..@designs.size {
+    if not @designs[at].is_packed { @clear_households(at) }
+  }
+
+  @drop_unused()
+}
+
 // Returns how many more of a design the stock allows, as it is.
 pub fn Draft.headroom(self, at: Size) -> Int {
   design = @designs[at]
@@ -101,6 +113,10 @@ pub fn Draft.top_up(edit self) {
 // Returns how much weight a box could still take. It's negative if the box is too heavy.
 pub fn Draft.spare_weight(self, at: Size) -> Int {
   @problem.line.lifting_limit - 1 - @designs[at].weight(@problem)
+}
+
+pub fn Draft.is_overdrawn(self, at: Size, category: Size) -> Bool {
+  @designs[at].entries.any(entry => entry.category == category and @left[entry.item] < 0)
 }
 
 pub fn Draft.suits(self, at: Size, diet: Size) -> Bool {

@@ -102,3 +102,17 @@ pub fn Tiny.most_served(self) -> (Int, Int) {
 
   best
 }
+
+pub fn Tiny.ounces(self, product: Int) -> Int { @products[product].ounces }
+
+// Returns the fewest ounces to buy so that everyone is served, if any purchase would do that.
+pub fn Tiny.least_purchase(self) -> Int? {
+  var least: Int? = none
+  @each_plan((suitable, boxes, lacking) => {
+    if boxes == @general + @gluten_free and suitable >= @gluten_free {
+      least = min(least else lacking, lacking)
+    }
+  })
+
+  least
+}

@@ -35,6 +35,13 @@ pub data Item {
 
 pub fn Item.stock(self) -> Int { @lots.sum(lot => lot.packages) }
 
+// How much food a package is, as the largest fraction of a minimum that it meets.
+pub fn Item.share(self) -> F64 {
+  var largest = 0.0
+  for worth in @worth { largest = max(largest, worth.share) }
+  largest
+}
+
 pub data PackingLine { max_designs: Int, lifting_limit: Micrograms, empty_box: Micrograms }
 
 pub data Problem {

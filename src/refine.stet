@@ -26,7 +26,7 @@ fn Tastes.new(given: Problem) -> Tastes {
   var dates = given.items.flat_map(item => item.lots.map(lot => lot.received)).sorted()
   dates.dedup()
   lot_prices = given.items.map(item => {
-    share = min(item.worth.map(worth => worth.share).max_by(each_share => each_share) else 0.0, 1.0)
+    share = min(item.share(), 1.0)
     item.lots.map(lot => {
       rank = dates.partition_point(date => date < lot.received)
       price_of_newness * share * F64(rank) / F64(max(dates.size - 1, 1))

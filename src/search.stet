@@ -19,6 +19,23 @@ pub data Limits {
 // leave a dead end. This is known as late acceptance.
 const memory = 30
 
+// When a climb stalls even so, the search wanders for a while, keeping every change, and then
+// climbs again from there.
+type Climb { highest: Score, stalled: Int = 0, wandering: Int = 0 }
+
+const max_stall = 150
+const max_wandering = 30
+
+fn Climb.record(edit self, reached: Score, edit effort: Effort) {
+  if @wandering > 0 or @highest.is_below(reached) {
+    self = Climb { highest: reached, wandering: max(@wandering - 1, 0) }
+  } else if @stalled < max_stall {
+    @stalled += 1
+  } else {
+    @wandering = effort.rng.between(1, max_wandering)
+  }
+}
+
 // Returns the best draft that it sees, which may be `start`. A change returns false if it has
 // spoiled the draft. The search stops early if it reaches `ideal`.
 pub fn improve(
@@ -32,6 +49,7 @@ pub fn improve(
   last_step = effort.steps + limits.max_steps
   var best = start, best_score = score(start), current = start, current_score = best_score
   var history = List.filled(memory, best_score), turn = 0, best_turn = 0
+  var climb = Climb { highest: best_score }
   while turn - best_turn < limits.patience and effort.steps < last_step {
     if ideal is some(goal) and not best_score.is_below(goal) { break }
     turn += 1
@@ -39,12 +57,15 @@ pub fn improve(
     var trial = current
     if not change(edit trial, edit effort) { continue }
     trial_score = score(trial)
-    if not (trial_score.is_below(current_score) and trial_score.is_below(history[turn % memory])) {
+    is_worse = trial_score.is_below(current_score) and trial_score.is_below(history[turn % memory])
+    if climb.wandering > 0 or not is_worse {
       current = trial
       current_score = trial_score
     }
 
     history[turn % memory] = current_score
+    if climb.wandering > 0 { history = List.filled(memory, current_score) }
+    climb.record(current_score, edit effort)
     if best_score.is_below(current_score) {
       best = current
       best_score = current_score

@@ -112,9 +112,7 @@ fn add_households(
 fn remove_households(edit boxes: Draft, edit effort: Effort) -> Size? {
   (at, diet) = try search.random_group(boxes, edit effort)
   if effort.rng.chance(0.15) {
-    for each_diet, count in copy boxes.designs[at].households {
-      boxes.adjust(at, each_diet, -count)
-    }
+    boxes.clear_households(at)
   } else {
     most = boxes.designs[at].households[diet]
     boxes.adjust(at, diet, -search.random_amount(boxes, at, most, edit effort))

@@ -10,12 +10,8 @@ const rounds = 8
 const price_of_use = 0.02
 
 // Returns the cost of lacking some packages, each of which is this share of a minimum.
-pub fn shortage_cost(left: Int, share: F64) -> F64 {
+fn shortage_cost(left: Int, share: F64) -> F64 {
   if left >= 0 { 0.0 } else { 1.0 + F64(-left) * share }
-}
-
-fn is_overdrawn(boxes: Draft, at: Size, category: Size) -> Bool {
-  boxes.designs[at].entries.any(entry => entry.category == category and boxes.left[entry.item] < 0)
 }
 
 // Returns false if it finds no way, and the draft is then only fit to be thrown away. `changed` is
@@ -34,7 +30,7 @@ pub fn settle(edit boxes: Draft, changed: Size, edit effort: Effort) -> Bool {
       var is_heavy = boxes.spare_weight(at) < 0
       for category in effort.shuffled(given.categories.size) {
         is_unfilled = round == 0 and at == changed and not boxes.is_filled(at, category)
-        if not (is_unfilled or is_heavy or is_overdrawn(boxes, at, category)) { continue }
+        if not (is_unfilled or is_heavy or boxes.is_overdrawn(at, category)) { continue }
         is_filled = boxes.refill(at, category, terms, edit effort, (_, pick, left) => {
           share = given.items[pick.item].worth[category].share
           shortage = shortage_cost(left - count * pick.packages, share) - shortage_cost(left, share)

@@ -1,0 +1,164 @@
+// Looks for boxes that serve every household, and overdraw the stock as little as they can. What
+// they overdraw is what has to be bought.
+import ./draft { Draft, Effort, Terms }
+import ./plan
+import ./problem { Problem }
+import ./search { Limits, Score }
+
+// Costs are in minimums' worth of food. These two are small, and only break ties: in favor of a
+// shorter order, and of leaving stock for the other boxes.
+const price_of_order_line = 0.01
+const price_of_use = 0.0001
+
+fn purchase_cost(left: Int, share: F64) -> F64 {
+  if left >= 0 { 0.0 } else { price_of_order_line + F64(-left) * share }
+}
+
+fn score(boxes: Draft) -> Score {
+  var cost = 0.0
+  for item, left in boxes.left {
+    cost += purchase_cost(left, boxes.problem.items[item].share())
+  }
+
+  Score {
+    restricted: plan.restricted_households(boxes.problem, boxes.designs),
+    households: boxes.served(),
+    merit: -cost,
+  }
+}
+
+fn refill(edit boxes: Draft, at: Size, category: Size, edit effort: Effort) -> ignorable Bool {
+  items = boxes.problem.items
+  count = boxes.designs[at].count()
+  boxes.refill(at, category, Terms { lowest_price: price_of_use }, edit effort, (_, pick, left) => {
+    share = items[pick.item].share()
+    to_buy = purchase_cost(left - count * pick.packages, share) - purchase_cost(left, share)
+    to_buy + price_of_use * share * F64(pick.packages)
+  })
+}
+
+// Chooses a portion by made-up prices, whatever is in stock.
+fn scramble(edit boxes: Draft, at: Size, category: Size, edit effort: Effort) {
+  prices = boxes.problem.items.map(item => item.share() * (0.5 + effort.rng.float()))
+  growth = 1.0 + effort.rng.float()
+  boxes.refill(at, category, Terms {}, edit effort, (_, pick, _) => {
+    prices[pick.item] * F64(pick.packages).pow(growth)
+  })
+}
+
+fn lighten(edit boxes: Draft, at: Size, category: Size, edit effort: Effort) -> ignorable Bool {
+  items = boxes.problem.items
+  boxes.refill(at, category, Terms {}, edit effort, (_, pick, _) => {
+    F64(pick.packages) * F64(items[pick.item].weight)
+  })
+}
+
+// Makes a box complete, suitable and light enough, whatever has to be bought for it. Returns false
+// if it finds no way.
+fn complete(edit boxes: Draft, at: Size, edit effort: Effort) -> Bool {
+  categories = effort.shuffled(boxes.problem.categories.size)
+  var is_complete = true
+  for category in categories {
+    if not refill(edit boxes, at, category, edit effort) { is_complete = false }
+  }
+
+  if is_complete { return true }
+
+  // Some category was crowded out, so this starts again from the lightest box there is.
+  for category in categories { boxes.empty(at, category) }
+  for category in categories {
+    if not lighten(edit boxes, at, category, edit effort) { return false }
+  }
+
+  for category in categories { refill(edit boxes, at, category, edit effort) }
+  true
+}
+
+fn refill_overdrawn(edit boxes: Draft, edit effort: Effort) {
+  for at in effort.shuffled(boxes.designs.size) {
+    for category in 0..boxes.problem.categories.size {
+      if boxes.is_overdrawn(at, category) { refill(edit boxes, at, category, edit effort) }
+    }
+  }
+}
+
+// Gives a diet's unserved households whichever box is cheapest, if any can be made to suit them.
+fn place(edit boxes: Draft, diet: Size, edit effort: Effort) {
+  waiting = boxes.unserved(diet)
+  if waiting == 0 { return }
+  start = copy boxes
+  for at in 0..=start.designs.size {
+    var trial = start
+    if at == start.designs.size {
+      if trial.is_line_full() { break }
+      _ = trial.open()
+    }
+
+    trial.adjust(at, diet, waiting)
+    if complete(edit trial, at, edit effort) and score(boxes).is_below(score(trial)) {
+      boxes = trial
+    }
+  }
+}
+
+// Forces another portion on a box, and lets the other boxes respond before it does.
+fn shake_category(edit boxes: Draft, at: Size, edit effort: Effort) {
+  category = effort.rng.below(boxes.problem.categories.size)
+  scramble(edit boxes, at, category, edit effort)
+  for other in effort.shuffled(boxes.designs.size) {
+    if other != at { refill(edit boxes, other, category, edit effort) }
+  }
+}
+
+// Frees some weight in a box, and lets its other categories use it first.
+fn shake_weight(edit boxes: Draft, at: Size, edit effort: Effort) {
+  order = effort.shuffled(boxes.problem.categories.size)
+  lighten(edit boxes, at, order[0], edit effort)
+  for _, category in reverse order { refill(edit boxes, at, category, edit effort) }
+}
+
+fn change(edit boxes: Draft, diets: [Size], edit effort: Effort) -> Bool {
+  (at, diet) = search.random_group(boxes, edit effort) else return false
+  match effort.rng.below(10) {
+    0..=2 => shake_category(edit boxes, at, edit effort)
+    3 => shake_weight(edit boxes, at, edit effort)
+    4 => {
+      boxes.adjust(at, diet, -boxes.designs[at].households[diet])
+      boxes.drop_unused()
+    }
+    else => {
+      to = search.move_households(edit boxes, edit effort) else return false
+      if not complete(edit boxes, to, edit effort) { return false }
+      if effort.rng.chance(0.3) { shake_category(edit boxes, to, edit effort) }
+    }
+  }
+
+  for index in effort.shuffled(diets.size) { place(edit boxes, diets[index], edit effort) }
+  if effort.rng.chance(0.8) { refill_overdrawn(edit boxes, edit effort) }
+  true
+}
+
+// Whether some box suits a diet and can be lifted, if any item can be bought.
+pub fn has_possible_box(given: Problem, diet: Size) -> Bool {
+  var boxes = Draft.new(given), effort = Effort {}
+  at = boxes.open()
+  boxes.adjust(at, diet, 1)
+  complete(edit boxes, at, edit effort)
+}
+
+// A diet stays short if it has no possible box, or if it can't share one and the line is full.
+pub fn serve_by_buying(take start: Draft, limits: Limits, edit effort: Effort) -> Draft {
+  var first = start
+  first.drop_reserved()
+  given = first.problem
+  diets = List<Size>.filled_by(given.diets.size, diet => diet).filter(diet => {
+    first.unserved(diet) < given.diets[diet].households or has_possible_box(given, diet)
+  })
+
+  if diets.all(diet => first.unserved(diet) == 0) { return first }
+
+  for diet in diets { place(edit first, diet, edit effort) }
+  search.improve(first, none, limits, edit effort, score, (edit boxes, edit work) => {
+    change(edit boxes, diets, edit work)
+  })
+}

@@ -1,0 +1,56 @@
+import ./model { Tiny }
+import ./samples { lot, warehouse }
+
+const quick = Limits { patience: 500, max_steps: 10_000_000 }
+
+// Returns how many households are served, and what's bought for them.
+fn bought(given: Problem) -> (Int, List<Text>) {
+  var effort = Effort {}, order = List<Text>()
+  boxes = serve_by_buying(Draft.new(given), quick, edit effort)
+  for item, left in boxes.left {
+    if left < 0 { order.push("{-left} {given.items[item].name}") }
+  }
+
+  (boxes.served(), order)
+}
+
+test "it buys what completes the odd packages in stock" {
+  stock = [lot("rice", 8, 100), lot("oats", 4, 0), lot("pasta", 12, 0), lot("tuna", 12, 100)]
+  expect bought(warehouse(stock, "general,100", 1)) == (100, ["100 oats 4"])
+}
+
+test "it spreads households over the designs to use up the stock" {
+  stock = [lot("rice", 12, 613), lot("oats", 16, 251), lot("tuna", 12, 1000)]
+  expect bought(warehouse(stock, "general,1000", 2)) == (1000, ["136 rice 12"])
+}
+
+test "it buys only food that suits, and that can be lifted" {
+  stock = [
+    lot("pasta", 12, 50, ""),
+    lot("rice", 12, 0, weight: 30),
+    lot("oats", 16, 0),
+    lot("tuna", 12, 50),
+  ]
+  expect bought(warehouse(stock, "gf,10", 1, 40)) == (10, ["10 oats 16"])
+}
+
+test "a diet that no listed item suits stays short" {
+  stock = [lot("pasta", 12, 0, ""), lot("tuna", 12, 50)]
+  expect bought(warehouse(stock, "general,7 gf,10", 2)) == (7, ["7 pasta 12"])
+}
+
+test "if two diets can't share the only box, the larger gets it" {
+  stock = [lot("pasta", 12, 0, "veg"), lot("rice", 12, 0, "gf"), lot("tofu", 12, 50)]
+  expect bought(warehouse(stock, "veg,7 gf,10", 1)) == (10, ["10 rice 12"])
+}
+
+test "in a tiny warehouse, no smaller purchase serves everyone" {
+  tiny = Tiny.new(each(0..200))
+  given = tiny.problem()
+  var effort = Effort {}
+  boxes = serve_by_buying(Draft.new(given), quick, edit effort)
+  var ounces = 0
+  for item, left in boxes.left { ounces += max(-left, 0) * tiny.ounces(item) }
+  is_closed = boxes.served() == given.households()
+  expect (if is_closed { ounces } else { none }) == tiny.least_purchase()
+}
