@@ -149,7 +149,6 @@ pub fn has_possible_box(given: Problem, diet: Size) -> Bool {
 // A diet stays short if it has no possible box, or if it can't share one and the line is full.
 pub fn serve_by_buying(take start: Draft, limits: Limits, edit effort: Effort) -> Draft {
   var first = start
-  first.drop_reserved()
   given = first.problem
   diets = List<Size>.filled_by(given.diets.size, diet => diet).filter(diet => {
     first.unserved(diet) < given.diets[diet].households or has_possible_box(given, diet)

@@ -34,6 +34,13 @@ pub fn Draft.new(given: Problem) -> Draft {
   }
 }
 
+pub fn Draft.of(given: Problem, take designs: List<Design>) -> Draft {
+  var boxes = Draft.new(given)
+  for item, edit left in boxes.left { left -= plan.packages_used(designs, item) }
+  boxes.designs = designs
+  boxes
+}
+
 pub fn Draft.served(self) -> Int { plan.served(@designs) }
 
 pub fn Draft.is_line_full(self) -> Bool {
@@ -76,14 +83,6 @@ pub fn Draft.reserve(edit self, at: Size) {
 
 pub fn Draft.clear_households(edit self, at: Size) {
   for diet in 0..@problem.diets.size { @adjust(at, diet, -@designs[at].households[diet]) }
-}
-
-pub fn Draft.drop_reserved(edit self) {
-  for at in 0..@designs.size {
-    if not @designs[at].is_packed { @clear_households(at) }
-  }
-
-  @drop_unused()
 }
 
 // Returns how many more of a design the stock allows, as it is.

@@ -51,7 +51,7 @@ fn run(options: Options) -> Text {
 
   line = PackingLine { max_designs: options.boxes, lifting_limit, empty_box }
   given = input.read_problem(read_files(options.folder.path()), line)
-  report.report(planner.make_plan(given, planner.search_limits(options.effort)), limit)
+  report.report(planner.make_plans(given, planner.search_limits(options.effort)), limit)
 }
 
 fn main() -> u8 {

@@ -85,6 +85,42 @@ test "it shows food that's reserved for a box the line can't take" with scenario
   })
 }
 
+test "it says what to buy, and what to pack then" with scenarios {
+  with_tool(() => {
+    write_file("in/inventory.csv", inventory.replace("gluten-free,8,", "gluten-free,4,"))
+    output = run_command("in --boxes 2 --limit 40lb").stdout
+    expect output.starts_with("This plan serves 12 of 14 households.")
+    expect output.contains(
+      "To close the shortfall, buy:\n  Packages  Item  Size\n         4  Rice  1 lb\n\n"
+    )
+    expect output.contains("\nNew box 2: pack 4 (4 for gluten-free).")
+    expect not output.contains("won't serve")
+  })
+}
+
+test "it says why no purchase would serve a diet" with scenarios {
+  with_tool(() => {
+    expect run_command("in --boxes 2 --limit 3.2lb").stdout.ends_with(
+      "won't serve these:\n  gluten-free (4 households): no box was found that suits them and "
+        + "stays under the lifting limit.\n"
+    )
+
+    write_file("in/households.csv", "diet,households\ngeneral,21\nvegan,1\n")
+    output = run_command("in --boxes 2 --limit 40lb").stdout
+    expect output.contains("\nTo serve 21 of 22 households, buy:\n")
+    expect output.contains(
+      "vegan (1 household): no item that suits them counts toward grains, protein."
+    )
+
+    vegan_food =
+      inventory.replace("33 oz,,", "33 oz,vegan,") + "\nMock tuna,tuna,15 oz,1 lb,vegan,0,"
+    write_file("in/inventory.csv", vegan_food)
+    write_file("in/households.csv", "diet,households\ngluten-free,4\nvegan,1\n")
+    expect run_command("in --boxes 1 --limit 40lb").stdout
+      .contains("vegan (1 household): no way was found to fit them in. Raise --boxes")
+  })
+}
+
 test "wrong options are refused" with scenarios {
   with_tool(() => {
     expect run_command("in --boxes 2 --limit 40")

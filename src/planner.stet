@@ -1,8 +1,10 @@
 // Runs the searches in order, and has their result checked.
+import ./buy
 import ./draft { Draft, Effort }
-import ./plan { Plan, restricted_households }
+import ./plan { Design, Plan, restricted_households }
 import ./problem { Problem }
 import ./refine { refine }
+import ./remedy { Remedy }
 import ./search { Limits }
 import ./serve { Scope, restricted_boxes, serve }
 
@@ -60,12 +62,30 @@ fn share_the_line(take start: Draft, limits: Limits, edit effort: Effort) -> Dra
   boxes
 }
 
-pub fn make_plan(given: Problem, limits: Limits) -> Plan {
-  claim identical(result.problem, given)
+fn largest_first(boxes: Draft) -> List<Design> {
+  boxes.designs.sorted_by(design => -design.count())
+}
+
+// Returns boxes that serve more households than `boxes` does, if buying food allows that.
+fn with_purchases(boxes: Draft, limits: Limits, edit effort: Effort) -> List<Design>? {
+  given = boxes.problem
+  wanted = buy.serve_by_buying(Draft.of(given, plan.packed(boxes.designs)), limits, edit effort)
+  if wanted.served() <= boxes.served() { return none }
+  stocked = remedy.after_buying(given, remedy.lacking(given, wanted.designs))
+  largest_first(refine(Draft.of(stocked, wanted.designs), limits, edit effort))
+}
+
+pub data Outcome { plan: Plan, remedy: Remedy? }
+
+pub fn make_plans(given: Problem, limits: Limits) -> Outcome {
+  claim identical(result.plan.problem, given)
 
   // The general households cost no restricted household its food.
-  claim restricted_households(given, result.designs)
+  claim restricted_households(given, result.plan.designs)
     >= restricted_households(given, restricted_first(given, limits).designs)
+  claim if result.remedy is some(found) {
+    remedy.differs_only_by(given, found.plan.problem, found.purchases)
+  }
 
   first = restricted_first(given, limits)
   owed = restricted_households(given, first.designs)
@@ -73,7 +93,15 @@ pub fn make_plan(given: Problem, limits: Limits) -> Plan {
   everyone = serve(first, Scope {}, limits, edit effort)
   boxes = refine(share_the_line(everyone, limits, edit effort), limits, edit effort)
 
-  designs = boxes.designs.sorted_by(design => -design.count())
+  var designs = largest_first(boxes), found: Remedy? = none
+  if with_purchases(boxes, limits, edit effort) is some(fuller) {
+    if remedy.lacking(given, fuller).sum() > 0 {
+      found = Remedy.checked(given, fuller)
+    } else if restricted_households(given, fuller) >= owed {
+      designs = fuller  // That search found a better use of the stock as it is.
+    }
+  }
+
   if restricted_households(given, designs) < owed { panic("a general box took reserved food") }
-  Plan.checked(given, designs)
+  Outcome { plan: Plan.checked(given, designs), remedy: found }
 }

@@ -5,7 +5,7 @@ const quick = Limits { patience: 300, max_steps: 10_000_000 }
 
 // Returns the boxes to pack, and those whose food is only reserved.
 fn planned(given: Problem) -> (List<Text>, List<Text>) {
-  designs = make_plan(given, quick).designs
+  designs = make_plans(given, quick).plan.designs
   (
     describe(given, plan.packed(designs)),
     describe(given, designs.filter(design => not design.is_packed)),
@@ -64,7 +64,7 @@ test "a box that's over the limit by a hair is reworked" {
 
 fn expect_most_served(tiny: Tiny) {
   (restricted, in_all) = tiny.most_served()
-  made = make_plan(tiny.problem(), quick)
+  made = make_plans(tiny.problem(), quick).plan
   expect restricted_households(made.problem, made.designs) == restricted
   if made.designs.all(design => design.is_packed) {
     expect made.served() == in_all

@@ -15,7 +15,7 @@ pub data Category { name: Text, minimum: Quantity, parts: Parts }
 
 pub data Diet { name: Text, households: Count, is_restricted: Bool }
 
-pub data Lot { received: time.Date, packages: Count }
+pub data Lot { received: time.Date, packages: Size }
 
 // What one package counts for in one category. Both are zero if the food isn't approved for it.
 pub data Worth {

@@ -1,8 +1,11 @@
 // Writes a plan out for the staff.
 import unicode { format_table }
+import ./buy
 import ./plan { Design, Plan }
+import ./planner { Outcome }
 import ./problem { Problem }
 import ./quantity { Quantity }
+import ./remedy { Remedy }
 
 fn households(count: Int) -> Text {
   if count == 1 { "1 household" } else { "{count.with_commas()} households" }
@@ -57,11 +60,11 @@ fn contents(given: Problem, design: Design) -> Text {
   indented(rows, [:left, :right, :left, :right, :right, :right])
 }
 
-fn boxes(made: Plan, limit: Quantity) -> Text {
+fn boxes(made: Plan, title: Str, limit: Quantity) -> Text {
   var text = ""
   for index, design in plan.packed(made.designs) {
     load = F64(design.weight(made.problem)) / F64(made.problem.line.lifting_limit)
-    text += "\nBox {index + 1}: pack {design.count().with_commas()} "
+    text += "\n{title} {index + 1}: pack {design.count().with_commas()} "
     text += "({recipients(made.problem, design)}). Each weighs {fraction_of(limit, load)}.\n"
     text += contents(made.problem, design)
   }
@@ -107,7 +110,70 @@ fn unapproved(given: Problem) -> Text {
   "\nThese weren't used, because equivalents.csv doesn't list their food:\n{names}"
 }
 
+fn purchases(found: Remedy, limit: Quantity) -> Text {
+  given = found.plan.problem
+  var rows: List<List<Text>> = [["Packages", "Item", "Size"]]
+  for index, item in given.items {
+    count = found.purchases[index]
+    if count > 0 { rows.push([count.with_commas(), item.name, "{item.size}"]) }
+  }
+
+  served = found.plan.served()
+  goal = if served == given.households() {
+    "close the shortfall"
+  } else {
+    "serve {served.with_commas()} of {households(given.households())}"
+  }
+
+  "\nTo {goal}, buy:\n"
+    + indented(rows, [:right, :left, :right])
+    + "\nWith those purchases, pack these boxes in place of the ones above.\n"
+    + boxes(found.plan, "New box", limit)
+}
+
+// Says why buying the listed items wouldn't serve all of a diet's households.
+fn obstacle(given: Problem, diet: Size) -> Text {
+  var missing = List<Text>()
+  for index, category in given.categories {
+    if not given.items.any(item => item.suits[diet] and item.worth[index].parts > 0) {
+      missing.push(category.name)
+    }
+  }
+
+  if not missing.is_empty() {
+    "no item that suits them counts toward {missing.join(", ")}. List one in inventory.csv, "
+      + "even with 0 packages."
+  } else if not buy.has_possible_box(given, diet) {
+    "no box was found that suits them and stays under the lifting limit."
+  } else {
+    "no way was found to fit them in. Raise --boxes, or list items that suit more diets."
+  }
+}
+
+fn obstacles(fullest: Plan) -> Text {
+  var lines = ""
+  for index, diet in fullest.problem.diets {
+    short = diet.households - plan.households_of_diet(plan.packed(fullest.designs), index)
+    if short == 0 { continue }
+    lines += "  {diet.name} ({households(short)}): {obstacle(fullest.problem, index)}\n"
+  }
+
+  if lines.is_empty() { "" } else { "\nBuying the listed items won't serve these:\n{lines}" }
+}
+
 // `limit` is the lifting limit as it was given. Weights are shown in its unit.
-pub fn report(made: Plan, limit: Quantity) -> Text {
-  summary(made) + boxes(made, limit) + reserves(made) + pull_list(made) + unapproved(made.problem)
+pub fn report(outcome: Outcome, limit: Quantity) -> Text {
+  made = outcome.plan
+  shortfall = if outcome.remedy is some(found) {
+    purchases(found, limit) + obstacles(found.plan)
+  } else {
+    obstacles(made)
+  }
+
+  summary(made)
+    + boxes(made, "Box", limit)
+    + reserves(made)
+    + pull_list(made)
+    + unapproved(made.problem)
+    + shortfall
 }

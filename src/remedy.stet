@@ -1,0 +1,68 @@
+// Purchases, and the plan that they make possible.
+import time
+import ./plan { Design, Plan, packages_used }
+import ./problem { Item, Lot, Problem }
+
+// Stock that's still to be bought is newer than any other.
+const not_yet_received = time.Date { year: 9999, month: 12, day: 31 }
+
+// Returns how many packages of each item these boxes need beyond the stock.
+pub fn lacking(given: Problem, designs: [Design]) -> List<Size> {
+  claim result.size == given.items.size
+  claim every item in 0..result.size {
+    result[item] == max(packages_used(designs, item) - given.items[item].stock(), 0)
+  }
+
+  List.filled_by(given.items.size, item => {
+    max(packages_used(designs, item) - given.items[item].stock(), 0)
+  })
+}
+
+spec fn is_restocked(before: Item, after: Item, bought: Int) -> Bool {
+  after.lots.sum(lot => lot.packages) == before.lots.sum(lot => lot.packages) + bought
+    and after.weight == before.weight
+    and identical(after.worth, before.worth)
+    and after.suits == before.suits
+}
+
+// Nothing that the rules look at differs, except that the purchases are in stock.
+pub spec fn differs_only_by(before: Problem, after: Problem, purchases: [Size]) -> Bool {
+  after.categories == before.categories
+    and after.diets == before.diets
+    and after.line == before.line
+    and after.items.size == before.items.size == purchases.size
+    and every item in 0..purchases.size {
+      is_restocked(before.items[item], after.items[item], purchases[item])
+    }
+}
+
+fn restock(item: Item, packages: Size) -> Item {
+  claim is_restocked(item, result, packages)
+
+  Item { ..item, lots: item.lots + [Lot { received: not_yet_received, packages }] }
+}
+
+pub fn after_buying(given: Problem, purchases: [Size]) -> Problem {
+  require purchases.size == given.items.size
+  claim differs_only_by(given, result, purchases)
+
+  items = List.filled_by(given.items.size, item => restock(given.items[item], purchases[item]))
+  Problem { ..given, items }
+}
+
+// `purchases` has the packages to buy of each item.
+pub type Remedy { pub readonly purchases: List<Size>, pub readonly plan: Plan }
+
+pub fn Remedy.checked(given: Problem, take designs: List<Design>) -> Remedy {
+  claim differs_only_by(given, result.plan.problem, result.purchases)
+
+  // Nothing is bought while the same item sits unused, and all that's bought goes in a box.
+  claim every item in 0..given.items.size {
+    result.purchases[item] == 0
+      or packages_used(result.plan.designs, item)
+        == given.items[item].stock() + result.purchases[item]
+  }
+
+  purchases = lacking(given, designs)
+  Remedy { purchases, plan: Plan.checked(after_buying(given, purchases), designs) }
+}
