@@ -74,11 +74,9 @@ fn complete(edit boxes: Draft, at: Size, edit effort: Effort) -> Bool {
   true
 }
 
-fn refill_overdrawn(edit boxes: Draft, edit effort: Effort) {
+fn refill_overdrawn(edit boxes: Draft, category: Size, edit effort: Effort) {
   for at in effort.shuffled(boxes.designs.size) {
-    for category in 0..boxes.problem.categories.size {
-      if boxes.is_overdrawn(at, category) { refill(edit boxes, at, category, edit effort) }
-    }
+    if boxes.is_overdrawn(at, category) { refill(edit boxes, at, category, edit effort) }
   }
 }
 
@@ -102,12 +100,13 @@ fn place(edit boxes: Draft, diet: Size, edit effort: Effort) {
 }
 
 // Forces another portion on a box, and lets the other boxes respond before it does.
-fn shake_category(edit boxes: Draft, at: Size, edit effort: Effort) {
-  category = effort.rng.below(boxes.problem.categories.size)
+fn shake_category(edit boxes: Draft, at: Size, category: Size, edit effort: Effort) {
   scramble(edit boxes, at, category, edit effort)
   for other in effort.shuffled(boxes.designs.size) {
     if other != at { refill(edit boxes, other, category, edit effort) }
   }
+
+  if effort.rng.chance(0.8) { refill_overdrawn(edit boxes, category, edit effort) }
 }
 
 // Frees some weight in a box, and lets its other categories use it first.
@@ -119,22 +118,25 @@ fn shake_weight(edit boxes: Draft, at: Size, edit effort: Effort) {
 
 fn change(edit boxes: Draft, diets: [Size], edit effort: Effort) -> Bool {
   (at, diet) = search.random_group(boxes, edit effort) else return false
+  category = effort.rng.below(boxes.problem.categories.size)
   match effort.rng.below(10) {
-    0..=2 => shake_category(edit boxes, at, edit effort)
-    3 => shake_weight(edit boxes, at, edit effort)
-    4 => {
+    0..=3 => shake_category(edit boxes, at, category, edit effort)
+    4 => shake_weight(edit boxes, at, edit effort)
+    5 => {
       boxes.adjust(at, diet, -boxes.designs[at].households[diet])
       boxes.drop_unused()
     }
     else => {
       to = search.move_households(edit boxes, edit effort) else return false
       if not complete(edit boxes, to, edit effort) { return false }
-      if effort.rng.chance(0.3) { shake_category(edit boxes, to, edit effort) }
+      if effort.rng.chance(0.3) { shake_category(edit boxes, to, category, edit effort) }
+      for other in 0..boxes.problem.categories.size {
+        refill_overdrawn(edit boxes, other, edit effort)
+      }
     }
   }
 
   for index in effort.shuffled(diets.size) { place(edit boxes, diets[index], edit effort) }
-  if effort.rng.chance(0.8) { refill_overdrawn(edit boxes, edit effort) }
   true
 }
 
@@ -157,7 +159,14 @@ pub fn serve_by_buying(take start: Draft, limits: Limits, edit effort: Effort) -
   if diets.all(diet => first.unserved(diet) == 0) { return first }
 
   for diet in diets { place(edit first, diet, edit effort) }
-  search.improve(first, none, limits, edit effort, score, (edit boxes, edit work) => {
+  ideal = Score {
+    restricted: given.diets.sum(diet => if diet.is_restricted { diet.households } else { 0 }),
+    households: given.households(),
+  }
+
+  // A change here touches few items, so the more there are, the longer a gain takes to turn up.
+  max_stall = 25 * given.items.size
+  search.improve(first, ideal, max_stall, limits, edit effort, score, (edit boxes, edit work) => {
     change(edit boxes, diets, edit work)
   })
 }

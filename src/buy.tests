@@ -1,12 +1,13 @@
 import ./model { Tiny }
+import ./planner
 import ./samples { lot, warehouse }
 
-const quick = Limits { patience: 500, max_steps: 10_000_000 }
+const limits = planner.search_limits(1)
 
 // Returns how many households are served, and what's bought for them.
 fn bought(given: Problem) -> (Int, List<Text>) {
   var effort = Effort {}, order = List<Text>()
-  boxes = serve_by_buying(Draft.new(given), quick, edit effort)
+  boxes = serve_by_buying(Draft.new(given), limits, edit effort)
   for item, left in boxes.left {
     if left < 0 { order.push("{-left} {given.items[item].name}") }
   }
@@ -45,10 +46,11 @@ test "if two diets can't share the only box, the larger gets it" {
 }
 
 test "in a tiny warehouse, no smaller purchase serves everyone" {
+  set_time_limit(120s)
   tiny = Tiny.new(each(0..200))
   given = tiny.problem()
   var effort = Effort {}
-  boxes = serve_by_buying(Draft.new(given), quick, edit effort)
+  boxes = serve_by_buying(Draft.new(given), limits, edit effort)
   var ounces = 0
   for item, left in boxes.left { ounces += max(-left, 0) * tiny.ounces(item) }
   is_closed = boxes.served() == given.households()

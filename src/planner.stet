@@ -9,7 +9,7 @@ import ./search { Limits }
 import ./serve { Scope, restricted_boxes, serve }
 
 pub fn search_limits(factor: Int) -> Limits {
-  Limits { patience: 3000 * factor, max_steps: 60_000_000 * factor }
+  Limits { patience: 5000 * factor, max_steps: 150_000_000 * factor }
 }
 
 // Plans for the restricted diets as if they had the warehouse and the line to themselves.

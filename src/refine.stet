@@ -127,9 +127,11 @@ pub fn refine(take start: Draft, limits: Limits, edit effort: Effort) -> Draft {
   var first = start
   if not tastes.refill_all(edit first, edit effort) { panic("a box can always keep what it has") }
 
+  // This never wanders, since what it starts from is already good.
   search.improve(
     first,
     none,
+    limits.patience,
     limits,
     edit effort,
     boxes => tastes.score(boxes),

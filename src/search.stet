@@ -23,10 +23,9 @@ const memory = 30
 // climbs again from there.
 type Climb { highest: Score, stalled: Int = 0, wandering: Int = 0 }
 
-const max_stall = 150
 const max_wandering = 30
 
-fn Climb.record(edit self, reached: Score, edit effort: Effort) {
+fn Climb.record(edit self, reached: Score, max_stall: Int, edit effort: Effort) {
   if @wandering > 0 or @highest.is_below(reached) {
     self = Climb { highest: reached, wandering: max(@wandering - 1, 0) }
   } else if @stalled < max_stall {
@@ -37,10 +36,12 @@ fn Climb.record(edit self, reached: Score, edit effort: Effort) {
 }
 
 // Returns the best draft that it sees, which may be `start`. A change returns false if it has
-// spoiled the draft. The search stops early if it reaches `ideal`.
+// spoiled the draft. The search stops early if it reaches `ideal`. A climb has stalled after
+// `max_stall` changes with no gain.
 pub fn improve(
   take start: Draft,
   ideal: Score?,
+  max_stall: Int,
   limits: Limits,
   edit effort: Effort,
   score: fn(Draft) -> Score,
@@ -65,7 +66,7 @@ pub fn improve(
 
     history[turn % memory] = current_score
     if climb.wandering > 0 { history = List.filled(memory, current_score) }
-    climb.record(current_score, edit effort)
+    climb.record(current_score, max_stall, edit effort)
     if best_score.is_below(current_score) {
       best = current
       best_score = current_score

@@ -139,7 +139,7 @@ pub fn serve(take start: Draft, scope: Scope, limits: Limits, edit effort: Effor
 
   var first = start
   add_households(edit first, scope, 1.0, none, edit effort)
-  search.improve(first, ideal, limits, edit effort, score, (edit boxes, edit work) => {
+  search.improve(first, ideal, 150, limits, edit effort, score, (edit boxes, edit work) => {
     var last = remove_households(edit boxes, edit work)
     while work.rng.chance(0.4) { last = remove_households(edit boxes, edit work) }
     add_households(edit boxes, scope, 0.3, last, edit work)
