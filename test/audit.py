@@ -1,0 +1,137 @@
+#!/usr/bin/env python3
+"""Checks the built program's printed reports against its input files, with exact fractions.
+
+This shares no code with the program, so it covers the reading and printing that the proofs don't.
+"""
+import csv
+import os
+import random
+import re
+import subprocess
+from collections import Counter
+from fractions import Fraction
+
+EXAMPLE = os.path.join(os.path.dirname(os.path.abspath(__file__)), "..", "example")
+UNITS = {"oz": 1, "lb": 16, "fl oz": 1, "qt": 32}
+
+
+def amount(text):
+    number, unit = text.split(" ", 1)
+    return Fraction(number) * UNITS[unit]
+
+
+def whole(text):
+    return int(text.replace(",", ""))
+
+
+def read(folder, name):
+    with open(f"{folder}/{name}.csv") as file:
+        return list(csv.DictReader(file))
+
+
+def write(folder, name, header, rows):
+    os.makedirs(folder, exist_ok=True)
+    with open(f"{folder}/{name}.csv", "w") as file:
+        csv.writer(file).writerows([header.split(","), *rows])
+
+
+def labels(text):
+    return {label.strip() for label in text.split(";")} - {"", "general"}
+
+
+def sections(report, title):
+    """Returns the heading and the rows of cells of each table whose heading starts with title."""
+    found = re.findall(rf"^({title}.*)\n.*\n((?:  .*\n)*)", report, re.MULTILINE)
+    return [(heading, [re.split(r"  +", row)[1:] for row in rows.splitlines()])
+            for heading, rows in found]
+
+
+def audit_boxes(folder, boxes, limit):
+    """Checks each box, and returns the packages used by item and the households by diet."""
+    items = {row["item"]: row for row in read(folder, "inventory")}
+    rates = {(row["food"], row["category"]): amount(row["counts_as"]) / amount(row["amount"])
+             for row in read(folder, "equivalents")}
+    minimums = {row["category"]: amount(row["minimum"]) for row in read(folder, "requirements")}
+    used, served = Counter(), Counter()
+    for heading, rows in boxes:
+        groups = {diet: whole(n) for n, diet in re.findall(r"([\d,]+) for ([^,)]+)", heading)}
+        count = sum(groups.values())
+        assert heading.startswith("Reserved") or f": pack {count:,} (" in heading, heading
+        served.update(groups)
+        provided, weight = Counter(), 0
+        for row in rows:
+            if row[0] in minimums:
+                category = row.pop(0)
+            packages, item = whole(row[0]), items[row[1]]
+            assert all(labels(diet) <= labels(item["suits"]) for diet in groups), (heading, row)
+            provided[category] += packages * amount(item["size"]) * rates[item["food"], category]
+            weight += packages * amount(item["weight"])
+            used[item["item"]] += packages * count
+        assert all(provided[name] >= minimum for name, minimum in minimums.items()), heading
+        assert weight < amount(limit), heading
+    return used, served
+
+
+def audit(folder, designs, limit):
+    """Returns how many households are served now, and how many after the purchases."""
+    command = [os.environ["PROGRAM"], folder, "--boxes", str(designs), "--limit", limit]
+    report = subprocess.run(command, check=True, capture_output=True, text=True).stdout
+    demand = Counter({row["diet"]: int(row["households"]) for row in read(folder, "households")})
+    stock = Counter()
+    for row in read(folder, "inventory"):
+        stock[row["item"]] += int(row["packages"])
+
+    boxes = sections(report, "Box ")
+    used, served = audit_boxes(folder, boxes, limit)
+    reserved, waiting = audit_boxes(folder, sections(report, "Reserved"), limit)
+    assert len(boxes) <= designs and not used + reserved - stock and not served + waiting - demand
+    total = sum(served.values())
+    assert report.startswith(f"This plan serves {total:,} of {sum(demand.values()):,} ")
+
+    pulled = Counter()
+    for row in sections(report, "Packages to pull")[0][1]:
+        pulled[row[0]] += whole(row[2])
+    assert +pulled == used
+
+    order = sections(report, "To .*, buy:")
+    if not order:
+        return total, total
+    new_boxes = sections(report, "New box ")
+    used, served = audit_boxes(folder, new_boxes, limit)
+    assert len(new_boxes) <= designs and not served - demand
+    assert used - stock == {name: whole(packages) for packages, name, _ in order[0][1]}
+    assert ("To close the shortfall" in report) == (served == demand)
+    return total, sum(served.values())
+
+
+def warehouse(folder, categories, items_each, households):
+    """Writes a warehouse with about enough food in all, in uneven amounts."""
+    rng = random.Random(1)
+    diets = [("general", households), ("a", households // 10), ("b", households // 20),
+             ("a; b", households // 50)]
+    everyone = sum(count for _, count in diets)
+    foods, lots = [], []
+    for category in range(categories):
+        for index in range(items_each):
+            name, size = f"food {category}.{index}", rng.choice([5, 8, 12.5, 15.25, 18, 24, 42])
+            suits = "a; b" if index == 0 else rng.choice(["", "a", "b", "a; b"])
+            packages = min(int(rng.random() * 100 / size * everyone / items_each), 100_000_000)
+            foods.append([name, f"kind {category}", "1 oz", "1 oz"])
+            lots.append([name, name, f"{size} oz", f"{size + 1} oz", suits, packages,
+                         f"2026-{rng.randint(1, 12):02}-01"])
+    write(folder, "requirements", "category,minimum",
+          [[f"kind {category}", "48 oz"] for category in range(categories)])
+    write(folder, "equivalents", "food,category,amount,counts_as", foods)
+    write(folder, "inventory", "item,food,size,weight,suits,packages,received", lots)
+    write(folder, "households", "diet,households", diets)
+    return everyone
+
+
+# The floors are 1% under what the search reaches, so that a change can't quietly make it worse.
+for designs, limit, floor in [(1, "25 lb", 626), (4, "25 lb", 1141), (6, "17 lb", 599)]:
+    now, later = audit(EXAMPLE, designs, limit)
+    assert now >= floor and later == 1255, (designs, now, later)
+
+everyone = warehouse("largest", categories=10, items_each=20, households=100_000_000)
+now, later = audit("largest", 8, "40 lb")
+assert now >= everyone * 0.7 and later == everyone, (now, later)
