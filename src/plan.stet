@@ -37,6 +37,14 @@ pub fn households_of_diet(designs: [Design], diet: Int) -> Int {
 }
 
 pub fn Design.restricted_households(self, problem: Problem) -> Int {
+  claim result == range_list(0, @households.size).sum(diet => {
+    if problem.diets.get(diet) is some(listed) and listed.is_restricted {
+      @households[diet]
+    } else {
+      0
+    }
+  })
+
   var total = 0
   for diet, count in @households {
     if problem.diets[diet].is_restricted { total += count }
