@@ -14,3 +14,15 @@
 5. The line is never asked for more different boxes than it can handle, nor for more boxes than there are households.
 6. General boxes never take food that would have fed a household with a restricted diet.
 7. If we buy what the report lists, we can pack the boxes that it shows, and rules 1 to 5 hold for them too.
+
+## Other rules
+- Food is reserved only for the restricted households that the line's designs could have served from today's stock. Nothing is held for a diet that has to wait for a purchase anyway.
+- Restricted diets aren't ranked among themselves. Food that two of them need goes wherever it feeds more households.
+- General households may be given a restricted diet's box, once that diet has all that it can use.
+- Every diet has the same category minimums.
+- Sizes and brands of one food don't count as variety.
+- A spare design is used only if it serves more households, or clearly helps variety, age or waste.
+- "The least food to buy" counts each package as a fraction of its category's minimum.
+- Rows of one item that disagree on its food, size, weight or diets are refused, and so is a package that weighs less than its contents.
+- A count is at most 100,000,000, and an amount at most 1,000,000 with four decimals. A package that's under a millionth of a minimum is refused as a mistake in the units.
+- Rounding never favors a box: weights round up to the microgram, and what a package counts for rounds down.
