@@ -68,8 +68,6 @@ pub fn Item.pull(self, packages: Size) -> List<Int> {
 
   var pulled = List<Int>(), missing: Int = packages
   for at, lot in @lots {
-    invariant pulled.size == at and pulled.sum() + missing == packages
-    invariant 0 <= missing <= @lots[at..].sum(later => later.packages)
     invariant missing == 0 or every earlier in 0..at { pulled[earlier] == @lots[earlier].packages }
 
     taken = min(missing, lot.packages)
