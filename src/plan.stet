@@ -124,6 +124,62 @@ pub spec fn follows_the_rules(problem: Problem, designs: [Design]) -> Bool {
     and designs.count(design => design.is_packed) <= problem.line.max_designs
 }
 
+spec fn is_waiting(problem: Problem, designs: [Design], diet: Int) -> Bool {
+  listed = problem.diets.get(diet) else return false
+  listed.is_restricted
+    and listed.households > designs.sum(design => {
+      if design.is_packed { design.households.get(diet) else 0 } else { 0 }
+    })
+}
+
+spec fn goes_to_general(problem: Problem, design: Design) -> Bool {
+  any diet in 0..problem.diets.size {
+    not problem.diets[diet].is_restricted and (design.households.get(diet) else 0) > 0
+  }
+}
+
+spec fn packages_among(entries: [Entry], item: Int) -> Int {
+  entries.sum(entry => if entry.item == item { entry.packages } else { 0 })
+}
+
+spec fn left_over(problem: Problem, designs: [Design], item: Int) -> Int {
+  stocked = problem.items.get(item) else return 0
+  stocked.lots.sum(lot => lot.packages)
+    - designs.sum(design => design.households.sum() * packages_among(design.entries, item))
+}
+
+spec fn could_pack_another(
+  problem: Problem,
+  designs: [Design],
+  box: Design,
+  set_aside: [Entry],
+) -> Bool {
+  every entry in box.entries {
+    packages_among(box.entries, entry.item)
+      <= left_over(problem, designs, entry.item) + packages_among(set_aside, entry.item)
+  }
+}
+
+// Whether one more household of this diet could have this box, at no cost to a restricted one.
+spec fn could_have(problem: Problem, designs: [Design], diet: Int, box: Design) -> Bool {
+  box.is_packed
+    and (every entry in box.entries { may_eat(problem, diet, entry) })
+    and (goes_to_general(problem, box)
+      or could_pack_another(problem, designs, box, [])
+      or any reserved in designs {
+        not reserved.is_packed
+          and (reserved.households.get(diet) else 0) > 0
+          and could_pack_another(problem, designs, box, reserved.entries)
+      })
+}
+
+spec fn passes_nobody_over(problem: Problem, designs: [Design]) -> Bool {
+  every diet in 0..problem.diets.size {
+    not is_waiting(problem, designs, diet)
+      or every box in designs { not could_have(problem, designs, diet, box) }
+  }
+}
+
 pub fn Design.parts_in(self, problem: Problem, category: Int) -> Int {
   @entries.sum(entry => {
     if entry.category == category {
@@ -174,6 +230,7 @@ pub fn is_valid(problem: Problem, designs: [Design]) -> Bool {
 // Only a Plan can be printed.
 pub type Plan { pub readonly problem: Problem, pub readonly designs: List<Design> }
   claim follows_the_rules(@problem, @designs)
+  claim passes_nobody_over(@problem, @designs)
 
 pub fn Plan.checked(take given: Problem, take designs: List<Design>) -> Plan {
   claim identical(result.problem, old given) and identical(result.designs, old designs)

@@ -46,6 +46,10 @@ def sections(report, title):
             for heading, rows in found]
 
 
+def recipients(heading):
+    return {diet: whole(n) for n, diet in re.findall(r"([\d,]+) for ([^,)]+)", heading)}
+
+
 def audit_boxes(folder, boxes, limit):
     """Checks each box, and returns the packages used by item and the households by diet."""
     items = {row["item"]: row for row in read(folder, "inventory")}
@@ -54,14 +58,14 @@ def audit_boxes(folder, boxes, limit):
     minimums = {row["category"]: amount(row["minimum"]) for row in read(folder, "requirements")}
     used, served = Counter(), Counter()
     for heading, rows in boxes:
-        groups = {diet: whole(n) for n, diet in re.findall(r"([\d,]+) for ([^,)]+)", heading)}
+        groups = recipients(heading)
         count = sum(groups.values())
         assert heading.startswith("Reserved") or f": pack {count:,} (" in heading, heading
         served.update(groups)
         provided, weight = Counter(), 0
         for row in rows:
             if row[0] in minimums:
-                category = row.pop(0)
+                category, *row = row
             packages, item = whole(row[0]), items[row[1]]
             assert all(labels(diet) <= labels(item["suits"]) for diet in groups), (heading, row)
             provided[category] += packages * amount(item["size"]) * rates[item["food"], category]
@@ -70,6 +74,22 @@ def audit_boxes(folder, boxes, limit):
         assert all(provided[name] >= minimum for name, minimum in minimums.items()), heading
         assert weight < amount(limit), heading
     return used, served
+
+
+def audit_waiting(folder, boxes, reserves, limit, short, left):
+    """Checks that no restricted household in short could have had one of the boxes."""
+    suits = {row["item"]: labels(row["suits"]) for row in read(folder, "inventory")}
+
+    def one_of(box):
+        used, served = audit_boxes(folder, [box], limit)
+        return Counter({item: n // sum(served.values()) for item, n in used.items()}), served
+
+    for diet in filter(labels, short):
+        set_aside = [food for food, owners in map(one_of, reserves) if diet in owners]
+        for needed, served in map(one_of, boxes):
+            if all(labels(diet) <= suits[item] for item in needed):
+                assert "general" not in served, (folder, diet, served)
+                assert all(needed - left - food for food in [Counter(), *set_aside]), (folder, diet)
 
 
 def audit(folder, designs, limit):
@@ -81,10 +101,11 @@ def audit(folder, designs, limit):
     for row in read(folder, "inventory"):
         stock[row["item"]] += int(row["packages"])
 
-    boxes = sections(report, "Box ")
+    boxes, reserves = sections(report, "Box "), sections(report, "Reserved")
     used, served = audit_boxes(folder, boxes, limit)
-    reserved, waiting = audit_boxes(folder, sections(report, "Reserved"), limit)
+    reserved, waiting = audit_boxes(folder, reserves, limit)
     assert len(boxes) <= designs and not used + reserved - stock and not served + waiting - demand
+    audit_waiting(folder, boxes, reserves, limit, demand - served, stock - used - reserved)
     total = sum(served.values())
     assert report.startswith(f"This plan serves {total:,} of {sum(demand.values()):,} ")
 
@@ -100,6 +121,7 @@ def audit(folder, designs, limit):
     used, served = audit_boxes(folder, new_boxes, limit)
     assert len(new_boxes) <= designs and not served - demand
     assert used - stock == {name: whole(packages) for packages, name, _ in order[0][1]}
+    audit_waiting(folder, new_boxes, [], limit, demand - served, stock - used)
     assert ("To close the shortfall" in report) == (served == demand)
     return total, sum(served.values())
 
@@ -127,10 +149,31 @@ def warehouse(folder, categories, items_each, households):
     return everyone
 
 
+def crowded_month(folder, seed):
+    """Writes a small warehouse with more diets than a short line can serve."""
+    rng = random.Random(seed)
+    foods, lots = [], []
+    for index in range(8):
+        name, size = f"food {index}", rng.choice([6, 12, 15])
+        suits = "; ".join(rng.sample("abcd", rng.randint(1, 3)))
+        foods.append([name, f"kind {index % 2}", "1 oz", "1 oz"])
+        lots.append([name, name, f"{size} oz", f"{size} oz", suits,
+                     rng.randint(1, rng.choice([20, 200])), "2026-01-01"])
+    write(folder, "requirements", "category,minimum", [["kind 0", "12 oz"], ["kind 1", "12 oz"]])
+    write(folder, "equivalents", "food,category,amount,counts_as", foods)
+    write(folder, "inventory", "item,food,size,weight,suits,packages,received", lots)
+    write(folder, "households", "diet,households",
+          [["general", rng.randint(5, 120)], *([diet, rng.randint(1, 30)] for diet in "abcd")])
+
+
 # The floors are 1% under what the search reaches, so that a change can't quietly make it worse.
 for designs, limit, floor in [(1, "25 lb", 626), (4, "25 lb", 1141), (6, "17 lb", 599)]:
     now, later = audit(EXAMPLE, designs, limit)
     assert now >= floor and later == 1255, (designs, now, later)
+
+for seed in range(40):
+    crowded_month(f"month {seed}", seed)
+    audit(f"month {seed}", 1 + seed % 3, "5 lb")
 
 everyone = warehouse("largest", categories=10, items_each=20, households=100_000_000)
 now, later = audit("largest", 8, "40 lb")
