@@ -12,12 +12,15 @@
 3. Every box weighs less than the lifting limit.
 4. The plan never takes more of an item than the warehouse has.
 5. The line is never asked for more different boxes than it can handle, nor for more boxes than there are households.
-6. General boxes never take food that would have fed a household with a restricted diet.
-7. If we buy what the report lists, we can pack the boxes that it shows, and rules 1 to 5 hold for them too.
+6. General boxes never take food that would have fed a household with a restricted diet. What's set aside for one stays so until it has a box, and is then free for other boxes.
+7. If we buy what the report lists, we can pack the boxes that it shows, and rules 1 to 5, 8 and 9 hold for them too.
+8. No box goes to a general household while a restricted household that it suits has no box.
+9. No restricted household goes without a box if one more of a box on the line that suits it could be packed from what's left over, together with what's set aside for that household.
 
 ## Other rules
 - Food is reserved only for the restricted households that the line's designs could have served from today's stock. Nothing is held for a diet that has to wait for a purchase anyway.
 - Restricted diets aren't ranked among themselves. Food that two of them need goes wherever it feeds more households.
+- If the boxes that suit them are too few, restricted households with nothing set aside get them first, since the others keep their food.
 - General households may be given a restricted diet's box, once that diet has all that it can use.
 - Every diet has the same category minimums.
 - Sizes and brands of one food don't count as variety.

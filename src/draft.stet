@@ -92,20 +92,79 @@ pub fn Draft.headroom(self, at: Size) -> Int {
   max(room.min() else 0, 0)
 }
 
-// Serves whoever can be served without changing the contents of any box.
+// The same, for households that each bring the food of a `reserved` box. There are only so many.
+fn Draft.headroom_with(self, at: Size, reserved: Design) -> Int {
+  design = @designs[at]
+  var room = reserved.count()
+  for entry in design.entries {
+    missing = design.packages_of(entry.item) - reserved.packages_of(entry.item)
+    if missing > 0 { room = min(room, @left[entry.item] / missing) }
+  }
+
+  room
+}
+
+// Takes up to `wanted` of a design's boxes from general households, and returns how many it took.
+fn Draft.take_from_general(edit self, at: Size, wanted: Int) -> Int {
+  var taken = 0
+  for index, diet in @problem.diets {
+    if diet.is_restricted { continue }
+    count = min(@designs[at].households[index], wanted - taken)
+    @adjust(at, index, -count)
+    taken += count
+  }
+
+  taken
+}
+
+// Gives boxes on the line to a diet's households: those whose food is in the design `reserved`, or
+// else those with nothing. Returns whether any got one.
+fn Draft.hand_out(edit self, diet: Size, reserved: Size?) -> ignorable Bool {
+  wanted = if reserved is some(from) { @designs[from].households[diet] } else { @unserved(diet) }
+  var waiting: Int = wanted
+  for at in 0..@designs.size {
+    if waiting == 0 { break }
+    if not (@designs[at].is_packed and @suits(at, diet)) { continue }
+    room = if reserved is some(from) { @headroom_with(at, @designs[from]) } else { @headroom(at) }
+    var count = min(room, waiting)
+    if @problem.diets[diet].is_restricted { count += @take_from_general(at, waiting - count) }
+    if reserved is some(from) { @adjust(from, diet, -count) }
+    @adjust(at, diet, count)
+    waiting -= count
+  }
+
+  waiting < wanted
+}
+
+// Gives boxes to one group of restricted households, or returns false if none can have any. Those
+// with nothing go first, since the others keep their food if the boxes run out.
+fn Draft.hand_out_to_restricted(edit self) -> Bool {
+  for index, diet in @problem.diets {
+    if diet.is_restricted and @hand_out(index, none) { return true }
+  }
+
+  for at in 0..@designs.size {
+    if @designs[at].is_packed { continue }
+    for diet in 0..@problem.diets.size {
+      if @hand_out(diet, at) { return true }
+    }
+  }
+
+  false
+}
+
+// Serves whoever can be served without changing the contents of any box, with restricted households
+// ahead of general ones. The stock mustn't be overdrawn. Designs may change their positions.
 pub fn Draft.top_up(edit self) {
   for at in 0..@designs.size {
     if not @is_line_full() { @designs[at].is_packed = true }
   }
 
-  for is_restricted in [true, false] {
-    for index, diet in @problem.diets {
-      if diet.is_restricted != is_restricted { continue }
-      for at in 0..@designs.size {
-        if not (@designs[at].is_packed and @suits(at, index)) { continue }
-        @adjust(at, index, min(@headroom(at), @unserved(index)))
-      }
-    }
+  // The food that one group no longer needs may make boxes for another.
+  while @hand_out_to_restricted() {}
+  @drop_unused()
+  for index, diet in @problem.diets {
+    if not diet.is_restricted { @hand_out(index, none) }
   }
 }
 

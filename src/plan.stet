@@ -1,4 +1,4 @@
-// A plan is a list of box designs. The search proposes plans, and `is_valid` decides.
+// A plan is a list of box designs. The search proposes plans, and `Plan.checked` decides.
 import ./problem { Problem }
 
 // These packages count toward this one category, even if their food is approved for others.
@@ -227,6 +227,45 @@ pub fn is_valid(problem: Problem, designs: [Design]) -> Bool {
   designs.count(design => design.is_packed) <= problem.line.max_designs
 }
 
+fn has_food_for(problem: Problem, designs: [Design], box: Design, set_aside: [Entry]) -> Bool {
+  claim result == could_pack_another(problem, designs, box, set_aside)
+
+  box.entries.all(entry => {
+    left = problem.items[entry.item].stock() - packages_used(designs, entry.item)
+    held = set_aside.sum(other => if other.item == entry.item { other.packages } else { 0 })
+    box.packages_of(entry.item) <= left + held
+  })
+}
+
+fn is_available(problem: Problem, designs: [Design], diet: Size, box: Design) -> Bool {
+  claim result == could_have(problem, designs, diet, box)
+
+  if not box.is_packed { return false }
+  if not box.entries.all(entry => problem.items[entry.item].suits[diet]) { return false }
+  for index, other in problem.diets {
+    if not other.is_restricted and box.households[index] > 0 { return true }
+  }
+
+  has_food_for(problem, designs, box, []) or designs.any(reserved => {
+    not reserved.is_packed
+      and reserved.households[diet] > 0
+      and has_food_for(problem, designs, box, reserved.entries)
+  })
+}
+
+// Whether no restricted household waits for a box that it could have.
+pub fn is_fair(problem: Problem, designs: [Design]) -> Bool {
+  claim result == passes_nobody_over(problem, designs)
+
+  for index, diet in problem.diets {
+    with_box = designs.sum(design => if design.is_packed { design.households[index] } else { 0 })
+    if not diet.is_restricted or with_box >= diet.households { continue }
+    if designs.any(box => is_available(problem, designs, index, box)) { return false }
+  }
+
+  true
+}
+
 // Only a Plan can be printed.
 pub type Plan { pub readonly problem: Problem, pub readonly designs: List<Design> }
   claim follows_the_rules(@problem, @designs)
@@ -236,6 +275,7 @@ pub fn Plan.checked(take given: Problem, take designs: List<Design>) -> Plan {
   claim identical(result.problem, old given) and identical(result.designs, old designs)
 
   if not is_valid(given, designs) { panic("the search made a plan that breaks a rule") }
+  if not is_fair(given, designs) { panic("the search passed a restricted household over") }
   Plan { problem: given, designs }
 }
 

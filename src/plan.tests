@@ -85,3 +85,18 @@ test "too many designs or too many boxes are refused" {
   expect not is_valid(warehouse(), [pasta_box(1, 0), pasta_box(1, 0), pasta_box(1, 0)])
   expect not is_valid(warehouse(), [pasta_box(3, 0), lentil_box(1, 0)])
 }
+
+test "a general household may have a box only if nobody that it suits is waiting" {
+  reserved = Design { ..lentil_box(0, 1), is_packed: false }
+  expect not is_fair(warehouse(), [lentil_box(1, 1)])
+  expect not is_fair(warehouse(), [lentil_box(1, 0), reserved])
+  expect is_fair(warehouse(), [lentil_box(0, 2)])
+  expect is_fair(warehouse(), [pasta_box(3, 0), reserved])
+}
+
+test "a restricted household may wait only if what's left and its own food won't make a box" {
+  reserved = Design { ..lentil_box(0, 1), is_packed: false }
+  expect not is_fair(warehouse(), [lentil_box(0, 1)])
+  expect not is_fair(warehouse(), [lentil_box(0, 1), reserved])
+  expect is_fair(warehouse(), [lentil_box(0, 1), pasta_box(1, 0)])
+}
