@@ -21,6 +21,7 @@
 - Food is reserved only for the restricted households that the line's designs could have served from today's stock. Nothing is held for a diet that has to wait for a purchase anyway.
 - Restricted diets aren't ranked among themselves. Food that two of them need goes wherever it feeds more households.
 - If the boxes that suit them are too few, restricted households with nothing set aside get them first, since the others keep their food.
+- Whether a box gives up its place is judged by all who are then fed, including restricted households that share the new box.
 - General households may be given a restricted diet's box, once that diet has all that it can use.
 - Every diet has the same category minimums.
 - Sizes and brands of one food don't count as variety.

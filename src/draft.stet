@@ -92,7 +92,7 @@ pub fn Draft.headroom(self, at: Size) -> Int {
   max(room.min() else 0, 0)
 }
 
-// The same, for households that each bring the food of a `reserved` box. There are only so many.
+// Returns how many of the households in `reserved` could have a design, if each brings its food.
 fn Draft.headroom_with(self, at: Size, reserved: Design) -> Int {
   design = @designs[at]
   var room = reserved.count()

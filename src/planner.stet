@@ -6,7 +6,7 @@ import ./problem { Problem }
 import ./refine { refine }
 import ./remedy { Remedy }
 import ./search { Limits }
-import ./serve { Scope, restricted_boxes, serve }
+import ./serve { Scope, restricted_boxes, serve, serve_waiting }
 
 pub fn search_limits(factor: Int) -> Limits {
   Limits { patience: 5000 * factor, max_steps: 150_000_000 * factor }
@@ -48,18 +48,22 @@ fn is_general_short(boxes: Draft) -> Bool {
 // A box for a handful of households can keep hundreds waiting. This takes such boxes off the line
 // for as long as that feeds more households, and leaves their food reserved.
 fn share_the_line(take start: Draft, limits: Limits, edit effort: Effort) -> Draft {
-  var boxes = start
-  while is_general_short(boxes) and boxes.is_line_full() {
+  // `best` is `boxes` with the waiting restricted households fitted in. The next box to give way is
+  // chosen from `boxes`, where a general box can still be told from a restricted one.
+  var boxes = start, best = start
+  brief = Limits { patience: limits.patience / 5, max_steps: limits.max_steps / 5 }
+  while is_general_short(best) and boxes.is_line_full() {
     at = box_to_give_way(boxes) else break
     var trial = boxes
     trial.reserve(at)
     scope = Scope { max_restricted_designs: restricted_boxes(trial).size }
-    shared = serve(trial, scope, limits, edit effort)
-    if shared.served() <= boxes.served() { break }
-    boxes = shared
+    boxes = serve(trial, scope, limits, edit effort)
+    shared = serve_waiting(boxes, brief)
+    if shared.served() <= best.served() { break }
+    best = shared
   }
 
-  boxes
+  best
 }
 
 fn largest_first(boxes: Draft) -> List<Design> {

@@ -56,6 +56,29 @@ test "a line with one design serves the larger group" {
   expect planned(warehouse(stock, "general,5 gf,5", 1)) == (gluten_free, [])
 }
 
+test "a box gives way if that feeds more, counting the restricted households who can share" {
+  stock = [lot("rice", 12, 99), lot("tofu", 12, 10), lot("tuna", 12, 50, "gf")]
+  expect planned(warehouse(stock, "general,8 gf,6 veg,4", 1))
+    == (["[8, 6, 0]: 1 rice 12, 1 tuna 12"], ["[0, 0, 4]: 1 rice 12, 1 tofu 12"])
+}
+
+test "the general box is made to suit a waiting diet, unless that feeds fewer" {
+  (tuna, packed) = each(
+    (100, "[80, 6, 0]: 1 rice 12, 1 tuna 12"),
+    (80, "[74, 6, 0]: 1 rice 12, 1 tuna 12"),
+    (79, "[80, 0, 0]: 1 rice 12, 1 beef 12"),
+  )
+  beef = lot("beef", 12, 100, "", received: "2025-01-01")
+  stock = [lot("rice", 12, 99), lot("tofu", 12, 10), beef, lot("tuna", 12, tuna, "gf")]
+  expect planned(warehouse(stock, "general,80 gf,6 veg,4", 1)).0 == [packed]
+}
+
+test "a diet keeps its food when another, with nothing set aside, joins the general box" {
+  stock = [lot("rice", 12, 50), lot("tofu", 12, 10, "veg"), lot("tuna", 12, 99, "gf")]
+  expect planned(warehouse(stock, "general,80 gf,4 veg,10", 1))
+    == (["[36, 4, 0]: 1 rice 12, 1 tuna 12"], ["[0, 0, 10]: 1 rice 12, 1 tofu 12"])
+}
+
 test "in a tiny warehouse, no plan serves more" { expect_most_served(Tiny.new(each(0..300))) }
 
 test "a box that's over the limit by a hair is reworked" {

@@ -123,6 +123,12 @@ fn remove_households(edit boxes: Draft, edit effort: Effort) -> Size? {
   none
 }
 
+fn change(edit boxes: Draft, scope: Scope, edit effort: Effort) {
+  var last = remove_households(edit boxes, edit effort)
+  while effort.rng.chance(0.4) { last = remove_households(edit boxes, edit effort) }
+  add_households(edit boxes, scope, 0.3, last, edit effort)
+}
+
 fn score(boxes: Draft) -> Score {
   Score {
     restricted: plan.restricted_households(boxes.problem, boxes.designs),
@@ -140,9 +146,41 @@ pub fn serve(take start: Draft, scope: Scope, limits: Limits, edit effort: Effor
   var first = start
   add_households(edit first, scope, 1.0, none, edit effort)
   search.improve(first, ideal, 150, limits, edit effort, score, (edit boxes, edit work) => {
-    var last = remove_households(edit boxes, edit work)
-    while work.rng.chance(0.4) { last = remove_households(edit boxes, edit work) }
-    add_households(edit boxes, scope, 0.3, last, edit work)
+    change(edit boxes, scope, edit work)
     true
   })
+}
+
+// Whether each restricted diet still has a box or reserved food for as many households.
+fn keeps_their_food(before: Draft, after: Draft) -> Bool {
+  for index, diet in before.problem.diets {
+    if diet.is_restricted and after.unserved(index) > before.unserved(index) { return false }
+  }
+
+  true
+}
+
+// After a box has given up its place, this fits waiting restricted households into the boxes on the
+// line, and uses the food that that frees. The total comes first here, or a small diet would just
+// take the place back.
+pub fn serve_waiting(take start: Draft, limits: Limits) -> Draft {
+  var first = start, effort = Effort {}
+  first.top_up()
+  given = first.problem
+  search.improve(
+    first,
+    Score { households: given.households() },
+    150,
+    limits,
+    edit effort,
+    boxes => Score {
+      households: boxes.served(),
+      merit: F64(plan.restricted_households(given, plan.packed(boxes.designs))),
+    },
+    (edit boxes, edit work) => {
+      change(edit boxes, Scope {}, edit work)
+      boxes.top_up()
+      keeps_their_food(first, boxes)
+    },
+  )
 }
