@@ -1,15 +1,13 @@
 # Notes
 
 ## Open questions
-- **What gives way when the line has too few boxes?** SPEC.md reserves food for restricted diets, and also asks for as many households as possible. Here restricted diets always get the food first. They give up a place on the line only if more households are fed that way, and their food then stays on the shelf.
-- **Is a box of exactly the lifting limit "under" it?** It's taken not to be.
-- **What makes one purchase better than another?** SPEC.md gives no prices, so the command buys as little food as it can.
-- **Does old stock expire?** SPEC.md gives no expiry dates. All that's listed is taken as fit to eat, and the oldest is favored, so staff have to leave expired lots out.
+- **Should food stay set aside after buying?** If a diet still has no box even with the purchases, the boxes to pack after buying may use the food that the first plan set aside for it. Holding it back would mean buying more.
+- **Should freed food be set aside for someone else?** When a household gets a box, its food is free for other boxes. It isn't set aside again for a restricted household that has neither a box nor food of its own.
 
 ## Rules that must always hold
 1. Every box has at least the promised amount of each category, in whole packages, and no package counts twice.
 2. Nobody gets a food that their diet rules out.
-3. Every box weighs less than the lifting limit.
+3. Every box weighs less than the lifting limit. One of exactly the limit is too heavy.
 4. The plan never takes more of an item than the warehouse has.
 5. The line is never asked for more different boxes than it can handle, nor for more boxes than there are households.
 6. General boxes never take food that would have fed a household with a restricted diet. What's set aside for one stays so until it has a box, and is then free for other boxes.
@@ -18,10 +16,10 @@
 9. No restricted household goes without a box if one more of a box on the line that suits it could be packed from what's left over, together with what's set aside for that household.
 
 ## Other rules
+- A restricted box gives up its place on the line only if more households are fed that way, including restricted ones that share the new box.
 - Food is reserved only for the restricted households that the line's designs could have served from today's stock. Nothing is held for a diet that has to wait for a purchase anyway.
 - Restricted diets aren't ranked among themselves. Food that two of them need goes wherever it feeds more households.
 - If the boxes that suit them are too few, restricted households with nothing set aside get them first, since the others keep their food.
-- Whether a box gives up its place is judged by all who are then fed, including restricted households that share the new box.
 - General households may be given a restricted diet's box, once that diet has all that it can use.
 - Every diet has the same category minimums.
 - Sizes and brands of one food don't count as variety.
