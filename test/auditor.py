@@ -17,6 +17,11 @@ def amount(text):
     return Fraction(number) * UNITS[unit]
 
 
+def is_shown(text, exact):
+    """Whether a printed amount is the exact one, to two decimals."""
+    return abs(amount(text) - exact) <= amount("0.005 " + text.split(" ", 1)[1])
+
+
 def whole(text):
     return int(text.replace(",", ""))
 
@@ -59,17 +64,24 @@ def audit_boxes(folder, boxes, limit):
         count = sum(groups.values())
         assert heading.startswith("Reserved") or f": pack {count:,} (" in heading, heading
         served.update(groups)
-        provided, weight = Counter(), 0
+        provided, shown, weight = Counter(), {}, 0
         for row in rows:
             if row[0] in minimums:
-                category, *row = row
-            packages, item = whole(row[0]), items[row[1]]
+                category, *row, provides, minimum = row
+                assert category not in shown and amount(minimum) == minimums[category], heading
+                shown[category] = provides
+            packages, name, size = row
+            packages, item = whole(packages), items[name]
+            assert packages > 0 and amount(size) == amount(item["size"]), (heading, row)
             assert all(labels(diet) <= labels(item["suits"]) for diet in groups), (heading, row)
             provided[category] += packages * amount(item["size"]) * rates[item["food"], category]
             weight += packages * amount(item["weight"])
             used[item["item"]] += packages * count
         assert all(provided[name] >= minimum for name, minimum in minimums.items()), heading
+        assert all(is_shown(shown[name], provided[name]) for name in minimums), (heading, shown)
         assert weight < amount(limit), heading
+        if not heading.startswith("Reserved"):
+            assert is_shown(re.search(r"Each weighs (.*)\.$", heading)[1], weight), heading
     return used, served
 
 
@@ -89,6 +101,44 @@ def audit_waiting(folder, boxes, reserves, limit, short, left):
                 assert all(needed - left - food for food in [Counter(), *set_aside]), (folder, diet)
 
 
+def audit_diets(report, demand, served):
+    """Checks the first line and the table of diets."""
+    assert report.startswith(f"This plan serves {served.total():,} of {demand.total():,} ")
+    rows = [re.split(r"  +", row)[1:] for row in report.split("\n\n")[1].splitlines()]
+    assert rows == [["Diet", "Households", "Served", "Short"],
+                    *([diet, f"{count:,}", f"{served[diet]:,}", f"{count - served[diet]:,}"]
+                      for diet, count in demand.items())], rows
+
+
+def audit_lots(folder, report, used, reserved):
+    """Checks that the oldest packages are pulled, the next are reserved and the rest are left."""
+    lots = {}
+    for row in read(folder, "inventory"):
+        lots.setdefault(row["item"], []).append((row["received"], int(row["packages"])))
+
+    columns = ["Pull", "Reserve", "Left"] if reserved else ["Pull", "Left"]
+    expected = []
+    for item in lots:
+        to_pull, to_reserve = used[item], reserved[item]
+        for received, packages in sorted(lots[item], key=lambda lot: lot[0]):
+            pull = min(packages, to_pull)
+            reserve = min(packages - pull, to_reserve)
+            to_pull, to_reserve = to_pull - pull, to_reserve - reserve
+            counts = {"Pull": pull, "Reserve": reserve, "Left": packages - pull - reserve}
+            if packages:
+                expected.append([item, received, *(f"{counts[name]:,}" for name in columns)])
+
+    assert re.search(r"each lot:\n(.*)", report)[1].split() == ["Item", "Received", *columns]
+    assert sections(report, "Packages to pull")[0][1] == expected, (folder, expected)
+
+
+def audit_unserved(report, short):
+    """Checks that the report ends with exactly the households that no box is shown for."""
+    ending = report.partition("Buying the listed items won't serve these:\n")[2]
+    listed = re.findall(r"^  (.*) \(([\d,]+) households?\): ", ending, re.MULTILINE)
+    assert [(diet, whole(count)) for diet, count in listed] == list(short.items()), ending
+
+
 def audit(folder, designs, limit):
     """Returns how many households are served now, and how many after the purchases."""
     command = [os.environ["PROGRAM"], folder, "--boxes", str(designs), "--limit", limit]
@@ -104,20 +154,21 @@ def audit(folder, designs, limit):
     assert len(boxes) <= designs and not used + reserved - stock and not served + waiting - demand
     audit_waiting(folder, boxes, reserves, limit, demand - served, stock - used - reserved)
     total = sum(served.values())
-    assert report.startswith(f"This plan serves {total:,} of {sum(demand.values()):,} ")
-
-    pulled = Counter()
-    for row in sections(report, "Packages to pull")[0][1]:
-        pulled[row[0]] += whole(row[2])
-    assert +pulled == used
+    audit_diets(report, demand, served)
+    audit_lots(folder, report, used, reserved)
 
     order = sections(report, "To .*, buy:")
     if not order:
+        assert "New box" not in report
+        audit_unserved(report, demand - served)
         return total, total
     new_boxes = sections(report, "New box ")
     used, served = audit_boxes(folder, new_boxes, limit)
     assert len(new_boxes) <= designs and not served - demand
     assert used - stock == {name: whole(packages) for packages, name, _ in order[0][1]}
+    sizes = {row["item"]: amount(row["size"]) for row in read(folder, "inventory")}
+    assert all(amount(size) == sizes[name] for _, name, size in order[0][1])
+    audit_unserved(report, demand - served)
     audit_waiting(folder, new_boxes, [], limit, demand - served, stock - used)
     assert ("To close the shortfall" in report) == (served == demand)
     return total, sum(served.values())
