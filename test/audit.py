@@ -3,7 +3,7 @@
 import os
 import random
 
-from auditor import audit, write
+from auditor import Line, audit, write
 
 EXAMPLE = os.path.join(os.path.dirname(os.path.abspath(__file__)), "..", "example")
 
@@ -50,13 +50,13 @@ def crowded_month(folder, seed):
 
 # The floors are 1% under what the search reaches, so that a change can't quietly make it worse.
 for designs, limit, floor in [(1, "25 lb", 626), (4, "25 lb", 1141), (6, "17 lb", 599)]:
-    now, later = audit(EXAMPLE, designs, limit)
+    now, later, _ = audit(EXAMPLE, Line(designs, limit))
     assert now >= floor and later == 1255, (designs, now, later)
 
 for seed in range(40):
     crowded_month(f"month {seed}", seed)
-    audit(f"month {seed}", 1 + seed % 3, "5 lb")
+    audit(f"month {seed}", Line(1 + seed % 3, "5 lb"))
 
 everyone = warehouse("largest", categories=10, items_each=20, households=100_000_000)
-now, later = audit("largest", 8, "40 lb")
+now, later, _ = audit("largest", Line(8, "40 lb"))
 assert now >= everyone * 0.7 and later == everyone, (now, later)

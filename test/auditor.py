@@ -6,10 +6,24 @@ import csv
 import os
 import re
 import subprocess
-from collections import Counter
+from collections import Counter, namedtuple
 from fractions import Fraction
 
-UNITS = {"oz": 1, "lb": 16, "fl oz": 1, "qt": 32}
+# In grams and milliliters, from the legal definitions. A gallon is 231 cubic inches.
+POUND, GALLON = Fraction("453.59237"), 231 * Fraction("2.54") ** 3
+WEIGHTS = {"g": 1, "Grams": 1, "kg": 1000, "kilogram": 1000, "oz": POUND / 16,
+           "ounces": POUND / 16, "lb": POUND, "LBS.": POUND, "pounds": POUND}
+VOLUMES = {"ml": 1, "milliliters": 1, "L": 1000, "liter": 1000, "fl oz": GALLON / 128,
+           "fl. oz.": GALLON / 128, "fluid ounces": GALLON / 128, "cups": GALLON / 16,
+           "pt": GALLON / 8, "pints": GALLON / 8, "qt": GALLON / 4, "quart": GALLON / 4,
+           "gal": GALLON, "gallons": GALLON}
+SERVINGS = {"serving": 1, "Servings": 1}
+UNITS = WEIGHTS | VOLUMES | SERVINGS
+
+Line = namedtuple("Line", "designs limit empty_box", defaults=["0 lb"])
+
+# The households that are served now and after buying, and the weight of today's heaviest box.
+Findings = namedtuple("Findings", "now later heaviest")
 
 
 def amount(text):
@@ -38,7 +52,7 @@ def write(folder, name, header, rows):
 
 
 def labels(text):
-    return {label.strip() for label in text.split(";")} - {"", "general"}
+    return {label.strip().lower() for label in re.split("[;,]", text)} - {"", "general"}
 
 
 def sections(report, title):
@@ -52,7 +66,13 @@ def recipients(heading):
     return {diet: whole(n) for n, diet in re.findall(r"([\d,]+) for ([^,)]+)", heading)}
 
 
-def audit_boxes(folder, boxes, limit):
+def weigh(folder, rows, line):
+    weights = {row["item"]: amount(row["weight"]) for row in read(folder, "inventory")}
+    contents = [row[:2] if len(row) == 3 else row[1:3] for row in rows]
+    return amount(line.empty_box) + sum(whole(count) * weights[name] for count, name in contents)
+
+
+def audit_boxes(folder, boxes, line):
     """Checks each box, and returns the packages used by item and the households by diet."""
     items = {row["item"]: row for row in read(folder, "inventory")}
     rates = {(row["food"], row["category"]): amount(row["counts_as"]) / amount(row["amount"])
@@ -64,7 +84,7 @@ def audit_boxes(folder, boxes, limit):
         count = sum(groups.values())
         assert heading.startswith("Reserved") or f": pack {count:,} (" in heading, heading
         served.update(groups)
-        provided, shown, weight = Counter(), {}, 0
+        provided, shown, weight = Counter(), {}, weigh(folder, rows, line)
         for row in rows:
             if row[0] in minimums:
                 category, *row, provides, minimum = row
@@ -75,29 +95,28 @@ def audit_boxes(folder, boxes, limit):
             assert packages > 0 and amount(size) == amount(item["size"]), (heading, row)
             assert all(labels(diet) <= labels(item["suits"]) for diet in groups), (heading, row)
             provided[category] += packages * amount(item["size"]) * rates[item["food"], category]
-            weight += packages * amount(item["weight"])
             used[item["item"]] += packages * count
         assert all(provided[name] >= minimum for name, minimum in minimums.items()), heading
         assert all(is_shown(shown[name], provided[name]) for name in minimums), (heading, shown)
-        assert weight < amount(limit), heading
+        assert weight < amount(line.limit), heading
         if not heading.startswith("Reserved"):
             assert is_shown(re.search(r"Each weighs (.*)\.$", heading)[1], weight), heading
     return used, served
 
 
-def audit_waiting(folder, boxes, reserves, limit, short, left):
+def audit_waiting(folder, boxes, reserves, line, short, left):
     """Checks that no restricted household in short could have had one of the boxes."""
     suits = {row["item"]: labels(row["suits"]) for row in read(folder, "inventory")}
 
     def one_of(box):
-        used, served = audit_boxes(folder, [box], limit)
+        used, served = audit_boxes(folder, [box], line)
         return Counter({item: n // sum(served.values()) for item, n in used.items()}), served
 
     for diet in filter(labels, short):
         set_aside = [food for food, owners in map(one_of, reserves) if diet in owners]
         for needed, served in map(one_of, boxes):
             if all(labels(diet) <= suits[item] for item in needed):
-                assert "general" not in served, (folder, diet, served)
+                assert all(map(labels, served)), (folder, diet, served)
                 assert all(needed - left - food for food in [Counter(), *set_aside]), (folder, diet)
 
 
@@ -139,9 +158,9 @@ def audit_unserved(report, short):
     assert [(diet, whole(count)) for diet, count in listed] == list(short.items()), ending
 
 
-def audit(folder, designs, limit):
-    """Returns how many households are served now, and how many after the purchases."""
-    command = [os.environ["PROGRAM"], folder, "--boxes", str(designs), "--limit", limit]
+def audit(folder, line):
+    command = [os.environ["PROGRAM"], folder, "--boxes", str(line.designs), "--limit", line.limit,
+               "--empty-box", line.empty_box]
     report = subprocess.run(command, check=True, capture_output=True, text=True).stdout
     demand = Counter({row["diet"]: int(row["households"]) for row in read(folder, "households")})
     stock = Counter()
@@ -149,26 +168,28 @@ def audit(folder, designs, limit):
         stock[row["item"]] += int(row["packages"])
 
     boxes, reserves = sections(report, "Box "), sections(report, "Reserved")
-    used, served = audit_boxes(folder, boxes, limit)
-    reserved, waiting = audit_boxes(folder, reserves, limit)
-    assert len(boxes) <= designs and not used + reserved - stock and not served + waiting - demand
-    audit_waiting(folder, boxes, reserves, limit, demand - served, stock - used - reserved)
-    total = sum(served.values())
+    used, served = audit_boxes(folder, boxes, line)
+    reserved, waiting = audit_boxes(folder, reserves, line)
+    assert len(boxes) <= line.designs
+    assert not used + reserved - stock and not served + waiting - demand
+    audit_waiting(folder, boxes, reserves, line, demand - served, stock - used - reserved)
     audit_diets(report, demand, served)
     audit_lots(folder, report, used, reserved)
 
+    now = served.total()
+    heaviest = max((weigh(folder, rows, line) for _, rows in boxes), default=None)
     order = sections(report, "To .*, buy:")
     if not order:
         assert "New box" not in report
         audit_unserved(report, demand - served)
-        return total, total
+        return Findings(now, now, heaviest)
     new_boxes = sections(report, "New box ")
-    used, served = audit_boxes(folder, new_boxes, limit)
-    assert len(new_boxes) <= designs and not served - demand
+    used, served = audit_boxes(folder, new_boxes, line)
+    assert len(new_boxes) <= line.designs and not served - demand
     assert used - stock == {name: whole(packages) for packages, name, _ in order[0][1]}
     sizes = {row["item"]: amount(row["size"]) for row in read(folder, "inventory")}
     assert all(amount(size) == sizes[name] for _, name, size in order[0][1])
     audit_unserved(report, demand - served)
-    audit_waiting(folder, new_boxes, [], limit, demand - served, stock - used)
+    audit_waiting(folder, new_boxes, [], line, demand - served, stock - used)
     assert ("To close the shortfall" in report) == (served == demand)
-    return total, sum(served.values())
+    return Findings(now, served.total(), heaviest)
