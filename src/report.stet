@@ -11,10 +11,23 @@ fn households(count: Int) -> Text {
   if count == 1 { "1 household" } else { "{count.with_commas()} households" }
 }
 
-// Shows this fraction of a quantity, to two decimals.
-fn fraction_of(whole: Quantity, fraction: F64) -> Text {
-  number = F64(whole.number.units) / 10_000.0 * fraction
-  "{number.to_fixed(2).without_trailing_zeros()} {whole.unit}"
+fn number_of(amount: Quantity) -> F64 { F64(amount.number.units) / 10_000.0 }
+
+// Shows two decimals, or four if two would make the box seem to break a rule.
+fn rounded(number: F64, unit: Str, keeps_the_rule: fn(F64) -> Bool) -> Text {
+  is_enough = number.to_fixed(2).to_float() is some(short) and keeps_the_rule(short)
+  "{number.to_fixed(if is_enough { 2 } else { 4 }).without_trailing_zeros()} {unit}"
+}
+
+fn amount_provided(minimum: Quantity, share: F64) -> Text {
+  least = number_of(minimum)
+  rounded(least * share, minimum.unit, shown => shown >= least)
+}
+
+// `load` is a fraction of the limit.
+fn box_weight(limit: Quantity, load: F64) -> Text {
+  too_heavy = number_of(limit)
+  rounded(min(too_heavy * load, too_heavy - 0.0001), limit.unit, shown => shown < too_heavy)
 }
 
 fn indented(rows: [List<Text>], alignments: [unicode.Align]) -> Text {
@@ -52,7 +65,7 @@ fn contents(given: Problem, design: Design) -> Text {
     for position, entry in entries {
       item = given.items[entry.item]
       cells: List<Text> = [entry.packages.with_commas(), item.name, "{item.size}"]
-      totals: List<Text> = [fraction_of(category.minimum, share), "{category.minimum}"]
+      totals: List<Text> = [amount_provided(category.minimum, share), "{category.minimum}"]
       rows.push(if position == 0 { [category.name] + cells + totals } else { [Text()] + cells })
     }
   }
@@ -65,7 +78,7 @@ fn boxes(made: Plan, title: Str, limit: Quantity) -> Text {
   for index, design in plan.packed(made.designs) {
     load = F64(design.weight(made.problem)) / F64(made.problem.line.lifting_limit)
     text += "\n{title} {index + 1}: pack {design.count().with_commas()} "
-    text += "({recipients(made.problem, design)}). Each weighs {fraction_of(limit, load)}.\n"
+    text += "({recipients(made.problem, design)}). Each weighs {box_weight(limit, load)}.\n"
     text += contents(made.problem, design)
   }
 

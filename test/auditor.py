@@ -97,10 +97,13 @@ def audit_boxes(folder, boxes, line):
             provided[category] += packages * amount(item["size"]) * rates[item["food"], category]
             used[item["item"]] += packages * count
         assert all(provided[name] >= minimum for name, minimum in minimums.items()), heading
-        assert all(is_shown(shown[name], provided[name]) for name in minimums), (heading, shown)
+        for name, provides in shown.items():
+            assert is_shown(provides, provided[name]), (heading, provides)
+            assert amount(provides) >= minimums[name], (heading, provides)
         assert weight < amount(line.limit), heading
         if not heading.startswith("Reserved"):
-            assert is_shown(re.search(r"Each weighs (.*)\.$", heading)[1], weight), heading
+            weighs = re.search(r"Each weighs (.*)\.$", heading)[1]
+            assert is_shown(weighs, weight) and amount(weighs) < amount(line.limit), (heading, line)
     return used, served
 
 
