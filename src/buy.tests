@@ -47,7 +47,15 @@ test "if two diets can't share the only box, the larger gets it" {
 
 test "in a tiny warehouse, no smaller purchase serves everyone" {
   set_time_limit(120s)
-  tiny = Tiny.new(each(0..200))
+  expect_least_purchase(Tiny.new(each(0..200)))
+}
+
+test "when diets overlap and compete, no smaller purchase serves everyone" {
+  set_time_limit(120s)
+  expect_least_purchase(Tiny.with_diets(each(0..40), each(1, 2, 3)))
+}
+
+fn expect_least_purchase(tiny: Tiny) {
   given = tiny.problem()
   var effort = Effort {}
   boxes = serve_by_buying(Draft.new(given), limits, edit effort)

@@ -1,39 +1,52 @@
-// A tiny warehouse, and the best plans for it, found by trying them all. The line takes two
-// designs. This is written from SPEC.md, and uses none of the program's code.
+// A tiny warehouse, and the best plans for it, found by trying them all. This is written from
+// SPEC.md, and uses none of the program's code.
 import random
 import ./problem { Problem }
 import ./samples { lot, warehouse }
 
 const foods: [Str] = ["rice", "pasta", "beans", "tuna", "beef"]
 
-data Product { ounces: Int, weight: Int, stock: Int, is_gluten_free: Bool }
+// A position here has a bit for each restriction. It stands for a diet, or for a product's marks.
+const diets: [Str] = ["general", "gf", "veg", "gf;veg"]
 
-pub data Tiny { products: List<Product>, general: Int, gluten_free: Int, limit: Size }
+pub data Product { ounces: Int, weight: Int, stock: Int, marks: Int }
 
-pub fn Tiny.new(seed: Int) -> Tiny {
-  var rng = random.new(seed), products = List<Product>()
-  for _ in foods {
+pub data Tiny { products: List<Product>, households: [Int; 4], max_designs: Size, limit: Size }
+
+fn draw_products(edit rng: random.Rng) -> List<Product> {
+  foods.map(_ => {
     ounces = rng.choice([4, 5, 7, 8, 12, 16]) else panic("there are sizes")
     weight = ounces + rng.below(4)
-    products.push(Product { ounces, weight, stock: rng.below(14), is_gluten_free: rng.chance(0.7) })
-  }
+    Product { ounces, weight, stock: rng.below(14), marks: if rng.chance(0.7) { 1 } else { 0 } }
+  })
+}
 
-  Tiny {
-    products,
-    general: rng.between(1, 9),
-    gluten_free: rng.below(5),
-    limit: rng.between(28, 42),
-  }
+// This has one restricted diet, and two designs.
+pub fn Tiny.new(seed: Int) -> Tiny {
+  var rng = random.new(seed)
+  products = draw_products(edit rng)
+  households = [rng.between(1, 9), rng.below(5), 0, 0]
+  Tiny { products, households, max_designs: 2, limit: rng.between(28, 42) }
+}
+
+// This has three restricted diets, which overlap and compete for food.
+pub fn Tiny.with_diets(seed: Int, max_designs: Size) -> Tiny {
+  var rng = random.new(seed), products = draw_products(edit rng)
+  for edit product in products { product.marks = min(rng.below(5), 3) }
+  households = [rng.between(1, 7), rng.between(1, 4), rng.between(1, 4), rng.below(3)]
+  Tiny { products, households, max_designs, limit: rng.between(32, 46) }
 }
 
 pub fn Tiny.problem(self) -> Problem {
   rows = List.filled_by(foods.size, at => {
-    product = @products[at]
-    suits = if product.is_gluten_free { "gf" } else { "" }
-    lot(foods[at], product.ounces, product.stock, suits, product.weight, "2026-0{at + 1}-01")
+    Product { ounces, weight, stock, marks } = @products[at]
+    suits = if marks == 0 { "" } else { diets[marks] }
+    lot(foods[at], ounces, stock, suits, weight, "2026-0{at + 1}-01")
   })
 
-  warehouse(rows.map(row => row[..]), "general,{@general} gf,{@gluten_free}", 2, @limit)
+  var counts = List.filled_by(diets.size, at => "{diets[at]},{@households[at]}")
+  if @households[2..].sum() == 0 { counts.truncate(2) }
+  warehouse(rows.map(row => row[..]), counts.join(" "), @max_designs, @limit)
 }
 
 // Returns the ways to make 12 oz from three products, with no package to spare.
@@ -64,43 +77,67 @@ fn Tiny.recipes(self) -> List<[Int; 5]> {
   found
 }
 
-fn Tiny.is_gluten_free(self, recipe: [Int; 5]) -> Bool {
-  [0, 1, 2, 3, 4].all(at => recipe[at] == 0 or @products[at].is_gluten_free)
+// Returns the marks that all of a box's products have.
+fn Tiny.marks(self, recipe: [Int; 5]) -> Int {
+  var marks = 3
+  for at, product in @products {
+    if recipe[at] > 0 { marks &= product.marks }
+  }
+
+  marks
 }
 
-// Calls `visit` for each pair of boxes and counts, with how many of the boxes are gluten-free, how
-// many there are in all, and how many ounces the warehouse lacks for them.
-fn Tiny.each_plan(self, visit: fn(Int, Int, Int)) {
-  recipes = @recipes()
-  everyone = @general + @gluten_free
-  for index, a in recipes {
-    for b in recipes[index..] {
-      (a_suits, b_suits) = (@is_gluten_free(a), @is_gluten_free(b))
-      for m in 0..=everyone {
-        for n in 0..=everyone - m {
-          var lacking = 0
-          for at, product in @products {
-            lacking += max(m * a[at] + n * b[at] - product.stock, 0) * product.ounces
-          }
+// What a plan comes to: its packages by product, and its boxes by their marks.
+data Totals { packages: [Int; 5] = [0; 5], boxes: [Int; 4] = [0; 4], designs: Int = 0 }
 
-          visit((if a_suits { m } else { 0 }) + (if b_suits { n } else { 0 }), m + n, lacking)
-        }
-      }
+fn Tiny.ounces_lacking(self, totals: Totals) -> Int {
+  var lacking = 0
+  for at, product in @products {
+    lacking += max(totals.packages[at] - product.stock, 0) * product.ounces
+  }
+
+  lacking
+}
+
+// A box with one mark suits one restricted diet, and a box with both suits any of them.
+fn Tiny.restricted_served(self, totals: Totals) -> Int {
+  with_one_mark = min(totals.boxes[1], @households[1]) + min(totals.boxes[2], @households[2])
+  min(with_one_mark + totals.boxes[3], @households[1..].sum())
+}
+
+// Calls `visit` for each way to add some of these recipes to a plan. It returns false if no plan
+// with still more boxes is of interest.
+fn Tiny.each_plan(self, start: Totals, recipes: [[Int; 5]], visit: fn(Totals) -> Bool) {
+  if start.designs == @max_designs { return }
+  for index, recipe in recipes {
+    marks = @marks(recipe)
+    var totals = Totals { ..start, designs: start.designs + 1 }
+    for _ in start.boxes.sum()..@households.sum() {
+      totals.boxes[marks] += 1
+      for at, packages in recipe { totals.packages[at] += packages }
+      if not visit(totals) { break }
+      @each_plan(totals, recipes[index + 1..], visit)
     }
   }
 }
 
-// Returns the most gluten-free households that can be served, and the most in all along with them.
+// Returns the most restricted households that can be served, and the most in all along with them.
 pub fn Tiny.most_served(self) -> (Int, Int) {
   var best = (0, 0)
-  @each_plan((suitable, boxes, lacking) => {
-    restricted = min(suitable, @gluten_free)
-    if lacking == 0 {
-      best = max(best, (restricted, min(boxes, restricted + @general)))
-    }
+  @each_plan(Totals {}, @recipes(), totals => {
+    if @ounces_lacking(totals) > 0 { return false }
+    restricted = @restricted_served(totals)
+    best = max(best, (restricted, min(totals.boxes.sum(), restricted + @households[0])))
+    true
   })
 
   best
+}
+
+// Returns the most general households that can be served along with all of the restricted ones.
+pub fn Tiny.most_general(self) -> Int? {
+  (restricted, in_all) = @most_served()
+  if restricted == @households[1..].sum() { in_all - restricted } else { none }
 }
 
 pub fn Tiny.ounces(self, product: Int) -> Int { @products[product].ounces }
@@ -108,10 +145,12 @@ pub fn Tiny.ounces(self, product: Int) -> Int { @products[product].ounces }
 // Returns the fewest ounces to buy so that everyone is served, if any purchase would do that.
 pub fn Tiny.least_purchase(self) -> Int? {
   var least: Int? = none
-  @each_plan((suitable, boxes, lacking) => {
-    if boxes == @general + @gluten_free and suitable >= @gluten_free {
-      least = min(least else lacking, lacking)
-    }
+  @each_plan(Totals {}, @recipes(), totals => {
+    lacking = @ounces_lacking(totals)
+    if least is some(ounces) and lacking >= ounces { return false }
+    served = min(totals.boxes.sum(), @restricted_served(totals) + @households[0])
+    if served == @households.sum() { least = lacking }
+    true
   })
 
   least

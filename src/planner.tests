@@ -96,6 +96,33 @@ fn expect_most_served(tiny: Tiny) {
   }
 }
 
+test "when diets overlap and compete, no plan serves more" {
+  set_time_limit(120s)
+  tiny = Tiny.with_diets(each(0..100), each(1, 2, 3))
+  (restricted, in_all) = tiny.most_served()
+  given = tiny.problem()
+  expect restricted_households(given, restricted_first(given, quick).designs) == restricted
+
+  // Reserved food takes no place on the line, so with it a plan can beat the model.
+  made = make_plans(given, quick).plan
+  with_food = restricted_households(given, made.designs)
+  reserved = made.designs.filter(design => not design.is_packed)
+  if reserved.is_empty() {
+    expect (with_food, made.served()) == (restricted, in_all)
+  } else {
+    expect with_food >= restricted and made.served() > in_all
+  }
+
+  var rest = tiny
+  packed = plan.packed(made.designs)
+  for at, edit product in rest.products { product.stock -= plan.packages_used(reserved, at) }
+  for diet in 1..4 {
+    rest.households[diet] = plan.households_of_diet(packed, diet)
+  }
+
+  expect rest.most_general() == plan.households_of_diet(packed, 0)
+}
+
 type Ounces = Int where 1 <= it <= 20
 type Few = Int where 0 <= it <= 40
 type DesignCount = Int where 1 <= it <= 4
