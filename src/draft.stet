@@ -168,6 +168,15 @@ pub fn Draft.top_up(edit self) {
   }
 }
 
+// Joins the boxes on the line that hold the same food, and gives their places to reserved boxes.
+pub fn Draft.join_twins(edit self) {
+  while plan.find_twins(@problem, @designs) is some((kept, dropped)) {
+    twin = @designs.remove(dropped)
+    for diet, count in twin.households { @designs[kept].households[diet] += count }
+    @top_up()
+  }
+}
+
 // Returns how much weight a box could still take. It's negative if the box is too heavy.
 pub fn Draft.spare_weight(self, at: Size) -> Int {
   @problem.line.lifting_limit - 1 - @designs[at].weight(@problem)

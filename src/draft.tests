@@ -1,13 +1,4 @@
-import ./samples { describe, lot, warehouse }
-
-// One package of grains and one of protein, given by their positions in the inventory.
-fn box(take households: List<Size>, grains: Size, protein: Size, is_packed: Bool = true) -> Design {
-  entries: List<Entry> = [
-    Entry { item: grains, category: 0, packages: 1 },
-    Entry { item: protein, category: 1, packages: 1 },
-  ]
-  Design { households, entries, is_packed }
-}
+import ./samples { box, describe, lot, warehouse }
 
 fn topped_up(given: Problem, take designs: List<Design>) -> List<Design> {
   var boxes = Draft.of(given, designs)

@@ -180,6 +180,34 @@ spec fn passes_nobody_over(problem: Problem, designs: [Design]) -> Bool {
   }
 }
 
+spec fn hold_different_food(problem: Problem, one: Design, other: Design) -> Bool {
+  any item in 0..problem.items.size {
+    packages_among(one.entries, item) != packages_among(other.entries, item)
+  }
+}
+
+spec fn packs_no_box_twice(problem: Problem, designs: [Design]) -> Bool {
+  every later in 0..designs.size {
+    every earlier in 0..later {
+      not (designs[earlier].is_packed and designs[later].is_packed)
+        or hold_different_food(problem, designs[earlier], designs[later])
+    }
+  }
+}
+
+spec fn wastes_no_place(problem: Problem, designs: [Design]) -> Bool {
+  packs_no_box_twice(problem, designs) and every design in designs { design.households.sum() > 0 }
+}
+
+spec fn reserves_only_if_the_line_is_full(problem: Problem, designs: [Design]) -> Bool {
+  every design in designs {
+    if not design.is_packed {
+      designs.count(box => box.is_packed) >= problem.line.max_designs
+        and not goes_to_general(problem, design)
+    }
+  }
+}
+
 pub fn Design.parts_in(self, problem: Problem, category: Int) -> Int {
   @entries.sum(entry => {
     if entry.category == category {
@@ -237,14 +265,22 @@ fn has_food_for(problem: Problem, designs: [Design], box: Design, set_aside: [En
   })
 }
 
+fn Design.has_general(self, problem: Problem) -> Bool {
+  claim result == goes_to_general(problem, self)
+
+  for index, diet in problem.diets {
+    if not diet.is_restricted and @households[index] > 0 { return true }
+  }
+
+  false
+}
+
 fn is_available(problem: Problem, designs: [Design], diet: Size, box: Design) -> Bool {
   claim result == could_have(problem, designs, diet, box)
 
   if not box.is_packed { return false }
   if not box.entries.all(entry => problem.items[entry.item].suits[diet]) { return false }
-  for index, other in problem.diets {
-    if not other.is_restricted and box.households[index] > 0 { return true }
-  }
+  if box.has_general(problem) { return true }
 
   has_food_for(problem, designs, box, []) or designs.any(reserved => {
     not reserved.is_packed
@@ -266,16 +302,59 @@ pub fn is_fair(problem: Problem, designs: [Design]) -> Bool {
   true
 }
 
+fn Design.differs_from(self, other: Design, problem: Problem) -> Bool {
+  claim result == hold_different_food(problem, self, other)
+
+  for item in 0..problem.items.size {
+    if @packages_of(item) != other.packages_of(item) { return true }
+  }
+
+  false
+}
+
+// Returns the positions of two boxes on the line that hold the same food.
+pub fn find_twins(problem: Problem, designs: [Design]) -> (Size, Size)? {
+  claim if result is none { packs_no_box_twice(problem, designs) }
+
+  for later, box in designs {
+    for earlier in 0..later {
+      other = designs[earlier]
+      if other.is_packed and box.is_packed and not other.differs_from(box, problem) {
+        return (earlier, later)
+      }
+    }
+  }
+
+  none
+}
+
+pub fn uses_the_line(problem: Problem, designs: [Design]) -> Bool {
+  claim if result {
+    wastes_no_place(problem, designs) and reserves_only_if_the_line_is_full(problem, designs)
+  }
+
+  is_full = designs.count(design => design.is_packed) >= problem.line.max_designs
+  for design in designs {
+    if design.count() == 0 { return false }
+    if not design.is_packed and (not is_full or design.has_general(problem)) { return false }
+  }
+
+  find_twins(problem, designs) is none
+}
+
 // Only a Plan can be printed.
 pub type Plan { pub readonly problem: Problem, pub readonly designs: List<Design> }
   claim follows_the_rules(@problem, @designs)
   claim passes_nobody_over(@problem, @designs)
+  claim reserves_only_if_the_line_is_full(@problem, @designs)
+  claim wastes_no_place(@problem, @designs)
 
 pub fn Plan.checked(take given: Problem, take designs: List<Design>) -> Plan {
   claim identical(result.problem, old given) and identical(result.designs, old designs)
 
   if not is_valid(given, designs) { panic("the search made a plan that breaks a rule") }
   if not is_fair(given, designs) { panic("the search passed a restricted household over") }
+  if not uses_the_line(given, designs) { panic("the search wasted a place on the line") }
   Plan { problem: given, designs }
 }
 

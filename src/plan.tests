@@ -100,3 +100,19 @@ test "a restricted household may wait only if what's left and its own food won't
   expect not is_fair(warehouse(), [lentil_box(0, 1), reserved])
   expect is_fair(warehouse(), [lentil_box(0, 1), pasta_box(1, 0)])
 }
+
+test "food may be reserved only if the line is full of different boxes that someone gets" {
+  reserved = Design { ..lentil_box(0, 1), is_packed: false }
+  mixed = box(1, 0, [(0, 0, 1), (1, 0, 1), (1, 1, 1)])
+  reordered = box(1, 0, [(1, 1, 1), (0, 0, 1), (0, 0, 1)])
+  expect uses_the_line(warehouse(), [pasta_box(1, 0)])
+  expect uses_the_line(warehouse(), [pasta_box(1, 0), mixed, reserved])
+  expect not uses_the_line(warehouse(), [pasta_box(1, 0), reserved])
+  expect not uses_the_line(warehouse(), [pasta_box(0, 0), mixed, reserved])
+  expect not uses_the_line(warehouse(), [pasta_box(1, 0), reordered, reserved])
+}
+
+test "food may not be reserved for a general household" {
+  reserved = Design { ..pasta_box(1, 0), is_packed: false }
+  expect not uses_the_line(warehouse(), [pasta_box(1, 0), lentil_box(0, 1), reserved])
+}

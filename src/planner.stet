@@ -48,6 +48,8 @@ fn is_general_short(boxes: Draft) -> Bool {
 // A box for a handful of households can keep hundreds waiting. This takes such boxes off the line
 // for as long as that feeds more households, and leaves their food reserved.
 fn share_the_line(take start: Draft, limits: Limits, edit effort: Effort) -> Draft {
+  claim identical(result.designs, (old start).designs) or result.served() > (old start).served()
+
   // `best` is `boxes` with the waiting restricted households fitted in. The next box to give way is
   // chosen from `boxes`, where a general box can still be told from a restricted one.
   var boxes = start, best = start

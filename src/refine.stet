@@ -128,7 +128,7 @@ pub fn refine(take start: Draft, limits: Limits, edit effort: Effort) -> Draft {
   if not tastes.refill_all(edit first, edit effort) { panic("a box can always keep what it has") }
 
   // This never wanders, since what it starts from is already good.
-  search.improve(
+  var best = search.improve(
     first,
     none,
     limits.patience,
@@ -141,4 +141,7 @@ pub fn refine(take start: Draft, limits: Limits, edit effort: Effort) -> Draft {
       settle(edit boxes, at, edit work) and tastes.refill_all(edit boxes, edit work)
     },
   )
+
+  best.join_twins()
+  best
 }

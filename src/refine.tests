@@ -1,4 +1,4 @@
-import ./samples { describe, lot, warehouse }
+import ./samples { box, describe, lot, warehouse }
 import ./serve { Scope, serve }
 
 fn refined(given: Problem) -> List<Text> {
@@ -48,4 +48,19 @@ test "an old sack isn't wasted on a small need" {
 test "no household is given up for older stock" {
   stock = [lot("rice", 12, 10), old_lot("oats", 12, 9), lot("tuna", 12, 99)]
   expect refined(warehouse(stock, "general,10", 1)) == ["[10]: 1 rice 12, 1 tuna 12"]
+}
+
+test "boxes that become the same make room for a reserved one, even if the search has no time" {
+  stock = [
+    lot("pasta", 12, 99, "", received: "2025-01-01"),
+    lot("oats", 12, 99, ""),
+    lot("rice", 12, 2),
+    lot("tuna", 12, 99),
+  ]
+  given = warehouse(stock, "general,10 gf,2", 2)
+  start = Draft.of(given, [box([5, 0], 0, 3), box([5, 0], 1, 3), box([0, 2], 2, 3, false)])
+  var effort = Effort {}
+  designs = refine(start, Limits { patience: 0, max_steps: 0 }, edit effort).designs
+  expect describe(given, plan.packed(designs))
+    == ["[0, 2]: 1 rice 12, 1 tuna 12", "[10, 0]: 1 pasta 12, 1 tuna 12"]
 }

@@ -1,6 +1,6 @@
 // Small warehouses for the tests.
 import ./input
-import ./plan { Design }
+import ./plan { Design, Entry }
 import ./problem { PackingLine, Problem }
 
 // A box needs 12 oz of grains and 12 oz of protein. Each food counts ounce for ounce, and beans
@@ -35,6 +35,20 @@ pub fn lot(
   received: Str = "2027-01-01",
 ) -> Text {
   "{food} {ounces},{food},{ounces} oz,{weight else ounces} oz,{suits},{packages},{received}"
+}
+
+// One package of grains and one of protein, given by their positions in the inventory.
+pub fn box(
+  take households: List<Size>,
+  grains: Size,
+  protein: Size,
+  is_packed: Bool = true,
+) -> Design {
+  entries: List<Entry> = [
+    Entry { item: grains, category: 0, packages: 1 },
+    Entry { item: protein, category: 1, packages: 1 },
+  ]
+  Design { households, entries, is_packed }
 }
 
 // Describes each design as in "[3, 0]: 2 rice 6, 1 tuna 12", in a fixed order.

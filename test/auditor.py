@@ -174,6 +174,7 @@ def audit(folder, line):
     used, served = audit_boxes(folder, boxes, line)
     reserved, waiting = audit_boxes(folder, reserves, line)
     assert len(boxes) <= line.designs
+    assert not reserves or (len(boxes) == line.designs and all(map(labels, waiting))), folder
     assert not used + reserved - stock and not served + waiting - demand
     audit_waiting(folder, boxes, reserves, line, demand - served, stock - used - reserved)
     audit_diets(report, demand, served)
