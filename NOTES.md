@@ -19,6 +19,7 @@
 - A restricted box gives up its place on the line only if more households are fed that way, including restricted ones that share the new box.
 - Food is reserved only for the restricted households that the line's designs could have served from today's stock. Nothing is held for a diet that has to wait for a purchase anyway.
 - Restricted diets aren't ranked among themselves. Food that two of them need goes wherever it feeds more households.
+- If one restricted diet loses its place on the line to another when the general households are added, it keeps whatever boxes' worth of its food the other restricted diets haven't taken.
 - If the boxes that suit them are too few, restricted households with nothing set aside get them first, since the others keep their food.
 - General households may be given a restricted diet's box, once that diet has all that it can use.
 - Every diet has the same category minimums.

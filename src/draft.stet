@@ -177,6 +177,26 @@ pub fn Draft.join_twins(edit self) {
   }
 }
 
+// Gives this food to more households of a diet, and takes general boxes apart for whatever isn't
+// left over. They get a box if the line has room for it, and otherwise the food is reserved.
+pub fn Draft.reclaim(edit self, diet: Size, take entries: List<Entry>, households: Size) {
+  reserved = @open()
+  @designs[reserved].entries = entries
+  @reserve(reserved)
+  @adjust(reserved, diet, households)
+  for item in 0..@left.size {
+    for at in 0..reserved {
+      if @left[item] >= 0 { break }
+      per_box = @designs[at].packages_of(item)
+      if per_box > 0 { _ = @take_from_general(at, (-@left[item]).ceil_div(per_box)) }
+    }
+  }
+
+  @drop_unused()
+  @top_up()
+  @join_twins()
+}
+
 // Returns how much weight a box could still take. It's negative if the box is too heavy.
 pub fn Draft.spare_weight(self, at: Size) -> Int {
   @problem.line.lifting_limit - 1 - @designs[at].weight(@problem)

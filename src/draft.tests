@@ -32,6 +32,24 @@ test "food that's freed goes to a restricted diet before the general households"
   expect designs == [box([2, 0, 0], 0, 5), box([0, 3, 0], 0, 2), box([0, 0, 4], 1, 3)]
 }
 
+test "reclaiming food takes apart only as many general boxes as it needs" {
+  stock = [lot("rice", 12, 10), lot("tuna", 12, 9, "gf"), lot("beef", 12, 9, "")]
+  given = warehouse(stock, "general,9 gf,9", 1)
+  var boxes = Draft.of(given, [box([9, 0], 0, 2)])
+  boxes.reclaim(1, box([], 0, 1).entries, 3)
+  expect boxes.designs == [box([7, 0], 0, 2), box([0, 3], 0, 1, false)]
+}
+
+test "reclaimed food is packed if the general box that had it is gone" {
+  stock = [lot("rice", 12, 3), lot("tuna", 12, 9, "gf"), lot("beef", 12, 9, "")]
+  given = warehouse(stock, "general,9 gf,9", each(1, 2))
+  var designs: List<Design> = [box([2, 0], 0, 2), box([0, 1], 0, 1)]
+  designs.truncate(given.line.max_designs)
+  var boxes = Draft.of(given, designs)
+  boxes.reclaim(1, box([], 0, 1).entries, 4 - designs.size)
+  expect boxes.designs == [box([0, 3], 0, 1)]
+}
+
 test "topping up any plan passes nobody over, and costs no restricted household its food" {
   var rng = random.new(each(0..500)), designs = List<Design>()
   foods: [Str] = ["rice", "oats", "beans", "tuna", "tofu"]

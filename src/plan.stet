@@ -70,7 +70,7 @@ spec fn weight_of_one_package(problem: Problem, entry: Entry) -> Int {
   item.weight
 }
 
-spec fn may_eat(problem: Problem, diet: Int, entry: Entry) -> Bool {
+pub spec fn may_eat(problem: Problem, diet: Int, entry: Entry) -> Bool {
   problem.items.get(entry.item) is some(item) and item.suits.get(diet) == true
 }
 
@@ -138,7 +138,7 @@ spec fn goes_to_general(problem: Problem, design: Design) -> Bool {
   }
 }
 
-spec fn packages_among(entries: [Entry], item: Int) -> Int {
+pub spec fn packages_among(entries: [Entry], item: Int) -> Int {
   entries.sum(entry => if entry.item == item { entry.packages } else { 0 })
 }
 

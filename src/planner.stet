@@ -2,6 +2,7 @@
 import ./buy
 import ./draft { Draft, Effort }
 import ./plan { Design, Plan, restricted_households }
+import ./priority { puts_each_diet_first }
 import ./problem { Problem }
 import ./refine { refine }
 import ./remedy { Remedy }
@@ -10,6 +11,10 @@ import ./serve { Scope, restricted_boxes, serve, serve_waiting }
 
 pub fn search_limits(factor: Int) -> Limits {
   Limits { patience: 5000 * factor, max_steps: 150_000_000 * factor }
+}
+
+fn briefly(limits: Limits) -> Limits {
+  Limits { patience: limits.patience / 5, max_steps: limits.max_steps / 5 }
 }
 
 // Plans for the restricted diets as if they had the warehouse and the line to themselves.
@@ -53,19 +58,30 @@ fn share_the_line(take start: Draft, limits: Limits, edit effort: Effort) -> Dra
   // `best` is `boxes` with the waiting restricted households fitted in. The next box to give way is
   // chosen from `boxes`, where a general box can still be told from a restricted one.
   var boxes = start, best = start
-  brief = Limits { patience: limits.patience / 5, max_steps: limits.max_steps / 5 }
   while is_general_short(best) and boxes.is_line_full() {
     at = box_to_give_way(boxes) else break
     var trial = boxes
     trial.reserve(at)
     scope = Scope { max_restricted_designs: restricted_boxes(trial).size }
     boxes = serve(trial, scope, limits, edit effort)
-    shared = serve_waiting(boxes, brief)
+    shared = serve_waiting(boxes, briefly(limits))
     if shared.served() <= best.served() { break }
     best = shared
   }
 
   best
+}
+
+// The searches count all restricted diets together, so they may drop one for another that suits the
+// general households better. This gives it its food back, and returns whether any was owed.
+fn repay(edit boxes: Draft, promised: [Design]) -> ignorable Bool {
+  var has_repaid = false
+  while priority.find_debt(boxes.problem, promised, boxes.designs) is some(debt) {
+    boxes.reclaim(debt.diet, debt.entries, debt.households)
+    has_repaid = true
+  }
+
+  has_repaid
 }
 
 fn largest_first(boxes: Draft) -> List<Design> {
@@ -81,6 +97,11 @@ fn with_purchases(boxes: Draft, limits: Limits, edit effort: Effort) -> List<Des
   largest_first(refine(Draft.of(stocked, wanted.designs), limits, edit effort))
 }
 
+fn keeps_the_promise(given: Problem, promised: [Design], designs: [Design]) -> Bool {
+  restricted_households(given, designs) >= restricted_households(given, promised)
+    and priority.find_debt(given, promised, designs) is none
+}
+
 pub data Outcome { plan: Plan, remedy: Remedy? }
 
 pub fn make_plans(given: Problem, limits: Limits) -> Outcome {
@@ -89,25 +110,31 @@ pub fn make_plans(given: Problem, limits: Limits) -> Outcome {
   // The general households cost no restricted household its food.
   claim restricted_households(given, result.plan.designs)
     >= restricted_households(given, restricted_first(given, limits).designs)
+  claim puts_each_diet_first(given, restricted_first(given, limits).designs, result.plan.designs)
   claim if result.remedy is some(found) {
     remedy.differs_only_by(given, found.plan.problem, found.purchases)
   }
 
   first = restricted_first(given, limits)
-  owed = restricted_households(given, first.designs)
   var effort = Effort {}
   everyone = serve(first, Scope {}, limits, edit effort)
-  boxes = refine(share_the_line(everyone, limits, edit effort), limits, edit effort)
+  var boxes = share_the_line(everyone, limits, edit effort)
+  if repay(edit boxes, first.designs) { boxes = serve_waiting(boxes, briefly(limits)) }
+  boxes = refine(boxes, limits, edit effort)
+  repay(edit boxes, first.designs)  // Reworking the boxes may have freed more that's owed.
 
   var designs = largest_first(boxes), found: Remedy? = none
   if with_purchases(boxes, limits, edit effort) is some(fuller) {
     if remedy.lacking(given, fuller).sum() > 0 {
       found = Remedy.checked(given, fuller)
-    } else if restricted_households(given, fuller) >= owed {
+    } else if keeps_the_promise(given, first.designs, fuller) {
       designs = fuller  // That search found a better use of the stock as it is.
     }
   }
 
-  if restricted_households(given, designs) < owed { panic("a general box took reserved food") }
+  if not keeps_the_promise(given, first.designs, designs) {
+    panic("a general box took reserved food")
+  }
+
   Outcome { plan: Plan.checked(given, designs), remedy: found }
 }

@@ -79,6 +79,20 @@ test "a diet keeps its food when another, with nothing set aside, joins the gene
     == (["[36, 4, 0]: 1 rice 12, 1 tuna 12"], ["[0, 0, 10]: 1 rice 12, 1 tofu 12"])
 }
 
+test "a diet keeps its food when another takes its place, though general boxes could use it" {
+  // The line takes either diet's box. Only the one with tofu can go to general households too.
+  (small, large) = each(("gf", "veg"), ("veg", "gf"))
+  stock = [lot("rice", 12, 20), lot("tuna", 12, 4, small), lot("tofu", 12, 50, large)]
+  given = warehouse(stock, "general,50 gf,4 veg,4", 1)
+  promised = restricted_first(given, quick).designs
+  designs = make_plans(given, quick).plan.designs
+  for diet in [1, 2] {
+    expect plan.households_of_diet(designs, diet) >= plan.households_of_diet(promised, diet)
+  }
+
+  expect plan.packages_used(designs, 0) == 20
+}
+
 test "in a tiny warehouse, no plan serves more" { expect_most_served(Tiny.new(each(0..300))) }
 
 test "a box that's over the limit by a hair is reworked" {
@@ -106,15 +120,18 @@ test "when diets overlap and compete, no plan serves more" {
   // Reserved food takes no place on the line, so with it a plan can beat the model.
   made = make_plans(given, quick).plan
   with_food = restricted_households(given, made.designs)
+  packed = plan.packed(made.designs)
   reserved = made.designs.filter(design => not design.is_packed)
   if reserved.is_empty() {
     expect (with_food, made.served()) == (restricted, in_all)
+  } else if made.served() > in_all {
+    expect with_food >= restricted
   } else {
-    expect with_food >= restricted and made.served() > in_all
+    // No box gave way, so this food is for a diet that lost its place to another restricted one.
+    expect restricted_households(given, packed) == restricted
   }
 
   var rest = tiny
-  packed = plan.packed(made.designs)
   for at, edit product in rest.products { product.stock -= plan.packages_used(reserved, at) }
   for diet in 1..4 {
     rest.households[diet] = plan.households_of_diet(packed, diet)

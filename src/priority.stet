@@ -1,0 +1,120 @@
+// Rule 6: general boxes never take food that would have fed a household with a restricted diet.
+//
+// `promised` is always the plan that the restricted diets got with the warehouse to themselves.
+import ./plan { Design, Entry, households_of_diet, may_eat, packages_among }
+import ./problem { Problem }
+
+// The rule. It shares no code with the check below.
+
+spec fn with_food(designs: [Design], diet: Int) -> Int {
+  designs.sum(design => design.households.get(diet) else 0)
+}
+
+spec fn restricted_in(problem: Problem, design: Design) -> Int {
+  range_list(0, design.households.size).sum(diet => {
+    if problem.diets.get(diet) is some(listed) and listed.is_restricted {
+      design.households[diet]
+    } else {
+      0
+    }
+  })
+}
+
+// These packages are left over, or in a general household's box.
+spec fn unclaimed(problem: Problem, designs: [Design], item: Int) -> Int {
+  stocked = problem.items.get(item) else return 0
+  stocked.lots.sum(lot => lot.packages)
+    - designs.sum(design => restricted_in(problem, design) * packages_among(design.entries, item))
+}
+
+spec fn would_feed(problem: Problem, designs: [Design], diet: Int, box: Design) -> Bool {
+  every entry in box.entries {
+    may_eat(problem, diet, entry)
+      and packages_among(box.entries, entry.item) <= unclaimed(problem, designs, entry.item)
+  }
+}
+
+// A household has nothing, though the unclaimed food would make it a box that's on the line.
+spec fn is_denied_a_box(problem: Problem, designs: [Design], diet: Int) -> Bool {
+  listed = problem.diets.get(diet) else return false
+  with_food(designs, diet) < listed.households
+    and any box in designs { box.is_packed and would_feed(problem, designs, diet, box) }
+}
+
+// A household lost what it was promised, and not because another restricted diet has the food.
+spec fn lost_its_food(problem: Problem, promised: [Design], designs: [Design], diet: Int) -> Bool {
+  with_food(designs, diet) < with_food(promised, diet) and any box in promised {
+    (box.households.get(diet) else 0) > 0 and would_feed(problem, designs, diet, box)
+  }
+}
+
+pub spec fn puts_each_diet_first(problem: Problem, promised: [Design], designs: [Design]) -> Bool {
+  every diet in 0..problem.diets.size {
+    if problem.diets[diet].is_restricted {
+      not is_denied_a_box(problem, designs, diet)
+        and not lost_its_food(problem, promised, designs, diet)
+    }
+  }
+}
+
+fn count_unclaimed(problem: Problem, designs: [Design], item: Size) -> Int {
+  claim result == unclaimed(problem, designs, item)
+
+  var packages = problem.items[item].stock()
+  for design in designs {
+    packages -= design.restricted_households(problem) * design.packages_of(item)
+  }
+
+  packages
+}
+
+// Returns how many of a box the unclaimed food would make for a diet, up to `wanted`.
+fn could_make(problem: Problem, designs: [Design], diet: Size, box: Design, wanted: Int) -> Int {
+  claim (result > 0) == (wanted > 0 and would_feed(problem, designs, diet, box))
+
+  var count = wanted
+  for entry in box.entries {
+    if not problem.items[entry.item].suits[diet] { return 0 }
+    (needed, there) = (box.packages_of(entry.item), count_unclaimed(problem, designs, entry.item))
+    if needed > there { return 0 }
+    if needed > 0 { count = min(count, there / needed) }
+  }
+
+  count
+}
+
+// This many more households of a diet should each have this food.
+pub data Debt { diet: Size, entries: List<Entry>, households: Size }
+
+pub fn find_debt(problem: Problem, promised: [Design], designs: [Design]) -> Debt? {
+  claim (result is none) == puts_each_diet_first(problem, promised, designs)
+
+  for diet, listed in problem.diets {
+    if listed.is_restricted and debt_to(problem, promised, designs, diet) is some(debt) {
+      return debt
+    }
+  }
+
+  none
+}
+
+fn debt_to(problem: Problem, promised: [Design], designs: [Design], diet: Size) -> Debt? {
+  claim (result is not none)
+    == (is_denied_a_box(problem, designs, diet) or lost_its_food(problem, promised, designs, diet))
+
+  fed = households_of_diet(designs, diet)
+  for box in designs {
+    if not box.is_packed { continue }
+    households = could_make(problem, designs, diet, box, problem.diets[diet].households - fed)
+    if households > 0 { return Debt { diet, entries: box.entries, households } }
+  }
+
+  lost = households_of_diet(promised, diet) - fed
+  for box in promised {
+    if box.households[diet] == 0 { continue }
+    households = could_make(problem, designs, diet, box, lost)
+    if households > 0 { return Debt { diet, entries: box.entries, households } }
+  }
+
+  none
+}

@@ -1,0 +1,34 @@
+import ./samples { box, lot, warehouse }
+
+fn month() -> Problem {
+  stock = [
+    lot("rice", 12, 5),
+    lot("pasta", 12, 99, "veg"),
+    lot("tuna", 12, 99, "gf"),
+    lot("tofu", 12, 99, "veg"),
+    lot("beef", 12, 99, ""),
+  ]
+  warehouse(stock, "general,9 gf,4 veg,4", 2)
+}
+
+// Returns the diet, and how many of its households are owed food.
+fn owed(promised: [Design], designs: [Design]) -> (Size, Size)? {
+  find_debt(month(), promised, designs).map(debt => (debt.diet, debt.households))
+}
+
+test "a diet is owed the food in general boxes that would make more of a box on the line" {
+  expect owed([], [box([0, 2, 0], 0, 2), box([3, 0, 0], 0, 4)]) == (1, 2)
+  expect owed([], [box([0, 4, 0], 0, 2), box([1, 0, 0], 0, 4)]) is none
+  expect owed([], [box([0, 2, 0], 0, 2), box([0, 0, 3], 0, 3)]) is none
+}
+
+test "a diet that lost its food to general boxes is owed it, even if another diet gained" {
+  expect owed([box([0, 4, 0], 0, 2)], [box([0, 0, 4], 1, 3), box([5, 0, 0], 0, 4)]) == (1, 4)
+}
+
+test "a diet isn't owed the food that another restricted diet has" {
+  promised = [box([0, 4, 0], 0, 2)]
+  vegetarian = box([0, 0, 4], 0, 3, each(true, false))
+  expect owed(promised, [vegetarian]) == (1, 1)
+  expect owed(promised, [vegetarian, box([0, 1, 0], 0, 2, false)]) is none
+}
