@@ -65,7 +65,7 @@ spec fn parts_in_one_package(problem: Problem, entry: Entry) -> Int {
   worth.parts
 }
 
-spec fn weight_of_one_package(problem: Problem, entry: Entry) -> Int {
+pub spec fn weight_of_one_package(problem: Problem, entry: Entry) -> Int {
   item = problem.items.get(entry.item) else return 0
   item.weight
 }

@@ -1,6 +1,7 @@
 // Runs the searches in order, and has their result checked.
 import ./buy
 import ./draft { Draft, Effort }
+import ./plain { no_plain_box_serves_more }
 import ./plan { Design, Plan, restricted_households }
 import ./priority { puts_each_diet_first }
 import ./problem { Problem }
@@ -20,7 +21,11 @@ fn briefly(limits: Limits) -> Limits {
 // Plans for the restricted diets as if they had the warehouse and the line to themselves.
 fn restricted_first(given: Problem, limits: Limits) -> Draft {
   var effort = Effort {}
-  serve(Draft.new(given), Scope { has_general: false }, limits, edit effort)
+  scope = Scope { has_general: false }
+  found = serve(Draft.new(given), scope, limits, edit effort)
+  floor = plain.best_design(given)
+  if found.served() >= floor.count() { return found }
+  serve(Draft.of(given, [floor]), scope, limits, edit effort)
 }
 
 // Returns the smallest restricted box that may give up its place on the line. A diet's only box
@@ -98,7 +103,9 @@ fn with_purchases(boxes: Draft, limits: Limits, edit effort: Effort) -> List<Des
 }
 
 fn keeps_the_promise(given: Problem, promised: [Design], designs: [Design]) -> Bool {
-  restricted_households(given, designs) >= restricted_households(given, promised)
+  with_food = restricted_households(given, designs)
+  with_food >= restricted_households(given, promised)
+    and with_food >= plain.best_design(given).count()
     and priority.find_debt(given, promised, designs) is none
 }
 
@@ -111,6 +118,10 @@ pub fn make_plans(given: Problem, limits: Limits) -> Outcome {
   claim restricted_households(given, result.plan.designs)
     >= restricted_households(given, restricted_first(given, limits).designs)
   claim puts_each_diet_first(given, restricted_first(given, limits).designs, result.plan.designs)
+
+  // This holds however badly `restricted_first` does.
+  claim no_plain_box_serves_more(given, restricted_households(given, result.plan.designs))
+
   claim if result.remedy is some(found) {
     remedy.differs_only_by(given, found.plan.problem, found.purchases)
   }

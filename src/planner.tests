@@ -93,6 +93,13 @@ test "a diet keeps its food when another takes its place, though general boxes c
   expect plan.packages_used(designs, 0) == 20
 }
 
+test "a search with no time still does as well for restricted diets as one plain box" {
+  stock = [lot("rice", 12, 30), lot("tuna", 12, 99, "gf"), lot("tofu", 12, 99, "veg")]
+  given = warehouse(stock, each("general,50 gf,1 veg,30", "general,50 gf,30 veg,1"), 1)
+  designs = make_plans(given, Limits { patience: 0, max_steps: 0 }).plan.designs
+  expect restricted_households(given, plan.packed(designs)) == 30
+}
+
 test "in a tiny warehouse, no plan serves more" { expect_most_served(Tiny.new(each(0..300))) }
 
 test "a box that's over the limit by a hair is reworked" {
