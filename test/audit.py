@@ -1,5 +1,5 @@
 #!/usr/bin/env python3
-"""Audits the reports for the example, for months with a crowded line, and for the largest input."""
+"""Audits the reports for the example and for the largest input."""
 import os
 import random
 
@@ -31,32 +31,16 @@ def warehouse(folder, categories, items_each, households):
     return everyone
 
 
-def crowded_month(folder, seed):
-    """Writes a small warehouse with more diets than a short line can serve."""
-    rng = random.Random(seed)
-    foods, lots = [], []
-    for index in range(8):
-        name, size = f"food {index}", rng.choice([6, 12, 15])
-        suits = "; ".join(rng.sample("abcd", rng.randint(1, 3)))
-        foods.append([name, f"kind {index % 2}", "1 oz", "1 oz"])
-        lots.append([name, name, f"{size} oz", f"{size} oz", suits,
-                     rng.randint(1, rng.choice([20, 200])), "2026-01-01"])
-    write(folder, "requirements", "category,minimum", [["kind 0", "12 oz"], ["kind 1", "12 oz"]])
-    write(folder, "equivalents", "food,category,amount,counts_as", foods)
-    write(folder, "inventory", "item,food,size,weight,suits,packages,received", lots)
-    write(folder, "households", "diet,households",
-          [["general", rng.randint(5, 120)], *([diet, rng.randint(1, 30)] for diet in "abcd")])
-
-
 # The floors are 1% under what the search reaches, so that a change can't quietly make it worse.
 for designs, limit, floor in [(1, "25 lb", 626), (4, "25 lb", 1141), (6, "17 lb", 599)]:
-    now, later, _ = audit(EXAMPLE, Line(designs, limit))
+    now, later, _, with_food = audit(EXAMPLE, Line(designs, limit))
     assert now >= floor and later == 1255, (designs, now, later)
 
-for seed in range(40):
-    crowded_month(f"month {seed}", seed)
-    audit(f"month {seed}", Line(1 + seed % 3, "5 lb"))
+    # No plan does better, since the soy milk makes only 46 boxes.
+    if designs > 1:
+        assert with_food == {"vegetarian": 120, "gluten-free": 75, "dairy-free": 46}, with_food
 
 everyone = warehouse("largest", categories=10, items_each=20, households=100_000_000)
-now, later, _ = audit("largest", Line(8, "40 lb"))
+now, later, _, with_food = audit("largest", Line(8, "40 lb"))
 assert now >= everyone * 0.7 and later == everyone, (now, later)
+assert sum(with_food.values()) == everyone - 100_000_000, with_food

@@ -22,8 +22,9 @@ UNITS = WEIGHTS | VOLUMES | SERVINGS
 
 Line = namedtuple("Line", "designs limit empty_box", defaults=["0 lb"])
 
-# The households that are served now and after buying, and the weight of today's heaviest box.
-Findings = namedtuple("Findings", "now later heaviest")
+# The households that are served now and after buying, the weight of today's heaviest box, and the
+# households of each restricted diet that have a box or reserved food today.
+Findings = namedtuple("Findings", "now later heaviest with_food")
 
 
 def amount(text):
@@ -66,10 +67,18 @@ def recipients(heading):
     return {diet: whole(n) for n, diet in re.findall(r"([\d,]+) for ([^,)]+)", heading)}
 
 
+def contents(rows):
+    """Returns the packages of each item in one box."""
+    packages = Counter()
+    for row in rows:
+        count, name = row[:2] if len(row) == 3 else row[1:3]
+        packages[name] += whole(count)
+    return packages
+
+
 def weigh(folder, rows, line):
     weights = {row["item"]: amount(row["weight"]) for row in read(folder, "inventory")}
-    contents = [row[:2] if len(row) == 3 else row[1:3] for row in rows]
-    return amount(line.empty_box) + sum(whole(count) * weights[name] for count, name in contents)
+    return amount(line.empty_box) + sum(n * weights[item] for item, n in contents(rows).items())
 
 
 def audit_boxes(folder, boxes, line):
@@ -121,6 +130,20 @@ def audit_waiting(folder, boxes, reserves, line, short, left):
             if all(labels(diet) <= suits[item] for item in needed):
                 assert all(map(labels, served)), (folder, diet, served)
                 assert all(needed - left - food for food in [Counter(), *set_aside]), (folder, diet)
+
+
+def audit_priority(folder, boxes, reserves, with_nothing, stock):
+    """Checks that general boxes don't hold the food for a box that someone restricted needs."""
+    suits = {row["item"]: labels(row["suits"]) for row in read(folder, "inventory")}
+    unclaimed = stock.copy()
+    for heading, rows in boxes + reserves:
+        restricted = sum(count for diet, count in recipients(heading).items() if labels(diet))
+        unclaimed.subtract({item: count * restricted for item, count in contents(rows).items()})
+
+    for diet in filter(labels, with_nothing):
+        for heading, rows in boxes:
+            if all(labels(diet) <= suits[item] for item in contents(rows)):
+                assert contents(rows) - unclaimed, (folder, diet, heading)
 
 
 def audit_diets(report, demand, served):
@@ -177,16 +200,18 @@ def audit(folder, line):
     assert not reserves or (len(boxes) == line.designs and all(map(labels, waiting))), folder
     assert not used + reserved - stock and not served + waiting - demand
     audit_waiting(folder, boxes, reserves, line, demand - served, stock - used - reserved)
+    audit_priority(folder, boxes, reserves, demand - served - waiting, stock)
     audit_diets(report, demand, served)
     audit_lots(folder, report, used, reserved)
 
     now = served.total()
     heaviest = max((weigh(folder, rows, line) for _, rows in boxes), default=None)
+    with_food = {diet: served[diet] + waiting[diet] for diet in demand if labels(diet)}
     order = sections(report, "To .*, buy:")
     if not order:
         assert "New box" not in report
         audit_unserved(report, demand - served)
-        return Findings(now, now, heaviest)
+        return Findings(now, now, heaviest, with_food)
     new_boxes = sections(report, "New box ")
     used, served = audit_boxes(folder, new_boxes, line)
     assert len(new_boxes) <= line.designs and not served - demand
@@ -196,4 +221,4 @@ def audit(folder, line):
     audit_unserved(report, demand - served)
     audit_waiting(folder, new_boxes, [], line, demand - served, stock - used)
     assert ("To close the shortfall" in report) == (served == demand)
-    return Findings(now, served.total(), heaviest)
+    return Findings(now, served.total(), heaviest, with_food)
