@@ -42,14 +42,28 @@ fn read_files(folder: Path) -> input.Files {
   }
 }
 
-fn run(options: Options) -> Text {
+// Returns the lifting limit as it was written, too.
+fn read_packing_line(options: Options) -> (PackingLine, Quantity) {
+  // Rounding never makes a box seem lighter, or the limit higher.
+  claim if succeeds {
+    result.0.max_designs == options.boxes
+      and Quantity.read(options.limit) is some(limit)
+      and limit.weighs(result.0.lifting_limit, :down)
+      and Quantity.read(options.empty_box) is some(empty_box)
+      and empty_box.weighs(result.0.empty_box, :up)
+  }
+
   (limit, lifting_limit) = read_weight("--limit", options.limit, :down)
   (_, empty_box) = read_weight("--empty-box", options.empty_box, :up)
   if lifting_limit <= empty_box {
     fail Mistake { message: "--limit leaves no weight for food" }
   }
 
-  line = PackingLine { max_designs: options.boxes, lifting_limit, empty_box }
+  (PackingLine { max_designs: options.boxes, lifting_limit, empty_box }, limit)
+}
+
+fn run(options: Options) -> Text {
+  (line, limit) = read_packing_line(options)
   given = input.read_problem(read_files(options.folder.path()), line)
   report.report(planner.make_plans(given, planner.search_limits(options.effort)), limit)
 }
