@@ -56,6 +56,24 @@ test "an item suits a diet only if it's marked for each of its restrictions" {
   expect given.items[3].suits == [true, false, false]
 }
 
+test "labels match as whole names, whatever their case, order and spacing" {
+  marked: [Str] = ["nut", "Nut-Free ", " CAF\u{c9}", "low sodium"]
+  needed: [Str] = ["NUT", "nut-free", "cafe\u{301}", " Low Sodium"]
+  (marks, needs) = (each(0..16), each(1..16))
+  suits = [3, 2, 1, 0].filter(at => (marks >> at) % 2 == 1).map(at => marked[at]).join(",")
+  diet = [0, 1, 2, 3].filter(at => (needs >> at) % 2 == 1).map(at => needed[at]).join(";")
+  inventory = "item,food,size,weight,suits,packages,received\nRice,rice,1 lb,1 lb,\"{suits}\",0,"
+  given = read(Files { ..files(), inventory, households: "diet,households\n{diet},1" })
+  expect given.diets[0].is_restricted
+  expect given.items[0].suits == [(marks & needs) == needs]
+}
+
+test "the word general lifts no restriction" {
+  inventory = files().inventory.replace("5 lb,,", "5 lb,general,")
+  given = read(Files { ..files(), inventory, households: "diet,households\ngeneral; vegan,1" })
+  expect given.diets[0].is_restricted and given.items[3].suits == [false]
+}
+
 test "packages add up to a minimum exactly" {
   given = read(files())
   grains = given.categories[0].parts
