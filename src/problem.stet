@@ -54,7 +54,7 @@ pub data Problem {
 pub fn Problem.households(self) -> Int { @diets.sum(diet => diet.households) }
 
 // Returns how many packages to take from each lot.
-pub fn Item.pull(self, packages: Size) -> List<Int> {
+fn Item.pull(self, packages: Size) -> List<Int> {
   require packages <= @stock()
   claim result.size == @lots.size and result.sum() == packages
   claim every at in 0..result.size { 0 <= result[at] <= @lots[at].packages }
@@ -76,4 +76,41 @@ pub fn Item.pull(self, packages: Size) -> List<Int> {
   }
 
   pulled
+}
+
+pub data LotSplit { pull: Int, reserve: Int, left: Int }
+
+// Reserved food stays on the shelf, so the packed boxes get the oldest lots.
+pub fn Item.split_lots(self, packed: Size, reserved: Size) -> List<LotSplit> {
+  require packed + reserved <= @stock()
+  claim result.size == @lots.size
+  claim result.sum(lot => lot.pull) == packed and result.sum(lot => lot.reserve) == reserved
+  claim every at, lot in result {
+    lot.pull >= 0
+      and lot.reserve >= 0
+      and lot.left >= 0
+      and lot.pull + lot.reserve + lot.left == @lots[at].packages
+  }
+
+  claim every later in 0..result.size {
+    every earlier in 0..later {
+      (result[later].pull == 0 or result[earlier].pull == @lots[earlier].packages)
+        and (result[later].reserve == 0 or result[earlier].left == 0)
+    }
+  }
+
+  pulled = @pull(packed)
+  var splits = List<LotSplit>(), missing: Int = reserved
+  for at, lot in @lots {
+    invariant missing == 0 or every earlier in 0..at { splits[earlier].left == 0 }
+    invariant splits.sum(split => split.pull) == pulled[..at].sum()
+    invariant 0 <= missing <= @lots[at..].sum(other => other.packages) - pulled[at..].sum()
+      or missing == 0
+
+    reserve = min(missing, lot.packages - pulled[at])
+    splits.push(LotSplit { pull: pulled[at], reserve, left: lot.packages - pulled[at] - reserve })
+    missing -= reserve
+  }
+
+  splits
 }

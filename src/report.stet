@@ -96,16 +96,14 @@ fn reserves(made: Plan) -> Text {
   text
 }
 
-// Reserved food stays on the shelf, so the packed boxes get the oldest lots.
 fn pull_list(made: Plan) -> Text {
   packed = plan.packed(made.designs)
   var rows: List<List<Text>> = [["Item", "Received", "Pull", "Reserve", "Left"]]
   for index, item in made.problem.items {
-    pulled = item.pull(plan.packages_used(packed, index))
-    claimed = item.pull(plan.packages_used(made.designs, index))
-    for at, lot in item.lots {
-      counts = [pulled[at], claimed[at] - pulled[at], lot.packages - claimed[at]]
-      rows.push([item.name, "{lot.received}"] + counts.map(count => count.with_commas()))
+    to_pull = plan.packages_used(packed, index)
+    for at, split in item.split_lots(to_pull, plan.packages_used(made.designs, index) - to_pull) {
+      counts = [split.pull, split.reserve, split.left].map(count => count.with_commas())
+      rows.push([item.name, "{item.lots[at].received}"] + counts)
     }
   }
 
