@@ -52,8 +52,11 @@ pub fn after_buying(given: Problem, purchases: [Size]) -> Problem {
 
 // `purchases` has the packages to buy of each item.
 pub type Remedy { pub readonly purchases: List<Size>, pub readonly plan: Plan }
+  // Nothing is bought just to be set aside.
+  claim every design in @plan.designs { design.is_packed }
 
 pub fn Remedy.checked(given: Problem, take designs: List<Design>) -> Remedy {
+  require designs.all(design => design.is_packed)
   claim differs_only_by(given, result.plan.problem, result.purchases)
 
   // Nothing is bought while the same item sits unused, and all that's bought goes in a box.
