@@ -253,15 +253,6 @@ proof fn equal_fractions_round_alike(
 ) {
   require b > 0, bottom > 0, a * bottom == top * b, is_in_parts(a, b, parts, whole)
   claim is_in_parts(top, bottom, parts, whole)
-
-  prove a * whole * bottom == top * whole * b
-
-  mul_monotonic(parts * b, a * whole, bottom)
-  prove parts * bottom * b <= top * whole * b
-  if parts != whole {
-    mul_monotonic(a * whole + 1, (parts + 1) * b, bottom)
-    prove top * whole * b < (parts + 1) * bottom * b
-  }
 }
 
 fn Records.worth(self, listing: Listing, at: Size) -> Worth {

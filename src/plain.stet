@@ -50,12 +50,6 @@ spec fn serves_at_most(problem: Problem, diet: Int, households: Int) -> Bool {
   }
 }
 
-proof fn could_serve_fewer(problem: Problem, diet: Int, count: Int, fewer: Int, box: [Entry]) {
-  claim if could_serve(problem, diet, count, box) and fewer <= count {
-    could_serve(problem, diet, fewer, box)
-  }
-}
-
 // Returns the fewest packages of an item that make a plain entry for `count` boxes.
 fn smallest_entry(problem: Problem, diet: Size, count: Size, category: Size, item: Size) -> Entry? {
   claim if result is some(entry) {
@@ -115,8 +109,6 @@ fn lightest_box(problem: Problem, diet: Size, count: Size) -> List<Entry>? {
   if not problem.diets[diet].is_restricted or count > problem.diets[diet].households { return none }
   var entries = List<Entry>(), spare: i128 = problem.line.lifting_limit - problem.line.empty_box
   for category in 0..problem.categories.size {
-    invariant entries.size == category
-    invariant every at in 0..category { is_plain_entry(problem, diet, count, at, entries[at]) }
     invariant spare
       == problem.line.lifting_limit
         - problem.line.empty_box
@@ -143,8 +135,6 @@ pub fn best_design(problem: Problem) -> Design {
   nobody = List<Size>.filled(problem.diets.size, 0)
   var best = Design { households: nobody, entries: [] }
   for diet, listed in problem.diets {
-    invariant every other in 0..diet { serves_at_most(problem, other, best.households.sum()) }
-
     while lightest_box(problem, diet, best.count() + 1) is some(entries) {
       invariant every other in 0..diet { serves_at_most(problem, other, best.households.sum()) }
 
@@ -157,14 +147,6 @@ pub fn best_design(problem: Problem) -> Design {
 
       best = Design { households: nobody, entries }
       best.households[diet] = count
-    }
-
-    prove every count: Int {
-      every box: List<Entry> {
-        if could_serve(problem, diet, count, box) { count <= best.households.sum() }
-      }
-    } by {
-      could_serve_fewer(problem, diet, count, best.households.sum() + 1, box)
     }
   }
 

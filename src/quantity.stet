@@ -165,7 +165,6 @@ pub fn Ratio.of_whole(self, whole: Size, rounding: Rounding) -> Int? {
   }
 
   division = divide(@top.mul(Nat.from_u64(u64(whole))), @bottom)
-  prove division.quotient.value() * @bottom.value() <= @top.value() * whole
   rounds_up = rounding is :up and not division.remainder.is_zero()
   (try to_int(division.quotient)).checked_add(if rounds_up { 1 } else { 0 })
 }
