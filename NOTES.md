@@ -1,6 +1,7 @@
 # Notes
 
 ## Open questions
+- **May the general households decide which of two restricted diets gets the line?** They do when either choice feeds as many restricted households. The diet that loses keeps its food, as rule 6 says, and that can cost some general households a box. It keeps nothing if the other restricted diet now has that food.
 - **Should food stay set aside after buying?** If a diet still has no box even with the purchases, the boxes to pack after buying may use the food that the first plan set aside for it. Holding it back would mean buying more.
 - **Should freed food be set aside for someone else?** When a household gets a box, its food is free for other boxes. It isn't set aside again for a restricted household that has neither a box nor food of its own.
 
@@ -14,12 +15,13 @@
 7. If we buy what the report lists, we can pack the boxes that it shows, and rules 1 to 5, 8 and 9 hold for them too.
 8. No box goes to a general household while a restricted household that it suits has no box.
 9. No restricted household goes without a box if one more of a box on the line that suits it could be packed from what's left over, together with what's set aside for that household.
+10. A box is left unpacked, with its food reserved, only if it's for restricted households and the line is full of different boxes.
 
 ## Other rules
 - A restricted box gives up its place on the line only if more households are fed that way, including restricted ones that share the new box.
 - Food is reserved only for the restricted households that the line's designs could have served from today's stock. Nothing is held for a diet that has to wait for a purchase anyway.
 - Restricted diets aren't ranked among themselves. Food that two of them need goes wherever it feeds more households.
-- If one restricted diet loses its place on the line to another when the general households are added, it keeps whatever boxes' worth of its food the other restricted diets haven't taken.
+- A restricted diet that loses its place on the line to another, when the general households are added, keeps its food. That's for as many of its boxes as can be made without the other restricted diets' food.
 - If the boxes that suit them are too few, restricted households with nothing set aside get them first, since the others keep their food.
 - General households may be given a restricted diet's box, once that diet has all that it can use.
 - Every diet has the same category minimums.
@@ -29,3 +31,4 @@
 - Rows of one item that disagree on its food, size, weight or diets are refused, and so is a package that weighs less than its contents.
 - A count is at most 100,000,000, and an amount at most 1,000,000 with four decimals. A package that's under a millionth of a minimum is refused as a mistake in the units.
 - Rounding never favors a box: weights round up to the microgram, and what a package counts for rounds down.
+- The report shows weights and amounts provided to two decimals, or to four if two would make a box seem to weigh the limit or to miss a minimum.
