@@ -93,6 +93,32 @@ test "a diet keeps its food when another takes its place, though general boxes c
   expect plan.packages_used(designs, 0) == 20
 }
 
+// Returns the packages to buy of each item, the boxes to pack then, and those that are reserved.
+fn remedied(given: Problem) -> (List<Size>, List<Text>, List<Text>)? {
+  found = try make_plans(given, quick).remedy
+  (
+    found.purchases,
+    describe(given, plan.packed(found.plan.designs)),
+    describe(given, found.plan.designs.filter(design => not design.is_packed)),
+  )
+}
+
+test "reserved food stays reserved after buying, if its households still have no box" {
+  stock = [lot("rice", 12, 50), lot("tofu", 12, 99, "veg"), lot("tuna", 12, 10, "gf")]
+  given = warehouse(stock, "general,50 gf,10 veg,10", 1)
+  reserved: List<Text> = ["[0, 10, 0]: 1 rice 12, 1 tuna 12"]
+  expect planned(given) == (["[30, 0, 10]: 1 rice 12, 1 tofu 12"], reserved)
+  expect remedied(given) == ([20, 0, 0], ["[50, 0, 10]: 1 rice 12, 1 tofu 12"], reserved)
+}
+
+test "a diet keeps its food if buying gives its place on the line to a larger one" {
+  stock = [lot("rice", 12, 30), lot("tofu", 12, 0, "veg"), lot("tuna", 12, 99, "gf")]
+  given = warehouse(stock, "general,20 gf,4 veg,10", 1)
+  expect planned(given) == (["[20, 4, 0]: 1 rice 12, 1 tuna 12"], [])
+  expect remedied(given)
+    == ([4, 30, 0], ["[20, 0, 10]: 1 rice 12, 1 tofu 12"], ["[0, 4, 0]: 1 rice 12, 1 tuna 12"])
+}
+
 test "a search with no time still does as well for restricted diets as one plain box" {
   stock = [lot("rice", 12, 30), lot("tuna", 12, 99, "gf"), lot("tofu", 12, 99, "veg")]
   given = warehouse(stock, each("general,50 gf,1 veg,30", "general,50 gf,30 veg,1"), 1)
