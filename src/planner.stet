@@ -3,7 +3,7 @@ import ./buy
 import ./draft { Draft, Effort }
 import ./plain { no_plain_box_serves_more }
 import ./plan { Design, Plan, restricted_households }
-import ./priority { puts_each_diet_first }
+import ./priority { no_diet_loses_food, puts_each_diet_first }
 import ./problem { Problem }
 import ./refine { refine }
 import ./remedy { Remedy }
@@ -124,6 +124,11 @@ pub fn make_plans(given: Problem, limits: Limits) -> Outcome {
 
   claim if result.remedy is some(found) {
     remedy.differs_only_by(given, found.plan.problem, found.purchases)
+  }
+
+  // Buying costs no restricted household its food.
+  claim if result.remedy is some(found) {
+    no_diet_loses_food(given, result.plan.designs, found.plan.designs)
   }
 
   first = restricted_first(given, limits)

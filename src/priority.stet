@@ -57,6 +57,13 @@ pub spec fn puts_each_diet_first(problem: Problem, promised: [Design], designs: 
   }
 }
 
+// Each restricted diet has a box or reserved food for as many households as it had before.
+pub spec fn no_diet_loses_food(problem: Problem, before: [Design], after: [Design]) -> Bool {
+  every diet in 0..problem.diets.size {
+    if problem.diets[diet].is_restricted { with_food(after, diet) >= with_food(before, diet) }
+  }
+}
+
 fn count_unclaimed(problem: Problem, designs: [Design], item: Size) -> Int {
   claim result == unclaimed(problem, designs, item)
 

@@ -146,6 +146,15 @@ def audit_priority(folder, boxes, reserves, with_nothing, stock):
                 assert contents(rows) - unclaimed, (folder, diet, heading)
 
 
+def audit_kept(today, losing, left):
+    """Checks that the new boxes leave today's food for the restricted households in losing."""
+    for diet, households in losing.items():
+        could_have = sum(min(recipients(heading).get(diet, 0),
+                             *(left[item] // count for item, count in contents(rows).items()))
+                         for heading, rows in today)
+        assert could_have >= households, (diet, households, left)
+
+
 def audit_diets(report, demand, served):
     """Checks the first line and the table of diets."""
     assert report.startswith(f"This plan serves {served.total():,} of {demand.total():,} ")
@@ -215,7 +224,9 @@ def audit(folder, line):
     new_boxes = sections(report, "New box ")
     used, served = audit_boxes(folder, new_boxes, line)
     assert len(new_boxes) <= line.designs and not served - demand
-    assert used - stock == {name: whole(packages) for packages, name, _ in order[0][1]}
+    bought = Counter({name: whole(packages) for packages, name, _ in order[0][1]})
+    assert used - stock == bought
+    audit_kept(boxes + reserves, Counter(with_food) - served, stock + bought - used)
     sizes = {row["item"]: amount(row["size"]) for row in read(folder, "inventory")}
     assert all(amount(size) == sizes[name] for _, name, size in order[0][1])
     audit_unserved(report, demand - served)

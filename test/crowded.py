@@ -22,6 +22,22 @@ def crowded_month(folder, seed):
           [["general", rng.randint(5, 120)], *([diet, rng.randint(1, 30)] for diet in "abcd")])
 
 
+def rival_month(folder, seed):
+    """Writes a warehouse whose diets can't share a box, and all need one scarce food."""
+    rng = random.Random(seed)
+    stock = [("staple", 0, "a; b; c", rng.randint(20, 70)),
+             *((f"only {diet}", 1, diet, rng.randint(0, rng.choice([12, 99]))) for diet in "abc")]
+    write(folder, "requirements", "category,minimum", [["kind 0", "12 oz"], ["kind 1", "12 oz"]])
+    write(folder, "equivalents", "food,category,amount,counts_as",
+          [[name, f"kind {kind}", "1 oz", "1 oz"] for name, kind, _, _ in stock])
+    write(folder, "inventory", "item,food,size,weight,suits,packages,received",
+          [[name, name, "12 oz", "12 oz", suits, n, "2026-01-01"] for name, _, suits, n in stock])
+    write(folder, "households", "diet,households",
+          [["general", rng.randint(20, 50)], *([diet, rng.choice([5, 10])] for diet in "abc")])
+
+
 for seed in range(40):
     crowded_month(f"month {seed}", seed)
     audit(f"month {seed}", Line(1 + seed % 3, "5 lb"))
+    rival_month(f"rivals {seed}", seed)
+    audit(f"rivals {seed}", Line(1 + seed % 2, "5 lb"))
