@@ -1,7 +1,11 @@
 // Looks for boxes that serve every household, and overdraw the stock as little as they can. What
 // they overdraw is what has to be bought.
+//
+// `today` is always the plan that needs no purchases. A restricted household that gets no box here
+// keeps its food from that plan.
 import ./draft { Draft, Effort, Terms }
-import ./plan
+import ./plan { Design }
+import ./priority
 import ./problem { Problem }
 import ./search { Limits, Score }
 
@@ -14,10 +18,11 @@ fn purchase_cost(left: Int, share: F64) -> F64 {
   if left >= 0 { 0.0 } else { price_of_order_line + F64(-left) * share }
 }
 
-fn score(boxes: Draft) -> Score {
+fn score(boxes: Draft, today: [Design]) -> Score {
+  kept = priority.food_to_keep(boxes.problem, today, boxes.designs)
   var cost = 0.0
   for item, left in boxes.left {
-    cost += purchase_cost(left, boxes.problem.items[item].share())
+    cost += purchase_cost(left - plan.packages_used(kept, item), boxes.problem.items[item].share())
   }
 
   Score {
@@ -81,7 +86,7 @@ fn refill_overdrawn(edit boxes: Draft, category: Size, edit effort: Effort) {
 }
 
 // Gives a diet's unserved households whichever box is cheapest, if any can be made to suit them.
-fn place(edit boxes: Draft, diet: Size, edit effort: Effort) {
+fn place(edit boxes: Draft, diet: Size, today: [Design], edit effort: Effort) {
   waiting = boxes.unserved(diet)
   if waiting == 0 { return }
   start = copy boxes
@@ -93,9 +98,8 @@ fn place(edit boxes: Draft, diet: Size, edit effort: Effort) {
     }
 
     trial.adjust(at, diet, waiting)
-    if complete(edit trial, at, edit effort) and score(boxes).is_below(score(trial)) {
-      boxes = trial
-    }
+    if not complete(edit trial, at, edit effort) { continue }
+    if score(boxes, today).is_below(score(trial, today)) { boxes = trial }
   }
 }
 
@@ -116,7 +120,7 @@ fn shake_weight(edit boxes: Draft, at: Size, edit effort: Effort) {
   for _, category in reverse order { refill(edit boxes, at, category, edit effort) }
 }
 
-fn change(edit boxes: Draft, diets: [Size], edit effort: Effort) -> Bool {
+fn change(edit boxes: Draft, diets: [Size], today: [Design], edit effort: Effort) -> Bool {
   (at, diet) = search.random_group(boxes, edit effort) else return false
   category = effort.rng.below(boxes.problem.categories.size)
   match effort.rng.below(10) {
@@ -136,7 +140,7 @@ fn change(edit boxes: Draft, diets: [Size], edit effort: Effort) -> Bool {
     }
   }
 
-  for index in effort.shuffled(diets.size) { place(edit boxes, diets[index], edit effort) }
+  for index in effort.shuffled(diets.size) { place(edit boxes, diets[index], today, edit effort) }
   true
 }
 
@@ -148,17 +152,19 @@ pub fn has_possible_box(given: Problem, diet: Size) -> Bool {
   complete(edit boxes, at, edit effort)
 }
 
-// A diet stays short if it has no possible box, or if it can't share one and the line is full.
-pub fn serve_by_buying(take start: Draft, limits: Limits, edit effort: Effort) -> Draft {
-  var first = start
-  given = first.problem
+// A diet stays short if it has no possible box, or if it can't share one and the line is full. The
+// result has only the boxes to pack.
+pub fn serve_by_buying(start: Draft, limits: Limits, edit effort: Effort) -> Draft {
+  given = start.problem
+  today = start.designs
+  var first = Draft.of(given, plan.packed(today))
   diets = List<Size>.filled_by(given.diets.size, diet => diet).filter(diet => {
     first.unserved(diet) < given.diets[diet].households or has_possible_box(given, diet)
   })
 
   if diets.all(diet => first.unserved(diet) == 0) { return first }
 
-  for diet in diets { place(edit first, diet, edit effort) }
+  for diet in diets { place(edit first, diet, today, edit effort) }
   ideal = Score {
     restricted: given.diets.sum(diet => if diet.is_restricted { diet.households } else { 0 }),
     households: given.households(),
@@ -166,7 +172,13 @@ pub fn serve_by_buying(take start: Draft, limits: Limits, edit effort: Effort) -
 
   // A change here touches few items, so the more there are, the longer a gain takes to turn up.
   max_stall = 25 * given.items.size
-  search.improve(first, ideal, max_stall, limits, edit effort, score, (edit boxes, edit work) => {
-    change(edit boxes, diets, edit work)
-  })
+  search.improve(
+    first,
+    ideal,
+    max_stall,
+    limits,
+    edit effort,
+    boxes => score(boxes, today),
+    (edit boxes, edit work) => change(edit boxes, diets, today, edit work),
+  )
 }

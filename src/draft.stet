@@ -36,9 +36,14 @@ pub fn Draft.new(given: Problem) -> Draft {
 
 pub fn Draft.of(given: Problem, take designs: List<Design>) -> Draft {
   var boxes = Draft.new(given)
-  for item, edit left in boxes.left { left -= plan.packages_used(designs, item) }
+  boxes.withhold(designs)
   boxes.designs = designs
   boxes
+}
+
+// Puts the food for these boxes out of the draft's reach.
+pub fn Draft.withhold(edit self, others: [Design]) {
+  for item, edit left in @left { left -= plan.packages_used(others, item) }
 }
 
 pub fn Draft.served(self) -> Int { plan.served(@designs) }

@@ -98,6 +98,21 @@ test "it says what to buy, and what to pack then" with scenarios {
   })
 }
 
+test "it shows the food that's reserved after buying" with scenarios {
+  with_tool(() => {
+    vegan_food =
+      inventory.replace("33 oz,,", "33 oz,vegan,") + "\nMock tuna,tuna,15 oz,1 lb,vegan,0,"
+    write_file("in/inventory.csv", vegan_food)
+    write_file("in/households.csv", "diet,households\ngluten-free,4\nvegan,5\n")
+    expect run_command("in --boxes 1 --limit 40lb").stdout.contains(
+      "\n\nAfter buying: the line has no room for this box, but its food is set aside "
+        + "(4 for gluten-free).\n"
+        + "  Category  Packages  Item      Size  Provides  Minimum\n"
+        + "  grains           2  Rice      1 lb      2 lb     2 lb\n"
+    )
+  })
+}
+
 test "it says why no purchase would serve a diet" with scenarios {
   with_tool(() => {
     expect run_command("in --boxes 2 --limit 3.2lb").stdout.ends_with(

@@ -3,7 +3,7 @@ import ./buy
 import ./draft { Draft, Effort }
 import ./plain { no_plain_box_serves_more }
 import ./plan { Design, Plan, restricted_households }
-import ./priority { no_diet_loses_food, puts_each_diet_first }
+import ./priority { food_to_keep, no_diet_loses_food, puts_each_diet_first }
 import ./problem { Problem }
 import ./refine { refine }
 import ./remedy { Remedy }
@@ -96,10 +96,20 @@ fn largest_first(boxes: Draft) -> List<Design> {
 // Returns boxes that serve more households than `boxes` does, if buying food allows that.
 fn with_purchases(boxes: Draft, limits: Limits, edit effort: Effort) -> List<Design>? {
   given = boxes.problem
-  wanted = buy.serve_by_buying(Draft.of(given, plan.packed(boxes.designs)), limits, edit effort)
+  wanted = buy.serve_by_buying(boxes, limits, edit effort)
   if wanted.served() <= boxes.served() { return none }
-  stocked = remedy.after_buying(given, remedy.lacking(given, wanted.designs))
-  largest_first(refine(Draft.of(stocked, wanted.designs), limits, edit effort))
+
+  // The reserved food is left out of the refining, so that it stays what today's plan set aside.
+  kept = food_to_keep(given, boxes.designs, wanted.designs)
+  stocked = remedy.after_buying(given, remedy.lacking(given, wanted.designs + kept))
+  var packed = Draft.of(stocked, wanted.designs)
+  packed.withhold(kept)
+  refined = refine(packed, limits, edit effort).designs
+
+  var fuller = Draft.of(stocked, refined + food_to_keep(given, boxes.designs, refined))
+  fuller.top_up()
+  fuller.join_twins()
+  largest_first(fuller)
 }
 
 fn keeps_the_promise(given: Problem, promised: [Design], designs: [Design]) -> Bool {
@@ -142,7 +152,7 @@ pub fn make_plans(given: Problem, limits: Limits) -> Outcome {
   var designs = largest_first(boxes), found: Remedy? = none
   if with_purchases(boxes, limits, edit effort) is some(fuller) {
     if remedy.lacking(given, fuller).sum() > 0 {
-      found = Remedy.checked(given, fuller)
+      found = Remedy.checked(given, designs, fuller)
     } else if keeps_the_promise(given, first.designs, fuller) {
       designs = fuller  // That search found a better use of the stock as it is.
     }

@@ -226,6 +226,10 @@ test "general households never cost a restricted one its food, and buying serves
 
   if outcome.remedy is some(found) {
     expect found.plan.served() > outcome.plan.served() and found.purchases.sum() > 0
-    expect found.plan.designs.all(design => design.is_packed)
+    for diet in 0..4 {
+      with_box = plan.households_of_diet(plan.packed(found.plan.designs), diet)
+      expect plan.households_of_diet(found.plan.designs, diet)
+        == max(with_box, plan.households_of_diet(designs, diet))
+    }
   }
 }

@@ -125,3 +125,33 @@ fn debt_to(problem: Problem, promised: [Design], designs: [Design], diet: Size) 
 
   none
 }
+
+pub fn keeps_their_food(problem: Problem, before: [Design], after: [Design]) -> Bool {
+  claim result == no_diet_loses_food(problem, before, after)
+
+  for diet, listed in problem.diets {
+    if listed.is_restricted and households_of_diet(after, diet) < households_of_diet(before, diet) {
+      return false
+    }
+  }
+
+  true
+}
+
+// Returns what `before` gave the restricted households that `after` leaves out, as reserved boxes.
+pub fn food_to_keep(problem: Problem, before: [Design], after: [Design]) -> List<Design> {
+  var left_out = List<Size>.filled_by(problem.diets.size, diet => {
+    if not problem.diets[diet].is_restricted { return 0 }
+    max(households_of_diet(before, diet) - households_of_diet(after, diet), 0)
+  })
+
+  var reserved = List<Design>()
+  for box in before {
+    households = List<Size>.filled_by(left_out.size, at => min(left_out[at], box.households[at]))
+    if households.sum() == 0 { continue }
+    for diet, count in households { left_out[diet] -= count }
+    reserved.push(Design { households, entries: box.entries, is_packed: false })
+  }
+
+  reserved
+}

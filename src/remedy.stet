@@ -1,6 +1,7 @@
 // Purchases, and the plan that they make possible.
 import time
 import ./plan { Design, Plan, packages_used }
+import ./priority { keeps_their_food, no_diet_loses_food }
 import ./problem { Item, Lot, Problem }
 
 // Stock that's still to be bought is newer than any other.
@@ -52,20 +53,30 @@ pub fn after_buying(given: Problem, purchases: [Size]) -> Problem {
 
 // `purchases` has the packages to buy of each item.
 pub type Remedy { pub readonly purchases: List<Size>, pub readonly plan: Plan }
-  // Nothing is bought just to be set aside.
-  claim every design in @plan.designs { design.is_packed }
 
-pub fn Remedy.checked(given: Problem, take designs: List<Design>) -> Remedy {
-  require designs.all(design => design.is_packed)
+// `today` is the plan that needs no purchases.
+pub fn Remedy.checked(given: Problem, today: [Design], take designs: List<Design>) -> Remedy {
   claim differs_only_by(given, result.plan.problem, result.purchases)
+  claim no_diet_loses_food(given, today, result.plan.designs)
 
-  // Nothing is bought while the same item sits unused, and all that's bought goes in a box.
+  // Nothing is bought just to be set aside.
+  claim every item in 0..given.items.size {
+    result.purchases[item] <= packages_used(plan.packed(result.plan.designs), item)
+  }
+
+  // Nothing is bought while the same item sits unused.
   claim every item in 0..given.items.size {
     result.purchases[item] == 0
       or packages_used(result.plan.designs, item)
         == given.items[item].stock() + result.purchases[item]
   }
 
+  if not keeps_their_food(given, today, designs) { panic("the new boxes took reserved food") }
   purchases = lacking(given, designs)
+  packed = plan.packed(designs)
+  for item, bought in purchases {
+    if bought > packages_used(packed, item) { panic("food was bought just to be set aside") }
+  }
+
   Remedy { purchases, plan: Plan.checked(after_buying(given, purchases), designs) }
 }

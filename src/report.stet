@@ -85,10 +85,10 @@ fn boxes(made: Plan, title: Str, limit: Quantity) -> Text {
   text
 }
 
-fn reserves(made: Plan) -> Text {
+fn reserves(made: Plan, title: Str) -> Text {
   var text = ""
   for design in made.designs.filter(design => not design.is_packed) {
-    text += "\nReserved: the line has no room for this box, but its food is set aside "
+    text += "\n{title}: the line has no room for this box, but its food is set aside "
     text += "({recipients(made.problem, design)}).\n"
     text += contents(made.problem, design)
   }
@@ -140,6 +140,7 @@ fn purchases(found: Remedy, limit: Quantity) -> Text {
     + indented(rows, [:right, :left, :right])
     + "\nWith those purchases, pack these boxes in place of the ones above.\n"
     + boxes(found.plan, "New box", limit)
+    + reserves(found.plan, "After buying")
 }
 
 // Says why buying the listed items wouldn't serve all of a diet's households.
@@ -183,7 +184,7 @@ pub fn report(outcome: Outcome, limit: Quantity) -> Text {
 
   summary(made)
     + boxes(made, "Box", limit)
-    + reserves(made)
+    + reserves(made, "Reserved")
     + pull_list(made)
     + unapproved(made.problem)
     + shortfall

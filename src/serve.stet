@@ -3,6 +3,7 @@
 // Each change takes some households out of the draft, and then adds as many as it can.
 import ./draft { Draft, Effort }
 import ./plan
+import ./priority { keeps_their_food }
 import ./search { Limits, Score }
 import ./settle { settle }
 
@@ -151,15 +152,6 @@ pub fn serve(take start: Draft, scope: Scope, limits: Limits, edit effort: Effor
   })
 }
 
-// Whether each restricted diet still has a box or reserved food for as many households.
-fn keeps_their_food(before: Draft, after: Draft) -> Bool {
-  for index, diet in before.problem.diets {
-    if diet.is_restricted and after.unserved(index) > before.unserved(index) { return false }
-  }
-
-  true
-}
-
 // After a box has given up its place, this fits waiting restricted households into the boxes on the
 // line, and uses the food that that frees. The total comes first here, or a small diet would just
 // take the place back.
@@ -180,7 +172,7 @@ pub fn serve_waiting(take start: Draft, limits: Limits) -> Draft {
     (edit boxes, edit work) => {
       change(edit boxes, Scope {}, edit work)
       boxes.top_up()
-      keeps_their_food(first, boxes)
+      keeps_their_food(given, first.designs, boxes.designs)
     },
   )
 }

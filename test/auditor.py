@@ -91,7 +91,7 @@ def audit_boxes(folder, boxes, line):
     for heading, rows in boxes:
         groups = recipients(heading)
         count = sum(groups.values())
-        assert heading.startswith("Reserved") or f": pack {count:,} (" in heading, heading
+        assert "is set aside" in heading or f": pack {count:,} (" in heading, heading
         served.update(groups)
         provided, shown, weight = Counter(), {}, weigh(folder, rows, line)
         for row in rows:
@@ -110,7 +110,7 @@ def audit_boxes(folder, boxes, line):
             assert is_shown(provides, provided[name]), (heading, provides)
             assert amount(provides) >= minimums[name], (heading, provides)
         assert weight < amount(line.limit), heading
-        if not heading.startswith("Reserved"):
+        if "is set aside" not in heading:
             weighs = re.search(r"Each weighs (.*)\.$", heading)[1]
             assert is_shown(weighs, weight) and amount(weighs) < amount(line.limit), (heading, line)
     return used, served
@@ -221,15 +221,18 @@ def audit(folder, line):
         assert "New box" not in report
         audit_unserved(report, demand - served)
         return Findings(now, now, heaviest, with_food)
-    new_boxes = sections(report, "New box ")
+    new_boxes, kept = sections(report, "New box "), sections(report, "After buying")
     used, served = audit_boxes(folder, new_boxes, line)
+    reserved, waiting = audit_boxes(folder, kept, line)
     assert len(new_boxes) <= line.designs and not served - demand
+    assert waiting == Counter(with_food) - served, folder
+    assert not kept or len(new_boxes) == line.designs, folder
     bought = Counter({name: whole(packages) for packages, name, _ in order[0][1]})
-    assert used - stock == bought
-    audit_kept(boxes + reserves, Counter(with_food) - served, stock + bought - used)
+    assert used + reserved - stock == bought and not bought - used
+    audit_kept(boxes + reserves, waiting, stock + bought - used)
     sizes = {row["item"]: amount(row["size"]) for row in read(folder, "inventory")}
     assert all(amount(size) == sizes[name] for _, name, size in order[0][1])
     audit_unserved(report, demand - served)
-    audit_waiting(folder, new_boxes, [], line, demand - served, stock - used)
+    audit_waiting(folder, new_boxes, kept, line, demand - served, stock - used - reserved)
     assert ("To close the shortfall" in report) == (served == demand)
     return Findings(now, served.total(), heaviest, with_food)
