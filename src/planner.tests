@@ -1,3 +1,4 @@
+import random
 import ./model { Tiny }
 import ./samples { describe, lot, warehouse }
 
@@ -171,6 +172,32 @@ test "when diets overlap and compete, no plan serves more" {
   }
 
   expect rest.most_general() == plan.households_of_diet(packed, 0)
+}
+
+// The diets share no protein, and compete for scarce grains.
+fn rival_diets(seed: Int) -> Problem {
+  var rng = random.new(seed)
+  grains: [(Str, Str)] = [("rice", "a;b;c"), ("oats", "b;c"), ("pasta", "b")]
+  proteins: [(Str, Str)] = [("tuna", "a"), ("tofu", "b"), ("beef", "c")]
+  rows = grains.map(((food, diets)) => lot(food, 4 * rng.between(1, 3), rng.below(30), diets))
+    + proteins.map(((food, diet)) => lot(food, 12, rng.below(40), diet))
+  households = "general,{rng.between(1, 20)} a,5 b,5 c,{rng.between(1, 8)}"
+  warehouse(rows.map(row => row[..]), households, rng.between(1, 2))
+}
+
+// Any box suits a general household, and more of its food can always be bought.
+fn expect_general_served(given: Problem, limits: Limits) {
+  outcome = make_plans(given, limits)
+  fullest = plan.packed((outcome.remedy?.plan else outcome.plan).designs)
+  expect fullest.is_empty() or plan.households_of_diet(fullest, 0) == given.diets[0].households
+}
+
+test "it says what to buy when only a restricted diet's food would serve the rest" {
+  stock = [lot("rice", 12, 50), lot("tofu", 12, 99, "veg"), lot("tuna", 12, 10, "gf")]
+  expect remedied(warehouse(stock, "general,40 gf,10 veg,10", 1)) is some(([10, 0, 0], _, _))
+
+  // Here the purchase search finds a better use of the stock, which frees food that a diet is owed.
+  expect_general_served(rival_diets(3768), Limits { ..quick, patience: 10 })
 }
 
 type Ounces = Int where 1 <= it <= 20
