@@ -200,6 +200,11 @@ test "it says what to buy when only a restricted diet's food would serve the res
   expect_general_served(rival_diets(3768), Limits { ..quick, patience: 10 })
 }
 
+test "if any box can be packed, buying serves every general household" {
+  set_time_limit(120s)
+  expect_general_served(rival_diets(each(0..4000)), Limits { ..quick, patience: each(0, 10) })
+}
+
 type Ounces = Int where 1 <= it <= 20
 type Few = Int where 0 <= it <= 40
 type DesignCount = Int where 1 <= it <= 4

@@ -192,6 +192,9 @@ def audit_unserved(report, short):
     listed = re.findall(r"^  (.*) \(([\d,]+) households?\): ", ending, re.MULTILINE)
     assert [(diet, whole(count)) for diet, count in listed] == list(short.items()), ending
 
+    # Any box suits a general household, and more of its food can always be bought.
+    assert all(map(labels, short)) or ": pack " not in report, ending
+
 
 def audit(folder, line):
     command = [os.environ["PROGRAM"], folder, "--boxes", str(line.designs), "--limit", line.limit,
