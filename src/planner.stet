@@ -112,6 +112,24 @@ fn with_purchases(boxes: Draft, limits: Limits, edit effort: Effort) -> List<Des
   largest_first(fuller)
 }
 
+// Returns the boxes to pack after buying, if a purchase would serve more. On the way, the search
+// may find a better use of the stock as it is, which replaces `boxes`.
+fn close_the_shortfall(
+  edit boxes: Draft,
+  promised: [Design],
+  limits: Limits,
+  edit effort: Effort,
+) -> List<Design>? {
+  loop {
+    fuller = try with_purchases(boxes, limits, edit effort)
+    if remedy.lacking(boxes.problem, fuller).sum() > 0 { return fuller }
+    boxes = Draft.of(boxes.problem, fuller)
+
+    // Repaying may leave general households short again. Each time, more restricted ones have food.
+    if not repay(edit boxes, promised) { return none }
+  }
+}
+
 fn keeps_the_promise(given: Problem, promised: [Design], designs: [Design]) -> Bool {
   with_food = restricted_households(given, designs)
   with_food >= restricted_households(given, promised)
@@ -149,18 +167,12 @@ pub fn make_plans(given: Problem, limits: Limits) -> Outcome {
   boxes = refine(boxes, limits, edit effort)
   repay(edit boxes, first.designs)  // Reworking the boxes may have freed more that's owed.
 
-  var designs = largest_first(boxes), found: Remedy? = none
-  if with_purchases(boxes, limits, edit effort) is some(fuller) {
-    if remedy.lacking(given, fuller).sum() > 0 {
-      found = Remedy.checked(given, designs, fuller)
-    } else if keeps_the_promise(given, first.designs, fuller) {
-      designs = fuller  // That search found a better use of the stock as it is.
-    }
-  }
-
+  fuller = close_the_shortfall(edit boxes, first.designs, limits, edit effort)
+  designs = largest_first(boxes)
   if not keeps_the_promise(given, first.designs, designs) {
     panic("a general box took reserved food")
   }
 
+  found = fuller.map(new_boxes => Remedy.checked(given, designs, new_boxes))
   Outcome { plan: Plan.checked(given, designs), remedy: found }
 }
