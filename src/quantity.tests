@@ -12,6 +12,10 @@ test "a compound amount is refused, and not read as its first number" {
   expect Quantity.read(each("1 lb 2 oz", "1,000 g", "1/2 lb", "1 1/2 lb", "12 x 15 oz")) is none
 }
 
+test "a fraction sign is refused, and not read as part of the unit" {
+  expect Quantity.read(each("1½ qt", "2 ¾ cups", "1 ¹\u{2044}₂ lb")) is none
+}
+
 test "units of one kind convert exactly" {
   expect ratio("1 lb", "16 oz") == "1/1"
   expect ratio("2 Lbs.", "24 ounces") == "4/3"
