@@ -16,6 +16,21 @@ test "a fraction sign is refused, and not read as part of the unit" {
   expect Quantity.read(each("1½ qt", "2 ¾ cups", "1 ¹\u{2044}₂ lb")) is none
 }
 
+test "a unit may be in any script, but holds no numeral and nothing that's unsafe to print" {
+  for code in 0..0x20000 {
+    char = Char.of(u32(code)) else continue
+    is_read = Quantity.read("1 a{char}b") is not none
+    label = unicode.category(char).label
+    if label.starts_with("N") or char.is_unsafe_to_print() {
+      expect (code, is_read) == (code, false)
+    }
+
+    if label.starts_with("L") or label.starts_with("M") { expect (code, is_read) == (code, true) }
+  }
+
+  expect ratio("2\u{a0}qt", "1 qt") == "2/1"
+}
+
 test "units of one kind convert exactly" {
   expect ratio("1 lb", "16 oz") == "1/1"
   expect ratio("2 Lbs.", "24 ounces") == "4/3"
