@@ -15,14 +15,19 @@ pub Quantity is Shown {
   fn text(self) -> Text { "{@number.text().without_trailing_zeros()} {@unit}" }
 }
 
+// Letters, their accents, spaces and dots. Anything else, such as ½, may be meant for the number.
+fn is_in_a_unit(char: Char) -> Bool {
+  unicode.is_letter(char)
+    or char == '.'
+    or unicode.category(char) is :nonspacing_mark | :spacing_mark | :enclosing_mark
+      | :space_separator
+}
+
 pub fn Quantity.read(text: Str) -> Quantity? {
   written = text.trim()
   end = try written.bytes.find_where(byte => not byte.is_digit() and byte != '.')
   unit = written[end..].trim()
-  if not unit.bytes.all(byte => byte.is_letter() or byte == ' ' or byte == '.' or byte >= 128) {
-    return none
-  }
-
+  if not unit.chars.all(is_in_a_unit) { return none }
   Quantity { number: try Number.of(try Written.read(written[..end])), unit }
 }
 

@@ -19,13 +19,10 @@ test "a fraction sign is refused, and not read as part of the unit" {
 test "a unit may be in any script, but holds no numeral and nothing that's unsafe to print" {
   for code in 0..0x20000 {
     char = Char.of(u32(code)) else continue
-    is_read = Quantity.read("1 a{char}b") is not none
+    amount = Quantity.read("1 a{char}b")
     label = unicode.category(char).label
-    if label.starts_with("N") or char.is_unsafe_to_print() {
-      expect (code, is_read) == (code, false)
-    }
-
-    if label.starts_with("L") or label.starts_with("M") { expect (code, is_read) == (code, true) }
+    if label.starts_with("N") or char.is_unsafe_to_print() { expect amount is none }
+    if label.starts_with("L") or label.starts_with("M") { expect amount?.unit == "a{char}b" }
   }
 
   expect ratio("2\u{a0}qt", "1 qt") == "2/1"
