@@ -35,6 +35,13 @@ test "diets share a box when the line is short of designs" {
     == ["[0, 10, 20]: 1 rice 12, 1 tofu 12", "[100, 0, 0]: 1 pasta 12, 1 beef 12"]
 }
 
+test "a box is made of many small items, if that feeds everyone" {
+  packets = List.filled_by(60, at => "packet {at},rice,0.5 oz,0.5 oz,,100,2027-01-01")
+  stock = packets + [lot("tuna", 12, 100)]
+  boxes = served(warehouse(stock.map(row => row[..]), "general,100", 1))
+  expect boxes.map(box => box.cut(':').0) == ["[100]"]
+}
+
 test "with no stock or no households, there are no boxes" {
   expect served(warehouse([], "general,5", 2)).is_empty()
   expect served(warehouse([lot("beans", 12, 9)], each("", "general,0"), 2)).is_empty()
