@@ -67,4 +67,20 @@ test "with no steps to spare, it still tries each offer by itself" {
     == [Pick { item: 1, packages: 2 }]
 }
 
+test "with no steps to spare, it still finds a portion that's in stock" (
+  drawn: [Product; 40],
+  tenths: Small,
+) {
+  offers = List.filled_by(drawn.size, item => {
+    Offer { item, parts: drawn[item].parts, weight: 1, in_stock: drawn[item].in_stock }
+  })
+
+  parts = offers.sum(offer => offer.parts * offer.in_stock) * (tenths + 1) / 10
+  answer = cheapest(Request { ..request_for(parts), max_steps: 0 }, offers, none, (_, pick) => {
+    F64(max(pick.packages - offers[pick.item].in_stock, 0))
+  })
+
+  expect answer.portion?.cost == 0.0
+}
+
 expect choose([], request_for(1)) is none
