@@ -17,7 +17,7 @@ pub data Request {
   weight_fee: F64 = 0.0,    // This is charged too, however small the excess is.
   lowest_price: F64 = 0.0,  // No part costs less. It only serves to cut the search short.
   spreads: Bool = false,    // Whether to begin with a few of each offer, or many of the first.
-  max_steps: Int,
+  max_steps: Int,           // After this many, it only finishes the portion that it's on.
 }
 
 pub data Portion { picks: List<Pick>, cost: F64 }
@@ -81,12 +81,14 @@ fn Chooser.complete(edit self, first: Size, partial: Partial, price: fn([Pick], 
 
     // This counts down from the likeliest number, and then up from it.
     for turn in 0..most {
-      if @steps > @request.max_steps { return }
       packages = if turn < likeliest { likeliest - turn } else { turn + 1 }
-      next = @after(partial, offer, packages, price) else continue
-      @picks.push(Pick { item: offer.item, packages })
-      @complete(index + 1, next, price)
-      _ = @picks.pop()
+      if @after(partial, offer, packages, price) is some(next) {
+        @picks.push(Pick { item: offer.item, packages })
+        @complete(index + 1, next, price)
+        _ = @picks.pop()
+      }
+
+      if @steps > @request.max_steps { return }
     }
   }
 }
