@@ -17,6 +17,7 @@
 8. No box goes to a general household while a restricted household that it suits has no box.
 9. No restricted household goes without a box if one more of a box on the line that suits it could be packed from what's left over, together with what's set aside for that household.
 10. A box is left unpacked, with its food reserved, only if it's for restricted households and the line is full of different boxes.
+11. The list of lots after buying pulls exactly what the new boxes need, and reserves exactly what's set aside. Each row adds up to its lot or its purchase.
 
 ## Other rules
 - A restricted box gives up its place on the line only if more households are fed that way, including restricted ones that share the new box.
