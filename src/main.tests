@@ -113,6 +113,19 @@ test "it shows the food that's reserved after buying" with scenarios {
   })
 }
 
+test "a purchase is the newest lot, even beside one with the last date there is" with scenarios {
+  with_tool(() => {
+    write_file("in/inventory.csv", inventory.replace("8,2026-10-01", "4,9999-12-31"))
+    expect run_command("in --boxes 2 --limit 40lb").stdout.contains(
+      "\n\nPackages to pull from each lot after buying:\n"
+        + "  Item     Received    Pull  Left\n"
+        + "  Rice     9999-12-31     4     0\n"
+        + "  Rice     to buy         4     0\n"
+        + "  Pasta    2026-02-01     7     0\n"
+    )
+  })
+}
+
 test "it says why no purchase would serve a diet" with scenarios {
   with_tool(() => {
     expect run_command("in --boxes 2 --limit 3.2lb").stdout.ends_with(
@@ -217,6 +230,12 @@ test "a restricted household gets a box that suits it, ahead of general househol
       Category  Packages  Item   Size  Provides  Minimum
       Protein          1  Tofu  12 oz     12 oz    12 oz
 
+    Packages to pull from each lot after buying:
+      Item  Received    Pull  Left
+      Tofu  2026-10-01    10     0
+      Tofu  to buy        80     0
+      Tuna  2026-10-01     0    50
+
     """
   expect_report("Protein,12 oz", stock, households, 1, expected)
 }
@@ -257,6 +276,12 @@ test "food that's left over makes boxes for households whose food was set aside"
     New box 1: pack 90 (80 for general, 6 for gluten-free, 4 for vegetarian). Each weighs 14 oz.
       Category  Packages  Item   Size  Provides  Minimum
       Protein          1  Tofu  12 oz     12 oz    12 oz
+
+    Packages to pull from each lot after buying:
+      Item  Received    Pull  Left
+      Tofu  2026-10-01    10     0
+      Tofu  to buy        80     0
+      Tuna  2026-10-01     0   100
 
     """
   expect_report("Protein,12 oz", stock, households, 1, expected)
@@ -305,6 +330,14 @@ test "the food set aside for a household is freed once it has a box" with scenar
       Grains           1  Rice  16 oz     16 oz    16 oz
       Protein          1  Tofu  12 oz     12 oz    12 oz
 
+    Packages to pull from each lot after buying:
+      Item  Received    Pull  Left
+      Rice  2026-10-01    50     0
+      Rice  to buy        40     0
+      Tofu  2026-10-01    10     0
+      Tofu  to buy        80     0
+      Tuna  2026-10-01     0   100
+
     """
   expect_report("Grains,16 oz\nProtein,12 oz", stock, households, 1, expected)
 }
@@ -346,6 +379,12 @@ test "a restricted household goes first even if nothing was set aside for it" wi
     New box 1: pack 94 (80 for general, 4 for gluten-free, 10 for vegetarian). Each weighs 14 oz.
       Category  Packages  Item    Size  Provides  Minimum
       Protein          1  Beans  12 oz     12 oz    12 oz
+
+    Packages to pull from each lot after buying:
+      Item   Received    Pull  Left
+      Tofu   2026-10-01     0    10
+      Tuna   2026-10-01     0    50
+      Beans  to buy        94     0
 
     """
   expect_report("Protein,12 oz", stock, households, 1, expected)
@@ -401,6 +440,14 @@ test "when the boxes that suit a diet run out, the rest of it keep their food" w
       Category  Packages  Item    Size  Provides  Minimum
       Protein          1  Beans  15 oz     15 oz    12 oz
 
+    Packages to pull from each lot after buying:
+      Item   Received     Pull  Left
+      Stew   2026-10-01  1,000     0
+      Stew   to buy        200     0
+      Tuna   2026-10-01      0   100
+      Tofu   2026-10-01      0    50
+      Beans  to buy        130     0
+
     """
   expect_report("Protein,12 oz", stock, households, 2, expected)
 }
@@ -441,6 +488,12 @@ test "households that no box on the line suits keep their food" with scenarios {
     New box 1: pack 90 (80 for general, 6 for gluten-free, 4 for vegetarian). Each weighs 14 oz.
       Category  Packages  Item   Size  Provides  Minimum
       Protein          1  Tofu  12 oz     12 oz    12 oz
+
+    Packages to pull from each lot after buying:
+      Item  Received    Pull  Left
+      Tofu  2026-10-01    10     0
+      Tofu  to buy        80     0
+      Stew  2026-10-01     0   100
 
     """
   expect_report("Protein,12 oz", stock, households, 1, expected)

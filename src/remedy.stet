@@ -19,8 +19,12 @@ pub fn lacking(given: Problem, designs: [Design]) -> List<Size> {
   })
 }
 
+// The purchase is one more lot, after the others.
 spec fn is_restocked(before: Item, after: Item, bought: Int) -> Bool {
   after.lots.sum(lot => lot.packages) == before.lots.sum(lot => lot.packages) + bought
+    and after.lots.size == before.lots.size + 1
+    and after.lots[..before.lots.size] == before.lots
+    and after.lots[before.lots.size].packages == bought
     and after.weight == before.weight
     and identical(after.worth, before.worth)
     and after.suits == before.suits

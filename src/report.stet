@@ -96,14 +96,22 @@ fn reserves(made: Plan, title: Str) -> Text {
   text
 }
 
-fn pull_list(made: Plan) -> Text {
+// `given` has the stock before any purchase. A lot that it doesn't have is one to buy.
+fn pull_list(given: Problem, made: Plan, title: Str) -> Text {
   packed = plan.packed(made.designs)
   var rows: List<List<Text>> = [["Item", "Received", "Pull", "Reserve", "Left"]]
   for index, item in made.problem.items {
     to_pull = plan.packages_used(packed, index)
     for at, split in item.split_lots(to_pull, plan.packages_used(made.designs, index) - to_pull) {
+      if item.lots[at].packages == 0 { continue }
+      received = if given.items[index].lots.get(at) is some(lot) {
+        "{lot.received}"
+      } else {
+        "to buy"
+      }
+
       counts = [split.pull, split.reserve, split.left].map(count => count.with_commas())
-      rows.push([item.name, "{item.lots[at].received}"] + counts)
+      rows.push([item.name, received] + counts)
     }
   }
 
@@ -111,7 +119,7 @@ fn pull_list(made: Plan) -> Text {
     for edit row in rows { _ = row.remove(3) }
   }
 
-  "\nPackages to pull from each lot:\n" + indented(rows, [:left, :left, :right, :right, :right])
+  "\n{title}:\n" + indented(rows, [:left, :left, :right, :right, :right])
 }
 
 fn unapproved(given: Problem) -> Text {
@@ -177,7 +185,9 @@ fn obstacles(fullest: Plan) -> Text {
 pub fn report(outcome: Outcome, limit: Quantity) -> Text {
   made = outcome.plan
   shortfall = if outcome.remedy is some(found) {
-    purchases(found, limit) + obstacles(found.plan)
+    purchases(found, limit)
+      + pull_list(made.problem, found.plan, "Packages to pull from each lot after buying")
+      + obstacles(found.plan)
   } else {
     obstacles(made)
   }
@@ -185,7 +195,7 @@ pub fn report(outcome: Outcome, limit: Quantity) -> Text {
   summary(made)
     + boxes(made, "Box", limit)
     + reserves(made, "Reserved")
-    + pull_list(made)
+    + pull_list(made.problem, made, "Packages to pull from each lot")
     + unapproved(made.problem)
     + shortfall
 }

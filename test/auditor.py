@@ -164,26 +164,30 @@ def audit_diets(report, demand, served):
                       for diet, count in demand.items())], rows
 
 
-def audit_lots(folder, report, used, reserved):
+def audit_lots(folder, report, title, used, reserved, bought):
     """Checks that the oldest packages are pulled, the next are reserved and the rest are left."""
     lots = {}
     for row in read(folder, "inventory"):
         lots.setdefault(row["item"], []).append((row["received"], int(row["packages"])))
+    for item in lots:
+        lots[item].sort(key=lambda lot: lot[0])
+        lots[item].append(("to buy", bought[item]))
 
     columns = ["Pull", "Reserve", "Left"] if reserved else ["Pull", "Left"]
     expected = []
     for item in lots:
         to_pull, to_reserve = used[item], reserved[item]
-        for received, packages in sorted(lots[item], key=lambda lot: lot[0]):
+        for received, packages in lots[item]:
             pull = min(packages, to_pull)
             reserve = min(packages - pull, to_reserve)
             to_pull, to_reserve = to_pull - pull, to_reserve - reserve
             counts = {"Pull": pull, "Reserve": reserve, "Left": packages - pull - reserve}
             if packages:
                 expected.append([item, received, *(f"{counts[name]:,}" for name in columns)])
+        assert to_pull == to_reserve == 0, (folder, item)
 
-    assert re.search(r"each lot:\n(.*)", report)[1].split() == ["Item", "Received", *columns]
-    assert sections(report, "Packages to pull")[0][1] == expected, (folder, expected)
+    assert re.search(rf"\n\n{title}\n(.*)", report)[1].split() == ["Item", "Received", *columns]
+    assert sections(report, title)[0][1] == expected, (folder, expected)
 
 
 def audit_unserved(report, short):
@@ -214,14 +218,14 @@ def audit(folder, line):
     audit_waiting(folder, boxes, reserves, line, demand - served, stock - used - reserved)
     audit_priority(folder, boxes, reserves, demand - served - waiting, stock)
     audit_diets(report, demand, served)
-    audit_lots(folder, report, used, reserved)
+    audit_lots(folder, report, "Packages to pull from each lot:", used, reserved, Counter())
 
     now = served.total()
     heaviest = max((weigh(folder, rows, line) for _, rows in boxes), default=None)
     with_food = {diet: served[diet] + waiting[diet] for diet in demand if labels(diet)}
     order = sections(report, "To .*, buy:")
     if not order:
-        assert "New box" not in report
+        assert "New box" not in report and "after buying" not in report
         audit_unserved(report, demand - served)
         return Findings(now, now, heaviest, with_food)
     new_boxes, kept = sections(report, "New box "), sections(report, "After buying")
@@ -232,6 +236,7 @@ def audit(folder, line):
     assert not kept or len(new_boxes) == line.designs, folder
     bought = Counter({name: whole(packages) for packages, name, _ in order[0][1]})
     assert used + reserved - stock == bought and not bought - used
+    audit_lots(folder, report, "Packages to pull from each lot after buying:", used, reserved, bought)
     audit_kept(boxes + reserves, waiting, stock + bought - used)
     sizes = {row["item"]: amount(row["size"]) for row in read(folder, "inventory")}
     assert all(amount(size) == sizes[name] for _, name, size in order[0][1])
