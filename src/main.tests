@@ -182,8 +182,8 @@ test "a reader that goes away ends the tool with 141" with scenarios {
 // Each argument has the rows of one file. Every food counts ounce for ounce.
 fn expect_report(minimums: Str, stock: Str, households: Str, designs: Int, expected: Str) {
   var rates = "food,category,amount,counts_as\n"
-  for food in ["tofu", "tuna", "beans", "stew"] { rates += "{food},Protein,1 oz,1 oz\n" }
-  if minimums.contains("Grains") { rates += "rice,Grains,1 oz,1 oz\n" }
+  for food in ["tofu", "tuna", "chicken", "beans", "stew"] { rates += "{food},Protein,1 oz,1 oz\n" }
+  if minimums.contains("Grains") { rates += "rice,Grains,1 oz,1 oz\npasta,Grains,1 oz,1 oz\n" }
   with_tool(() => {
     write_file("in/requirements.csv", "category,minimum\n{minimums}")
     write_file("in/equivalents.csv", rates)
@@ -497,4 +497,235 @@ test "households that no box on the line suits keep their food" with scenarios {
 
     """
   expect_report("Protein,12 oz", stock, households, 1, expected)
+}
+
+test "food is set aside for a diet that has no place on the line" with scenarios {
+  stock = """
+    Rice,rice,16 oz,18 oz,gluten-free; vegetarian,70,2026-03-01
+    Pasta,pasta,16 oz,18 oz,vegetarian,200,2026-10-01
+    Tofu,tofu,12 oz,14 oz,vegetarian,100,2026-10-01
+    Tuna,tuna,12 oz,14 oz,gluten-free,10,2026-10-01
+    """
+  households = "general,50\nvegetarian,20\ngluten-free,10"
+  expected = """
+    This plan serves 70 of 80 households.
+
+      Diet         Households  Served  Short
+      general              50      50      0
+      vegetarian           20      20      0
+      gluten-free          10       0     10
+
+    Box 1: pack 70 (50 for general, 20 for vegetarian). Each weighs 50 oz.
+      Category  Packages  Item    Size  Provides  Minimum
+      Grains           2  Pasta  16 oz     32 oz    32 oz
+      Protein          1  Tofu   12 oz     12 oz    12 oz
+
+    Reserved: the line has no room for this box, but its food is set aside (10 for gluten-free).
+      Category  Packages  Item   Size  Provides  Minimum
+      Grains           2  Rice  16 oz     32 oz    32 oz
+      Protein          1  Tuna  12 oz     12 oz    12 oz
+
+    Packages to pull from each lot:
+      Item   Received    Pull  Reserve  Left
+      Rice   2026-03-01     0       20    50
+      Pasta  2026-10-01   140        0    60
+      Tofu   2026-10-01    70        0    30
+      Tuna   2026-10-01     0       10     0
+
+    Buying the listed items won't serve these:
+      gluten-free (10 households): no way was found to fit them in. Raise --boxes, or list items that suit more diets.
+
+    """
+  expect_report("Grains,32 oz\nProtein,12 oz", stock, households, 1, expected)
+}
+
+test "food is set aside even if general households lose boxes by it" with scenarios {
+  stock = """
+    Rice,rice,16 oz,18 oz,gluten-free; vegetarian,50,2026-10-01
+    Tofu,tofu,12 oz,14 oz,vegetarian,100,2026-10-01
+    Tuna,tuna,12 oz,14 oz,gluten-free,10,2026-10-01
+    """
+  households = "general,80\nvegetarian,10\ngluten-free,6"
+  expected = """
+    This plan serves 44 of 96 households.
+
+      Diet         Households  Served  Short
+      general              80      34     46
+      vegetarian           10      10      0
+      gluten-free           6       0      6
+
+    Box 1: pack 44 (34 for general, 10 for vegetarian). Each weighs 32 oz.
+      Category  Packages  Item   Size  Provides  Minimum
+      Grains           1  Rice  16 oz     16 oz    16 oz
+      Protein          1  Tofu  12 oz     12 oz    12 oz
+
+    Reserved: the line has no room for this box, but its food is set aside (6 for gluten-free).
+      Category  Packages  Item   Size  Provides  Minimum
+      Grains           1  Rice  16 oz     16 oz    16 oz
+      Protein          1  Tuna  12 oz     12 oz    12 oz
+
+    Packages to pull from each lot:
+      Item  Received    Pull  Reserve  Left
+      Rice  2026-10-01    44        6     0
+      Tofu  2026-10-01    44        0    56
+      Tuna  2026-10-01     0        6     4
+
+    To serve 90 of 96 households, buy:
+      Packages  Item   Size
+            46  Rice  16 oz
+
+    With those purchases, pack these boxes in place of the ones above.
+
+    New box 1: pack 90 (80 for general, 10 for vegetarian). Each weighs 32 oz.
+      Category  Packages  Item   Size  Provides  Minimum
+      Grains           1  Rice  16 oz     16 oz    16 oz
+      Protein          1  Tofu  12 oz     12 oz    12 oz
+
+    After buying: the line has no room for this box, but its food is set aside (6 for gluten-free).
+      Category  Packages  Item   Size  Provides  Minimum
+      Grains           1  Rice  16 oz     16 oz    16 oz
+      Protein          1  Tuna  12 oz     12 oz    12 oz
+
+    Packages to pull from each lot after buying:
+      Item  Received    Pull  Reserve  Left
+      Rice  2026-10-01    50        0     0
+      Rice  to buy        40        6     0
+      Tofu  2026-10-01    90        0    10
+      Tuna  2026-10-01     0        6     4
+
+    Buying the listed items won't serve these:
+      gluten-free (6 households): no way was found to fit them in. Raise --boxes, or list items that suit more diets.
+
+    """
+  expect_report("Grains,16 oz\nProtein,12 oz", stock, households, 1, expected)
+}
+
+test "only whole boxes are set aside, and none is bought to be" with scenarios {
+  stock = """
+    Rice,rice,16 oz,18 oz,gluten-free; vegetarian,20,2026-10-01
+    Rice,rice,16 oz,18 oz,gluten-free; vegetarian,30,2026-03-01
+    Tofu,tofu,12 oz,14 oz,vegetarian,100,2026-10-01
+    Tuna,tuna,12 oz,14 oz,gluten-free,4,2026-10-01
+    """
+  households = "general,80\nvegetarian,10\ngluten-free,6"
+  expected = """
+    This plan serves 46 of 96 households.
+
+      Diet         Households  Served  Short
+      general              80      36     44
+      vegetarian           10      10      0
+      gluten-free           6       0      6
+
+    Box 1: pack 46 (36 for general, 10 for vegetarian). Each weighs 32 oz.
+      Category  Packages  Item   Size  Provides  Minimum
+      Grains           1  Rice  16 oz     16 oz    16 oz
+      Protein          1  Tofu  12 oz     12 oz    12 oz
+
+    Reserved: the line has no room for this box, but its food is set aside (4 for gluten-free).
+      Category  Packages  Item   Size  Provides  Minimum
+      Grains           1  Rice  16 oz     16 oz    16 oz
+      Protein          1  Tuna  12 oz     12 oz    12 oz
+
+    Packages to pull from each lot:
+      Item  Received    Pull  Reserve  Left
+      Rice  2026-03-01    30        0     0
+      Rice  2026-10-01    16        4     0
+      Tofu  2026-10-01    46        0    54
+      Tuna  2026-10-01     0        4     0
+
+    To serve 90 of 96 households, buy:
+      Packages  Item   Size
+            44  Rice  16 oz
+
+    With those purchases, pack these boxes in place of the ones above.
+
+    New box 1: pack 90 (80 for general, 10 for vegetarian). Each weighs 32 oz.
+      Category  Packages  Item   Size  Provides  Minimum
+      Grains           1  Rice  16 oz     16 oz    16 oz
+      Protein          1  Tofu  12 oz     12 oz    12 oz
+
+    After buying: the line has no room for this box, but its food is set aside (4 for gluten-free).
+      Category  Packages  Item   Size  Provides  Minimum
+      Grains           1  Rice  16 oz     16 oz    16 oz
+      Protein          1  Tuna  12 oz     12 oz    12 oz
+
+    Packages to pull from each lot after buying:
+      Item  Received    Pull  Reserve  Left
+      Rice  2026-03-01    30        0     0
+      Rice  2026-10-01    20        0     0
+      Rice  to buy        40        4     0
+      Tofu  2026-10-01    90        0    10
+      Tuna  2026-10-01     0        4     0
+
+    Buying the listed items won't serve these:
+      gluten-free (6 households): no way was found to fit them in. Raise --boxes, or list items that suit more diets.
+
+    """
+  expect_report("Grains,16 oz\nProtein,12 oz", stock, households, 1, expected)
+}
+
+test "a box that's set aside may mix the items of a category" with scenarios {
+  stock = """
+    Rice,rice,16 oz,18 oz,gluten-free; vegetarian,50,2026-10-01
+    Tofu,tofu,12 oz,14 oz,vegetarian,100,2026-10-01
+    Tuna,tuna,5 oz,7 oz,gluten-free,3,2026-10-01
+    Chicken,chicken,7 oz,9 oz,gluten-free,3,2026-10-01
+    """
+  households = "general,40\nvegetarian,10\ngluten-free,3"
+  expected = """
+    This plan serves 47 of 53 households.
+
+      Diet         Households  Served  Short
+      general              40      37      3
+      vegetarian           10      10      0
+      gluten-free           3       0      3
+
+    Box 1: pack 47 (37 for general, 10 for vegetarian). Each weighs 32 oz.
+      Category  Packages  Item   Size  Provides  Minimum
+      Grains           1  Rice  16 oz     16 oz    16 oz
+      Protein          1  Tofu  12 oz     12 oz    12 oz
+
+    Reserved: the line has no room for this box, but its food is set aside (3 for gluten-free).
+      Category  Packages  Item      Size  Provides  Minimum
+      Grains           1  Rice     16 oz     16 oz    16 oz
+      Protein          1  Tuna      5 oz     12 oz    12 oz
+                       1  Chicken   7 oz
+
+    Packages to pull from each lot:
+      Item     Received    Pull  Reserve  Left
+      Rice     2026-10-01    47        3     0
+      Tofu     2026-10-01    47        0    53
+      Tuna     2026-10-01     0        3     0
+      Chicken  2026-10-01     0        3     0
+
+    To serve 50 of 53 households, buy:
+      Packages  Item   Size
+             3  Rice  16 oz
+
+    With those purchases, pack these boxes in place of the ones above.
+
+    New box 1: pack 50 (40 for general, 10 for vegetarian). Each weighs 32 oz.
+      Category  Packages  Item   Size  Provides  Minimum
+      Grains           1  Rice  16 oz     16 oz    16 oz
+      Protein          1  Tofu  12 oz     12 oz    12 oz
+
+    After buying: the line has no room for this box, but its food is set aside (3 for gluten-free).
+      Category  Packages  Item      Size  Provides  Minimum
+      Grains           1  Rice     16 oz     16 oz    16 oz
+      Protein          1  Tuna      5 oz     12 oz    12 oz
+                       1  Chicken   7 oz
+
+    Packages to pull from each lot after buying:
+      Item     Received    Pull  Reserve  Left
+      Rice     2026-10-01    50        0     0
+      Rice     to buy         0        3     0
+      Tofu     2026-10-01    50        0    50
+      Tuna     2026-10-01     0        3     0
+      Chicken  2026-10-01     0        3     0
+
+    Buying the listed items won't serve these:
+      gluten-free (3 households): no way was found to fit them in. Raise --boxes, or list items that suit more diets.
+
+    """
+  expect_report("Grains,16 oz\nProtein,12 oz", stock, households, 1, expected)
 }
