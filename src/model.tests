@@ -140,6 +140,28 @@ pub fn Tiny.most_general(self) -> Int? {
   if restricted == @households[1..].sum() { in_all - restricted } else { none }
 }
 
+// Returns the most restricted households that could each have a box's food, with any number of
+// designs.
+pub fn Tiny.most_with_food(self) -> Int {
+  var fed = Map.of_pairs([([0; 5], 0)])  // By the packages that are used.
+  for diet in 1..4 {
+    recipes = @recipes().filter(recipe => (@marks(recipe) & diet) == diet)
+    for _ in 0..@households[diet] {
+      for used, count in copy fed {
+        for recipe in recipes {
+          var more = used
+          for at, packages in recipe { more[at] += packages }
+          if [0, 1, 2, 3, 4].any(at => more[at] > @products[at].stock) { continue }
+          edit most = fed.get_or_insert(more, 0)
+          most = max(most, count + 1)
+        }
+      }
+    }
+  }
+
+  fed.values().max() else 0
+}
+
 pub fn Tiny.ounces(self, product: Int) -> Int { @products[product].ounces }
 
 // Returns the fewest ounces to buy so that everyone is served, if any purchase would do that.

@@ -1,8 +1,10 @@
-// The best plan that needs no search: one plain box, for one restricted diet. It's a floor under
-// what the search finds for the restricted diets.
+// Plain boxes, which can be found with no search. They're a floor under what the search finds for
+// the restricted diets.
 //
 // A plain box has a single item for each category. So that no item is needed twice, a food that's
 // approved for several categories is only used for the first.
+//
+// A box can't use the food that `designs` gives to restricted households.
 import ./plan { Design, Entry }
 import ./problem { Problem }
 
@@ -12,6 +14,7 @@ spec fn weight_of(problem: Problem, entry: Entry) -> Int {
 
 spec fn is_plain_entry(
   problem: Problem,
+  designs: [Design],
   diet: Int,
   count: Int,
   category: Int,
@@ -24,17 +27,23 @@ spec fn is_plain_entry(
     and item.worth.find_where(other => other.parts > 0) == category
     and item.suits.get(diet) == true
     and entry.packages * worth.parts >= minimum.parts
-    and entry.packages * count <= item.lots.sum(lot => lot.packages)
+    and entry.packages * count <= plan.unclaimed(problem, designs, entry.item)
 }
 
 // Whether `count` households of a restricted diet could each have this box.
-spec fn could_serve(problem: Problem, diet: Int, count: Int, box: [Entry]) -> Bool {
+spec fn could_serve(
+  problem: Problem,
+  designs: [Design],
+  diet: Int,
+  count: Int,
+  box: [Entry],
+) -> Bool {
   listed = problem.diets.get(diet) else return false
   food = box.sum(entry => weight_of(problem, entry))
   listed.is_restricted
     and count <= listed.households
     and box.size == problem.categories.size
-    and (every at in 0..box.size { is_plain_entry(problem, diet, count, at, box[at]) })
+    and (every at in 0..box.size { is_plain_entry(problem, designs, diet, count, at, box[at]) })
     and problem.line.empty_box + food < problem.line.lifting_limit
 }
 
@@ -45,19 +54,30 @@ pub spec fn no_plain_box_serves_more(problem: Problem, households: Int) -> Bool 
 spec fn serves_at_most(problem: Problem, diet: Int, households: Int) -> Bool {
   every count: Int {
     every box: List<Entry> {
-      if could_serve(problem, diet, count, box) { count <= households }
+      if could_serve(problem, [], diet, count, box) { count <= households }
     }
   }
 }
 
+pub spec fn no_plain_box_is_left(problem: Problem, designs: [Design], diet: Int) -> Bool {
+  every box: List<Entry> { not could_serve(problem, designs, diet, 1, box) }
+}
+
 // Returns the fewest packages of an item that make a plain entry for `count` boxes.
-fn smallest_entry(problem: Problem, diet: Size, count: Size, category: Size, item: Size) -> Entry? {
+fn smallest_entry(
+  problem: Problem,
+  designs: [Design],
+  diet: Size,
+  count: Size,
+  category: Size,
+  item: Size,
+) -> Entry? {
   claim if result is some(entry) {
-    entry.item == item and is_plain_entry(problem, diet, count, category, entry)
+    entry.item == item and is_plain_entry(problem, designs, diet, count, category, entry)
   }
 
   claim every other: Entry {
-    if other.item == item and is_plain_entry(problem, diet, count, category, other) {
+    if other.item == item and is_plain_entry(problem, designs, diet, count, category, other) {
       result is some(entry) and weight_of(problem, entry) <= weight_of(problem, other)
     }
   }
@@ -65,14 +85,24 @@ fn smallest_entry(problem: Problem, diet: Size, count: Size, category: Size, ite
   stocked = problem.items[item]
   if stocked.worth.find_where(worth => worth.parts > 0) != category { return none }
   packages = problem.categories[category].parts.ceil_div(stocked.worth[category].parts)
-  if not stocked.suits[diet] or packages * count > stocked.stock() { return none }
+  if not stocked.suits[diet] { return none }
+  if packages * count > plan.count_unclaimed(problem, designs, item) { return none }
   Entry { item, category, packages }
 }
 
-fn lightest_entry(problem: Problem, diet: Size, count: Size, category: Size) -> Entry? {
-  claim if result is some(entry) { is_plain_entry(problem, diet, count, category, entry) }
+fn lightest_entry(
+  problem: Problem,
+  designs: [Design],
+  diet: Size,
+  count: Size,
+  category: Size,
+) -> Entry? {
+  claim if result is some(entry) {
+    is_plain_entry(problem, designs, diet, count, category, entry)
+  }
+
   claim every other: Entry {
-    if is_plain_entry(problem, diet, count, category, other) {
+    if is_plain_entry(problem, designs, diet, count, category, other) {
       result is some(entry) and weight_of(problem, entry) <= weight_of(problem, other)
     }
   }
@@ -80,16 +110,17 @@ fn lightest_entry(problem: Problem, diet: Size, count: Size, category: Size) -> 
   var lightest: Entry? = none, least: i128 = 0
   for item in 0..problem.items.size {
     invariant if lightest is some(entry) {
-      is_plain_entry(problem, diet, count, category, entry) and least == weight_of(problem, entry)
+      is_plain_entry(problem, designs, diet, count, category, entry)
+        and least == weight_of(problem, entry)
     }
 
     invariant every other: Entry {
-      if other.item < item and is_plain_entry(problem, diet, count, category, other) {
+      if other.item < item and is_plain_entry(problem, designs, diet, count, category, other) {
         lightest is not none and least <= weight_of(problem, other)
       }
     }
 
-    entry = smallest_entry(problem, diet, count, category, item) else continue
+    entry = smallest_entry(problem, designs, diet, count, category, item) else continue
     weight: i128 = entry.packages * problem.items[item].weight
     if lightest is none or weight < least {
       lightest = entry
@@ -100,10 +131,10 @@ fn lightest_entry(problem: Problem, diet: Size, count: Size, category: Size) -> 
   lightest
 }
 
-fn lightest_box(problem: Problem, diet: Size, count: Size) -> List<Entry>? {
-  claim if result is some(box) { could_serve(problem, diet, count, box) }
+fn lightest_box(problem: Problem, designs: [Design], diet: Size, count: Size) -> List<Entry>? {
+  claim if result is some(box) { could_serve(problem, designs, diet, count, box) }
   claim if result is none {
-    every box: List<Entry> { not could_serve(problem, diet, count, box) }
+    every box: List<Entry> { not could_serve(problem, designs, diet, count, box) }
   }
 
   if not problem.diets[diet].is_restricted or count > problem.diets[diet].households { return none }
@@ -114,13 +145,13 @@ fn lightest_box(problem: Problem, diet: Size, count: Size) -> List<Entry>? {
         - problem.line.empty_box
         - entries.sum(entry => weight_of(problem, entry))
     invariant every box: List<Entry> {
-      if could_serve(problem, diet, count, box) {
+      if could_serve(problem, designs, diet, count, box) {
         entries.sum(entry => weight_of(problem, entry))
           <= box[..category].sum(entry => weight_of(problem, entry))
       }
     }
 
-    entry = try lightest_entry(problem, diet, count, category)
+    entry = try lightest_entry(problem, designs, diet, count, category)
     spare -= i128(entry.packages) * problem.items[entry.item].weight
     entries.push(entry)
   }
@@ -135,7 +166,7 @@ pub fn best_design(problem: Problem) -> Design {
   nobody = List<Size>.filled(problem.diets.size, 0)
   var best = Design { households: nobody, entries: [] }
   for diet, listed in problem.diets {
-    while lightest_box(problem, diet, best.count() + 1) is some(entries) {
+    while lightest_box(problem, [], diet, best.count() + 1) is some(entries) {
       invariant every other in 0..diet { serves_at_most(problem, other, best.households.sum()) }
 
       var count: Size = listed.households

@@ -148,6 +148,23 @@ spec fn left_over(problem: Problem, designs: [Design], item: Int) -> Int {
     - designs.sum(design => design.households.sum() * packages_among(design.entries, item))
 }
 
+spec fn restricted_in(problem: Problem, design: Design) -> Int {
+  range_list(0, design.households.size).sum(diet => {
+    if problem.diets.get(diet) is some(listed) and listed.is_restricted {
+      design.households[diet]
+    } else {
+      0
+    }
+  })
+}
+
+// These packages are left over, or in a general household's box.
+pub spec fn unclaimed(problem: Problem, designs: [Design], item: Int) -> Int {
+  stocked = problem.items.get(item) else return 0
+  stocked.lots.sum(lot => lot.packages)
+    - designs.sum(design => restricted_in(problem, design) * packages_among(design.entries, item))
+}
+
 spec fn could_pack_another(
   problem: Problem,
   designs: [Design],
@@ -253,6 +270,17 @@ pub fn is_valid(problem: Problem, designs: [Design]) -> Bool {
   }
 
   designs.count(design => design.is_packed) <= problem.line.max_designs
+}
+
+pub fn count_unclaimed(problem: Problem, designs: [Design], item: Size) -> Int {
+  claim result == unclaimed(problem, designs, item)
+
+  var packages = problem.items[item].stock()
+  for design in designs {
+    packages -= design.restricted_households(problem) * design.packages_of(item)
+  }
+
+  packages
 }
 
 fn has_food_for(problem: Problem, designs: [Design], box: Design, set_aside: [Entry]) -> Bool {

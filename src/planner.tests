@@ -174,6 +174,23 @@ test "when diets overlap and compete, no plan serves more" {
   expect rest.most_general() == plan.households_of_diet(packed, 0)
 }
 
+test "food is set aside for as many restricted households as the stock allows" {
+  set_time_limit(120s)
+  tiny = Tiny.with_diets(each(0..200), each(1, 2))
+  given = tiny.problem()
+  designs = make_plans(given, quick).plan.designs
+  packed = plan.packed(designs)
+
+  var rest = tiny
+  for at, edit product in rest.products { product.stock = plan.count_unclaimed(given, packed, at) }
+  for diet in 1..4 {
+    rest.households[diet] -= plan.households_of_diet(packed, diet)
+  }
+
+  expect restricted_households(given, designs) - restricted_households(given, packed)
+    == rest.most_with_food()
+}
+
 // The diets share no protein, and compete for scarce grains.
 fn rival_diets(seed: Int) -> Problem {
   var rng = random.new(seed)

@@ -1,30 +1,16 @@
 // Rule 6: general boxes never take food that would have fed a household with a restricted diet.
 //
 // `promised` is always the plan that the restricted diets got with the warehouse to themselves.
-import ./plan { Design, Entry, households_of_diet, may_eat, packages_among }
+import ./plain { no_plain_box_is_left }
+import ./plan {
+  Design, Entry, count_unclaimed, households_of_diet, may_eat, packages_among, unclaimed,
+}
 import ./problem { Problem }
 
 // The rule. It shares no code with the check below.
 
 spec fn with_food(designs: [Design], diet: Int) -> Int {
   designs.sum(design => design.households.get(diet) else 0)
-}
-
-spec fn restricted_in(problem: Problem, design: Design) -> Int {
-  range_list(0, design.households.size).sum(diet => {
-    if problem.diets.get(diet) is some(listed) and listed.is_restricted {
-      design.households[diet]
-    } else {
-      0
-    }
-  })
-}
-
-// These packages are left over, or in a general household's box.
-spec fn unclaimed(problem: Problem, designs: [Design], item: Int) -> Int {
-  stocked = problem.items.get(item) else return 0
-  stocked.lots.sum(lot => lot.packages)
-    - designs.sum(design => restricted_in(problem, design) * packages_among(design.entries, item))
 }
 
 spec fn would_feed(problem: Problem, designs: [Design], diet: Int, box: Design) -> Bool {
@@ -41,6 +27,12 @@ spec fn is_denied_a_box(problem: Problem, designs: [Design], diet: Int) -> Bool 
     and any box in designs { box.is_packed and would_feed(problem, designs, diet, box) }
 }
 
+// A household has nothing, though the unclaimed food would make it a plain box.
+spec fn is_denied_food(problem: Problem, designs: [Design], diet: Int) -> Bool {
+  listed = problem.diets.get(diet) else return false
+  with_food(designs, diet) < listed.households and not no_plain_box_is_left(problem, designs, diet)
+}
+
 // A household lost what it was promised, and not because another restricted diet has the food.
 spec fn lost_its_food(problem: Problem, promised: [Design], designs: [Design], diet: Int) -> Bool {
   with_food(designs, diet) < with_food(promised, diet) and any box in promised {
@@ -52,6 +44,7 @@ pub spec fn puts_each_diet_first(problem: Problem, promised: [Design], designs: 
   every diet in 0..problem.diets.size {
     if problem.diets[diet].is_restricted {
       not is_denied_a_box(problem, designs, diet)
+        and not is_denied_food(problem, designs, diet)
         and not lost_its_food(problem, promised, designs, diet)
     }
   }
@@ -62,17 +55,6 @@ pub spec fn no_diet_loses_food(problem: Problem, before: [Design], after: [Desig
   every diet in 0..problem.diets.size {
     if problem.diets[diet].is_restricted { with_food(after, diet) >= with_food(before, diet) }
   }
-}
-
-fn count_unclaimed(problem: Problem, designs: [Design], item: Size) -> Int {
-  claim result == unclaimed(problem, designs, item)
-
-  var packages = problem.items[item].stock()
-  for design in designs {
-    packages -= design.restricted_households(problem) * design.packages_of(item)
-  }
-
-  packages
 }
 
 // Returns how many of a box the unclaimed food would make for a diet, up to `wanted`.

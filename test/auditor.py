@@ -3,6 +3,7 @@
 This shares no code with the program, so it covers the reading and printing that the proofs don't.
 """
 import csv
+import math
 import os
 import re
 import subprocess
@@ -132,7 +133,24 @@ def audit_waiting(folder, boxes, reserves, line, short, left):
                 assert all(needed - left - food for food in [Counter(), *set_aside]), (folder, diet)
 
 
-def audit_priority(folder, boxes, reserves, with_nothing, stock):
+def lightest_plain_box(folder, diet, stock):
+    """Returns the weight of the food in a diet's lightest plain box, or infinity if it has none."""
+    rates = {(row["food"], row["category"]): amount(row["counts_as"]) / amount(row["amount"])
+             for row in read(folder, "equivalents")}
+    minimums = {row["category"]: amount(row["minimum"]) for row in read(folder, "requirements")}
+    lightest = dict.fromkeys(minimums, math.inf)
+    for item in read(folder, "inventory"):
+        category = next((name for name in minimums if (item["food"], name) in rates), None)
+        if category is None or not labels(diet) <= labels(item["suits"]):
+            continue
+        worth = amount(item["size"]) * rates[item["food"], category]
+        packages = math.ceil(minimums[category] / worth)
+        if packages <= stock[item["item"]]:
+            lightest[category] = min(lightest[category], packages * amount(item["weight"]))
+    return sum(lightest.values())
+
+
+def audit_priority(folder, boxes, reserves, line, with_nothing, stock):
     """Checks that general boxes don't hold the food for a box that someone restricted needs."""
     suits = {row["item"]: labels(row["suits"]) for row in read(folder, "inventory")}
     unclaimed = stock.copy()
@@ -141,6 +159,8 @@ def audit_priority(folder, boxes, reserves, with_nothing, stock):
         unclaimed.subtract({item: count * restricted for item, count in contents(rows).items()})
 
     for diet in filter(labels, with_nothing):
+        plain = lightest_plain_box(folder, diet, unclaimed)
+        assert amount(line.empty_box) + plain >= amount(line.limit), (folder, diet)
         for heading, rows in boxes:
             if all(labels(diet) <= suits[item] for item in contents(rows)):
                 assert contents(rows) - unclaimed, (folder, diet, heading)
@@ -216,7 +236,7 @@ def audit(folder, line):
     assert not reserves or (len(boxes) == line.designs and all(map(labels, waiting))), folder
     assert not used + reserved - stock and not served + waiting - demand
     audit_waiting(folder, boxes, reserves, line, demand - served, stock - used - reserved)
-    audit_priority(folder, boxes, reserves, demand - served - waiting, stock)
+    audit_priority(folder, boxes, reserves, line, demand - served - waiting, stock)
     audit_diets(report, demand, served)
     audit_lots(folder, report, "Packages to pull from each lot:", used, reserved, Counter())
 
