@@ -1,10 +1,7 @@
 # Notes
 
 ## Open questions
-- **Should food be held for a restricted diet that the line has no place for, or that waits for a purchase?** It isn't, unless the line could have served that diet from today's stock with no general households. So general boxes may take the only gluten-free rice, just because it's older than the pasta. The spec's last rule can be read as forbidding that. Holding it would cost general households boxes when there's nothing else for them. A middle way is to hold it only when that costs nobody a box.
-- **May the general households decide which of two restricted diets gets the line?** They do when either choice feeds as many restricted households. The diet that loses keeps its food, as rule 6 says, and that can cost some general households a box. It keeps nothing if the other restricted diet now has that food.
-- **May buying take a box from a restricted household that has one today?** It does if a larger restricted diet can then have that place on the line. The smaller one keeps its food. The alternative is to keep its box, and serve fewer households.
-- **Should freed food be set aside for someone else?** When a household gets a box, its food is free for other boxes. It isn't set aside again for a restricted household that has neither a box nor food of its own.
+- **Should food that's freed by buying be set aside too?** It isn't. After buying, only those who have a box or reserved food today have any set aside. A household with nothing today and no new box gets nothing, even if the new boxes leave enough for it.
 
 ## Rules that must always hold
 1. Every box has at least the promised amount of each category, in whole packages, and no package counts twice.
@@ -12,7 +9,7 @@
 3. Every box weighs less than the lifting limit. One of exactly the limit is too heavy.
 4. The plan never takes more of an item than the warehouse has.
 5. The line is never asked for more different boxes than it can handle, nor for more boxes than there are households.
-6. General boxes never take food that would have fed a household with a restricted diet, on a line with this many designs. What's set aside for one stays so until it has a box, and is then free for other boxes.
+6. No restricted household has neither a box nor reserved food in today's plan, if a plain box that suits it could be made from what's left over together with what's in general households' boxes. What's set aside for one stays so until it has a box, and then goes first to restricted households with nothing.
 7. If we buy what the report lists, we can pack the boxes that it shows, and rules 1 to 5 and 8 to 10 hold for them too. A restricted household that has a box or reserved food today still has one or the other, even if that means buying more.
 8. No box goes to a general household while a restricted household that it suits has no box.
 9. No restricted household goes without a box if one more of a box on the line that suits it could be packed from what's left over, together with what's set aside for that household.
@@ -21,9 +18,12 @@
 
 ## Other rules
 - A restricted box gives up its place on the line only if more households are fed that way, including restricted ones that share the new box.
-- Food is reserved only for the restricted households that the line's designs could have served from today's stock. Nothing is held for a diet that has to wait for a purchase anyway.
+- Only a whole box's food is set aside. That may cost general households their boxes, but never a restricted household its box or its food, though what's in its box may change.
+- Nothing is bought for a household that has nothing today and gets no new box.
+- A diet's reserved food may take several tables, if that feeds more households. Diets whose reserved food is the same share one.
 - Restricted diets aren't ranked among themselves. Food that two of them need goes wherever it feeds more households.
-- A restricted diet that loses its place on the line to another, when the general households are added, keeps its food. That's for as many of its boxes as can be made without the other restricted diets' food.
+- The general households may decide which of two restricted diets gets the line, if either choice feeds as many restricted households. The one that loses keeps its food. That's for as many of its boxes as can be made without the other restricted diets' food.
+- Buying may give a restricted diet's place on the line to a larger one. The smaller keeps its food.
 - If the boxes that suit them are too few, restricted households with nothing set aside get them first, since the others keep their food.
 - General households may be given a restricted diet's box, once that diet has all that it can use.
 - Every diet has the same category minimums.

@@ -165,10 +165,7 @@ pub fn serve_by_buying(start: Draft, limits: Limits, edit effort: Effort) -> Dra
   if diets.all(diet => first.unserved(diet) == 0) { return first }
 
   for diet in diets { place(edit first, diet, today, edit effort) }
-  ideal = Score {
-    restricted: given.diets.sum(diet => if diet.is_restricted { diet.households } else { 0 }),
-    households: given.households(),
-  }
+  ideal = Score { restricted: given.restricted_households(), households: given.households() }
 
   // A change here touches few items, so the more there are, the longer a gain takes to turn up.
   max_stall = 25 * given.items.size

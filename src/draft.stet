@@ -173,9 +173,21 @@ pub fn Draft.top_up(edit self) {
   }
 }
 
-// Joins the boxes on the line that hold the same food, and gives their places to reserved boxes.
+fn Draft.find_reserved_twins(self) -> (Size, Size)? {
+  for later, box in @designs {
+    if box.is_packed { continue }
+    twin = @designs[..later].find_where(
+      other => not other.is_packed and not other.differs_from(box, @problem)
+    )
+    if twin is some(earlier) { return (earlier, later) }
+  }
+
+  none
+}
+
+// Joins the boxes that hold the same food, and gives any places that that frees to reserved boxes.
 pub fn Draft.join_twins(edit self) {
-  while plan.find_twins(@problem, @designs) is some((kept, dropped)) {
+  while (plan.find_twins(@problem, @designs) else @find_reserved_twins()) is some((kept, dropped)) {
     twin = @designs.remove(dropped)
     for diet, count in twin.households { @designs[kept].households[diet] += count }
     @top_up()

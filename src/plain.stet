@@ -131,7 +131,7 @@ fn lightest_entry(
   lightest
 }
 
-fn lightest_box(problem: Problem, designs: [Design], diet: Size, count: Size) -> List<Entry>? {
+pub fn lightest_box(problem: Problem, designs: [Design], diet: Size, count: Size) -> List<Entry>? {
   claim if result is some(box) { could_serve(problem, designs, diet, count, box) }
   claim if result is none {
     every box: List<Entry> { not could_serve(problem, designs, diet, count, box) }

@@ -330,7 +330,7 @@ pub fn is_fair(problem: Problem, designs: [Design]) -> Bool {
   true
 }
 
-fn Design.differs_from(self, other: Design, problem: Problem) -> Bool {
+pub fn Design.differs_from(self, other: Design, problem: Problem) -> Bool {
   claim result == hold_different_food(problem, self, other)
 
   for item in 0..problem.items.size {

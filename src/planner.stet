@@ -8,7 +8,7 @@ import ./problem { Problem }
 import ./refine { refine }
 import ./remedy { Remedy }
 import ./search { Limits }
-import ./serve { Scope, restricted_boxes, serve, serve_waiting }
+import ./serve { Scope, restricted_boxes, restricted_with_box, serve, serve_waiting }
 
 pub fn search_limits(factor: Int) -> Limits {
   Limits { patience: 5000 * factor, max_steps: 150_000_000 * factor }
@@ -18,14 +18,20 @@ fn briefly(limits: Limits) -> Limits {
   Limits { patience: limits.patience / 5, max_steps: limits.max_steps / 5 }
 }
 
-// Plans for the restricted diets as if they had the warehouse and the line to themselves.
+// Plans for the restricted diets as if they had the warehouse and the line to themselves, and sets
+// food aside for those that the line has no room for.
 fn restricted_first(given: Problem, limits: Limits) -> Draft {
   var effort = Effort {}
   scope = Scope { has_general: false }
-  found = serve(Draft.new(given), scope, limits, edit effort)
+  var found = serve(Draft.new(given), scope, limits, edit effort)
   floor = plain.best_design(given)
-  if found.served() >= floor.count() { return found }
-  serve(Draft.of(given, [floor]), scope, limits, edit effort)
+  if found.served() < floor.count() {
+    found = serve(Draft.of(given, [floor]), scope, limits, edit effort)
+  }
+
+  if not (found.is_line_full() and is_restricted_short(found)) { return found }
+  fuller = serve(found, Scope { ..scope, may_reserve: true }, briefly(limits), edit effort)
+  if restricted_households(given, fuller.designs) > found.served() { fuller } else { found }
 }
 
 // Returns the smallest restricted box that may give up its place on the line. A diet's only box
@@ -55,6 +61,10 @@ fn is_general_short(boxes: Draft) -> Bool {
   false
 }
 
+fn is_restricted_short(boxes: Draft) -> Bool {
+  restricted_with_box(boxes) < boxes.problem.restricted_households()
+}
+
 // A box for a handful of households can keep hundreds waiting. This takes such boxes off the line
 // for as long as that feeds more households, and leaves their food reserved.
 fn share_the_line(take start: Draft, limits: Limits, edit effort: Effort) -> Draft {
@@ -67,7 +77,11 @@ fn share_the_line(take start: Draft, limits: Limits, edit effort: Effort) -> Dra
     at = box_to_give_way(boxes) else break
     var trial = boxes
     trial.reserve(at)
-    scope = Scope { max_restricted_designs: restricted_boxes(trial).size }
+    scope = Scope {
+      max_restricted_designs: restricted_boxes(trial).size,
+      may_reserve: is_restricted_short(start),
+    }
+
     boxes = serve(trial, scope, limits, edit effort)
     shared = serve_waiting(boxes, briefly(limits))
     if shared.served() <= best.served() { break }
@@ -78,7 +92,8 @@ fn share_the_line(take start: Draft, limits: Limits, edit effort: Effort) -> Dra
 }
 
 // The searches count all restricted diets together, so they may drop one for another that suits the
-// general households better. This gives it its food back, and returns whether any was owed.
+// general households better. They may also miss a box, or free food for one. This gives such diets
+// their food, and returns whether any was owed.
 fn repay(edit boxes: Draft, promised: [Design]) -> ignorable Bool {
   var has_repaid = false
   while priority.find_debt(boxes.problem, promised, boxes.designs) is some(debt) {
@@ -161,7 +176,9 @@ pub fn make_plans(given: Problem, limits: Limits) -> Outcome {
 
   first = restricted_first(given, limits)
   var effort = Effort {}
-  everyone = serve(first, Scope {}, limits, edit effort)
+  has_reserves = first.designs.any(design => not design.is_packed)
+  var everyone = serve(first, Scope { may_reserve: has_reserves }, limits, edit effort)
+  everyone.top_up()
   var boxes = share_the_line(everyone, limits, edit effort)
   if repay(edit boxes, first.designs) { boxes = serve_waiting(boxes, briefly(limits)) }
   boxes = refine(boxes, limits, edit effort)

@@ -94,6 +94,63 @@ test "a diet keeps its food when another takes its place, though general boxes c
   expect plan.packages_used(designs, 0) == 20
 }
 
+test "a restricted box gives up the food that a diet with no place has to have" {
+  rice = lot("rice", 12, 10, received: "2025-01-01")
+  stock = [rice, lot("pasta", 12, 99, "veg"), lot("tofu", 12, 99, "veg"), lot("tuna", 12, 9, "gf")]
+  expect planned(warehouse(stock, "general,0 gf,6 veg,10", 1))
+    == (["[0, 0, 10]: 1 pasta 12, 1 tofu 12"], ["[0, 6, 0]: 1 rice 12, 1 tuna 12"])
+}
+
+test "no restricted household loses its box or its food so that more can be set aside" {
+  // One box for diet a takes as much rice as two for b or c, which have oats to go with it.
+  stock = [
+    lot("rice", 6, 10, "a;b;c"),
+    lot("oats", 6, 8, "b;c"),
+    lot("pasta", 12, 99, ""),
+    lot("tuna", 12, 5, "a"),
+    lot("tofu", 12, 4, "b"),
+    lot("beef", 12, 4, "c"),
+    lot("beef", 16, 99, ""),
+  ]
+  given = warehouse(stock, each("general,0", "general,50") + " a,5 b,4 c,4", 1)
+  designs = make_plans(given, quick).plan.designs
+  expect plan.households_of_diet(designs, 1) == 5 and restricted_households(given, designs) == 9
+}
+
+test "food that's freed goes to a restricted household with nothing" {
+  // On the line, the vegetarians need all of the rice. Off it, half of them can have oats.
+  stock = [
+    lot("rice", 12, 10),
+    lot("oats", 12, 5, "veg"),
+    lot("pasta", 12, 99, ""),
+    lot("tofu", 12, 99, "veg"),
+    lot("tuna", 12, 9, "gf"),
+  ]
+  given = warehouse(stock, "general,50 gf,5 veg,10", 1)
+  designs = make_plans(given, quick).plan.designs
+  expect restricted_households(given, designs) == 15
+}
+
+test "an odd lot is set aside, if that leaves food for a general box" {
+  stock = [
+    lot("rice", 12, 99, "gf"),
+    lot("pasta", 12, 99, "veg"),
+    lot("tofu", 12, 12),
+    lot("tuna", 12, 1, "gf"),
+  ]
+  expect planned(warehouse(stock, "general,9 gf,3 veg,4", 1))
+    == (
+      ["[6, 0, 4]: 1 pasta 12, 1 tofu 12"],
+      ["[0, 1, 0]: 1 rice 12, 1 tuna 12", "[0, 2, 0]: 1 rice 12, 1 tofu 12"],
+    )
+}
+
+test "diets whose reserved food is the same share a table" {
+  stock = [lot("rice", 12, 99, "a;b;c"), lot("tuna", 12, 9, "a"), lot("tofu", 12, 9, "b;c")]
+  expect planned(warehouse(stock, "a,9 b,3 c,4", 1))
+    == (["[9, 0, 0]: 1 rice 12, 1 tuna 12"], ["[0, 3, 4]: 1 rice 12, 1 tofu 12"])
+}
+
 // Returns the packages to buy of each item, the boxes to pack then, and those that are reserved.
 fn remedied(given: Problem) -> (List<Size>, List<Text>, List<Text>)? {
   found = try make_plans(given, quick).remedy
@@ -144,29 +201,39 @@ fn expect_most_served(tiny: Tiny) {
   }
 }
 
+fn without_reserved_food(take tiny: Tiny, designs: [Design]) -> Tiny {
+  reserved = designs.filter(design => not design.is_packed)
+  var rest = tiny
+  for at, edit product in rest.products { product.stock -= plan.packages_used(reserved, at) }
+  for diet in 1..4 {
+    rest.households[diet] -= plan.households_of_diet(reserved, diet)
+  }
+
+  rest
+}
+
 test "when diets overlap and compete, no plan serves more" {
   set_time_limit(120s)
   tiny = Tiny.with_diets(each(0..100), each(1, 2, 3))
   (restricted, in_all) = tiny.most_served()
   given = tiny.problem()
-  expect restricted_households(given, restricted_first(given, quick).designs) == restricted
+  first = restricted_first(given, quick)
+  expect first.served() == restricted
 
   // Reserved food takes no place on the line, so with it a plan can beat the model.
   made = make_plans(given, quick).plan
   with_food = restricted_households(given, made.designs)
   packed = plan.packed(made.designs)
-  reserved = made.designs.filter(design => not design.is_packed)
-  if reserved.is_empty() {
+  if packed.size == made.designs.size {
     expect (with_food, made.served()) == (restricted, in_all)
-  } else if made.served() > in_all {
-    expect with_food >= restricted
   } else {
-    // No box gave way, so this food is for a diet that lost its place to another restricted one.
-    expect restricted_households(given, packed) == restricted
+    // A box gives way only to beat the best use of the stock that wasn't set aside at first.
+    (_, to_beat) = without_reserved_food(tiny, first.designs).most_served()
+    expect with_food >= restricted and made.served() >= to_beat
+    expect made.served() > to_beat or restricted_households(given, packed) == restricted
   }
 
-  var rest = tiny
-  for at, edit product in rest.products { product.stock -= plan.packages_used(reserved, at) }
+  var rest = without_reserved_food(tiny, made.designs)
   for diet in 1..4 {
     rest.households[diet] = plan.households_of_diet(packed, diet)
   }

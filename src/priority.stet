@@ -89,12 +89,15 @@ pub fn find_debt(problem: Problem, promised: [Design], designs: [Design]) -> Deb
 
 fn debt_to(problem: Problem, promised: [Design], designs: [Design], diet: Size) -> Debt? {
   claim (result is not none)
-    == (is_denied_a_box(problem, designs, diet) or lost_its_food(problem, promised, designs, diet))
+    == (is_denied_a_box(problem, designs, diet)
+      or is_denied_food(problem, designs, diet)
+      or lost_its_food(problem, promised, designs, diet))
 
   fed = households_of_diet(designs, diet)
+  unfed = problem.diets[diet].households - fed
   for box in designs {
     if not box.is_packed { continue }
-    households = could_make(problem, designs, diet, box, problem.diets[diet].households - fed)
+    households = could_make(problem, designs, diet, box, unfed)
     if households > 0 { return Debt { diet, entries: box.entries, households } }
   }
 
@@ -105,7 +108,9 @@ fn debt_to(problem: Problem, promised: [Design], designs: [Design], diet: Size) 
     if households > 0 { return Debt { diet, entries: box.entries, households } }
   }
 
-  none
+  if unfed <= 0 { return none }
+  box = Design { households: [], entries: try plain.lightest_box(problem, designs, diet, 1) }
+  Debt { diet, entries: box.entries, households: could_make(problem, designs, diet, box, unfed) }
 }
 
 pub fn keeps_their_food(problem: Problem, before: [Design], after: [Design]) -> Bool {

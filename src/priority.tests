@@ -18,8 +18,15 @@ fn owed(promised: [Design], designs: [Design]) -> (Size, Size)? {
 
 test "a diet is owed the food in general boxes that would make more of a box on the line" {
   expect owed([], [box([0, 2, 0], 0, 2), box([3, 0, 0], 0, 4)]) == (1, 2)
-  expect owed([], [box([0, 4, 0], 0, 2), box([1, 0, 0], 0, 4)]) is none
-  expect owed([], [box([0, 2, 0], 0, 2), box([0, 0, 3], 0, 3)]) is none
+
+  vegetarian = box([0, 0, 4], 1, 3, false)
+  expect owed([], [box([0, 4, 0], 0, 2), box([1, 0, 0], 0, 4), vegetarian]) is none
+  expect owed([], [box([0, 2, 0], 0, 2), box([0, 0, 3], 0, 3), box([0, 0, 1], 1, 3, false)]) is none
+}
+
+test "a diet is owed a plain box that was never promised, and isn't on the line" {
+  expect owed([], [box([5, 0, 0], 0, 4)]) == (1, 4)
+  expect owed([], [box([0, 2, 0], 0, 2), box([0, 0, 3], 0, 3)]) == (2, 1)
 }
 
 test "a diet that lost its food to general boxes is owed it, even if another diet gained" {

@@ -53,6 +53,10 @@ pub data Problem {
 
 pub fn Problem.households(self) -> Int { @diets.sum(diet => diet.households) }
 
+pub fn Problem.restricted_households(self) -> Int {
+  @diets.sum(diet => if diet.is_restricted { diet.households } else { 0 })
+}
+
 // Returns how many packages to take from each lot.
 fn Item.pull(self, packages: Size) -> List<Int> {
   require packages <= @stock()

@@ -10,6 +10,7 @@ import ./settle { settle }
 pub data Scope {
   has_general: Bool = true,
   max_restricted_designs: Int? = none,  // The other places on the line are for general boxes.
+  may_reserve: Bool = false,  // Whether to set food aside for those that the line has no room for.
 }
 
 pub fn is_restricted_box(boxes: Draft, at: Size) -> Bool {
@@ -18,6 +19,14 @@ pub fn is_restricted_box(boxes: Draft, at: Size) -> Bool {
 
 pub fn restricted_boxes(boxes: Draft) -> List<Size> {
   List<Size>.filled_by(boxes.designs.size, at => at).filter(at => is_restricted_box(boxes, at))
+}
+
+pub fn restricted_with_box(boxes: Draft) -> Int {
+  boxes.designs.sum(design => if design.is_packed {
+    design.restricted_households(boxes.problem)
+  } else {
+    0
+  })
 }
 
 fn Scope.allows(self, boxes: Draft, at: Size, diet: Size) -> Bool {
@@ -35,8 +44,7 @@ fn Scope.diets(self, boxes: Draft) -> List<Size> {
 }
 
 // Gives a design to as many more households of a diet as it can, reworking any box to make room.
-fn grow(edit boxes: Draft, at: Size, diet: Size, scope: Scope, edit effort: Effort) {
-  if not scope.allows(boxes, at, diet) { return }
+fn grow(edit boxes: Draft, at: Size, diet: Size, edit effort: Effort) {
   var step = 1
   while boxes.unserved(diet) > 0 {
     if boxes.designs[at].count() > 0 and boxes.suits(at, diet) {
@@ -75,7 +83,7 @@ fn add_diet(
     if at == existing {
       add_design(edit boxes, diet, scope, edit effort)
     } else if boxes.suits(at, diet) or effort.rng.chance(of_sharing) {
-      grow(edit boxes, at, diet, scope, edit effort)
+      if scope.allows(boxes, at, diet) { grow(edit boxes, at, diet, edit effort) }
     }
   }
 }
@@ -84,9 +92,30 @@ fn add_design(edit boxes: Draft, diet: Size, scope: Scope, edit effort: Effort) 
   if boxes.is_line_full() { return false }
   before = boxes.designs.size
   at = boxes.open()
-  grow(edit boxes, at, diet, scope, edit effort)
+  if scope.allows(boxes, at, diet) { grow(edit boxes, at, diet, edit effort) }
   boxes.drop_unused()
   boxes.designs.size > before
+}
+
+// Finds food for as many more of a diet's households as it can, in any number of designs. Those
+// that the line has no room for are reserved.
+fn set_aside(edit boxes: Draft, diet: Size, scope: Scope, edit effort: Effort) {
+  for at in effort.shuffled(boxes.designs.size) {
+    if boxes.designs[at].is_packed or boxes.designs[at].households[diet] == 0 { continue }
+
+    // Passing one by leaves its households to a new design, which can use an odd lot.
+    if effort.rng.chance(0.5) { grow(edit boxes, at, diet, edit effort) }
+  }
+
+  while boxes.unserved(diet) > 0 {
+    is_full = boxes.is_line_full()
+    at = boxes.open()
+    if is_full or not scope.allows(boxes, at, diet) { boxes.reserve(at) }
+    grow(edit boxes, at, diet, edit effort)
+    if boxes.designs[at].count() == 0 { break }
+  }
+
+  boxes.drop_unused()
 }
 
 // `last` is the design that just shrank. The others get the first go at the food that it freed.
@@ -99,12 +128,21 @@ fn add_households(
 ) {
   var diets = scope.diets(boxes)
   effort.rng.shuffle(edit diets)
-  diets.sort_by(diet => not boxes.problem.diets[diet].is_restricted)
-  for diet in diets {
+  restricted = diets.filter(diet => boxes.problem.diets[diet].is_restricted)
+  general = diets.filter(diet => not boxes.problem.diets[diet].is_restricted)
+  for diet in restricted {
     add_diet(edit boxes, diet, scope, of_sharing, last, edit effort)
   }
 
-  for diet in diets {
+  if scope.may_reserve {
+    for diet in restricted { set_aside(edit boxes, diet, scope, edit effort) }
+  }
+
+  for diet in general {
+    add_diet(edit boxes, diet, scope, of_sharing, last, edit effort)
+  }
+
+  for diet in restricted + general {
     while boxes.unserved(diet) > 0 and add_design(edit boxes, diet, scope, edit effort) {}
   }
 }
@@ -130,11 +168,26 @@ fn change(edit boxes: Draft, scope: Scope, edit effort: Effort) {
   add_households(edit boxes, scope, 0.3, last, edit effort)
 }
 
-fn score(boxes: Draft) -> Score {
+// The line doesn't limit the designs that are set aside, so a tie goes to the fewest.
+fn Scope.score(self, boxes: Draft) -> Score {
   Score {
     restricted: plan.restricted_households(boxes.problem, boxes.designs),
     households: boxes.served(),
+    merit: if @may_reserve {
+      -F64(boxes.designs.count(design => not design.is_packed))
+    } else {
+      0.0
+    },
   }
+}
+
+// Whether food was set aside at a restricted household's cost. It's no substitute for a box, and a
+// diet whose box has given way keeps its food, even if that would feed more of the others.
+fn Scope.robs(self, start: Draft, boxes: Draft) -> Bool {
+  if not @may_reserve { return false }
+  if restricted_with_box(boxes) < restricted_with_box(start) { return true }
+  @max_restricted_designs is not none
+    and not keeps_their_food(start.problem, start.designs, boxes.designs)
 }
 
 pub fn serve(take start: Draft, scope: Scope, limits: Limits, edit effort: Effort) -> Draft {
@@ -146,10 +199,18 @@ pub fn serve(take start: Draft, scope: Scope, limits: Limits, edit effort: Effor
 
   var first = start
   add_households(edit first, scope, 1.0, none, edit effort)
-  search.improve(first, ideal, 150, limits, edit effort, score, (edit boxes, edit work) => {
-    change(edit boxes, scope, edit work)
-    true
-  })
+  search.improve(
+    first,
+    ideal,
+    150,
+    limits,
+    edit effort,
+    boxes => scope.score(boxes),
+    (edit boxes, edit work) => {
+      change(edit boxes, scope, edit work)
+      not scope.robs(first, boxes)
+    },
+  )
 }
 
 // After a box has given up its place, this fits waiting restricted households into the boxes on the
@@ -165,10 +226,7 @@ pub fn serve_waiting(take start: Draft, limits: Limits) -> Draft {
     150,
     limits,
     edit effort,
-    boxes => Score {
-      households: boxes.served(),
-      merit: F64(plan.restricted_households(given, plan.packed(boxes.designs))),
-    },
+    boxes => Score { households: boxes.served(), merit: F64(restricted_with_box(boxes)) },
     (edit boxes, edit work) => {
       change(edit boxes, Scope {}, edit work)
       boxes.top_up()

@@ -37,8 +37,7 @@ for designs, limit, floor in [(1, "25 lb", 626), (4, "25 lb", 1141), (6, "17 lb"
     assert now >= floor and later == 1255, (designs, now, later)
 
     # No plan does better, since the soy milk makes only 46 boxes.
-    if designs > 1:
-        assert with_food == {"vegetarian": 120, "gluten-free": 75, "dairy-free": 46}, with_food
+    assert with_food == {"vegetarian": 120, "gluten-free": 75, "dairy-free": 46}, with_food
 
 everyone = warehouse("largest", categories=10, items_each=20, households=100_000_000)
 now, later, _, with_food = audit("largest", Line(8, "40 lb"))
