@@ -162,6 +162,25 @@ pub fn Tiny.most_with_food(self) -> Int {
   fed.values().max() else 0
 }
 
+// Returns how many of the wanted packages can be left over, by a plan that serves everyone.
+pub fn Tiny.most_left(self, wanted: [Int; 5]) -> Int {
+  var most = 0
+  @each_plan(Totals {}, @recipes(), totals => {
+    if @ounces_lacking(totals) > 0 { return false }
+    if totals.boxes.sum() == @households.sum()
+        and @restricted_served(totals) == @households[1..].sum() {
+      most = max(
+        most,
+        [0, 1, 2, 3, 4].sum(at => min(wanted[at], @products[at].stock - totals.packages[at])),
+      )
+    }
+
+    true
+  })
+
+  most
+}
+
 pub fn Tiny.ounces(self, product: Int) -> Int { @products[product].ounces }
 
 // Returns the fewest ounces to buy so that everyone is served, if any purchase would do that.
