@@ -2,6 +2,7 @@
 
 ## Open questions
 - **Should food that's freed by buying be set aside too?** It isn't. After buying, only those who have a box or reserved food today have any set aside. A household with nothing today and no new box gets nothing, even if the new boxes leave enough for it.
+- **Should today's boxes leave stock for general households that wait for a purchase?** They don't. I read the rule as being about restricted diets, so for the others variety and age decide.
 
 ## Rules that must always hold
 1. Every box has at least the promised amount of each category, in whole packages, and no package counts twice.
@@ -19,6 +20,7 @@
 ## Other rules
 - A restricted box gives up its place on the line only if more households are fed that way, including restricted ones that share the new box.
 - Only a whole box's food is set aside. That may cost general households their boxes, but never a restricted household its box or its food, though what's in its box may change.
+- Nothing is set aside for a restricted household that can't have a whole box until we buy, and nobody loses a box for it. The stock that today's plan tries to leave for it is counted in packages, and includes items that are also on order. If its diet has several new boxes, its own is one that needs a purchase.
 - Nothing is bought for a household that has nothing today and gets no new box.
 - A diet's reserved food may take several tables, if that feeds more households. Diets whose reserved food is the same share one.
 - Restricted diets aren't ranked among themselves. Food that two of them need goes wherever it feeds more households.

@@ -46,6 +46,16 @@ pub fn Draft.withhold(edit self, others: [Design]) {
   for item, edit left in @left { left -= plan.packages_used(others, item) }
 }
 
+// Puts some packages of an item out of the draft's reach, or back if the number is negative.
+pub fn Draft.withhold_packages(edit self, item: Size, packages: Int) { @left[item] -= packages }
+
+// Returns how many of these packages, by item, no box uses.
+pub fn Draft.spared(self, to_leave: [Int]) -> Int {
+  var total = 0
+  for item, packages in to_leave { total += min(@left[item], packages) }
+  total
+}
+
 pub fn Draft.served(self) -> Int { plan.served(@designs) }
 
 pub fn Draft.is_line_full(self) -> Bool {

@@ -5,7 +5,7 @@ import ./plain { no_plain_box_serves_more }
 import ./plan { Design, Plan, restricted_households }
 import ./priority { food_to_keep, no_diet_loses_food, puts_each_diet_first }
 import ./problem { Problem }
-import ./refine { refine }
+import ./refine { refine, refine_leaving }
 import ./remedy { Remedy }
 import ./search { Limits }
 import ./serve { Scope, restricted_boxes, restricted_with_box, serve, serve_waiting }
@@ -108,6 +108,20 @@ fn largest_first(boxes: Draft) -> List<Design> {
   boxes.designs.sorted_by(design => -design.count())
 }
 
+// Adds today's food for the restricted households that the new boxes leave out.
+fn with_kept_food(today: Draft, new_boxes: [Design], stocked: Problem) -> List<Design> {
+  var fuller = Draft.of(stocked, new_boxes + food_to_keep(today.problem, today.designs, new_boxes))
+  fuller.top_up()
+  fuller.join_twins()
+  largest_first(fuller)
+}
+
+fn stocked_for(today: Draft, new_boxes: [Design]) -> Problem {
+  given = today.problem
+  kept = food_to_keep(given, today.designs, new_boxes)
+  remedy.after_buying(given, remedy.lacking(given, new_boxes + kept))
+}
+
 // Returns boxes that serve more households than `boxes` does, if buying food allows that.
 fn with_purchases(boxes: Draft, limits: Limits, edit effort: Effort) -> List<Design>? {
   given = boxes.problem
@@ -115,16 +129,35 @@ fn with_purchases(boxes: Draft, limits: Limits, edit effort: Effort) -> List<Des
   if wanted.served() <= boxes.served() { return none }
 
   // The reserved food is left out of the refining, so that it stays what today's plan set aside.
-  kept = food_to_keep(given, boxes.designs, wanted.designs)
-  stocked = remedy.after_buying(given, remedy.lacking(given, wanted.designs + kept))
+  stocked = stocked_for(boxes, wanted.designs)
   var packed = Draft.of(stocked, wanted.designs)
-  packed.withhold(kept)
-  refined = refine(packed, limits, edit effort).designs
+  packed.withhold(food_to_keep(given, boxes.designs, wanted.designs))
+  with_kept_food(boxes, refine(packed, limits, edit effort).designs, stocked)
+}
 
-  var fuller = Draft.of(stocked, refined + food_to_keep(given, boxes.designs, refined))
-  fuller.top_up()
-  fuller.join_twins()
-  largest_first(fuller)
+// Reworks today's boxes to leave more of the stock that restricted households are waiting to use.
+// Returns false if it finds no way.
+fn leave_stock_for(
+  edit boxes: Draft,
+  fuller: [Design],
+  limits: Limits,
+  edit effort: Effort,
+) -> Bool {
+  to_leave = remedy.awaited(boxes.problem, boxes.designs, fuller)
+  spared = boxes.spared(to_leave)
+  if spared == Draft.new(boxes.problem).spared(to_leave) { return false }
+  reworked = refine_leaving(boxes, to_leave, limits, edit effort)
+  if reworked.spared(to_leave) <= spared { return false }
+  boxes = reworked
+  true
+}
+
+fn needs_purchases(given: Problem, designs: [Design]) -> Bool {
+  remedy.lacking(given, designs).sum() > 0
+}
+
+fn reach(boxes: Draft) -> (Int, Int) {
+  (restricted_households(boxes.problem, boxes.designs), boxes.served())
 }
 
 // Returns the boxes to pack after buying, if a purchase would serve more. On the way, the search
@@ -136,8 +169,17 @@ fn close_the_shortfall(
   edit effort: Effort,
 ) -> List<Design>? {
   loop {
-    fuller = try with_purchases(boxes, limits, edit effort)
-    if remedy.lacking(boxes.problem, fuller).sum() > 0 { return fuller }
+    var fuller = try with_purchases(boxes, limits, edit effort)
+    before = reach(boxes)
+    if needs_purchases(boxes.problem, fuller)
+        and leave_stock_for(edit boxes, fuller, limits, edit effort) {
+      repay(edit boxes, promised)
+      if reach(boxes) > before { continue }  // The shortfall is now a different one.
+      new_boxes = plan.packed(fuller)
+      fuller = with_kept_food(boxes, new_boxes, stocked_for(boxes, new_boxes))
+    }
+
+    if needs_purchases(boxes.problem, fuller) { return fuller }
     boxes = Draft.of(boxes.problem, fuller)
 
     // Repaying may leave general households short again. Each time, more restricted ones have food.

@@ -178,6 +178,38 @@ test "a diet keeps its food if buying gives its place on the line to a larger on
     == ([4, 30, 0], ["[20, 0, 10]: 1 rice 12, 1 tofu 12"], ["[0, 4, 0]: 1 rice 12, 1 tuna 12"])
 }
 
+test "leaving a waiting diet's stock comes ahead of age and waste, even if the box must be lightened" {
+  stock = [
+    lot("rice", 12, 10, "gf", received: "2025-01-01"),
+    lot("pasta", 20, 10, ""),
+    lot("beef", 12, 10, "", 18, "2025-01-01"),
+    lot("tofu", 12, 10, ""),
+    lot("tuna", 12, 0, "gf"),
+  ]
+  expect planned(warehouse(stock, "general,10 gf,10", 2, 35))
+    == (["[10, 0]: 1 pasta 20, 1 tofu 12"], [])
+}
+
+test "a spare design leaves as much of a waiting diet's stock as it can" {
+  rice = lot("rice", 12, 10, "gf", received: "2025-01-01")
+  stock = [rice, lot("pasta", 12, 7, ""), lot("beef", 12, 10, ""), lot("tuna", 12, 0, "gf")]
+  expect planned(warehouse(stock, "general,10 gf,10", 2))
+    == (["[3, 0]: 1 rice 12, 1 beef 12", "[7, 0]: 1 pasta 12, 1 beef 12"], [])
+}
+
+test "food that's kept after buying is today's, even if that changed for a waiting diet" {
+  stock = [
+    lot("rice", 12, 10, received: "2025-01-01"),
+    lot("oats", 12, 4, "gf"),
+    lot("tofu", 12, 0, "veg"),
+    lot("tuna", 12, 4, "gf"),
+  ]
+  given = warehouse(stock, "gf,4 veg,10", 1)
+  gluten_free: List<Text> = ["[4, 0]: 1 oats 12, 1 tuna 12"]
+  expect planned(given) == (gluten_free, [])
+  expect remedied(given) == ([0, 0, 10, 0], ["[0, 10]: 1 rice 12, 1 tofu 12"], gluten_free)
+}
+
 test "a search with no time still does as well for restricted diets as one plain box" {
   stock = [lot("rice", 12, 30), lot("tuna", 12, 99, "gf"), lot("tofu", 12, 99, "veg")]
   given = warehouse(stock, each("general,50 gf,1 veg,30", "general,50 gf,30 veg,1"), 1)

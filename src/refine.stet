@@ -1,4 +1,5 @@
-// Favors variety and older stock, without serving fewer households.
+// Favors variety and older stock, without serving fewer households. Ahead of those, it leaves the
+// packages in `to_leave` on the shelf if it can.
 //
 // A box pays 1 for each minimum's worth of food in it, so waste costs in proportion. The prices
 // below are on the same scale, for one category of one box.
@@ -15,14 +16,18 @@ const price_of_newness = 0.4   // Paid in full for the newest stock, and not at 
 // For each household, so that the line isn't changed over for nothing.
 const price_of_design = 0.02
 
+// For each package that should have been left. It's far above the others, since it outranks them.
+const price_of_taking = 1000.0
+
 type Tastes {
   given: read Problem,
   stock: List<Int>,
+  to_leave: [Int],              // By item.
   lot_prices: List<List<F64>>,  // The price of newness for a package, by item and lot.
 }
 
 // Lots are priced by the order of their dates, so that one very old lot doesn't flatten the rest.
-fn Tastes.new(given: Problem) -> Tastes {
+fn Tastes.new(given: Problem, to_leave: [Int]) -> Tastes {
   var dates = given.items.flat_map(item => item.lots.map(lot => lot.received)).sorted()
   dates.dedup()
   lot_prices = given.items.map(item => {
@@ -33,7 +38,7 @@ fn Tastes.new(given: Problem) -> Tastes {
     })
   })
 
-  Tastes { given, stock: given.items.map(item => item.stock()), lot_prices }
+  Tastes { given, stock: given.items.map(item => item.stock()), to_leave, lot_prices }
 }
 
 // Returns the price of newness for all that's taken of an item, when this much is left.
@@ -80,6 +85,7 @@ fn Tastes.score(self, boxes: Draft) -> Score {
   Score {
     restricted: plan.restricted_households(@given, boxes.designs),
     households: boxes.served(),
+    spared: boxes.spared(@to_leave),
     merit: -cost,
   }
 }
@@ -92,7 +98,8 @@ fn Tastes.refill(self, edit boxes: Draft, at: Size, category: Size, edit effort:
     left_after = left - count * pick.packages
     if left_after < 0 { return F64.infinity() }
     newness = @newness(pick.item, left_after) - @newness(pick.item, left)
-    @food_price(category, others, pick) + newness / F64(count)
+    taken = min(left, @to_leave[pick.item]) - min(left_after, @to_leave[pick.item])
+    @food_price(category, others, pick) + newness / F64(count) + price_of_taking * F64(taken)
   })
 
   is_filled and boxes.designs[at].entries.all(entry => boxes.left[entry.item] >= 0)
@@ -122,8 +129,42 @@ fn Tastes.deal_again(self, edit boxes: Draft, edit effort: Effort) -> Bool {
   true
 }
 
+// Has the boxes do without more of an item that should be left. Unlike a refill, this can change
+// their other categories too, to make room for something heavier.
+fn Tastes.give_back(self, edit boxes: Draft, item: Size, edit effort: Effort) -> Bool {
+  var held = List.filled_by(@to_leave.size, at => min(boxes.left[at], @to_leave[at]))
+  missing = min(@to_leave[item], @stock[item]) - held[item]
+  held[item] += effort.rng.between(1, missing)
+  for at, packages in held { boxes.withhold_packages(at, packages) }
+  is_settled = settle(edit boxes, effort.rng.below(boxes.designs.size), edit effort)
+  for at, packages in held { boxes.withhold_packages(at, -packages) }
+  is_settled and @refill_all(edit boxes, edit effort)
+}
+
+fn Tastes.change(self, edit boxes: Draft, edit effort: Effort) -> Bool {
+  taken = List<Size>
+    .filled_by(@to_leave.size, item => item)
+    .filter(item => boxes.left[item] < min(@to_leave[item], @stock[item]))
+  if not taken.is_empty() and effort.rng.chance(0.2) {
+    return @give_back(edit boxes, taken[effort.rng.below(taken.size)], edit effort)
+  }
+
+  if effort.rng.chance(0.5) { return @deal_again(edit boxes, edit effort) }
+  at = search.move_households(edit boxes, edit effort) else return false
+  settle(edit boxes, at, edit effort) and @refill_all(edit boxes, edit effort)
+}
+
 pub fn refine(take start: Draft, limits: Limits, edit effort: Effort) -> Draft {
-  tastes = Tastes.new(start.problem)
+  refine_leaving(start, List.filled(start.left.size, 0), limits, edit effort)
+}
+
+pub fn refine_leaving(
+  take start: Draft,
+  to_leave: [Int],
+  limits: Limits,
+  edit effort: Effort,
+) -> Draft {
+  tastes = Tastes.new(start.problem, to_leave)
   var first = start
   if not tastes.refill_all(edit first, edit effort) { panic("a box can always keep what it has") }
 
@@ -135,11 +176,7 @@ pub fn refine(take start: Draft, limits: Limits, edit effort: Effort) -> Draft {
     limits,
     edit effort,
     boxes => tastes.score(boxes),
-    (edit boxes, edit work) => {
-      if work.rng.chance(0.5) { return tastes.deal_again(edit boxes, edit work) }
-      at = search.move_households(edit boxes, edit work) else return false
-      settle(edit boxes, at, edit work) and tastes.refill_all(edit boxes, edit work)
-    },
+    (edit boxes, edit work) => tastes.change(edit boxes, edit work),
   )
 
   best.join_twins()

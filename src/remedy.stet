@@ -1,6 +1,6 @@
 // Purchases, and the plan that they make possible.
 import time
-import ./plan { Design, Plan, packages_used }
+import ./plan { Design, Plan, households_of_diet, packages_used }
 import ./priority { keeps_their_food, no_diet_loses_food }
 import ./problem { Item, Lot, Problem }
 
@@ -17,6 +17,26 @@ pub fn lacking(given: Problem, designs: [Design]) -> List<Size> {
   List.filled_by(given.items.size, item => {
     max(packages_used(designs, item) - given.items[item].stock(), 0)
   })
+}
+
+// Returns how many packages of each item are in the new boxes of the restricted households that
+// have nothing today. If a diet has several new boxes, theirs are those that need a purchase.
+pub fn awaited(given: Problem, today: [Design], after: [Design]) -> List<Int> {
+  purchases = lacking(given, after)
+  new_boxes =
+    plan.packed(after).sorted_by(box => box.entries.all(entry => purchases[entry.item] == 0))
+  var packages = List.filled(given.items.size, 0)
+  for diet, listed in given.diets {
+    if not listed.is_restricted { continue }
+    var waiting = max(households_of_diet(new_boxes, diet) - households_of_diet(today, diet), 0)
+    for box in new_boxes {
+      count = min(waiting, box.households[diet])
+      for entry in box.entries { packages[entry.item] += count * entry.packages }
+      waiting -= count
+    }
+  }
+
+  packages
 }
 
 // The purchase is one more lot, after the others.

@@ -2,11 +2,17 @@
 import ./draft { Draft, Effort }
 
 // Higher is better, and an earlier field outranks a later one.
-pub data Score { restricted: Int = 0, households: Int, merit: F64 = 0.0 }
+pub data Score {
+  restricted: Int = 0,
+  households: Int,
+  spared: Int = 0,  // Packages that are left for boxes that wait for a purchase.
+  merit: F64 = 0.0,
+}
 
 pub fn Score.is_below(self, other: Score) -> Bool {
   if @restricted != other.restricted { return @restricted < other.restricted }
   if @households != other.households { return @households < other.households }
+  if @spared != other.spared { return @spared < other.spared }
   @merit < other.merit - 1e-9 * other.merit.abs()
 }
 
