@@ -116,6 +116,7 @@ fn with_kept_food(today: Draft, new_boxes: [Design], stocked: Problem) -> List<D
   largest_first(fuller)
 }
 
+// Returns the warehouse once it has what these boxes and the kept food need.
 fn stocked_for(today: Draft, new_boxes: [Design]) -> Problem {
   given = today.problem
   kept = food_to_keep(given, today.designs, new_boxes)
@@ -156,6 +157,7 @@ fn needs_purchases(given: Problem, designs: [Design]) -> Bool {
   remedy.lacking(given, designs).sum() > 0
 }
 
+// Returns how many restricted households have food, and how many households have a box.
 fn reach(boxes: Draft) -> (Int, Int) {
   (restricted_households(boxes.problem, boxes.designs), boxes.served())
 }

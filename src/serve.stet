@@ -22,11 +22,7 @@ pub fn restricted_boxes(boxes: Draft) -> List<Size> {
 }
 
 pub fn restricted_with_box(boxes: Draft) -> Int {
-  boxes.designs.sum(design => if design.is_packed {
-    design.restricted_households(boxes.problem)
-  } else {
-    0
-  })
+  restricted_boxes(boxes).sum(at => boxes.designs[at].restricted_households(boxes.problem))
 }
 
 fn Scope.allows(self, boxes: Draft, at: Size, diet: Size) -> Bool {
