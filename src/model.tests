@@ -163,7 +163,7 @@ pub fn Tiny.most_with_food(self) -> Int {
 }
 
 // Returns how many of the wanted packages can be left over, by a plan that serves everyone.
-pub fn Tiny.most_left(self, wanted: [Int; 5]) -> Int {
+pub fn Tiny.most_left(self, wanted: [Int]) -> Int {
   var most = 0
   @each_plan(Totals {}, @recipes(), totals => {
     if @ounces_lacking(totals) > 0 { return false }

@@ -1,4 +1,3 @@
-import arrays
 import random
 import ./model { Product, Tiny }
 import ./samples { describe, lot, warehouse }
@@ -307,7 +306,7 @@ test "no plan for the same households leaves more of what the waiting diets' new
   new_boxes = plan.packed((outcome.remedy else return).plan.designs)
   if plan.served(today) == 0 { return }
 
-  wanted = arrays.map([0, 1, 2, 3, 4], at => {
+  wanted = [0, 1, 2, 3, 4].map(at => {
     new_boxes.sum(box => box.restricted_households(given) * box.packages_of(at))
   })
 
