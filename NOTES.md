@@ -1,26 +1,31 @@
 # Notes
 
 ## Open questions
-- **Should food that's freed by buying be set aside too?** It isn't. After buying, only those who have a box or reserved food today have any set aside. A household with nothing today and no new box gets nothing, even if the new boxes leave enough for it.
-- **Should today's boxes leave stock for general households that wait for a purchase?** They don't. I read the rule as being about restricted diets, so for the others variety and age decide.
+None.
 
 ## Rules that must always hold
+If a design has swaps, "a box" is any combination of its choices, and the design suits a diet only if all of its choices do.
+
 1. Every box has at least the promised amount of each category, in whole packages, and no package counts twice.
 2. Nobody gets a food that their diet rules out.
 3. Every box weighs less than the lifting limit. One of exactly the limit is too heavy.
-4. The plan never takes more of an item than the warehouse has.
+4. The plan never takes more of an item than the warehouse has. Each choice counts for its own boxes.
 5. The line is never asked for more different boxes than it can handle, nor for more boxes than there are households.
-6. No restricted household has neither a box nor reserved food in today's plan, if a plain box that suits it could be made from what's left over together with what's in general households' boxes. What's set aside for one stays so until it has a box, and then goes first to restricted households with nothing.
-7. If we buy what the report lists, we can pack the boxes that it shows, and rules 1 to 5 and 8 to 10 hold for them too. A restricted household that has a box or reserved food today still has one or the other, even if that means buying more.
+6. No restricted household has neither a box nor reserved food in today's plan, if a plain box that suits it could be made from what's left over together with what's in general households' boxes. Where they share a design, each choice counts as being in their boxes, up to their number. What's set aside for one stays so until it has a box, and then goes first to restricted households with nothing.
+7. If we buy what the report lists, we can pack the boxes that it shows, and rules 1 to 5, 8 to 10 and 12 hold for them too. A restricted household that has a box or reserved food today still has one or the other, even if that means buying more.
 8. No box goes to a general household while a restricted household that it suits has no box.
 9. No restricted household goes without a box if one more of a box on the line that suits it could be packed from what's left over, together with what's set aside for that household.
 10. A box is left unpacked, with its food reserved, only if it's for restricted households and the line is full of different boxes.
 11. The list of lots after buying pulls exactly what the new boxes need, and reserves exactly what's set aside. Each row adds up to its lot or its purchase.
+12. No design has more swaps than `--swaps` allows, and reserved food has none. A slot's choices are from one category, each goes in at least one box, and together they go in every box. An item appears only once in each category of a design.
+13. Today's plan with swaps allowed has a box or reserved food for at least as many restricted households as without. If that's the same number, it serves at least as many households.
 
 ## Other rules
 - A restricted box gives up its place on the line only if more households are fed that way, including restricted ones that share the new box.
 - Only a whole box's food is set aside. That may cost general households their boxes, but never a restricted household its box or its food, though what's in its box may change.
 - Nothing is set aside for a restricted household that can't have a whole box until we buy, and nobody loses a box for it. The stock that today's plan tries to leave for it is counted in packages, and includes items that are also on order. If its diet has several new boxes, its own is one that needs a purchase.
+- Today's boxes leave no stock for general households that wait for a purchase.
+- Food that's freed only by buying isn't set aside. After buying, only those who have a box or reserved food today have any.
 - Nothing is bought for a household that has nothing today and gets no new box.
 - A diet's reserved food may take several tables, if that feeds more households. Diets whose reserved food is the same share one.
 - Restricted diets aren't ranked among themselves. Food that two of them need goes wherever it feeds more households.
@@ -31,6 +36,9 @@
 - Every diet has the same category minimums.
 - Sizes and brands of one food don't count as variety.
 - A spare design is used only if it serves more households, or clearly helps variety, age or waste.
+- A swap is used only to feed more households, leave stock for a waiting diet, shrink the order or use older stock. It's never used for variety, to waste less or to save a design.
+- A slot's choices count as one food for variety.
+- Within a slot, older stock goes first, unless that would feed fewer, take a waiting diet's stock or add to the order.
 - "The least food to buy" counts each package as a fraction of its category's minimum.
 - Rows of one item that disagree on its food, size, weight or diets are refused, and so is a package that weighs less than its contents.
 - A count is at most 100,000,000, and an amount at most 1,000,000 with four decimals. A package that's under a millionth of a minimum is refused as a mistake in the units.
