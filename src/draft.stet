@@ -1,6 +1,6 @@
 // A plan while it's being searched for. Its boxes may be too heavy, and it may overdraw the stock.
 import random
-import ./plan { Design, Entry }
+import ./plan { Design, Entry, packages_in }
 import ./portion { Offer, Pick, Portion, Request }
 import ./problem { Problem }
 
@@ -103,7 +103,7 @@ pub fn Draft.clear_households(edit self, at: Size) {
 // Returns how many more of a design the stock allows, as it is.
 pub fn Draft.headroom(self, at: Size) -> Int {
   design = @designs[at]
-  room = design.entries.map(entry => @left[entry.item] / design.packages_of(entry.item))
+  room = design.entries.map(entry => @left[entry.item] / packages_in(design.entries, entry.item))
   max(room.min() else 0, 0)
 }
 
@@ -112,7 +112,7 @@ fn Draft.headroom_with(self, at: Size, reserved: Design) -> Int {
   design = @designs[at]
   var room = reserved.count()
   for entry in design.entries {
-    missing = design.packages_of(entry.item) - reserved.packages_of(entry.item)
+    missing = packages_in(design.entries, entry.item) - packages_in(reserved.entries, entry.item)
     if missing > 0 { room = min(room, @left[entry.item] / missing) }
   }
 
@@ -214,7 +214,7 @@ pub fn Draft.reclaim(edit self, diet: Size, take entries: List<Entry>, household
   for item in 0..@left.size {
     for at in 0..reserved {
       if @left[item] >= 0 { break }
-      per_box = @designs[at].packages_of(item)
+      per_box = packages_in(@designs[at].entries, item)
       if per_box > 0 { _ = @take_from_general(at, (-@left[item]).ceil_div(per_box)) }
     }
   }
@@ -233,9 +233,7 @@ pub fn Draft.is_overdrawn(self, at: Size, category: Size) -> Bool {
   @designs[at].entries.any(entry => entry.category == category and @left[entry.item] < 0)
 }
 
-pub fn Draft.suits(self, at: Size, diet: Size) -> Bool {
-  @designs[at].entries.all(entry => @problem.items[entry.item].suits[diet])
-}
+pub fn Draft.suits(self, at: Size, diet: Size) -> Bool { @designs[at].suits(@problem, diet) }
 
 fn Draft.may_hold(self, at: Size, item: Size) -> Bool {
   suits = @problem.items[item].suits

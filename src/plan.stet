@@ -4,25 +4,65 @@ import ./problem { Problem }
 // These packages count toward this one category, even if their food is approved for others.
 pub data Entry { item: Size, category: Size, packages: Size }
 
+// This many of a design's boxes get these packages.
+pub data Choice { item: Size, packages: Size, boxes: Size }
+
+// Each box gets exactly one of a slot's choices. Every choice after the first is a swap.
+pub data Slot { category: Size, choices: List<Choice> }
+
+pub fn Slot.entry(self, choice: Choice) -> Entry {
+  Entry { item: choice.item, category: @category, packages: choice.packages }
+}
+
+pub fn Slot.weight(self, problem: Problem) -> Int {
+  @choices.map(choice => choice.packages * problem.items[choice.item].weight).max() else 0
+}
+
+pub fn Slot.parts(self, problem: Problem) -> Int {
+  parts =
+    @choices.map(choice => choice.packages * problem.items[choice.item].worth[@category].parts)
+  parts.min() else 0
+}
+
 pub data Design {
   households: List<Size>,  // How many of each diet get this box.
-  entries: List<Entry>,
+  entries: List<Entry>,    // What every box holds.
+  slots: List<Slot> = [],  // What differs from box to box.
   // If false, the line has no room for this box, but its food is reserved for its households.
   is_packed: Bool = true,
 }
 
 pub fn Design.count(self) -> Int { @households.sum() }
 
+pub fn Design.swaps(self) -> Int { @slots.sum(slot => slot.choices.size - 1) }
+
+// Returns the weight of the heaviest box that the choices can make.
 pub fn Design.weight(self, problem: Problem) -> Int {
-  problem.line.empty_box + @entries.sum(entry => entry.packages * problem.items[entry.item].weight)
+  problem.line.empty_box
+    + @entries.sum(entry => entry.packages * problem.items[entry.item].weight)
+    + @slots.sum(slot => slot.weight(problem))
 }
 
+pub fn Design.suits(self, problem: Problem, diet: Size) -> Bool {
+  claim result == is_suitable(problem, diet, self)
+
+  @entries.all(entry => problem.items[entry.item].suits[diet])
+    and @slots.all(slot => slot.choices.all(choice => problem.items[choice.item].suits[diet]))
+}
+
+pub fn packages_in(entries: [Entry], item: Int) -> Int {
+  entries.sum(entry => if entry.item == item { entry.packages } else { 0 })
+}
+
+// This is for all of a design's boxes together.
 pub fn Design.packages_of(self, item: Int) -> Int {
-  @entries.sum(entry => if entry.item == item { entry.packages } else { 0 })
+  @count() * packages_in(@entries, item) + @slots.sum(slot => {
+    slot.choices.sum(choice => if choice.item == item { choice.boxes * choice.packages } else { 0 })
+  })
 }
 
 pub fn packages_used(designs: [Design], item: Int) -> Int {
-  designs.sum(design => design.count() * design.packages_of(item))
+  designs.sum(design => design.packages_of(item))
 }
 
 pub fn packed(designs: [Design]) -> List<Design> { designs.filter(design => design.is_packed) }
@@ -70,39 +110,103 @@ pub spec fn weight_of_one_package(problem: Problem, entry: Entry) -> Int {
   item.weight
 }
 
-pub spec fn may_eat(problem: Problem, diet: Int, entry: Entry) -> Bool {
-  problem.items.get(entry.item) is some(item) and item.suits.get(diet) == true
+pub spec fn may_eat(problem: Problem, diet: Int, item: Int) -> Bool {
+  problem.items.get(item) is some(stocked) and stocked.suits.get(diet) == true
+}
+
+spec fn is_choice(slot: Slot, entry: Entry) -> Bool {
+  entry.category == slot.category and any choice in slot.choices {
+    choice.item == entry.item and choice.packages == entry.packages
+  }
+}
+
+// A mix has one choice from each slot. With the design's entries, it makes one box.
+pub spec fn is_mix(slots: [Slot], mix: [Entry]) -> Bool {
+  mix.size == slots.size and every at in 0..slots.size { is_choice(slots[at], mix[at]) }
+}
+
+spec fn parts_among(problem: Problem, entries: [Entry], category: Int) -> Int {
+  entries.sum(entry => {
+    if entry.category == category {
+      entry.packages * parts_in_one_package(problem, entry)
+    } else {
+      0
+    }
+  })
 }
 
 spec fn meets_minimums(problem: Problem, design: Design) -> Bool {
   every category in 0..problem.categories.size {
-    problem.categories[category].parts <= design.entries.sum(entry => {
-      if entry.category == category {
-        entry.packages * parts_in_one_package(problem, entry)
-      } else {
-        0
+    every mix: List<Entry> {
+      if is_mix(design.slots, mix) {
+        problem.categories[category].parts
+          <= parts_among(problem, design.entries, category) + parts_among(problem, mix, category)
       }
-    })
+    }
   }
+}
+
+pub spec fn is_suitable(problem: Problem, diet: Int, design: Design) -> Bool {
+  (every entry in design.entries { may_eat(problem, diet, entry.item) })
+    and every slot in design.slots {
+      every choice in slot.choices { may_eat(problem, diet, choice.item) }
+    }
 }
 
 spec fn suits_its_households(problem: Problem, design: Design) -> Bool {
   every diet in 0..design.households.size {
-    design.households[diet] == 0 or every entry in design.entries { may_eat(problem, diet, entry) }
+    design.households[diet] == 0 or is_suitable(problem, diet, design)
   }
 }
 
+spec fn weight_among(problem: Problem, entries: [Entry]) -> Int {
+  entries.sum(entry => entry.packages * weight_of_one_package(problem, entry))
+}
+
 spec fn can_be_lifted(problem: Problem, design: Design) -> Bool {
-  food = design.entries.sum(entry => entry.packages * weight_of_one_package(problem, entry))
-  problem.line.empty_box + food < problem.line.lifting_limit
+  every mix: List<Entry> {
+    if is_mix(design.slots, mix) {
+      problem.line.empty_box + weight_among(problem, design.entries) + weight_among(problem, mix)
+        < problem.line.lifting_limit
+    }
+  }
+}
+
+spec fn times_listed(design: Design, category: Int, item: Int) -> Int {
+  design.entries.count(entry => entry.category == category and entry.item == item)
+    + design.slots.sum(slot => {
+      if slot.category == category { slot.choices.count(choice => choice.item == item) } else { 0 }
+    })
+}
+
+spec fn swaps_as_allowed(problem: Problem, design: Design) -> Bool {
+  allowed = if design.is_packed { problem.line.max_swaps } else { 0 }
+  design.slots.sum(slot => slot.choices.size - 1) <= allowed
+    and (every entry in design.entries { times_listed(design, entry.category, entry.item) == 1 })
+    and every slot in design.slots {
+      slot.choices.size > 1
+        and slot.choices.sum(choice => choice.boxes) == design.households.sum()
+        and every choice in slot.choices {
+          choice.boxes > 0 and times_listed(design, slot.category, choice.item) == 1
+        }
+    }
+}
+
+spec fn packages_taken(designs: [Design], item: Int) -> Int {
+  designs.sum(design => {
+    design.households.sum() * packages_among(design.entries, item) + design.slots.sum(slot => {
+      slot.choices.sum(choice => if choice.item == item {
+        choice.boxes * choice.packages
+      } else {
+        0
+      })
+    })
+  })
 }
 
 spec fn is_within_stock(problem: Problem, designs: [Design]) -> Bool {
   every item in 0..problem.items.size {
-    problem.items[item].lots.sum(lot => lot.packages) >= designs.sum(design => {
-      design.households.sum()
-        * design.entries.sum(entry => if entry.item == item { entry.packages } else { 0 })
-    })
+    problem.items[item].lots.sum(lot => lot.packages) >= packages_taken(designs, item)
   }
 }
 
@@ -118,6 +222,7 @@ pub spec fn follows_the_rules(problem: Problem, designs: [Design]) -> Bool {
       and meets_minimums(problem, design)
       and suits_its_households(problem, design)
       and can_be_lifted(problem, design)
+      and swaps_as_allowed(problem, design)
   })
     and is_within_stock(problem, designs)
     and is_within_demand(problem, designs)
@@ -144,8 +249,7 @@ pub spec fn packages_among(entries: [Entry], item: Int) -> Int {
 
 spec fn left_over(problem: Problem, designs: [Design], item: Int) -> Int {
   stocked = problem.items.get(item) else return 0
-  stocked.lots.sum(lot => lot.packages)
-    - designs.sum(design => design.households.sum() * packages_among(design.entries, item))
+  stocked.lots.sum(lot => lot.packages) - packages_taken(designs, item)
 }
 
 spec fn restricted_in(problem: Problem, design: Design) -> Int {
@@ -180,7 +284,7 @@ spec fn could_pack_another(
 // Whether one more household of this diet could have this box, at no cost to a restricted one.
 spec fn could_have(problem: Problem, designs: [Design], diet: Int, box: Design) -> Bool {
   box.is_packed
-    and (every entry in box.entries { may_eat(problem, diet, entry) })
+    and is_suitable(problem, diet, box)
     and (goes_to_general(problem, box)
       or could_pack_another(problem, designs, box, [])
       or any reserved in designs {
@@ -225,6 +329,7 @@ spec fn reserves_only_if_the_line_is_full(problem: Problem, designs: [Design]) -
   }
 }
 
+// Returns the least that any mix gives.
 pub fn Design.parts_in(self, problem: Problem, category: Int) -> Int {
   @entries.sum(entry => {
     if entry.category == category {
@@ -232,6 +337,27 @@ pub fn Design.parts_in(self, problem: Problem, category: Int) -> Int {
     } else {
       0
     }
+  }) + @slots.sum(slot => if slot.category == category { slot.parts(problem) } else { 0 })
+}
+
+pub fn Design.rows_for(self, category: Size, item: Size) -> Int {
+  claim result == times_listed(self, category, item)
+
+  @entries.count(entry => entry.category == category and entry.item == item) + @slots.sum(slot => {
+    if slot.category == category { slot.choices.count(choice => choice.item == item) } else { 0 }
+  })
+}
+
+fn Design.has_valid_swaps(self, problem: Problem) -> Bool {
+  claim if result { swaps_as_allowed(problem, self) }
+
+  if @swaps() > (if @is_packed { problem.line.max_swaps } else { 0 }) { return false }
+  @entries.all(entry => @rows_for(entry.category, entry.item) == 1) and @slots.all(slot => {
+    slot.choices.size > 1
+      and slot.choices.sum(choice => choice.boxes) == @count()
+      and slot.choices.all(
+        choice => choice.boxes > 0 and @rows_for(slot.category, choice.item) == 1
+      )
   })
 }
 
@@ -241,17 +367,16 @@ fn Design.is_valid(self, problem: Problem) -> Bool {
       and meets_minimums(problem, self)
       and suits_its_households(problem, self)
       and can_be_lifted(problem, self)
+      and swaps_as_allowed(problem, self)
   }
 
-  if @households.size != problem.diets.size { return false }
+  if @households.size != problem.diets.size or not @has_valid_swaps(problem) { return false }
   for index, category in problem.categories {
     if @parts_in(problem, index) < category.parts { return false }
   }
 
   for diet, count in @households {
-    if count > 0 and not @entries.all(entry => problem.items[entry.item].suits[diet]) {
-      return false
-    }
+    if count > 0 and not @suits(problem, diet) { return false }
   }
 
   @weight(problem) < problem.line.lifting_limit
@@ -277,7 +402,7 @@ pub fn count_unclaimed(problem: Problem, designs: [Design], item: Size) -> Int {
 
   var packages = problem.items[item].stock()
   for design in designs {
-    packages -= design.restricted_households(problem) * design.packages_of(item)
+    packages -= design.restricted_households(problem) * packages_in(design.entries, item)
   }
 
   packages
@@ -288,8 +413,7 @@ fn has_food_for(problem: Problem, designs: [Design], box: Design, set_aside: [En
 
   box.entries.all(entry => {
     left = problem.items[entry.item].stock() - packages_used(designs, entry.item)
-    held = set_aside.sum(other => if other.item == entry.item { other.packages } else { 0 })
-    box.packages_of(entry.item) <= left + held
+    packages_in(box.entries, entry.item) <= left + packages_in(set_aside, entry.item)
   })
 }
 
@@ -306,8 +430,7 @@ fn Design.has_general(self, problem: Problem) -> Bool {
 fn is_available(problem: Problem, designs: [Design], diet: Size, box: Design) -> Bool {
   claim result == could_have(problem, designs, diet, box)
 
-  if not box.is_packed { return false }
-  if not box.entries.all(entry => problem.items[entry.item].suits[diet]) { return false }
+  if not (box.is_packed and box.suits(problem, diet)) { return false }
   if box.has_general(problem) { return true }
 
   has_food_for(problem, designs, box, []) or designs.any(reserved => {
@@ -334,7 +457,7 @@ pub fn Design.differs_from(self, other: Design, problem: Problem) -> Bool {
   claim result == hold_different_food(problem, self, other)
 
   for item in 0..problem.items.size {
-    if @packages_of(item) != other.packages_of(item) { return true }
+    if packages_in(@entries, item) != packages_in(other.entries, item) { return true }
   }
 
   false

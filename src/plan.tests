@@ -1,6 +1,7 @@
 import time
 import ./problem { Category, Diet, Item, Lot, PackingLine, Worth }
 import ./quantity { Quantity }
+import ./samples { lot, swapping_box }
 
 const pound = Quantity { number: 1, unit: "lb" }
 
@@ -115,4 +116,58 @@ test "food may be reserved only if the line is full of different boxes that some
 test "food may not be reserved for a general household" {
   reserved = Design { ..pasta_box(1, 0), is_packed: false }
   expect not uses_the_line(warehouse(), [pasta_box(1, 0), lentil_box(0, 1), reserved])
+}
+
+// The limit is 40 oz, and the line takes one design with two swaps.
+fn swapping_month() -> Problem {
+  stock = [
+    lot("rice", 12, 4),
+    lot("pasta", 12, 4, "", 20),
+    lot("oats", 11, 9),
+    lot("tuna", 12, 4),
+    lot("beef", 12, 4, weight: 20),
+    lot("tofu", 12, 9),
+  ]
+  samples.warehouse(stock, "general,9 gf,2", 1, 40, max_swaps: 2)
+}
+
+fn is_allowed(design: Design) -> Bool { is_valid(swapping_month(), [design]) }
+
+test "each choice takes stock for its own boxes" {
+  expect is_allowed(swapping_box([8, 0], [(0, 4), (1, 4)], [(3, 4), (5, 4)]))
+  expect not is_allowed(swapping_box([8, 0], [(0, 5), (1, 3)], [(3, 4), (5, 4)]))
+}
+
+test "a design is refused if any mix is short, too heavy or unsuitable" {
+  expect is_allowed(swapping_box([1, 1], [(0, 2)], [(3, 1), (4, 1)]))
+  expect not is_allowed(swapping_box([2, 0], [(0, 1), (2, 1)], [(3, 2)]))
+  expect not is_allowed(swapping_box([2, 0], [(0, 1), (1, 1)], [(4, 1), (3, 1)]))
+  expect not is_allowed(swapping_box([1, 1], [(0, 1), (1, 1)], [(3, 2)]))
+}
+
+test "a slot's choices each go in some boxes, and together in all of them" {
+  (rice, pasta) = each((3, 0), (1, 1), (2, 2))
+  expect not is_allowed(swapping_box([3, 0], [(0, rice), (1, pasta)], [(3, 3)]))
+  expect not is_allowed(swapping_box([3, 0], [], [(3, 3)]))
+}
+
+test "an item is listed only once in a category" {
+  expect not is_allowed(swapping_box([2, 0], [(0, 1), (0, 1)], [(3, 2)]))
+
+  var design = swapping_box([2, 0], [(0, 2)], [(3, 1), (5, 1)])
+  design.entries.push(Entry { item: each(0, 3), category: each(0, 1), packages: 1 })
+  added = design.entries[1]
+  expect is_allowed(design) == (added.item / 3 != added.category)
+}
+
+test "a design has no more swaps than allowed, and reserved food has none" {
+  expect is_allowed(swapping_box([3, 0], [(0, 3)], [(3, 1), (4, 1), (5, 1)]))
+
+  var given = swapping_month()
+  given.line.max_swaps = 1
+  expect not is_valid(given, [swapping_box([3, 0], [(0, 3)], [(3, 1), (4, 1), (5, 1)])])
+  expect not is_valid(given, [swapping_box([2, 0], [(0, 1), (1, 1)], [(3, 1), (5, 1)])])
+
+  design = swapping_box([0, 2], [(0, 2)], [(3, 1), (5, 1)])
+  expect is_allowed(design) and not is_allowed(Design { ..design, is_packed: false })
 }

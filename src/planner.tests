@@ -307,7 +307,7 @@ test "no plan for the same households leaves more of what the waiting diets' new
   if plan.served(today) == 0 { return }
 
   wanted = [0, 1, 2, 3, 4].map(at => {
-    new_boxes.sum(box => box.restricted_households(given) * box.packages_of(at))
+    new_boxes.sum(box => box.restricted_households(given) * plan.packages_in(box.entries, at))
   })
 
   left = [0, 1, 2, 3, 4].sum(

@@ -15,7 +15,7 @@ spec fn with_food(designs: [Design], diet: Int) -> Int {
 
 spec fn would_feed(problem: Problem, designs: [Design], diet: Int, box: Design) -> Bool {
   every entry in box.entries {
-    may_eat(problem, diet, entry)
+    may_eat(problem, diet, entry.item)
       and packages_among(box.entries, entry.item) <= unclaimed(problem, designs, entry.item)
   }
 }
@@ -64,7 +64,8 @@ fn could_make(problem: Problem, designs: [Design], diet: Size, box: Design, want
   var count = wanted
   for entry in box.entries {
     if not problem.items[entry.item].suits[diet] { return 0 }
-    (needed, there) = (box.packages_of(entry.item), count_unclaimed(problem, designs, entry.item))
+    (needed, there) =
+      (plan.packages_in(box.entries, entry.item), count_unclaimed(problem, designs, entry.item))
     if needed > there { return 0 }
     if needed > 0 { count = min(count, there / needed) }
   }

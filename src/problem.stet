@@ -42,7 +42,12 @@ pub fn Item.share(self) -> F64 {
   largest
 }
 
-pub data PackingLine { max_designs: Int, lifting_limit: Micrograms, empty_box: Micrograms }
+pub data PackingLine {
+  max_designs: Int,
+  max_swaps: Int = 0,  // In each design.
+  lifting_limit: Micrograms,
+  empty_box: Micrograms,
+}
 
 pub data Problem {
   categories: List<Category>,

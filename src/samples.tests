@@ -1,6 +1,6 @@
 // Small warehouses for the tests.
 import ./input
-import ./plan { Design, Entry }
+import ./plan { Choice, Design, Entry, Slot }
 import ./problem { PackingLine, Problem }
 
 // A box needs 12 oz of grains and 12 oz of protein. Each food counts ounce for ounce, and beans
@@ -10,6 +10,7 @@ pub fn warehouse(
   households: Str,
   max_designs: Size,
   limit_oz: Size = 1000,
+  max_swaps: Size = 0,
 ) -> Problem {
   var equivalents = "food,category,amount,counts_as\n"
   for food in ["rice", "pasta", "oats", "beans"] { equivalents += "{food},grains,1 oz,1 oz\n" }
@@ -21,7 +22,7 @@ pub fn warehouse(
     households: "diet,households\n" + households.replace(" ", "\n"),
   }
 
-  line = PackingLine { max_designs, lifting_limit: limit_oz * 28_349_523, empty_box: 0 }
+  line = PackingLine { max_designs, max_swaps, lifting_limit: limit_oz * 28_349_523, empty_box: 0 }
   input.read_problem(files, line) catch e { panic("{e.message}") }
 }
 
@@ -51,12 +52,40 @@ pub fn box(
   Design { households, entries, is_packed }
 }
 
-// Describes each design as in "[3, 0]: 2 rice 6, 1 tuna 12", in a fixed order.
+// Each choice is one package of an item, given by its position, and the boxes that get it.
+pub fn swapping_box(
+  take households: List<Size>,
+  grains: [(Size, Size)],
+  protein: [(Size, Size)],
+) -> Design {
+  var design = Design { households, entries: [] }
+  for category, listed in [grains, protein] {
+    choices = listed.map(((item, boxes)) => Choice { item, packages: 1, boxes })
+    if choices is [only] {
+      design.entries.push(Entry { item: only.item, category, packages: 1 })
+    } else {
+      design.slots.push(Slot { category, choices })
+    }
+  }
+
+  design
+}
+
+// Describes each design as in "[3, 0]: 2 rice 6, 1 tuna 12 in 2 or 1 tofu 12 in 1", in a fixed
+// order.
 pub fn describe(given: Problem, designs: [Design]) -> List<Text> {
   lines = designs.map(design => {
-    entries = design.entries.sorted_by(entry => (entry.category, entry.item))
-    contents = entries.map(entry => "{entry.packages} {given.items[entry.item].name}")
-    "{design.households}: {contents.join(", ")}"
+    var contents = design.entries.map(entry => {
+      (entry.category, entry.item, "{entry.packages} {given.items[entry.item].name}")
+    })
+
+    for slot in design.slots {
+      choices = slot.choices.sorted_by(choice => choice.item)
+      texts = choices.map(one => "{one.packages} {given.items[one.item].name} in {one.boxes}")
+      contents.push((slot.category, choices[0].item, texts.join(" or ")))
+    }
+
+    "{design.households}: {contents.sorted().map(((_, _, text)) => text).join(", ")}"
   })
 
   lines.sorted()
