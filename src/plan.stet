@@ -1,4 +1,5 @@
 // A plan is a list of box designs. The search proposes plans, and `Plan.checked` decides.
+import ./mix { find_mix }
 import ./problem { Problem }
 
 // These packages count toward this one category, even if their food is approved for others.
@@ -48,6 +49,11 @@ pub fn Design.suits(self, problem: Problem, diet: Size) -> Bool {
 
   @entries.all(entry => problem.items[entry.item].suits[diet])
     and @slots.all(slot => slot.choices.all(choice => problem.items[choice.item].suits[diet]))
+}
+
+pub fn Design.lists(self, item: Int) -> Bool {
+  @entries.any(entry => entry.item == item)
+    or @slots.any(slot => slot.choices.any(choice => choice.item == item))
 }
 
 pub fn packages_in(entries: [Entry], item: Int) -> Int {
@@ -262,11 +268,21 @@ spec fn restricted_in(problem: Problem, design: Design) -> Int {
   })
 }
 
+// Each choice counts as being in the general households' boxes, up to their number.
+spec fn packages_claimed(problem: Problem, design: Design, item: Int) -> Int {
+  general = design.households.sum() - restricted_in(problem, design)
+  restricted_in(problem, design) * packages_among(design.entries, item) + design.slots.sum(slot => {
+    slot.choices.sum(choice => {
+      if choice.item == item { max(choice.boxes - general, 0) * choice.packages } else { 0 }
+    })
+  })
+}
+
 // These packages are left over, or in a general household's box.
 pub spec fn unclaimed(problem: Problem, designs: [Design], item: Int) -> Int {
   stocked = problem.items.get(item) else return 0
   stocked.lots.sum(lot => lot.packages)
-    - designs.sum(design => restricted_in(problem, design) * packages_among(design.entries, item))
+    - designs.sum(design => packages_claimed(problem, design, item))
 }
 
 spec fn could_pack_another(
@@ -275,9 +291,11 @@ spec fn could_pack_another(
   box: Design,
   set_aside: [Entry],
 ) -> Bool {
-  every entry in box.entries {
-    packages_among(box.entries, entry.item)
-      <= left_over(problem, designs, entry.item) + packages_among(set_aside, entry.item)
+  any mix: List<Entry> {
+    is_mix(box.slots, mix) and every item in 0..problem.items.size {
+      packages_among(box.entries, item) + packages_among(mix, item)
+        <= max(left_over(problem, designs, item) + packages_among(set_aside, item), 0)
+    }
   }
 }
 
@@ -301,10 +319,25 @@ spec fn passes_nobody_over(problem: Problem, designs: [Design]) -> Bool {
   }
 }
 
+spec fn offer_the_same(one: Slot, other: Slot) -> Bool {
+  one.category == other.category
+    and one.choices.size == other.choices.size
+    and every choice in one.choices {
+      any twin in other.choices {
+        twin.item == choice.item and twin.packages == choice.packages
+      }
+    }
+}
+
+// How many boxes get each choice makes no difference to the line.
 spec fn hold_different_food(problem: Problem, one: Design, other: Design) -> Bool {
-  any item in 0..problem.items.size {
-    packages_among(one.entries, item) != packages_among(other.entries, item)
-  }
+  one.slots.size != other.slots.size
+    or (any slot in one.slots {
+      every twin in other.slots { not offer_the_same(slot, twin) }
+    })
+    or any item in 0..problem.items.size {
+      packages_among(one.entries, item) != packages_among(other.entries, item)
+    }
 }
 
 spec fn packs_no_box_twice(problem: Problem, designs: [Design]) -> Bool {
@@ -397,24 +430,38 @@ pub fn is_valid(problem: Problem, designs: [Design]) -> Bool {
   designs.count(design => design.is_packed) <= problem.line.max_designs
 }
 
+fn Design.count_claimed(self, problem: Problem, item: Size) -> Int {
+  claim result == packages_claimed(problem, self, item)
+
+  restricted = @restricted_households(problem)
+  restricted * packages_in(@entries, item) + @slots.sum(slot => {
+    slot.choices.sum(choice => {
+      if choice.item == item {
+        max(choice.boxes - (@count() - restricted), 0) * choice.packages
+      } else {
+        0
+      }
+    })
+  })
+}
+
 pub fn count_unclaimed(problem: Problem, designs: [Design], item: Size) -> Int {
   claim result == unclaimed(problem, designs, item)
 
   var packages = problem.items[item].stock()
-  for design in designs {
-    packages -= design.restricted_households(problem) * packages_in(design.entries, item)
-  }
-
+  for design in designs { packages -= design.count_claimed(problem, item) }
   packages
 }
 
 fn has_food_for(problem: Problem, designs: [Design], box: Design, set_aside: [Entry]) -> Bool {
   claim result == could_pack_another(problem, designs, box, set_aside)
 
-  box.entries.all(entry => {
-    left = problem.items[entry.item].stock() - packages_used(designs, entry.item)
-    packages_in(box.entries, entry.item) <= left + packages_in(set_aside, entry.item)
+  shelf = List.filled_by(problem.items.size, item => {
+    if not box.lists(item) { return 0 }
+    problem.items[item].stock() - packages_used(designs, item) + packages_in(set_aside, item)
   })
+
+  find_mix(box, shelf) is not none
 }
 
 fn Design.has_general(self, problem: Problem) -> Bool {
@@ -453,9 +500,19 @@ pub fn is_fair(problem: Problem, designs: [Design]) -> Bool {
   true
 }
 
+pub fn Slot.has_choices_of(self, other: Slot) -> Bool {
+  claim result == offer_the_same(self, other)
+
+  @category == other.category and @choices.size == other.choices.size and @choices.all(choice => {
+    other.choices.any(twin => twin.item == choice.item and twin.packages == choice.packages)
+  })
+}
+
 pub fn Design.differs_from(self, other: Design, problem: Problem) -> Bool {
   claim result == hold_different_food(problem, self, other)
 
+  if @slots.size != other.slots.size { return true }
+  if @slots.any(slot => not other.slots.any(twin => slot.has_choices_of(twin))) { return true }
   for item in 0..problem.items.size {
     if packages_in(@entries, item) != packages_in(other.entries, item) { return true }
   }

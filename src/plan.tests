@@ -171,3 +171,29 @@ test "a design has no more swaps than allowed, and reserved food has none" {
   design = swapping_box([0, 2], [(0, 2)], [(3, 1), (5, 1)])
   expect is_allowed(design) and not is_allowed(Design { ..design, is_packed: false })
 }
+
+test "a restricted household may wait only if no mix of what's left makes a box" {
+  stock = [lot("rice", 12, 1), lot("beans", 12, each(2, 3, 4)), lot("tuna", 12, 1)]
+  given = samples.warehouse(stock, "gf,9", 1, max_swaps: 2)
+  design = swapping_box([2], [(0, 1), (1, 1)], [(1, 1), (2, 1)])
+
+  // Either slot could take the last of the beans, but not both.
+  expect is_fair(given, [design]) == (given.items[1].stock() < 4)
+}
+
+test "each choice counts as being in the general households' boxes, up to their number" {
+  design = swapping_box([3, 2], [(0, 4), (1, 1)], [(3, 5)])
+  given = samples.warehouse(
+    [lot("rice", 12, 4), lot("pasta", 12, 1), lot("oats", 12, 0), lot("tuna", 12, 5)],
+    "general,3 gf,2",
+    1,
+  )
+  expect [0, 1, 3].map(at => count_unclaimed(given, [design], at)) == [3, 1, 3]
+}
+
+test "designs are the same if they have the same choices, however many boxes get each" {
+  one = swapping_box([3, 0], [(0, 2), (1, 1)], [(3, 3)])
+  expect not one.differs_from(swapping_box([4, 0], [(1, 3), (0, 1)], [(3, 4)]), swapping_month())
+  expect one.differs_from(swapping_box([3, 0], [(0, 2), (2, 1)], [(3, 3)]), swapping_month())
+  expect one.differs_from(swapping_box([3, 0], [(0, 3)], [(3, 3)]), swapping_month())
+}

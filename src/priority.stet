@@ -1,9 +1,11 @@
 // Rule 6: general boxes never take food that would have fed a household with a restricted diet.
 //
 // `promised` is always the plan that the restricted diets got with the warehouse to themselves.
+import ./mix { find_mix }
 import ./plain { no_plain_box_is_left }
 import ./plan {
-  Design, Entry, count_unclaimed, households_of_diet, may_eat, packages_among, unclaimed,
+  Design, Entry, count_unclaimed, households_of_diet, is_mix, is_suitable, packages_among,
+  packages_in, unclaimed,
 }
 import ./problem { Problem }
 
@@ -14,9 +16,11 @@ spec fn with_food(designs: [Design], diet: Int) -> Int {
 }
 
 spec fn would_feed(problem: Problem, designs: [Design], diet: Int, box: Design) -> Bool {
-  every entry in box.entries {
-    may_eat(problem, diet, entry.item)
-      and packages_among(box.entries, entry.item) <= unclaimed(problem, designs, entry.item)
+  is_suitable(problem, diet, box) and any mix: List<Entry> {
+    is_mix(box.slots, mix) and every item in 0..problem.items.size {
+      packages_among(box.entries, item) + packages_among(mix, item)
+        <= max(unclaimed(problem, designs, item), 0)
+    }
   }
 }
 
@@ -57,24 +61,26 @@ pub spec fn no_diet_loses_food(problem: Problem, before: [Design], after: [Desig
   }
 }
 
-// Returns how many of a box the unclaimed food would make for a diet, up to `wanted`.
-fn could_make(problem: Problem, designs: [Design], diet: Size, box: Design, wanted: Int) -> Int {
-  claim (result > 0) == (wanted > 0 and would_feed(problem, designs, diet, box))
-
-  var count = wanted
-  for entry in box.entries {
-    if not problem.items[entry.item].suits[diet] { return 0 }
-    (needed, there) =
-      (plan.packages_in(box.entries, entry.item), count_unclaimed(problem, designs, entry.item))
-    if needed > there { return 0 }
-    if needed > 0 { count = min(count, there / needed) }
-  }
-
-  count
-}
-
 // This many more households of a diet should each have this food.
 pub data Debt { diet: Size, entries: List<Entry>, households: Size }
+
+// Returns some mix of a box, for as many as the unclaimed food allows, up to `wanted`.
+fn could_make(problem: Problem, designs: [Design], diet: Size, box: Design, wanted: Int) -> Debt? {
+  claim (result is not none) == (wanted > 0 and would_feed(problem, designs, diet, box))
+
+  if wanted <= 0 or not box.suits(problem, diet) { return none }
+  shelf = List.filled_by(problem.items.size, item => {
+    if box.lists(item) { count_unclaimed(problem, designs, item) } else { 0 }
+  })
+
+  entries = box.entries + try find_mix(box, shelf)
+  var households = wanted
+  for entry in entries {
+    households = min(households, shelf[entry.item] / packages_in(entries, entry.item))
+  }
+
+  Debt { diet, entries, households }
+}
 
 pub fn find_debt(problem: Problem, promised: [Design], designs: [Design]) -> Debt? {
   claim (result is none) == puts_each_diet_first(problem, promised, designs)
@@ -98,20 +104,19 @@ fn debt_to(problem: Problem, promised: [Design], designs: [Design], diet: Size) 
   unfed = problem.diets[diet].households - fed
   for box in designs {
     if not box.is_packed { continue }
-    households = could_make(problem, designs, diet, box, unfed)
-    if households > 0 { return Debt { diet, entries: box.entries, households } }
+    if could_make(problem, designs, diet, box, unfed) is some(debt) { return debt }
   }
 
   lost = households_of_diet(promised, diet) - fed
   for box in promised {
     if box.households[diet] == 0 { continue }
-    households = could_make(problem, designs, diet, box, lost)
-    if households > 0 { return Debt { diet, entries: box.entries, households } }
+    if could_make(problem, designs, diet, box, lost) is some(debt) { return debt }
   }
 
   if unfed <= 0 { return none }
   box = Design { households: [], entries: try plain.lightest_box(problem, designs, diet, 1) }
-  Debt { diet, entries: box.entries, households: could_make(problem, designs, diet, box, unfed) }
+  debt = could_make(problem, designs, diet, box, unfed) else panic("its items are unclaimed")
+  debt
 }
 
 pub fn keeps_their_food(problem: Problem, before: [Design], after: [Design]) -> Bool {

@@ -1,4 +1,4 @@
-import ./samples { box, lot, warehouse }
+import ./samples { box, lot, swapping_box, warehouse }
 
 fn month() -> Problem {
   stock = [
@@ -38,4 +38,16 @@ test "a diet isn't owed the food that another restricted diet has" {
   vegetarian = box([0, 0, 4], 0, 3, each(true, false))
   expect owed(promised, [vegetarian]) == (1, 1)
   expect owed(promised, [vegetarian, box([0, 1, 0], 0, 2, false)]) is none
+}
+
+test "sharing a design doesn't keep a scarce choice from a diet that has nothing" {
+  expect owed([], [swapping_box([3, 0, 4], [(0, 5), (1, 2)], [(3, 7)])]) == (1, 3)
+  expect owed([], [swapping_box([0, 0, 4], [(0, 3), (1, 1)], [(3, 4)])]) == (1, 2)
+}
+
+test "a diet is owed any mix of a box on the line" {
+  stock = [lot("rice", 12, 1), lot("tuna", 12, 9), lot("beans", 12, 9), lot("beef", 12, 9, "")]
+  given = warehouse(stock, "general,9 gf,9", 2, max_swaps: 1)
+  debt = find_debt(given, [], [swapping_box([0, 2], [(0, 1), (2, 1)], [(1, 2)])])
+  expect debt?.households == 7 and debt?.entries == box([], 2, 1).entries.reversed()
 }
