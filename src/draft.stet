@@ -1,6 +1,7 @@
 // A plan while it's being searched for. Its boxes may be too heavy, and it may overdraw the stock.
 import random
-import ./plan { Design, Entry, packages_in }
+import ./mix { find_mix }
+import ./plan { Choice, Design, Entry, Slot, packages_in }
 import ./portion { Offer, Pick, Portion, Request }
 import ./problem { Problem }
 
@@ -72,55 +73,151 @@ pub fn Draft.open(edit self) -> Size {
   @designs.size - 1
 }
 
-// Adds a design with the same food as another and no households, and returns its position.
+// Adds a design with no households and one of another's mixes, and returns its position.
 pub fn Draft.duplicate(edit self, original: Size) -> Size {
   at = @open()
-  @designs[at].entries = @designs[original].entries
+  mix = @designs[original].slots.map(slot => slot.entry(slot.choices[0]))
+  @designs[at].entries = @designs[original].entries + mix
   at
 }
 
 pub fn Draft.drop_unused(edit self) { @designs.retain(design => design.count() > 0) }
 
-// Gives a design to more or fewer households, without changing what's in it.
-pub fn Draft.adjust(edit self, at: Size, diet: Size, change: Int) {
-  @designs[at].households[diet] += change
-  for entry in @designs[at].entries { @left[entry.item] -= change * entry.packages }
+// Moves a choice's packages between the shelf and some more boxes, or fewer.
+fn add_boxes(edit choice: Choice, boxes: Int, edit left: [Int]) {
+  choice.boxes += boxes
+  left[choice.item] -= boxes * choice.packages
 }
 
-// Takes a design off the line, and keeps the food of its restricted households.
-pub fn Draft.reserve(edit self, at: Size) {
-  for index, diet in @problem.diets {
-    if not diet.is_restricted { @adjust(at, index, -@designs[at].households[index]) }
+// Fills more boxes from the choices that are in stock, and overdraws the first if they run out.
+fn grow_slot(edit slot: Slot, boxes: Int, edit left: [Int]) {
+  var missing = boxes
+  for edit choice in slot.choices {
+    count = min(max(left[choice.item], 0) / choice.packages, missing)
+    add_boxes(edit choice, count, edit left)
+    missing -= count
   }
 
+  add_boxes(edit slot.choices[0], missing, edit left)
+}
+
+// Gives back what's overdrawn first, and then the choices that the fewest boxes get.
+fn shrink_slot(edit slot: Slot, boxes: Int, edit left: [Int]) {
+  var surplus = boxes
+  slot.choices.sort_by(choice => -choice.boxes)
+  for is_any_choice in [false, true] {
+    for at in reverse 0..slot.choices.size {
+      edit choice = slot.choices[at]
+      overdrawn = max(-left[choice.item], 0).ceil_div(choice.packages)
+      count = min(min(choice.boxes, surplus), if is_any_choice { surplus } else { overdrawn })
+      add_boxes(edit choice, -count, edit left)
+      surplus -= count
+    }
+  }
+}
+
+// Adds a slot to a design, without the choices that no box gets. If only one is left, it's an
+// entry.
+fn add_slot(edit design: Design, take slot: Slot) {
+  choices = slot.choices.filter(choice => choice.boxes > 0)
+  if choices.size > 1 {
+    design.slots.push(Slot { ..slot, choices })
+  } else {
+    design.entries.push(slot.entry(choices.first() else slot.choices[0]))
+  }
+}
+
+// Gives a design to more or fewer households. No food is added to it, but a choice may drop out.
+pub fn Draft.adjust(edit self, at: Size, diet: Size, change: Int) {
+  edit design = @designs[at]
+  design.households[diet] += change
+  for entry in design.entries { @left[entry.item] -= change * entry.packages }
+  if change == 0 { return }
+  for taken in take design.slots.take() {
+    var slot = taken
+    if change > 0 {
+      grow_slot(edit slot, change, edit @left)
+    } else {
+      shrink_slot(edit slot, -change, edit @left)
+    }
+
+    add_slot(edit design, slot)
+  }
+}
+
+// Takes a design off the line, and keeps the food of its restricted households. If it has swaps,
+// it becomes several designs.
+pub fn Draft.reserve(edit self, at: Size) {
+  @drop_general(at, @designs[at].count())
   @designs[at].is_packed = false
+  if @designs[at].slots.is_empty() { return }
+  reserved = @designs[at].set_aside(@designs[at].households)
+  @designs.replace_range(at, at + 1, reserved)
 }
 
 pub fn Draft.clear_households(edit self, at: Size) {
   for diet in 0..@problem.diets.size { @adjust(at, diet, -@designs[at].households[diet]) }
 }
 
-// Returns how many more of a design the stock allows, as it is.
-pub fn Draft.headroom(self, at: Size) -> Int {
-  design = @designs[at]
-  room = design.entries.map(entry => @left[entry.item] / packages_in(design.entries, entry.item))
-  max(room.min() else 0, 0)
-}
-
-// Returns how many of the households in `reserved` could have a design, if each brings its food.
-fn Draft.headroom_with(self, at: Size, reserved: Design) -> Int {
-  design = @designs[at]
-  var room = reserved.count()
-  for entry in design.entries {
-    missing = packages_in(design.entries, entry.item) - packages_in(reserved.entries, entry.item)
+// Returns how many more boxes of this food the stock allows, up to `wanted`, if each household
+// brings what's set aside for it.
+fn Draft.headroom(self, food: [Entry], set_aside: [Entry], wanted: Int) -> Int {
+  var room = wanted
+  for entry in food {
+    missing = packages_in(food, entry.item) - packages_in(set_aside, entry.item)
     if missing > 0 { room = min(room, @left[entry.item] / missing) }
   }
 
-  room
+  max(room, 0)
 }
 
-// Takes up to `wanted` of a design's boxes from general households, and returns how many it took.
-fn Draft.take_from_general(edit self, at: Size, wanted: Int) -> Int {
+// Returns a mix of a design's choices, and how many more boxes of it the stock allows.
+fn Draft.next_mix(self, at: Size, set_aside: [Entry], wanted: Int) -> (List<Entry>, Int) {
+  design = @designs[at]
+  if design.slots.is_empty() { return ([], @headroom(design.entries, set_aside, wanted)) }
+  var shelf = copy @left
+  for entry in set_aside { shelf[entry.item] += entry.packages }
+  mix = find_mix(design, shelf) else return ([], 0)
+  count = @headroom(design.entries + mix, set_aside, wanted)
+  (mix, count)
+}
+
+// Packs a design as it is for up to `wanted` more households, and returns how many. They come from
+// the design `reserved`, if there is one, and bring its food.
+pub fn Draft.pack_more(
+  edit self,
+  at: Size,
+  diet: Size,
+  wanted: Int,
+  reserved: Size? = none,
+) -> ignorable Int {
+  var packed = 0
+  while packed < wanted {
+    (mix, count) = if reserved is some(from) {
+      @next_mix(at, @designs[from].entries, wanted - packed)
+    } else {
+      @next_mix(at, [], wanted - packed)
+    }
+
+    if count == 0 { break }
+    if reserved is some(from) { @adjust(from, diet, -count) }
+    edit design = @designs[at]
+    design.households[diet] += count
+    for entry in design.entries { @left[entry.item] -= count * entry.packages }
+    for index, edit slot in design.slots {
+      for edit choice in slot.choices {
+        if choice.item == mix[index].item { add_boxes(edit choice, count, edit @left) }
+      }
+    }
+
+    packed += count
+  }
+
+  packed
+}
+
+// Takes apart up to `wanted` of a design's boxes for general households.
+fn Draft.drop_general(edit self, at: Size, wanted: Int) {
   var taken = 0
   for index, diet in @problem.diets {
     if diet.is_restricted { continue }
@@ -128,7 +225,20 @@ fn Draft.take_from_general(edit self, at: Size, wanted: Int) -> Int {
     @adjust(at, index, -count)
     taken += count
   }
+}
 
+// Gives a diet up to `wanted` of a design's boxes for general households, and returns how many.
+fn Draft.take_from_general(edit self, at: Size, diet: Size, wanted: Int) -> Int {
+  edit households = @designs[at].households
+  var taken = 0
+  for index, other in @problem.diets {
+    if other.is_restricted { continue }
+    count = min(households[index], wanted - taken)
+    households[index] -= count
+    taken += count
+  }
+
+  households[diet] += taken
   taken
 }
 
@@ -140,12 +250,11 @@ fn Draft.hand_out(edit self, diet: Size, reserved: Size?) -> ignorable Bool {
   for at in 0..@designs.size {
     if waiting == 0 { break }
     if not (@designs[at].is_packed and @suits(at, diet)) { continue }
-    room = if reserved is some(from) { @headroom_with(at, @designs[from]) } else { @headroom(at) }
-    var count = min(room, waiting)
-    if @problem.diets[diet].is_restricted { count += @take_from_general(at, waiting - count) }
-    if reserved is some(from) { @adjust(from, diet, -count) }
-    @adjust(at, diet, count)
-    waiting -= count
+    waiting -= @pack_more(at, diet, waiting, reserved)
+    if not @problem.diets[diet].is_restricted { continue }
+    taken = @take_from_general(at, diet, waiting)
+    if reserved is some(from) { @adjust(from, diet, -taken) }
+    waiting -= taken
   }
 
   waiting < wanted
@@ -200,27 +309,81 @@ pub fn Draft.join_twins(edit self) {
   while (plan.find_twins(@problem, @designs) else @find_reserved_twins()) is some((kept, dropped)) {
     twin = @designs.remove(dropped)
     for diet, count in twin.households { @designs[kept].households[diet] += count }
+    for edit slot in @designs[kept].slots {
+      same = twin.slots.first_where(other => slot.has_choices_of(other)) else panic("it's a twin")
+      for edit choice in slot.choices {
+        choice.boxes += same.choices.sum(other => if other.item == choice.item {
+          other.boxes
+        } else {
+          0
+        })
+      }
+    }
+
     @top_up()
   }
 }
 
-// Gives this food to more households of a diet, and takes general boxes apart for whatever isn't
-// left over. They get a box if the line has room for it, and otherwise the food is reserved.
-pub fn Draft.reclaim(edit self, diet: Size, take entries: List<Entry>, households: Size) {
+fn Draft.general_households(self, at: Size) -> Int {
+  @designs[at].count() - @designs[at].restricted_households(@problem)
+}
+
+// Takes apart a design's general boxes for as long as that gives back an item that's overdrawn.
+fn Draft.recover(edit self, at: Size, item: Size) {
+  while @left[item] < 0 and @designs[at].lists(item) and @general_households(at) > 0 {
+    choices =
+      @designs[at].slots.flat_map(slot => slot.choices.filter(choice => choice.item == item))
+    per_box = packages_in(@designs[at].entries, item) + choices.sum(choice => choice.packages)
+    wanted = (-@left[item]).ceil_div(per_box)
+    @drop_general(at, min(wanted, choices.map(choice => choice.boxes).min() else wanted))
+  }
+}
+
+// Returns false if that leaves the stock overdrawn.
+fn Draft.try_to_reclaim(edit self, diet: Size, entries: [Entry], households: Size) -> Bool {
   reserved = @open()
-  @designs[reserved].entries = entries
+  @designs[reserved].entries = copy entries
   @reserve(reserved)
   @adjust(reserved, diet, households)
   for item in 0..@left.size {
-    for at in 0..reserved {
-      if @left[item] >= 0 { break }
-      per_box = packages_in(@designs[at].entries, item)
-      if per_box > 0 { _ = @take_from_general(at, (-@left[item]).ceil_div(per_box)) }
-    }
+    for at in 0..reserved { @recover(at, item) }
   }
 
+  @left.all(left => left >= 0)
+}
+
+// Gives this food to more households of a diet, and takes general boxes apart for whatever isn't
+// left over. They get a box if the line has room for it, and otherwise the food is reserved.
+//
+// Rule 6 counts two choices of one slot as both being in a general household's box, though taking
+// that apart frees only one. So fewer may get the food. If none can, a general household stops
+// sharing the design, since it's then the only way to keep the rule.
+pub fn Draft.reclaim(edit self, diet: Size, entries: [Entry], households: Size) {
+  var wanted = households
+  while wanted > 0 {
+    var trial = self
+    if trial.try_to_reclaim(diet, entries, wanted) {
+      self = trial
+      @drop_unused()
+      @top_up()
+      @join_twins()
+      return
+    }
+
+    wanted /= 2
+  }
+
+  shared = List<Size>.filled_by(@designs.size, at => at).filter(at => {
+    design = @designs[at]
+    0 < @general_households(at) < design.count() and design.slots.any(slot => {
+      slot.choices.any(choice => packages_in(entries, choice.item) > 0)
+    })
+  })
+
+  at = shared.min_by(at => @general_households(at)) else panic("any other box frees what it holds")
+  @drop_general(at, 1)
+  while @hand_out_to_restricted() {}
   @drop_unused()
-  @top_up()
   @join_twins()
 }
 

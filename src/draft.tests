@@ -1,4 +1,4 @@
-import ./samples { box, describe, lot, warehouse }
+import ./samples { box, describe, lot, swapping_box, warehouse }
 
 fn topped_up(given: Problem, take designs: List<Design>) -> List<Design> {
   var boxes = Draft.of(given, designs)
@@ -80,4 +80,61 @@ test "topping up any plan passes nobody over, and costs no restricted household 
   for diet in [1, 2] {
     expect plan.households_of_diet(after, diet) >= plan.households_of_diet(designs, diet)
   }
+}
+
+fn swapping_month(households: Str) -> Problem {
+  stock = [lot("rice", 12, 5), lot("oats", 12, 5), lot("tuna", 12, 7), lot("tofu", 12, 2)]
+  warehouse(stock, households, 1, max_swaps: 2)
+}
+
+test "topping up uses every choice" {
+  given = swapping_month("general,20")
+  expect describe(given, topped_up(given, [swapping_box([2], [(0, 1), (1, 1)], [(2, 1), (3, 1)])]))
+    == ["[9]: 1 rice 12 in 5 or 1 oats 12 in 4, 1 tuna 12 in 7 or 1 tofu 12 in 2"]
+}
+
+test "a choice that no box gets any more drops out" {
+  given = swapping_month("general,20")
+  var boxes = Draft.of(given, [swapping_box([7], [(0, 2), (1, 5)], [(2, 7)])])
+  boxes.adjust(0, 0, -3)
+  expect describe(given, boxes.designs) == ["[4]: 1 oats 12, 1 tuna 12"]
+  expect boxes.left == [5, 1, 3, 2]
+}
+
+test "a design that leaves the line is reserved without swaps" {
+  given = swapping_month("general,1 gf,3 veg,4")
+  var boxes = Draft.of(given, [swapping_box([1, 3, 4], [(0, 5), (1, 3)], [(2, 6), (3, 2)])])
+  boxes.reserve(0)
+  expect plan.is_valid(given, boxes.designs) and boxes.served() == 0
+  expect describe(given, boxes.designs) == [
+    "[0, 0, 1]: 1 oats 12, 1 tofu 12",
+    "[0, 0, 1]: 1 oats 12, 1 tuna 12",
+    "[0, 3, 2]: 1 rice 12, 1 tuna 12",
+  ]
+}
+
+test "twins with swaps are joined choice by choice" {
+  given = swapping_month("general,7")
+  var boxes = Draft.of(given, [
+    swapping_box([3], [(0, 2), (1, 1)], [(2, 3)]),
+    swapping_box([4], [(1, 3), (0, 1)], [(2, 4)]),
+  ])
+  boxes.join_twins()
+  expect describe(given, boxes.designs) == ["[7]: 1 rice 12 in 3 or 1 oats 12 in 4, 1 tuna 12"]
+}
+
+// Gluten-free households need both of the choices in a design that they can't have.
+fn reclaimed(general: Size) -> List<Text> {
+  stock = [lot("rice", 12, 99, "veg"), lot("beans", 12, 9), lot("tofu", 12, 9)]
+  given = warehouse(stock, "general,9 veg,{18 - general} gf,9", 1, max_swaps: 1)
+  var boxes =
+    Draft.of(given, [swapping_box([general, 18 - general, 0], [(0, 18)], [(1, 9), (2, 9)])])
+  boxes.reclaim(2, box([], 1, 2).entries, general)
+  expect plan.is_valid(given, boxes.designs)
+  boxes.designs.map(design => "{design.households}")
+}
+
+test "a general box that's taken apart frees only one choice of a slot" {
+  expect reclaimed(8) == ["[0, 10, 0]", "[0, 0, 4]"]
+  expect reclaimed(1) == ["[0, 17, 0]"]
 }

@@ -71,6 +71,29 @@ pub fn packages_used(designs: [Design], item: Int) -> Int {
   designs.sum(design => design.packages_of(item))
 }
 
+// Returns the food of some of a design's households, as reserved boxes. Those have no swaps, so
+// there's one for each mix. Earlier choices are taken first.
+pub fn Design.set_aside(self, take households: List<Size>) -> List<Design> {
+  var waiting = households, slots = copy @slots, reserved = List<Design>()
+  while waiting.sum() > 0 {
+    count = min(slots.map(slot => slot.choices[0].boxes).min() else waiting.sum(), waiting.sum())
+    var share = List<Size>()
+    for edit left_out in waiting {
+      share.push(min(left_out, count - share.sum()))
+      left_out -= share[share.size - 1]
+    }
+
+    entries = @entries + slots.map(slot => slot.entry(slot.choices[0]))
+    reserved.push(Design { households: share, entries, is_packed: false })
+    for edit slot in slots {
+      slot.choices[0].boxes -= count
+      slot.choices.retain(choice => choice.boxes > 0)
+    }
+  }
+
+  reserved
+}
+
 pub fn packed(designs: [Design]) -> List<Design> { designs.filter(design => design.is_packed) }
 
 pub fn served(designs: [Design]) -> Int {

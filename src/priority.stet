@@ -143,7 +143,7 @@ pub fn food_to_keep(problem: Problem, before: [Design], after: [Design]) -> List
     households = List<Size>.filled_by(left_out.size, at => min(left_out[at], box.households[at]))
     if households.sum() == 0 { continue }
     for diet, count in households { left_out[diet] -= count }
-    reserved.push(Design { households, entries: box.entries, is_packed: false })
+    reserved.append(box.set_aside(households))
   }
 
   reserved

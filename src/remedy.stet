@@ -1,6 +1,6 @@
 // Purchases, and the plan that they make possible.
 import time
-import ./plan { Design, Plan, households_of_diet, packages_used }
+import ./plan { Design, Plan, packages_used }
 import ./priority { keeps_their_food, no_diet_loses_food }
 import ./problem { Item, Lot, Problem }
 
@@ -20,23 +20,21 @@ pub fn lacking(given: Problem, designs: [Design]) -> List<Size> {
 }
 
 // Returns how many packages of each item are in the new boxes of the restricted households that
-// have nothing today. If a diet has several new boxes, theirs are those that need a purchase.
+// have nothing today. If a diet has several new boxes or choices, theirs are those that need a
+// purchase.
 pub fn awaited(given: Problem, today: [Design], after: [Design]) -> List<Int> {
   purchases = lacking(given, after)
-  new_boxes =
-    plan.packed(after).sorted_by(box => box.entries.all(entry => purchases[entry.item] == 0))
-  var packages = List.filled(given.items.size, 0)
-  for diet, listed in given.diets {
-    if not listed.is_restricted { continue }
-    var waiting = max(households_of_diet(new_boxes, diet) - households_of_diet(today, diet), 0)
-    for box in new_boxes {
-      count = min(waiting, box.households[diet])
-      for entry in box.entries { packages[entry.item] += count * entry.packages }
-      waiting -= count
-    }
+  var new_boxes = plan.packed(after).sorted_by(box => {
+    box.entries.all(entry => purchases[entry.item] == 0)
+      and box.slots.all(slot => slot.choices.all(choice => purchases[choice.item] == 0))
+  })
+
+  for edit box in new_boxes {
+    for edit slot in box.slots { slot.choices.sort_by(choice => purchases[choice.item] == 0) }
   }
 
-  packages
+  theirs = priority.food_to_keep(given, new_boxes, today)
+  List.filled_by(given.items.size, item => packages_used(theirs, item))
 }
 
 // The purchase is one more lot, after the others.

@@ -44,7 +44,7 @@ fn grow(edit boxes: Draft, at: Size, diet: Size, edit effort: Effort) {
   var step = 1
   while boxes.unserved(diet) > 0 {
     if boxes.designs[at].count() > 0 and boxes.suits(at, diet) {
-      boxes.adjust(at, diet, min(boxes.headroom(at), boxes.unserved(diet)))
+      boxes.pack_more(at, diet, boxes.unserved(diet))
       if boxes.unserved(diet) == 0 { return }
     }
 
