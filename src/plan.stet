@@ -37,6 +37,16 @@ pub fn Design.count(self) -> Int { @households.sum() }
 
 pub fn Design.swaps(self) -> Int { @slots.sum(slot => slot.choices.size - 1) }
 
+// Returns all of a category's food, with each entry as a slot of one choice.
+pub fn Design.slots_of(self, category: Size) -> List<Slot> {
+  plain = @entries.filter(entry => entry.category == category).map(entry => Slot {
+    category,
+    choices: [Choice { item: entry.item, packages: entry.packages, boxes: @count() }],
+  })
+
+  plain + @slots.filter(slot => slot.category == category)
+}
+
 // Returns the weight of the heaviest box that the choices can make.
 pub fn Design.weight(self, problem: Problem) -> Int {
   problem.line.empty_box

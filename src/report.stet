@@ -1,7 +1,7 @@
 // Writes a plan out for the staff.
 import unicode { format_table }
 import ./buy
-import ./plan { Design, Plan }
+import ./plan { Design, Plan, Slot }
 import ./planner { Outcome }
 import ./problem { Problem }
 import ./quantity { Quantity }
@@ -57,20 +57,46 @@ fn recipients(given: Problem, design: Design) -> Text {
   groups.join(", ")
 }
 
+// Returns a category's slots in inventory order, with each entry as a slot of one choice.
+fn slots_in(design: Design, category: Size) -> List<Slot> {
+  var slots = design.slots_of(category)
+  for edit slot in slots { slot.choices.sort_by(choice => choice.item) }
+  slots.sorted_by(slot => slot.choices[0].item)
+}
+
+fn least_share(given: Problem, slot: Slot) -> F64 {
+  shares = slot.choices.map(choice => {
+    F64(choice.packages) * given.items[choice.item].worth[slot.category].share
+  })
+
+  shares.min_by(share => share) else panic("a slot has choices")
+}
+
 fn contents(given: Problem, design: Design) -> Text {
-  var rows: List<List<Text>> = [["Category", "Packages", "Item", "Size", "Provides", "Minimum"]]
+  var rows: List<List<Text>> = [
+    ["Category", "Packages", "Item", "Size", "Boxes", "Provides", "Minimum"],
+  ]
   for index, category in given.categories {
-    entries = design.entries.filter(entry => entry.category == index).sorted_by(entry => entry.item)
-    share = entries.sum(entry => F64(entry.packages) * given.items[entry.item].worth[index].share)
-    for position, entry in entries {
-      item = given.items[entry.item]
-      cells: List<Text> = [entry.packages.with_commas(), item.name, "{item.size}"]
-      totals: List<Text> = [amount_provided(category.minimum, share), "{category.minimum}"]
-      rows.push(if position == 0 { [category.name] + cells + totals } else { [Text()] + cells })
+    slots = slots_in(design, index)
+    share = slots.sum(slot => least_share(given, slot))
+    first_row = rows.size
+    for slot in slots {
+      for position, choice in slot.choices {
+        item = given.items[choice.item]
+        packages = "{if position == 0 { "" } else { "or " }}{choice.packages.with_commas()}"
+        rows.push(["", packages, item.name, "{item.size}", choice.boxes.with_commas()])
+      }
     }
+
+    rows[first_row][0] = category.name
+    rows[first_row].append([amount_provided(category.minimum, share), "{category.minimum}"])
   }
 
-  indented(rows, [:left, :right, :left, :right, :right, :right])
+  if design.swaps() == 0 {
+    for edit row in rows { _ = row.remove(4) }
+  }
+
+  indented(rows, [:left, :right, :left, :right, :right, :right, :right])
 }
 
 fn boxes(made: Plan, title: Str, limit: Quantity) -> Text {
@@ -78,7 +104,8 @@ fn boxes(made: Plan, title: Str, limit: Quantity) -> Text {
   for index, design in plan.packed(made.designs) {
     load = F64(design.weight(made.problem)) / F64(made.problem.line.lifting_limit)
     text += "\n{title} {index + 1}: pack {design.count().with_commas()} "
-    text += "({recipients(made.problem, design)}). Each weighs {box_weight(limit, load)}.\n"
+    weighs = if design.swaps() == 0 { "weighs" } else { "weighs at most" }
+    text += "({recipients(made.problem, design)}). Each {weighs} {box_weight(limit, load)}.\n"
     text += contents(made.problem, design)
   }
 

@@ -1,3 +1,5 @@
+import ./samples { lot, swapping_box, warehouse }
+
 fn read(text: Str) -> Quantity { Quantity.read(text) else panic("{text} is a quantity") }
 
 test "a box is never shown as weighing the lifting limit" {
@@ -10,4 +12,22 @@ test "a box is never shown as providing less than the minimum" {
   expect amount_provided(read("0.454 kg"), 1.0) == "0.454 kg"
   expect amount_provided(read("0.454 kg"), 1.01) == "0.46 kg"
   expect amount_provided(read("12 oz"), 0.7 + 0.2 + 0.1) == "12 oz"  // That sum is just under 1.
+}
+
+test "choices are in inventory order, with the least that they provide and the most they weigh" {
+  stock = [lot("rice", 5, 2000), lot("pasta", 8, 2000), lot("oats", 4, 2000), lot("tuna", 12, 2000)]
+  given = warehouse(stock, "general,1500", 1, 100, max_swaps: 1)
+  var design = swapping_box([1500], [(2, 1200), (0, 300)], [(3, 1500)])
+  design.entries.push(plan.Entry { item: 1, category: 0, packages: 1 })
+  expected = """
+
+    Box 1: pack 1,500 (1,500 for general). Each weighs at most 25 oz.
+      Category  Packages  Item      Size  Boxes  Provides  Minimum
+      grains           1  rice 5    5 oz    300     12 oz    12 oz
+                    or 1  oats 4    4 oz  1,200
+                       1  pasta 8   8 oz  1,500
+      protein          1  tuna 12  12 oz  1,500     12 oz    12 oz
+
+    """
+  expect boxes(Plan.checked(given, [design]), "Box", read("100 oz")) == expected
 }
