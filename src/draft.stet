@@ -4,6 +4,7 @@ import ./mix { find_mix }
 import ./plan { Choice, Design, Entry, Slot, packages_in }
 import ./portion { Offer, Pick, Portion, Request }
 import ./problem { Problem }
+import ./swaps { Allowance, Filler, Filling }
 
 // The search's random choices, and its work so far. It counts steps and not seconds, so that the
 // same files give the same plan on any machine.
@@ -392,8 +393,26 @@ pub fn Draft.spare_weight(self, at: Size) -> Int {
   @problem.line.lifting_limit - 1 - @designs[at].weight(@problem)
 }
 
+// Returns how many more swaps a design could have. It's negative if the design has too many.
+pub fn Draft.spare_swaps(self, at: Size) -> Int {
+  if @designs[at].is_packed { @problem.line.max_swaps - @designs[at].swaps() } else { 0 }
+}
+
+pub fn Draft.has_swaps(self, at: Size, category: Size) -> Bool {
+  @designs[at].slots.any(slot => slot.category == category)
+}
+
+// Whether any of the items that a design has for one category passes a test.
+fn Draft.any_item(self, at: Size, category: Size, is_wanted: fn(Size) -> Bool) -> Bool {
+  design = @designs[at]
+  design.entries.any(entry => entry.category == category and is_wanted(entry.item))
+    or design.slots.any(slot => {
+      slot.category == category and slot.choices.any(choice => is_wanted(choice.item))
+    })
+}
+
 pub fn Draft.is_overdrawn(self, at: Size, category: Size) -> Bool {
-  @designs[at].entries.any(entry => entry.category == category and @left[entry.item] < 0)
+  @any_item(at, category, item => @left[item] < 0)
 }
 
 pub fn Draft.suits(self, at: Size, diet: Size) -> Bool { @designs[at].suits(@problem, diet) }
@@ -409,12 +428,11 @@ fn Draft.may_hold(self, at: Size, item: Size) -> Bool {
 
 // Whether a box has its food for this category, and all of its households may eat that.
 pub fn Draft.is_filled(self, at: Size, category: Size) -> Bool {
-  entries = @designs[at].entries
-  entries.any(entry => entry.category == category)
-    and entries.all(entry => entry.category != category or @may_hold(at, entry.item))
+  @any_item(at, category, _ => true)
+    and not @any_item(at, category, item => not @may_hold(at, item))
 }
 
-// Puts a box's food for one category back on the shelf, and returns what it was.
+// Puts a box's food for one category back on the shelf, and returns one mix of it.
 pub fn Draft.empty(edit self, at: Size, category: Size) -> ignorable List<Pick> {
   count = @designs[at].count()
   var picks = List<Pick>()
@@ -424,8 +442,21 @@ pub fn Draft.empty(edit self, at: Size, category: Size) -> ignorable List<Pick> 
     @left[entry.item] += count * entry.packages
   }
 
+  for slot in @designs[at].slots {
+    if slot.category != category { continue }
+    picks.push(Pick { item: slot.choices[0].item, packages: slot.choices[0].packages })
+    for choice in slot.choices { @left[choice.item] += choice.boxes * choice.packages }
+  }
+
   @designs[at].entries.retain(entry => entry.category != category)
+  @designs[at].slots.retain(slot => slot.category != category)
   picks
+}
+
+// Takes the food for a slot from the shelf, and adds it to a design.
+pub fn Draft.fill(edit self, at: Size, take slot: Slot) {
+  for choice in slot.choices { @left[choice.item] -= choice.boxes * choice.packages }
+  add_slot(edit @designs[at], slot)
 }
 
 pub data Terms {
@@ -433,10 +464,17 @@ pub data Terms {
   overweight_price: F64? = none,
   lowest_price: F64 = 0.0,  // No portion that meets a minimum costs less.
   spreads: Bool = false,
+  swap_price: F64? = none,  // If none, the category gets no swaps.
+  // For each swap beyond the design's limit. If none, there can't be any.
+  excess_price: F64? = none,
 }
 
-// The cost of adding a pick to some others, given how much of its item other boxes leave.
-pub type Price = fn([Pick], Pick, Int) -> F64
+// The cost of adding a choice to some other picks, given how much of its item other boxes leave.
+pub type Price = fn([Pick], Choice, Int) -> F64
+
+fn in_boxes(pick: Pick, boxes: Size) -> Choice {
+  Choice { item: pick.item, packages: pick.packages, boxes }
+}
 
 // Lists the items that a box may use, roughly from the cheapest up.
 fn Draft.offers(self, at: Size, category: Size, edit effort: Effort, price: Price) -> List<Offer> {
@@ -446,13 +484,26 @@ fn Draft.offers(self, at: Size, category: Size, edit effort: Effort, price: Pric
     if not @may_hold(at, item) { continue }
     stocked = @problem.items[item]
     parts = stocked.worth[category].parts
-    unit_price = price([], Pick { item, packages: 1 }, @left[item]) / F64(parts)
+    unit_price = price([], Choice { item, packages: 1, boxes: count }, @left[item]) / F64(parts)
     offer = Offer { item, parts, weight: stocked.weight, in_stock: max(@left[item], 0) / count }
     ranked.push((unit_price * (1.0 + effort.rng.float() / 2.0), offer))
   }
 
   ranked.sort_by(((rank, _)) => rank)
   ranked.map(((_, offer)) => offer)
+}
+
+// Returns the swaps that one empty category of a design may have, if it may have any.
+fn Draft.allowance(self, at: Size, terms: Terms) -> Allowance? {
+  if not @designs[at].is_packed or @problem.line.max_swaps == 0 { return none }
+  free_swaps = max(@spare_swaps(at), 0)
+  Allowance {
+    boxes: @designs[at].count(),
+    max_swaps: if terms.excess_price is none { free_swaps } else { @problem.line.max_swaps },
+    free_swaps,
+    swap_price: try terms.swap_price,
+    excess_price: terms.excess_price else 0.0,
+  }
 }
 
 // Chooses a box's food for one category afresh, keeping what it has unless something is cheaper. If
@@ -466,6 +517,13 @@ pub fn Draft.refill(
   price: Price,
 ) -> ignorable Bool {
   was_filled = @is_filled(at, category)
+  swapping = if was_filled and @has_swaps(at, category) {
+    @designs[at].slots_of(category)
+  } else {
+    []
+  }
+
+  count = @designs[at].count()
   before = @empty(at, category)
   offers = @offers(at, category, edit effort, price)
   limit = @problem.line.lifting_limit
@@ -485,17 +543,42 @@ pub fn Draft.refill(
 
   weight = before.sum(pick => pick.packages * @problem.items[pick.item].weight)
   var cost = request.weight_cost(F64(weight))
-  for index, pick in before { cost += price(before[..index], pick, @left[pick.item]) }
+  for index, pick in before {
+    cost += price(before[..index], in_boxes(pick, count), @left[pick.item])
+  }
+
   can_stay = was_filled and weight <= request.max_weight
   current = if can_stay { Portion { picks: before, cost } } else { none }
 
   answer = portion.cheapest(request, offers, current, (picks, pick) => {
-    price(picks, pick, @left[pick.item])
+    price(picks, in_boxes(pick, count), @left[pick.item])
   })
 
   effort.steps += answer.steps + @designs[at].entries.size + @approved[category].size
+  if @allowance(at, terms) is some(allowance) {
+    plain = answer.portion.map(found => {
+      Filling {
+        slots: found.picks.map(pick => List.filled(1, in_boxes(pick, count))),
+        cost: found.cost,
+      }
+    })
+
+    var filler = Filler.new(request, allowance, offers, @left, plain)
+    if not swapping.is_empty() {
+      filler.try_keeping(
+        swapping.map(slot => slot.choices),
+        (picks, choice) => price(picks, choice, @left[choice.item]),
+      )
+    }
+
+    filler.search(edit effort.rng, (picks, choice) => price(picks, choice, @left[choice.item]))
+    effort.steps += filler.steps
+    filling = (copy filler.best) else return false
+    for choices in filling.slots { @fill(at, Slot { category, choices }) }
+    return true
+  }
+
   chosen = answer.portion else return false
-  count = @designs[at].count()
   for pick in chosen.picks {
     @designs[at].entries.push(Entry { item: pick.item, category, packages: pick.packages })
     @left[pick.item] -= count * pick.packages

@@ -8,6 +8,11 @@ pub data Entry { item: Size, category: Size, packages: Size }
 // This many of a design's boxes get these packages.
 pub data Choice { item: Size, packages: Size, boxes: Size }
 
+// Returns the packages that each of a design's boxes gets on average.
+pub fn Choice.per_box(self, count: Int) -> F64 {
+  if @boxes == count { F64(@packages) } else { F64(@packages * @boxes) / F64(count) }
+}
+
 // Each box gets exactly one of a slot's choices. Every choice after the first is a swap.
 pub data Slot { category: Size, choices: List<Choice> }
 

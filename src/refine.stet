@@ -99,7 +99,9 @@ fn Tastes.refill(self, edit boxes: Draft, at: Size, category: Size, edit effort:
     if left_after < 0 { return F64.infinity() }
     newness = @newness(pick.item, left_after) - @newness(pick.item, left)
     taken = min(left, @to_leave[pick.item]) - min(left_after, @to_leave[pick.item])
-    @food_price(category, others, pick) + newness / F64(count) + price_of_taking * F64(taken)
+    @food_price(category, others, Pick { item: pick.item, packages: pick.packages })
+      + newness / F64(count)
+      + price_of_taking * F64(taken)
   })
 
   is_filled and boxes.designs[at].entries.all(entry => boxes.left[entry.item] >= 0)

@@ -46,3 +46,23 @@ test "with no stock or no households, there are no boxes" {
   expect served(warehouse([], "general,5", 2)).is_empty()
   expect served(warehouse([lot("beans", 12, 9)], each("", "general,0"), 2)).is_empty()
 }
+
+test "each further swap uses more of an uneven stock" {
+  stock = [lot("rice", 12, 500), lot("oats", 12, 450), lot("tuna", 12, 600), lot("beef", 12, 350)]
+  expect served(warehouse(stock, "general,1000", 1, max_swaps: 1)).map(box => box.cut(':').0)
+    == ["[600]"]
+  expect served(warehouse(stock, "general,1000", 1, max_swaps: 2))
+    == ["[950]: 1 rice 12 in 500 or 1 oats 12 in 450, 1 tuna 12 in 600 or 1 beef 12 in 350"]
+}
+
+test "a category may have several slots with swaps" {
+  stock = [
+    lot("rice", 7, 6),
+    lot("oats", 8, 4),
+    lot("pasta", 5, 7),
+    lot("beans", 6, 3),
+    lot("tuna", 12, 99),
+  ]
+  expect served(warehouse(stock, "general,20", 1, max_swaps: 2))
+    == ["[10]: 1 rice 7 in 6 or 1 oats 8 in 4, 1 pasta 5 in 7 or 1 beans 6 in 3, 1 tuna 12"]
+}
