@@ -60,6 +60,8 @@ pub fn Draft.spared(self, to_leave: [Int]) -> Int {
 
 pub fn Draft.served(self) -> Int { plan.served(@designs) }
 
+pub fn Draft.swaps(self) -> Int { @designs.sum(design => design.swaps()) }
+
 pub fn Draft.is_line_full(self) -> Bool {
   @designs.count(design => design.is_packed) >= @problem.line.max_designs
 }

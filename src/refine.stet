@@ -1,10 +1,11 @@
 // Favors variety and older stock, without serving fewer households. Ahead of those, it leaves the
-// packages in `to_leave` on the shelf if it can.
+// packages in `to_leave` on the shelf if it can, and then does with as few swaps as it can. Swaps
+// for older stock are left to rotate.stet.
 //
 // A box pays 1 for each minimum's worth of food in it, so waste costs in proportion. The prices
 // below are on the same scale, for one category of one box.
 import ./draft { Draft, Effort, Terms }
-import ./plan
+import ./plan { Choice }
 import ./portion { Pick }
 import ./problem { Problem }
 import ./search { Limits, Score }
@@ -18,6 +19,9 @@ const price_of_design = 0.02
 
 // For each package that should have been left. It's far above the others, since it outranks them.
 const price_of_taking = 1000.0
+
+// For each swap, which outranks all but that.
+const price_of_swap = 100.0
 
 type Tastes {
   given: read Problem,
@@ -68,16 +72,45 @@ fn Tastes.food_price(self, category: Size, others: [Pick], pick: Pick) -> F64 {
   share + price_of_sameness * (min(before + share, 1.0).powi(2) - min(before, 1.0).powi(2))
 }
 
+// Returns what adding a choice to some picks costs each of a design's `count` boxes. A box has just
+// one of a slot's choices, so they add no variety to each other.
+fn Tastes.price(
+  self,
+  category: Size,
+  count: Int,
+  others: [Pick],
+  choice: Choice,
+  left: Int,
+) -> F64 {
+  Choice { item, packages, boxes } = choice
+  left_after = left - boxes * packages
+  if left_after < 0 { return F64.infinity() }
+  food = F64(boxes) / F64(count) * @food_price(category, others, Pick { item, packages })
+  newness = @newness(item, left_after) - @newness(item, left)
+  taken = min(left, @to_leave[item]) - min(left_after, @to_leave[item])
+  food + newness / F64(count) + price_of_taking * F64(taken)
+}
+
 fn Tastes.score(self, boxes: Draft) -> Score {
   var cost = price_of_design * F64(boxes.served()) * F64(boxes.designs.size)
   for item, left in boxes.left { cost += @newness(item, left) }
   for design in boxes.designs {
     for category in 0..@given.categories.size {
-      picks = design.entries
+      var picks = design.entries
         .filter(entry => entry.category == category)
         .map(entry => Pick { item: entry.item, packages: entry.packages })
       for index, pick in picks {
         cost += F64(design.count()) * @food_price(category, picks[..index], pick)
+      }
+
+      for slot in design.slots {
+        if slot.category != category { continue }
+        choices = slot.choices.map(choice => Pick { item: choice.item, packages: choice.packages })
+        for index, pick in choices {
+          cost += F64(slot.choices[index].boxes) * @food_price(category, picks, pick)
+        }
+
+        picks.append(choices)
       }
     }
   }
@@ -86,6 +119,7 @@ fn Tastes.score(self, boxes: Draft) -> Score {
     restricted: plan.restricted_households(@given, boxes.designs),
     households: boxes.served(),
     spared: boxes.spared(@to_leave),
+    swaps: boxes.swaps(),
     merit: -cost,
   }
 }
@@ -93,18 +127,12 @@ fn Tastes.score(self, boxes: Draft) -> Score {
 // Chooses the most appealing portion that stock and weight allow. Returns false if it finds none.
 fn Tastes.refill(self, edit boxes: Draft, at: Size, category: Size, edit effort: Effort) -> Bool {
   count = boxes.designs[at].count()
-  terms = Terms { lowest_price: 1.0, spreads: true }
-  is_filled = boxes.refill(at, category, terms, edit effort, (others, pick, left) => {
-    left_after = left - count * pick.packages
-    if left_after < 0 { return F64.infinity() }
-    newness = @newness(pick.item, left_after) - @newness(pick.item, left)
-    taken = min(left, @to_leave[pick.item]) - min(left_after, @to_leave[pick.item])
-    @food_price(category, others, Pick { item: pick.item, packages: pick.packages })
-      + newness / F64(count)
-      + price_of_taking * F64(taken)
+  terms = Terms { lowest_price: 1.0, spreads: true, swap_price: price_of_swap }
+  is_filled = boxes.refill(at, category, terms, edit effort, (others, choice, left) => {
+    @price(category, count, others, choice, left)
   })
 
-  is_filled and boxes.designs[at].entries.all(entry => boxes.left[entry.item] >= 0)
+  is_filled and not boxes.is_overdrawn(at, category)
 }
 
 fn Tastes.refill_all(self, edit boxes: Draft, edit effort: Effort) -> Bool {

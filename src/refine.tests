@@ -64,3 +64,18 @@ test "boxes that become the same make room for a reserved one, even if the searc
   expect describe(given, plan.packed(designs))
     == ["[0, 2]: 1 rice 12, 1 tuna 12", "[10, 0]: 1 pasta 12, 1 tuna 12"]
 }
+
+test "a swap isn't used for variety, to waste less or to save a design" {
+  varied = [lot("rice", 6, 99), lot("oats", 6, 5), lot("pasta", 6, 5), lot("tuna", 12, 99)]
+  expect refined(warehouse(varied, "general,10", 1, max_swaps: 3)) == ["[10]: 2 rice 6, 1 tuna 12"]
+
+  uneven = [lot("rice", 12, 6), lot("oats", 20, each(4, 10)), lot("tuna", 12, 99)]
+  expect refined(warehouse(uneven, "general,10", 2, max_swaps: 3))
+    == ["[4]: 1 oats 20, 1 tuna 12", "[6]: 1 rice 12, 1 tuna 12"]
+}
+
+test "no more swaps are kept than it takes to feed as many" {
+  stock = [lot("rice", 12, 3), lot("oats", 12, 4), lot("pasta", 20, 6), lot("tuna", 12, 10)]
+  expect refined(warehouse(stock, "general,20", 1, max_swaps: 3))
+    == ["[10]: 1 oats 12 in 4 or 1 pasta 20 in 6, 1 tuna 12"]
+}

@@ -6,6 +6,7 @@ pub data Score {
   restricted: Int = 0,
   households: Int,
   spared: Int = 0,  // Packages that are left for boxes that wait for a purchase.
+  swaps: Int = 0,   // Here alone, lower is better.
   merit: F64 = 0.0,
 }
 
@@ -13,6 +14,7 @@ pub fn Score.is_below(self, other: Score) -> Bool {
   if @restricted != other.restricted { return @restricted < other.restricted }
   if @households != other.households { return @households < other.households }
   if @spared != other.spared { return @spared < other.spared }
+  if @swaps != other.swaps { return @swaps > other.swaps }
   @merit < other.merit - 1e-9 * other.merit.abs()
 }
 
