@@ -14,13 +14,16 @@ import ./search { Limits, Score }
 const price_of_order_line = 0.01
 const price_of_use = 0.0001
 
+// A swap has to save food, and not just a line of the order.
+const price_of_swap = 0.015
+
 fn purchase_cost(left: Int, share: F64) -> F64 {
   if left >= 0 { 0.0 } else { price_of_order_line + F64(-left) * share }
 }
 
 fn score(boxes: Draft, today: [Design]) -> Score {
   kept = priority.food_to_keep(boxes.problem, today, boxes.designs)
-  var cost = 0.0
+  var cost = price_of_swap * F64(boxes.swaps())
   for item, left in boxes.left {
     cost += purchase_cost(left - plan.packages_used(kept, item), boxes.problem.items[item].share())
   }
@@ -35,10 +38,12 @@ fn score(boxes: Draft, today: [Design]) -> Score {
 fn refill(edit boxes: Draft, at: Size, category: Size, edit effort: Effort) -> ignorable Bool {
   items = boxes.problem.items
   count = boxes.designs[at].count()
-  boxes.refill(at, category, Terms { lowest_price: price_of_use }, edit effort, (_, pick, left) => {
-    share = items[pick.item].share()
-    to_buy = purchase_cost(left - count * pick.packages, share) - purchase_cost(left, share)
-    to_buy + price_of_use * share * F64(pick.packages)
+  terms = Terms { lowest_price: price_of_use, swap_price: price_of_swap }
+  boxes.refill(at, category, terms, edit effort, (_, choice, left) => {
+    share = items[choice.item].share()
+    to_buy =
+      purchase_cost(left - choice.boxes * choice.packages, share) - purchase_cost(left, share)
+    to_buy + price_of_use * share * choice.per_box(count)
   })
 }
 
@@ -113,7 +118,7 @@ fn shake_category(edit boxes: Draft, at: Size, category: Size, edit effort: Effo
   if effort.rng.chance(0.8) { refill_overdrawn(edit boxes, category, edit effort) }
 }
 
-// Frees some weight in a box, and lets its other categories use it first.
+// Frees some weight and swaps in a box, and lets its other categories use them first.
 fn shake_weight(edit boxes: Draft, at: Size, edit effort: Effort) {
   order = effort.shuffled(boxes.problem.categories.size)
   lighten(edit boxes, at, order[0], edit effort)
@@ -153,8 +158,13 @@ pub fn has_possible_box(given: Problem, diet: Size) -> Bool {
 }
 
 // A diet stays short if it has no possible box, or if it can't share one and the line is full. The
-// result has only the boxes to pack.
-pub fn serve_by_buying(start: Draft, limits: Limits, edit effort: Effort) -> Draft {
+// result has only the boxes to pack, and is no worse than `to_beat`.
+pub fn serve_by_buying(
+  start: Draft,
+  limits: Limits,
+  edit effort: Effort,
+  to_beat: [Design] = [],
+) -> Draft {
   given = start.problem
   today = start.designs
   var first = Draft.of(given, plan.packed(today))
@@ -165,6 +175,11 @@ pub fn serve_by_buying(start: Draft, limits: Limits, edit effort: Effort) -> Dra
   if diets.all(diet => first.unserved(diet) == 0) { return first }
 
   for diet in diets { place(edit first, diet, today, edit effort) }
+  if not to_beat.is_empty() {
+    rival = Draft.of(given, copy to_beat)
+    if not score(rival, today).is_below(score(first, today)) { first = rival }
+  }
+
   ideal = Score { restricted: given.restricted_households(), households: given.households() }
 
   // A change here touches few items, so the more there are, the longer a gain takes to turn up.

@@ -64,3 +64,15 @@ fn expect_least_purchase(tiny: Tiny) {
   is_closed = boxes.served() == given.households()
   expect (if is_closed { ounces } else { none }) == tiny.least_purchase()
 }
+
+test "it swaps in the stock that's there before buying more" {
+  stock = [lot("rice", 16, 30), lot("oats", 12, 20), lot("pasta", 20, 25), lot("tuna", 12, 100)]
+  (max_swaps, order) =
+    each((0, "80 oats 12"), (1, "50 oats 12"), (2, "25 oats 12"), (9, "25 oats 12"))
+  expect bought(warehouse(stock, "general,100", 1, max_swaps: max_swaps)) == (100, [order])
+}
+
+test "a swap goes to the category in which it saves the most" {
+  stock = [lot("rice", 12, 70), lot("oats", 12, 30), lot("tuna", 12, 60), lot("beef", 12, 40)]
+  expect bought(warehouse(stock, "general,100", 1, max_swaps: 1)) == (100, ["30 rice 12"])
+}
