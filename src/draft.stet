@@ -20,7 +20,7 @@ pub type Draft {
   pub readonly problem: read Problem,
   pub readonly designs: List<Design> = [],
   pub readonly left: List<Int>,  // The packages that no box uses, by item. Negative if overdrawn.
-  approved: Frozen<List<List<Size>>>,  // The items that count toward each category.
+  pub readonly approved: Frozen<List<List<Size>>>,  // The items that count toward each category.
 }
 
 pub fn Draft.new(given: Problem) -> Draft {
@@ -419,7 +419,7 @@ pub fn Draft.is_overdrawn(self, at: Size, category: Size) -> Bool {
 
 pub fn Draft.suits(self, at: Size, diet: Size) -> Bool { @designs[at].suits(@problem, diet) }
 
-fn Draft.may_hold(self, at: Size, item: Size) -> Bool {
+pub fn Draft.may_hold(self, at: Size, item: Size) -> Bool {
   suits = @problem.items[item].suits
   for diet, count in @designs[at].households {
     if count > 0 and not suits[diet] { return false }

@@ -23,7 +23,7 @@ const price_of_taking = 1000.0
 // For each swap, which outranks all but that.
 const price_of_swap = 100.0
 
-type Tastes {
+pub type Tastes {
   given: read Problem,
   stock: List<Int>,
   to_leave: [Int],              // By item.
@@ -31,7 +31,7 @@ type Tastes {
 }
 
 // Lots are priced by the order of their dates, so that one very old lot doesn't flatten the rest.
-fn Tastes.new(given: Problem, to_leave: [Int]) -> Tastes {
+pub fn Tastes.new(given: Problem, to_leave: [Int]) -> Tastes {
   var dates = given.items.flat_map(item => item.lots.map(lot => lot.received)).sorted()
   dates.dedup()
   lot_prices = given.items.map(item => {
@@ -74,7 +74,7 @@ fn Tastes.food_price(self, category: Size, others: [Pick], pick: Pick) -> F64 {
 
 // Returns what adding a choice to some picks costs each of a design's `count` boxes. A box has just
 // one of a slot's choices, so they add no variety to each other.
-fn Tastes.price(
+pub fn Tastes.price(
   self,
   category: Size,
   count: Int,
