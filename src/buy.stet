@@ -128,6 +128,11 @@ fn shake_weight(edit boxes: Draft, at: Size, edit effort: Effort) {
 fn change(edit boxes: Draft, diets: [Size], today: [Design], edit effort: Effort) -> Bool {
   (at, diet) = search.random_group(boxes, edit effort) else return false
   category = effort.rng.below(boxes.problem.categories.size)
+
+  // A slot is split by what's on the shelf, so the food that's kept has to be off it.
+  has_swaps = boxes.problem.line.max_swaps > 0
+  kept = if has_swaps { priority.food_to_keep(boxes.problem, today, boxes.designs) } else { [] }
+  boxes.withhold(kept)
   match effort.rng.below(10) {
     0..=3 => shake_category(edit boxes, at, category, edit effort)
     4 => shake_weight(edit boxes, at, edit effort)
@@ -145,6 +150,7 @@ fn change(edit boxes: Draft, diets: [Size], today: [Design], edit effort: Effort
     }
   }
 
+  boxes.release(kept)
   for index in effort.shuffled(diets.size) { place(edit boxes, diets[index], today, edit effort) }
   true
 }
@@ -168,6 +174,10 @@ pub fn serve_by_buying(
   given = start.problem
   today = start.designs
   var first = Draft.of(given, plan.packed(today))
+  for at in 0..first.designs.size {
+    if first.spare_swaps(at) < 0 { _ = complete(edit first, at, edit effort) }
+  }
+
   diets = List<Size>.filled_by(given.diets.size, diet => diet).filter(diet => {
     first.unserved(diet) < given.diets[diet].households or has_possible_box(given, diet)
   })

@@ -45,7 +45,18 @@ pub fn Draft.of(given: Problem, take designs: List<Design>) -> Draft {
 
 // Puts the food for these boxes out of the draft's reach.
 pub fn Draft.withhold(edit self, others: [Design]) {
-  for item, edit left in @left { left -= plan.packages_used(others, item) }
+  for design in others { @move_food(design, -1) }
+}
+
+pub fn Draft.release(edit self, others: [Design]) {
+  for design in others { @move_food(design, 1) }
+}
+
+fn Draft.move_food(edit self, design: Design, sign: Int) {
+  for entry in design.entries { @left[entry.item] += sign * design.count() * entry.packages }
+  for slot in design.slots {
+    for choice in slot.choices { @left[choice.item] += sign * choice.boxes * choice.packages }
+  }
 }
 
 // Puts some packages of an item out of the draft's reach, or back if the number is negative.

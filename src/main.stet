@@ -9,6 +9,7 @@ import ./report
 import ./sheet { Mistake }
 
 type DesignCount = Int where it >= 1
+type SwapCount = Int where it >= 0
 type EffortFactor = Int where 1 <= it <= 1000
 
 // Designs a few standard food boxes from warehouse stock. FOLDER holds requirements.csv,
@@ -18,6 +19,7 @@ data Options {
   boxes: DesignCount,        // how many different boxes the packing line can handle
   limit: Text,               // the lifting limit, such as 40lb, which every box stays under
   empty_box: Text = "0lb",   // the weight of an empty box
+  swaps: SwapCount = 0,      // the most swaps that each design may have
   effort: EffortFactor = 1,  // search N times as long
 }
 
@@ -47,6 +49,7 @@ fn read_packing_line(options: Options) -> (PackingLine, Quantity) {
   // Rounding never makes a box seem lighter, or the limit higher.
   claim if succeeds {
     result.0.max_designs == options.boxes
+      and result.0.max_swaps == options.swaps
       and Quantity.read(options.limit) is some(limit)
       and limit.weighs(result.0.lifting_limit, :down)
       and Quantity.read(options.empty_box) is some(empty_box)
@@ -59,7 +62,10 @@ fn read_packing_line(options: Options) -> (PackingLine, Quantity) {
     fail Mistake { message: "--limit leaves no weight for food" }
   }
 
-  (PackingLine { max_designs: options.boxes, lifting_limit, empty_box }, limit)
+  (
+    PackingLine { max_designs: options.boxes, max_swaps: options.swaps, lifting_limit, empty_box },
+    limit,
+  )
 }
 
 fn run(options: Options) -> Text {

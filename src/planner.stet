@@ -7,6 +7,7 @@ import ./priority { food_to_keep, no_diet_loses_food, puts_each_diet_first }
 import ./problem { Problem }
 import ./refine { refine, refine_leaving }
 import ./remedy { Remedy }
+import ./rotate { rotate }
 import ./search { Limits }
 import ./serve { Scope, restricted_boxes, restricted_with_box, serve, serve_waiting }
 
@@ -104,15 +105,89 @@ fn repay(edit boxes: Draft, promised: [Design]) -> ignorable Bool {
   has_repaid
 }
 
+// Returns how many restricted households have food, and how many households have a box.
+fn reach(boxes: Draft) -> (Int, Int) {
+  (restricted_households(boxes.problem, boxes.designs), boxes.served())
+}
+
+// Repays, and finishes the swaps. Either may give the other more to do.
+fn finish(edit boxes: Draft, promised: [Design], to_leave: [Int], limits: Limits) {
+  repay(edit boxes, promised)
+  while boxes.problem.line.max_swaps > 0 {
+    var rotated = boxes
+    rotate(edit rotated, to_leave, limits)
+    was_owed = repay(edit rotated, promised)
+
+    // A new choice in a shared design can cost a general household its box. See `Draft.reclaim`.
+    if reach(rotated) < reach(boxes) { return }
+    has_gained = reach(rotated) > reach(boxes)
+    boxes = rotated
+    if not (was_owed and has_gained) { return }
+  }
+}
+
+fn nothing_to_leave(given: Problem) -> List<Int> { List.filled(given.items.size, 0) }
+
+// Adds the general households to `start`, and reworks the boxes.
+fn serve_everyone(
+  take start: Draft,
+  promised: [Design],
+  limits: Limits,
+  edit effort: Effort,
+) -> Draft {
+  has_reserves = start.designs.any(design => not design.is_packed)
+  var everyone = serve(start, Scope { may_reserve: has_reserves }, limits, edit effort)
+  everyone.top_up()
+  var boxes = share_the_line(everyone, limits, edit effort)
+  if repay(edit boxes, promised) { boxes = serve_waiting(boxes, briefly(limits)) }
+  boxes = refine(boxes, limits, edit effort)
+
+  // Reworking the boxes may have freed more that's owed.
+  finish(edit boxes, promised, nothing_to_leave(boxes.problem), limits)
+  boxes
+}
+
+// Returns a plan that reaches as far as `unswapped`, and is that one unless swaps feed more.
+fn outdo(
+  given: Problem,
+  unswapped: [Design],
+  promised: [Design],
+  limits: Limits,
+  edit effort: Effort,
+) -> Draft {
+  var floor = Draft.of(given, copy unswapped)
+  repay(edit floor, promised)
+  if floor.served() < given.households() {
+    var boxes = serve_everyone(Draft.of(given, copy promised), promised, limits, edit effort)
+    if reach(boxes) < reach(floor) { boxes = serve_everyone(floor, promised, limits, edit effort) }
+    if reach(boxes) > reach(floor) { return boxes }
+  }
+
+  finish(edit floor, promised, nothing_to_leave(given), limits)
+  floor
+}
+
 fn largest_first(boxes: Draft) -> List<Design> {
   boxes.designs.sorted_by(design => -design.count())
 }
 
 // Adds today's food for the restricted households that the new boxes leave out.
-fn with_kept_food(today: Draft, new_boxes: [Design], stocked: Problem) -> List<Design> {
+fn with_kept_food(
+  today: Draft,
+  new_boxes: [Design],
+  stocked: Problem,
+  limits: Limits,
+) -> List<Design> {
   var fuller = Draft.of(stocked, new_boxes + food_to_keep(today.problem, today.designs, new_boxes))
   fuller.top_up()
   fuller.join_twins()
+
+  // What's bought is the stock to leave, since any that's left needn't be ordered.
+  purchases = List.filled_by(stocked.items.size, item => {
+    stocked.items[item].stock() - today.problem.items[item].stock()
+  })
+
+  rotate(edit fuller, purchases, limits)
   largest_first(fuller)
 }
 
@@ -124,16 +199,21 @@ fn stocked_for(today: Draft, new_boxes: [Design]) -> Problem {
 }
 
 // Returns boxes that serve more households than `boxes` does, if buying food allows that.
-fn with_purchases(boxes: Draft, limits: Limits, edit effort: Effort) -> List<Design>? {
+fn with_purchases(
+  boxes: Draft,
+  to_beat: [Design],
+  limits: Limits,
+  edit effort: Effort,
+) -> List<Design>? {
   given = boxes.problem
-  wanted = buy.serve_by_buying(boxes, limits, edit effort)
+  wanted = buy.serve_by_buying(boxes, limits, edit effort, to_beat)
   if wanted.served() <= boxes.served() { return none }
 
   // The reserved food is left out of the refining, so that it stays what today's plan set aside.
   stocked = stocked_for(boxes, wanted.designs)
   var packed = Draft.of(stocked, wanted.designs)
   packed.withhold(food_to_keep(given, boxes.designs, wanted.designs))
-  with_kept_food(boxes, refine(packed, limits, edit effort).designs, stocked)
+  with_kept_food(boxes, refine(packed, limits, edit effort).designs, stocked, limits)
 }
 
 // Reworks today's boxes to leave more of the stock that restricted households are waiting to use.
@@ -141,14 +221,18 @@ fn with_purchases(boxes: Draft, limits: Limits, edit effort: Effort) -> List<Des
 fn leave_stock_for(
   edit boxes: Draft,
   fuller: [Design],
+  promised: [Design],
   limits: Limits,
   edit effort: Effort,
 ) -> Bool {
   to_leave = remedy.awaited(boxes.problem, boxes.designs, fuller)
   spared = boxes.spared(to_leave)
   if spared == Draft.new(boxes.problem).spared(to_leave) { return false }
-  reworked = refine_leaving(boxes, to_leave, limits, edit effort)
+  var reworked = refine_leaving(boxes, to_leave, limits, edit effort)
+  rotate(edit reworked, to_leave, limits)
   if reworked.spared(to_leave) <= spared { return false }
+  finish(edit reworked, promised, to_leave, limits)
+  if reach(reworked) < reach(boxes) { return false }
   boxes = reworked
   true
 }
@@ -157,35 +241,41 @@ fn needs_purchases(given: Problem, designs: [Design]) -> Bool {
   remedy.lacking(given, designs).sum() > 0
 }
 
-// Returns how many restricted households have food, and how many households have a box.
-fn reach(boxes: Draft) -> (Int, Int) {
-  (restricted_households(boxes.problem, boxes.designs), boxes.served())
-}
-
 // Returns the boxes to pack after buying, if a purchase would serve more. On the way, the search
 // may find a better use of the stock as it is, which replaces `boxes`.
 fn close_the_shortfall(
   edit boxes: Draft,
   promised: [Design],
+  to_beat: [Design],
   limits: Limits,
   edit effort: Effort,
 ) -> List<Design>? {
+  given = boxes.problem
+  var for_buying = copy given
   loop {
-    var fuller = try with_purchases(boxes, limits, edit effort)
+    var fuller =
+      try with_purchases(Draft.of(for_buying, copy boxes.designs), to_beat, limits, edit effort)
     before = reach(boxes)
-    if needs_purchases(boxes.problem, fuller)
-        and leave_stock_for(edit boxes, fuller, limits, edit effort) {
-      repay(edit boxes, promised)
+    if needs_purchases(given, fuller)
+        and leave_stock_for(edit boxes, fuller, promised, limits, edit effort) {
       if reach(boxes) > before { continue }  // The shortfall is now a different one.
-      new_boxes = plan.packed(fuller)
-      fuller = with_kept_food(boxes, new_boxes, stocked_for(boxes, new_boxes))
+      (today, new_boxes) = (Draft.of(for_buying, copy boxes.designs), plan.packed(fuller))
+      fuller = with_kept_food(today, new_boxes, stocked_for(today, new_boxes), limits)
     }
 
-    if needs_purchases(boxes.problem, fuller) { return fuller }
-    boxes = Draft.of(boxes.problem, fuller)
+    if needs_purchases(given, fuller) { return fuller }
+    var better = Draft.of(given, fuller)
+    reached = reach(better)
+    finish(edit better, promised, nothing_to_leave(given), limits)
+    if reach(better) <= before {
+      // Rule 6 doesn't allow these swaps today, and with nothing to buy they can't be new boxes.
+      for_buying.line.max_swaps = 0
+      continue
+    }
 
-    // Repaying may leave general households short again. Each time, more restricted ones have food.
-    if not repay(edit boxes, promised) { return none }
+    // Repaying may leave general households short again. Each time, more have a box or food.
+    boxes = better
+    if reach(boxes) == reached { return none }
   }
 }
 
@@ -197,6 +287,39 @@ fn keeps_the_promise(given: Problem, promised: [Design], designs: [Design]) -> B
 }
 
 pub data Outcome { plan: Plan, remedy: Remedy? }
+
+// Whether more restricted households have food, or else as many do and as many households have a
+// box.
+fn reaches_as_far(given: Problem, designs: [Design], others: [Design]) -> Bool {
+  (with_food, to_match) =
+    (restricted_households(given, designs), restricted_households(given, others))
+  with_food > to_match or (with_food == to_match and plan.served(designs) >= plan.served(others))
+}
+
+// `unswapped` is the outcome for the same month with no swaps, if this one may have any.
+fn plans_to_beat(given: Problem, limits: Limits, unswapped: Outcome?) -> Outcome {
+  first = restricted_first(given, limits)
+  var effort = Effort {}, to_beat = List<Design>()
+  var boxes = if unswapped is some(rival) {
+    to_beat = plan.packed((rival.remedy?.plan else rival.plan).designs)
+    outdo(given, rival.plan.designs, first.designs, limits, edit effort)
+  } else {
+    serve_everyone(first, first.designs, limits, edit effort)
+  }
+
+  fuller = close_the_shortfall(edit boxes, first.designs, to_beat, limits, edit effort)
+  designs = largest_first(boxes)
+  if not keeps_the_promise(given, first.designs, designs) {
+    panic("a general box took reserved food")
+  }
+
+  if unswapped is some(rival) and not reaches_as_far(given, designs, rival.plan.designs) {
+    panic("swaps made the plan worse")
+  }
+
+  found = fuller.map(new_boxes => Remedy.checked(given, designs, new_boxes))
+  Outcome { plan: Plan.checked(given, designs), remedy: found }
+}
 
 pub fn make_plans(given: Problem, limits: Limits) -> Outcome {
   claim identical(result.plan.problem, given)
@@ -218,22 +341,11 @@ pub fn make_plans(given: Problem, limits: Limits) -> Outcome {
     no_diet_loses_food(given, result.plan.designs, found.plan.designs)
   }
 
-  first = restricted_first(given, limits)
-  var effort = Effort {}
-  has_reserves = first.designs.any(design => not design.is_packed)
-  var everyone = serve(first, Scope { may_reserve: has_reserves }, limits, edit effort)
-  everyone.top_up()
-  var boxes = share_the_line(everyone, limits, edit effort)
-  if repay(edit boxes, first.designs) { boxes = serve_waiting(boxes, briefly(limits)) }
-  boxes = refine(boxes, limits, edit effort)
-  repay(edit boxes, first.designs)  // Reworking the boxes may have freed more that's owed.
-
-  fuller = close_the_shortfall(edit boxes, first.designs, limits, edit effort)
-  designs = largest_first(boxes)
-  if not keeps_the_promise(given, first.designs, designs) {
-    panic("a general box took reserved food")
+  unswapped = if given.line.max_swaps > 0 {
+    plans_to_beat(given.without_swaps(), limits, none)
+  } else {
+    none
   }
 
-  found = fuller.map(new_boxes => Remedy.checked(given, designs, new_boxes))
-  Outcome { plan: Plan.checked(given, designs), remedy: found }
+  plans_to_beat(given, limits, unswapped)
 }

@@ -56,6 +56,10 @@ pub data Problem {
   line: PackingLine,
 }
 
+pub fn Problem.without_swaps(self) -> Problem {
+  Problem { ..self, line: PackingLine { ..@line, max_swaps: 0 } }
+}
+
 pub fn Problem.households(self) -> Int { @diets.sum(diet => diet.households) }
 
 pub fn Problem.restricted_households(self) -> Int {
