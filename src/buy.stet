@@ -14,8 +14,8 @@ import ./search { Limits, Score }
 const price_of_order_line = 0.01
 const price_of_use = 0.0001
 
-// A swap has to save food, and not just a line of the order.
-const price_of_swap = 0.015
+// A swap has to save food, and not just a line or two of the order.
+const price_of_swap = 0.025
 
 fn purchase_cost(left: Int, share: F64) -> F64 {
   if left >= 0 { 0.0 } else { price_of_order_line + F64(-left) * share }
@@ -125,6 +125,35 @@ fn shake_weight(edit boxes: Draft, at: Size, edit effort: Effort) {
   for _, category in reverse order { refill(edit boxes, at, category, edit effort) }
 }
 
+// Lets two categories of a box choose again from nothing. The first goes by made-up prices for its
+// stock, weight and swaps, and some stock may be hidden from it, so that it leaves the second more.
+fn shake_swaps(edit boxes: Draft, at: Size, category: Size, edit effort: Effort) -> Bool {
+  given = boxes.problem
+  other = effort.rng.below(given.categories.size)
+  boxes.empty(at, category)
+  boxes.empty(at, other)
+
+  count = boxes.designs[at].count()
+  prices = given.items.map(item => item.share() * (0.5 + effort.rng.float()))
+  weight_price = 4.0 * effort.rng.float().powi(2) / F64(given.line.lifting_limit)
+  use_price = effort.rng.float().powi(3)
+  item = effort.rng.choice(boxes.approved[other]) else panic("the box had food for it")
+  hidden = if effort.rng.chance(0.5) { effort.rng.between(0, max(boxes.left[item], 0)) } else { 0 }
+  boxes.withhold_packages(item, hidden)
+  terms = Terms { swap_price: F64(count) * effort.rng.float().powi(8) }
+  is_filled = boxes.refill(at, category, terms, edit effort, (_, choice, left) => {
+    packages = choice.boxes * choice.packages
+    to_buy = max(packages - max(left, 0), 0)
+    prices[choice.item] * (F64(to_buy) + use_price * F64(packages))
+      + weight_price * F64(packages) * F64(given.items[choice.item].weight)
+  })
+
+  boxes.withhold_packages(item, -hidden)
+  if not (is_filled and refill(edit boxes, at, other, edit effort)) { return false }
+  for changed in [category, other] { refill_overdrawn(edit boxes, changed, edit effort) }
+  refill(edit boxes, at, category, edit effort)
+}
+
 fn change(edit boxes: Draft, diets: [Size], today: [Design], edit effort: Effort) -> Bool {
   (at, diet) = search.random_group(boxes, edit effort) else return false
   category = effort.rng.below(boxes.problem.categories.size)
@@ -133,9 +162,10 @@ fn change(edit boxes: Draft, diets: [Size], today: [Design], edit effort: Effort
   has_swaps = boxes.problem.line.max_swaps > 0
   kept = if has_swaps { priority.food_to_keep(boxes.problem, today, boxes.designs) } else { [] }
   boxes.withhold(kept)
-  match effort.rng.below(10) {
+  match effort.rng.below(if has_swaps { 15 } else { 10 }) {
     0..=3 => shake_category(edit boxes, at, category, edit effort)
     4 => shake_weight(edit boxes, at, edit effort)
+    10..=14 => if not shake_swaps(edit boxes, at, category, edit effort) { return false }
     5 => {
       boxes.adjust(at, diet, -boxes.designs[at].households[diet])
       boxes.drop_unused()

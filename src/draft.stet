@@ -20,6 +20,7 @@ pub type Draft {
   pub readonly problem: read Problem,
   pub readonly designs: List<Design> = [],
   pub readonly left: List<Int>,  // The packages that no box uses, by item. Negative if overdrawn.
+  swap_limit: (Size, Int)? = none,  // A design that's held to fewer swaps than the line allows.
   pub readonly approved: Frozen<List<List<Size>>>,  // The items that count toward each category.
 }
 
@@ -408,8 +409,20 @@ pub fn Draft.spare_weight(self, at: Size) -> Int {
 
 // Returns how many more swaps a design could have. It's negative if the design has too many.
 pub fn Draft.spare_swaps(self, at: Size) -> Int {
-  if @designs[at].is_packed { @problem.line.max_swaps - @designs[at].swaps() } else { 0 }
+  if not @designs[at].is_packed { return 0 }
+  most = if @swap_limit is some((held, fewer)) and held == at {
+    fewer
+  } else {
+    @problem.line.max_swaps
+  }
+
+  most - @designs[at].swaps()
 }
+
+// Holds a design to one swap fewer than it has, until `allow_swaps` is called.
+pub fn Draft.withhold_swap(edit self, at: Size) { @swap_limit = (at, @designs[at].swaps() - 1) }
+
+pub fn Draft.allow_swaps(edit self) { @swap_limit = none }
 
 pub fn Draft.has_swaps(self, at: Size, category: Size) -> Bool {
   @designs[at].slots.any(slot => slot.category == category)

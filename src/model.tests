@@ -11,7 +11,13 @@ const diets: [Str] = ["general", "gf", "veg", "gf;veg"]
 
 pub data Product { ounces: Int, weight: Int, stock: Int, marks: Int }
 
-pub data Tiny { products: List<Product>, households: [Int; 4], max_designs: Size, limit: Size }
+pub data Tiny {
+  products: List<Product>,
+  households: [Int; 4],
+  max_designs: Size,
+  limit: Size,
+  max_swaps: Size = 0,
+}
 
 fn draw_products(edit rng: random.Rng) -> List<Product> {
   foods.map(_ => {
@@ -37,6 +43,14 @@ pub fn Tiny.with_diets(seed: Int, max_designs: Size) -> Tiny {
   Tiny { products, households, max_designs, limit: rng.between(32, 46) }
 }
 
+// This has one design, and only general households.
+pub fn Tiny.with_swaps(seed: Int, max_swaps: Size) -> Tiny {
+  var rng = random.new(seed)
+  products = draw_products(edit rng)
+  households = [rng.between(4, 14), 0, 0, 0]
+  Tiny { products, households, max_designs: 1, limit: rng.between(28, 44), max_swaps }
+}
+
 pub fn Tiny.problem(self) -> Problem {
   rows = List.filled_by(foods.size, at => {
     Product { ounces, weight, stock, marks } = @products[at]
@@ -46,7 +60,7 @@ pub fn Tiny.problem(self) -> Problem {
 
   var counts = List.filled_by(diets.size, at => "{diets[at]},{@households[at]}")
   if @households[2..].sum() == 0 { counts.truncate(2) }
-  warehouse(rows.map(row => row[..]), counts.join(" "), @max_designs, @limit)
+  warehouse(rows.map(row => row[..]), counts.join(" "), @max_designs, @limit, @max_swaps)
 }
 
 // Returns the ways to make 12 oz from three products, with no package to spare.
@@ -193,6 +207,84 @@ pub fn Tiny.least_purchase(self) -> Int? {
     if served == @households.sum() { least = lacking }
     true
   })
+
+  least
+}
+
+// What one category of a design comes to: the beans in all of its boxes, the ounces of its other
+// products that are lacking, the weight of its heaviest mix, and its swaps.
+data Spread { beans: Int, lacking: Int, weight: Int, swaps: Int }
+
+// Each way to put three products in slots.
+const groupings: [[Int; 3]] = [[0, 1, 2], [0, 0, 1], [0, 1, 0], [0, 1, 1], [0, 0, 0]]
+
+// Returns the ways to fill one category of `count` boxes from three products, with swaps.
+fn Tiny.spreads(self, first: Int, count: Int) -> List<Spread> {
+  var found = Set<Spread>()
+  for code in 0..64 {
+    packages = [code % 4, code / 4 % 4, code / 16]
+    for slot_of in groupings {
+      slots = [0, 1, 2]
+        .map(slot => [0, 1, 2].filter(at => slot_of[at] == slot and packages[at] > 0))
+        .filter(slot => not slot.is_empty())
+      ounces =
+        slots.sum(slot => slot.map(at => packages[at] * @products[first + at].ounces).min() else 0)
+      weight =
+        slots.sum(slot => slot.map(at => packages[at] * @products[first + at].weight).max() else 0)
+      swaps = slots.sum(slot => slot.size - 1)
+      if ounces < 12 or weight + 12 >= @limit or swaps > @max_swaps { continue }
+      for boxes in splits(slots, count) {
+        var beans = 0, lacking = 0
+        for at in 0..3 {
+          (used, product) = (boxes[at] * packages[at], @products[first + at])
+          if first + at == 2 {
+            beans = used
+          } else {
+            lacking += max(used - product.stock, 0) * product.ounces
+          }
+        }
+
+        found.add(Spread { beans, lacking, weight, swaps })
+      }
+    }
+  }
+
+  found.keys()
+}
+
+// Returns the boxes that get each product, for every way to share `count` among each slot's
+// choices.
+fn splits(slots: [List<Int>], count: Int) -> List<[Int; 3]> {
+  var start = [count; 3], found = List<[Int; 3]>()
+
+  // There's room for only one.
+  choices = slots.first_where(slot => slot.size > 1) else return [start]
+  for one in 1..count {
+    start[choices[0]] = one
+    for two in 1..=count - one {
+      start[choices[1]] = two
+      rest = count - one - two
+      if choices.size == 3 { start[choices[2]] = rest }
+      if (rest > 0) == (choices.size == 3) { found.push(start) }
+    }
+  }
+
+  found
+}
+
+// Returns the fewest ounces to buy for `count` boxes of one design, and the fewest swaps with that.
+pub fn Tiny.least_with_swaps(self, count: Int) -> (Int, Int)? {
+  var least: (Int, Int)? = none
+  proteins = @spreads(2, count)
+  for grains in @spreads(0, count) {
+    for protein in proteins {
+      swaps = grains.swaps + protein.swaps
+      if swaps > @max_swaps or grains.weight + protein.weight >= @limit { continue }
+      beans = max(grains.beans + protein.beans - @products[2].stock, 0) * @products[2].ounces
+      cost = (grains.lacking + protein.lacking + beans, swaps)
+      least = min(least else cost, cost)
+    }
+  }
 
   least
 }

@@ -1,5 +1,7 @@
 import random
+import time
 import ./model { Product, Tiny }
+import ./problem { Lot }
 import ./samples { describe, lot, warehouse }
 
 const quick = Limits { patience: 300, max_steps: 10_000_000 }
@@ -315,6 +317,39 @@ test "no plan for the same households leaves more of what the waiting diets' new
   )
   tiny.households = [plan.served(today), 0, 0, 0]
   expect left == tiny.most_left(wanted)
+}
+
+fn swaps_in(designs: [Design]) -> Int { designs.sum(design => design.swaps()) }
+
+test "with swaps, no design serves more or needs a smaller order, nor does so with fewer swaps" {
+  set_time_limit(120s)
+  expect_best_swaps(Tiny.with_swaps(each(0..80), each(1, 2, 4)), quick)
+}
+
+test "swaps are found that need two categories to change together" {
+  set_time_limit(120s)
+  expect_best_swaps(Tiny.with_swaps(each(84, 145, 216, 355, 386, 532), 2), search_limits(1))
+}
+
+fn expect_best_swaps(tiny: Tiny, limits: Limits) {
+  // With the stock all of one age, no swap can be for older stock.
+  var given = tiny.problem()
+  for edit item in given.items {
+    item.lots =
+      item.lots.map(one => Lot { ..one, received: time.Date { year: 2026, month: 1, day: 1 } })
+  }
+
+  outcome = make_plans(given, limits)
+  served = outcome.plan.served()
+  expect served == 0 or tiny.least_with_swaps(served) == (0, swaps_in(outcome.plan.designs))
+  if served == given.households() { return }
+  expect tiny.least_with_swaps(served + 1)?.0 != 0
+
+  order = outcome.remedy.map(found => {
+    ([0, 1, 2, 3, 4].sum(at => found.purchases[at] * tiny.ounces(at)), swaps_in(found.plan.designs))
+  })
+
+  expect order == tiny.least_with_swaps(given.households())
 }
 
 // The diets share no protein, and compete for scarce grains.

@@ -171,6 +171,16 @@ fn Tastes.give_back(self, edit boxes: Draft, item: Size, edit effort: Effort) ->
   is_settled and @refill_all(edit boxes, edit effort)
 }
 
+// Has a design do without one of its swaps, whatever else must change for that.
+fn Tastes.save_a_swap(self, edit boxes: Draft, edit effort: Effort) -> Bool {
+  at = effort.rng.below(boxes.designs.size)
+  if boxes.designs[at].swaps() == 0 { return false }
+  boxes.withhold_swap(at)
+  is_settled = settle(edit boxes, at, edit effort)
+  boxes.allow_swaps()
+  is_settled and @refill_all(edit boxes, edit effort)
+}
+
 fn Tastes.change(self, edit boxes: Draft, edit effort: Effort) -> Bool {
   taken = List<Size>
     .filled_by(@to_leave.size, item => item)
@@ -179,6 +189,7 @@ fn Tastes.change(self, edit boxes: Draft, edit effort: Effort) -> Bool {
     return @give_back(edit boxes, taken[effort.rng.below(taken.size)], edit effort)
   }
 
+  if boxes.swaps() > 0 and effort.rng.chance(0.2) { return @save_a_swap(edit boxes, edit effort) }
   if effort.rng.chance(0.5) { return @deal_again(edit boxes, edit effort) }
   at = search.move_households(edit boxes, edit effort) else return false
   settle(edit boxes, at, edit effort) and @refill_all(edit boxes, edit effort)

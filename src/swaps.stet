@@ -70,6 +70,14 @@ fn Filler.spare(self, offer: Offer, packages: Size) -> Spare {
   }
 }
 
+// Whether a choice has some stock, but too little for these boxes.
+fn Filler.runs_out(self, spare: Spare, boxes: Int) -> Bool {
+  @left[spare.choice.item] > 0 and spare.room < boxes
+}
+
+// This scales a cost, so that a greedy choice is usually the cheapest, but may be any.
+fn luck(edit rng: random.Rng) -> F64 { 1.0 / (1.0 - rng.float()).sqrt() }
+
 fn Filler.is_used(self, offer: Offer) -> Bool { @picks.any(pick => pick.item == offer.item) }
 
 fn Filler.can_lift(self, partial: Partial, offer: Offer, packages: Size) -> Bool {
@@ -206,11 +214,12 @@ fn Filler.slots_for(
     // `last` would take all of the boxes that are waiting, and `next` as many as it has stock for.
     var last: (F64, Size)? = none, next: (F64, Size)? = none
     for at, spare in spares {
-      cost = price(@picks, spare.for_boxes(waiting)) + penalties[at]
+      cost = (price(@picks, spare.for_boxes(waiting)) + penalties[at]) * luck(edit rng)
       if cost < (last?.0 else F64.infinity()) { last = (cost, at) }
-      if not (0 < spare.room < waiting) { continue }
-      in_all = price(@picks, spare.for_boxes(spare.room)) + penalties[at] + @allowance.swap_price
-      for_each = in_all / F64(spare.room) * (1.0 + rng.float() / 2.0)
+      if not @runs_out(spare, waiting) { continue }
+      boxes = max(spare.room, 1)
+      in_all = price(@picks, spare.for_boxes(boxes)) + penalties[at] + @allowance.swap_price
+      for_each = in_all / F64(boxes) * luck(edit rng)
       if for_each < (next?.0 else F64.infinity()) { next = (for_each, at) }
     }
 
@@ -244,13 +253,13 @@ fn Filler.complete(edit self, first: Size, partial: Partial, edit rng: random.Rn
     most = partial.missing.ceil_div(offer.parts) - 1
     likeliest = min(most, max(offer.in_stock, 1))
     for turn in 0..most {
-      if @steps > 3 * @request.max_steps { return }
+      if @steps > @request.max_steps { return }
       @steps += 1
       packages = if turn < likeliest { likeliest - turn } else { turn + 1 }
       if not @can_lift(partial, offer, packages) { continue }
       spare = @spare(offer, packages)
       var slots: List<List<Spare>> = [[spare]]
-      if 0 < spare.room < @allowance.boxes and partial.swaps < @allowance.max_swaps {
+      if @runs_out(spare, @allowance.boxes) and partial.swaps < @allowance.max_swaps {
         slots.append(@slots_for(partial, spare.parts, [spare], edit rng, price))
       }
 
