@@ -1,7 +1,8 @@
 import random
 import time
+import ./input
 import ./model { Product, Tiny }
-import ./problem { Lot }
+import ./problem { Lot, PackingLine }
 import ./samples { describe, lot, warehouse }
 
 const quick = Limits { patience: 300, max_steps: 10_000_000 }
@@ -381,6 +382,68 @@ test "it says what to buy when only a restricted diet's food would serve the res
 test "if any box can be packed, buying serves every general household" {
   set_time_limit(120s)
   expect_general_served(rival_diets(each(0..4000)), Limits { ..quick, patience: each(0, 10) })
+}
+
+// Short lots of several ages, for diets that overlap. Beans count toward either category.
+fn uneven_month(seed: Int) -> Problem {
+  var rng = random.new(seed), rows = List<Text>()
+  foods: [Str] = ["rice", "oats", "beans", "beans", "tuna", "tofu"]
+  marks: [Str] = ["", "a", "b", "a;b", "a;b"]
+  most = rng.between(3, 14)
+  for at in 0..rng.between(4, 8) {
+    (food, suits) = (foods[rng.below(foods.size)], marks[rng.below(marks.size)])
+    ounces = rng.choice([4, 6, 8, 12, 12, 16]) else panic("there are sizes")
+    received = "2026-0{rng.between(1, 3)}-01"
+    rows.push("{at}" + lot(food, ounces, rng.below(most), suits, ounces + rng.below(5), received))
+  }
+
+  households = "general,{rng.between(1, most)} a,{rng.below(most)} b,{rng.below(most)}"
+  (max_designs, max_swaps) = (rng.between(1, 3), rng.between(1, 4))
+  warehouse(rows.map(row => row[..]), households, max_designs, rng.between(30, 50), max_swaps)
+}
+
+// `make_plans` panics if one of its plans breaks a rule, so this tests all of those too.
+fn expect_swaps_help(given: Problem, limits: Limits) {
+  (outcome, unswapped) = (make_plans(given, limits), make_plans(given.without_swaps(), limits))
+  expect (restricted_households(given, outcome.plan.designs), outcome.plan.served())
+    >= (restricted_households(given, unswapped.plan.designs), unswapped.plan.served())
+
+  fullest = plan.packed((outcome.remedy?.plan else outcome.plan).designs)
+  expect fullest.is_empty() or plan.households_of_diet(fullest, 0) == given.diets[0].households
+  if outcome.remedy is some(found) {
+    expect found.plan.served() > outcome.plan.served() and found.purchases.sum() > 0
+  }
+}
+
+test "swaps never make today's plan worse, and buying still serves every general household" {
+  set_time_limit(120s)
+  expect_swaps_help(uneven_month(each(0..600)), Limits { ..quick, patience: each(0, 10) })
+}
+
+test "a swap isn't used if rule 6 would count both of its choices as in one general box" {
+  // With the tofu in a general box, so is one of the beans, and the two make a gluten-free box.
+  stock = [
+    lot("rice", 12, 9, "veg"),
+    lot("beans", 12, 2),
+    lot("tofu", 12, 1, weight: 13),
+    lot("apples", 12, 9, "veg"),
+    lot("pears", 12, 9, "gf"),
+  ]
+  rates = [
+    "rice,grains", "beans,grains", "beans,protein", "tofu,protein", "apples,fruit", "pears,fruit",
+  ]
+  files = input.Files {
+    requirements: "category,minimum\ngrains,12 oz\nprotein,12 oz\nfruit,12 oz",
+    equivalents: "food,category,amount,counts_as\n"
+      + rates.map(row => "{row},1 oz,1 oz").join("\n"),
+    inventory: "item,food,size,weight,suits,packages,received\n" + stock.join("\n"),
+    households: "diet,households\ngeneral,1\nveg,2\ngf,1",
+  }
+
+  line = PackingLine { max_designs: 1, max_swaps: 1, lifting_limit: 2_000_000_000, empty_box: 0 }
+  given = input.read_problem(files, line)
+  expect planned(given) == (["[0, 2, 0]: 1 rice 12, 1 beans 12, 1 apples 12"], [])
+  expect remedied(given)?.0 == [0, 1, 0, 0, 0]
 }
 
 type Ounces = Int where 1 <= it <= 20
