@@ -31,15 +31,16 @@ def warehouse(folder, categories, items_each, households):
     return everyone
 
 
-# The floors are 1% under what the search reaches, so that a change can't quietly make it worse.
-for designs, limit, floor in [(1, "25 lb", 626), (4, "25 lb", 1141), (6, "17 lb", 599)]:
-    now, later, _, with_food = audit(EXAMPLE, Line(designs, limit))
-    assert now >= floor and later == 1255, (designs, now, later)
+if __name__ == "__main__":
+    # The floors are 1% under what the search reaches, so that a change can't quietly make it worse.
+    for designs, limit, floor in [(1, "25 lb", 626), (4, "25 lb", 1141), (6, "17 lb", 599)]:
+        now, later, _, with_food = audit(EXAMPLE, Line(designs, limit))
+        assert now >= floor and later == 1255, (designs, now, later)
 
-    # No plan does better, since the soy milk makes only 46 boxes.
-    assert with_food == {"vegetarian": 120, "gluten-free": 75, "dairy-free": 46}, with_food
+        # No plan does better, since the soy milk makes only 46 boxes.
+        assert with_food == {"vegetarian": 120, "gluten-free": 75, "dairy-free": 46}, with_food
 
-everyone = warehouse("largest", categories=10, items_each=20, households=100_000_000)
-now, later, _, with_food = audit("largest", Line(8, "40 lb"))
-assert now >= everyone * 0.7 and later == everyone, (now, later)
-assert sum(with_food.values()) == everyone - 100_000_000, with_food
+    everyone = warehouse("largest", categories=10, items_each=20, households=100_000_000)
+    now, later, _, with_food = audit("largest", Line(8, "40 lb"))
+    assert now >= everyone * 0.7 and later == everyone, (now, later)
+    assert sum(with_food.values()) == everyone - 100_000_000, with_food

@@ -3,6 +3,7 @@
 This shares no code with the program, so it covers the reading and printing that the proofs don't.
 """
 import csv
+import itertools
 import math
 import os
 import re
@@ -21,7 +22,9 @@ VOLUMES = {"ml": 1, "milliliters": 1, "L": 1000, "liter": 1000, "fl oz": GALLON 
 SERVINGS = {"serving": 1, "Servings": 1}
 UNITS = WEIGHTS | VOLUMES | SERVINGS
 
-Line = namedtuple("Line", "designs limit empty_box", defaults=["0 lb"])
+Line = namedtuple("Line", "designs limit empty_box swaps", defaults=["0 lb", 0])
+Choice = namedtuple("Choice", "item packages boxes size")
+Slot = namedtuple("Slot", "category choices")
 
 # The households that are served now and after buying, the weight of today's heaviest box, and the
 # households of each restricted diet that have a box or reserved food today.
@@ -59,27 +62,81 @@ def labels(text):
 
 def sections(report, title):
     """Returns the heading and the rows of cells of each table whose heading starts with title."""
-    found = re.findall(rf"^({title}.*)\n.*\n((?:  .*\n)*)", report, re.MULTILINE)
+    found = re.findall(rf"^({title}.*)\n(.*)\n((?:  .*\n)*)", report, re.MULTILINE)
+    for heading, columns, _ in found:
+        assert (columns.split()[3:5] == ["Size", "Boxes"]) == has_swaps(heading), heading
     return [(heading, [re.split(r"  +", row)[1:] for row in rows.splitlines()])
-            for heading, rows in found]
+            for heading, _, rows in found]
+
+
+def has_swaps(heading):
+    return "Each weighs at most" in heading
 
 
 def recipients(heading):
     return {diet: whole(n) for n, diet in re.findall(r"([\d,]+) for ([^,)]+)", heading)}
 
 
-def contents(rows):
-    """Returns the packages of each item in one box."""
-    packages = Counter()
+def read_box(heading, rows):
+    """Returns a table's slots, and what it shows as provided and required of each category."""
+    count, width = sum(recipients(heading).values()), 4 if has_swaps(heading) else 3
+    slots, totals = [], {}
     for row in rows:
-        count, name = row[:2] if len(row) == 3 else row[1:3]
-        packages[name] += whole(count)
+        if len(row) > width:
+            category, *row, provides, minimum = row
+            assert category not in totals and not row[0].startswith("or "), heading
+            totals[category] = provides, minimum
+        packages, item, size, *boxes = row
+        if not packages.startswith("or "):
+            slots.append(Slot(category, []))
+        slots[-1].choices.append(Choice(item, whole(packages.removeprefix("or ")),
+                                        whole(boxes[0]) if boxes else count, size))
+    return slots, totals
+
+
+def slots_of(box):
+    return read_box(*box)[0]
+
+
+def choices_of(box):
+    return [choice for slot in slots_of(box) for choice in slot.choices]
+
+
+def contents(choices):
+    """Returns the packages of each item in a box that has all of these choices."""
+    packages = Counter()
+    for choice in choices:
+        packages[choice.item] += choice.packages
     return packages
 
 
-def weigh(folder, rows, line):
+def could_pack(box, shelf):
+    """Whether the shelf has the food for one box, with any mix of its choices."""
+    in_stock = [[choice for choice in slot.choices if choice.packages <= shelf[choice.item]]
+                for slot in slots_of(box)]
+    return any(not contents(mix) - shelf for mix in itertools.product(*in_stock))
+
+
+def weigh(folder, box, line):
+    """Returns the weight of the heaviest mix."""
     weights = {row["item"]: amount(row["weight"]) for row in read(folder, "inventory")}
-    return amount(line.empty_box) + sum(n * weights[item] for item, n in contents(rows).items())
+    return amount(line.empty_box) + sum(
+        max(choice.packages * weights[choice.item] for choice in slot.choices)
+        for slot in slots_of(box))
+
+
+def audit_slots(box, line, inventory):
+    """Checks the number of swaps, the boxes that get each choice, and the order of the rows."""
+    heading, slots = box[0], slots_of(box)
+    swaps = sum(len(slot.choices) - 1 for slot in slots)
+    assert swaps <= line.swaps and (swaps > 0) == has_swaps(heading), heading
+    for _, in_category in itertools.groupby(slots, lambda slot: slot.category):
+        places = [[inventory.index(choice.item) for choice in slot.choices] for slot in in_category]
+        assert places == sorted(map(sorted, places)), heading
+        assert max(Counter(itertools.chain(*places)).values()) == 1, heading
+    for slot in slots:
+        boxes = [choice.boxes for choice in slot.choices]
+        assert min(boxes) > 0 and sum(boxes) == sum(recipients(heading).values()), heading
 
 
 def audit_boxes(folder, boxes, line):
@@ -89,48 +146,47 @@ def audit_boxes(folder, boxes, line):
              for row in read(folder, "equivalents")}
     minimums = {row["category"]: amount(row["minimum"]) for row in read(folder, "requirements")}
     used, served = Counter(), Counter()
-    for heading, rows in boxes:
-        groups = recipients(heading)
+    for box in boxes:
+        heading, groups = box[0], recipients(box[0])
         count = sum(groups.values())
         assert "is set aside" in heading or f": pack {count:,} (" in heading, heading
         served.update(groups)
-        provided, shown, weight = Counter(), {}, weigh(folder, rows, line)
-        for row in rows:
-            if row[0] in minimums:
-                category, *row, provides, minimum = row
-                assert category not in shown and amount(minimum) == minimums[category], heading
-                shown[category] = provides
-            packages, name, size = row
-            packages, item = whole(packages), items[name]
-            assert packages > 0 and amount(size) == amount(item["size"]), (heading, row)
-            assert all(labels(diet) <= labels(item["suits"]) for diet in groups), (heading, row)
-            provided[category] += packages * amount(item["size"]) * rates[item["food"], category]
-            used[item["item"]] += packages * count
+        audit_slots(box, line, list(items))
+        (slots, totals), provided, weight = read_box(*box), Counter(), weigh(folder, box, line)
+        for category, choices in slots:
+            worth = []
+            for name, packages, in_boxes, size in choices:
+                item = items[name]
+                assert packages > 0 and amount(size) == amount(item["size"]), (heading, name)
+                assert all(labels(diet) <= labels(item["suits"]) for diet in groups), (heading, name)
+                worth.append(packages * amount(item["size"]) * rates[item["food"], category])
+                used[name] += packages * in_boxes
+            provided[category] += min(worth)
         assert all(provided[name] >= minimum for name, minimum in minimums.items()), heading
-        for name, provides in shown.items():
+        for name, (provides, minimum) in totals.items():
             assert is_shown(provides, provided[name]), (heading, provides)
-            assert amount(provides) >= minimums[name], (heading, provides)
+            assert amount(provides) >= amount(minimum) == minimums[name], (heading, provides)
         assert weight < amount(line.limit), heading
         if "is set aside" not in heading:
-            weighs = re.search(r"Each weighs (.*)\.$", heading)[1]
+            weighs = re.search(r"Each weighs (?:at most )?(.*)\.$", heading)[1]
             assert is_shown(weighs, weight) and amount(weighs) < amount(line.limit), (heading, line)
     return used, served
 
 
-def audit_waiting(folder, boxes, reserves, line, short, left):
-    """Checks that no restricted household in short could have had one of the boxes."""
+def boxes_that_suit(folder, boxes, diet):
     suits = {row["item"]: labels(row["suits"]) for row in read(folder, "inventory")}
+    return [box for box in boxes
+            if all(labels(diet) <= suits[choice.item] for choice in choices_of(box))]
 
-    def one_of(box):
-        used, served = audit_boxes(folder, [box], line)
-        return Counter({item: n // sum(served.values()) for item, n in used.items()}), served
 
+def audit_waiting(folder, boxes, reserves, short, left):
+    """Checks that no restricted household in short could have had one of the boxes."""
     for diet in filter(labels, short):
-        set_aside = [food for food, owners in map(one_of, reserves) if diet in owners]
-        for needed, served in map(one_of, boxes):
-            if all(labels(diet) <= suits[item] for item in needed):
-                assert all(map(labels, served)), (folder, diet, served)
-                assert all(needed - left - food for food in [Counter(), *set_aside]), (folder, diet)
+        set_aside = [contents(choices_of(box)) for box in reserves if diet in recipients(box[0])]
+        for box in boxes_that_suit(folder, boxes, diet):
+            assert all(map(labels, recipients(box[0]))), (folder, diet, box[0])
+            assert not any(could_pack(box, left + food) for food in [Counter(), *set_aside]), (
+                folder, diet)
 
 
 def lightest_plain_box(folder, diet, stock):
@@ -152,27 +208,56 @@ def lightest_plain_box(folder, diet, stock):
 
 def audit_priority(folder, boxes, reserves, line, with_nothing, stock):
     """Checks that general boxes don't hold the food for a box that someone restricted needs."""
-    suits = {row["item"]: labels(row["suits"]) for row in read(folder, "inventory")}
     unclaimed = stock.copy()
-    for heading, rows in boxes + reserves:
-        restricted = sum(count for diet, count in recipients(heading).items() if labels(diet))
-        unclaimed.subtract({item: count * restricted for item, count in contents(rows).items()})
+    for box in boxes + reserves:
+        general = sum(count for diet, count in recipients(box[0]).items() if not labels(diet))
+        for choice in choices_of(box):
+            unclaimed[choice.item] -= choice.packages * max(choice.boxes - general, 0)
 
     for diet in filter(labels, with_nothing):
         plain = lightest_plain_box(folder, diet, unclaimed)
         assert amount(line.empty_box) + plain >= amount(line.limit), (folder, diet)
-        for heading, rows in boxes:
-            if all(labels(diet) <= suits[item] for item in contents(rows)):
-                assert contents(rows) - unclaimed, (folder, diet, heading)
+        for box in boxes_that_suit(folder, boxes, diet):
+            assert not could_pack(box, unclaimed), (folder, diet, box[0])
 
 
 def audit_kept(today, losing, left):
     """Checks that the new boxes leave today's food for the restricted households in losing."""
+    def could_make(box):
+        in_every_box = contents(slot.choices[0] for slot in slots_of(box) if len(slot.choices) == 1)
+        return min([*(left[item] // count for item, count in in_every_box.items()),
+                    *(sum(min(choice.boxes, left[choice.item] // choice.packages)
+                          for choice in slot.choices) for slot in slots_of(box))])
+
     for diet, households in losing.items():
-        could_have = sum(min(recipients(heading).get(diet, 0),
-                             *(left[item] // count for item, count in contents(rows).items()))
-                         for heading, rows in today)
+        could_have = sum(min(recipients(box[0]).get(diet, 0), could_make(box)) for box in today)
         assert could_have >= households, (diet, households, left)
+
+
+def audit_ages(folder, boxes, taken, bought):
+    """Checks that no choice could take over another's boxes, with stock that's left on the shelf.
+
+    It mustn't be possible to move one box to older stock, or all of them to stock that's as old.
+    """
+    lots = {}
+    for row in sorted(read(folder, "inventory"), key=lambda row: row["received"]):
+        lots.setdefault(row["item"], []).append((row["received"], int(row["packages"])))
+
+    def date(item, position):
+        for received, packages in lots[item] + [("to buy", bought[item])]:
+            position -= packages
+            if position < 0:
+                return received
+        return "too few"
+
+    for box in boxes:
+        for slot in slots_of(box):
+            for one, other in itertools.permutations(slot.choices, 2):
+                for moved in {1, one.boxes}:
+                    freed = date(one.item, taken[one.item] - moved * one.packages)
+                    needed = date(other.item, taken[other.item] + moved * other.packages - 1)
+                    assert needed > freed or (needed == freed and moved < one.boxes), (
+                        folder, box[0], one, other)
 
 
 def audit_diets(report, demand, served):
@@ -222,7 +307,7 @@ def audit_unserved(report, short):
 
 def audit(folder, line):
     command = [os.environ["PROGRAM"], folder, "--boxes", str(line.designs), "--limit", line.limit,
-               "--empty-box", line.empty_box]
+               "--empty-box", line.empty_box, "--swaps", str(line.swaps)]
     report = subprocess.run(command, check=True, capture_output=True, text=True).stdout
     demand = Counter({row["diet"]: int(row["households"]) for row in read(folder, "households")})
     stock = Counter()
@@ -235,15 +320,17 @@ def audit(folder, line):
     assert len(boxes) <= line.designs
     assert not reserves or (len(boxes) == line.designs and all(map(labels, waiting))), folder
     assert not used + reserved - stock and not served + waiting - demand
-    audit_waiting(folder, boxes, reserves, line, demand - served, stock - used - reserved)
+    audit_waiting(folder, boxes, reserves, demand - served, stock - used - reserved)
     audit_priority(folder, boxes, reserves, line, demand - served - waiting, stock)
     audit_diets(report, demand, served)
     audit_lots(folder, report, "Packages to pull from each lot:", used, reserved, Counter())
 
     now = served.total()
-    heaviest = max((weigh(folder, rows, line) for _, rows in boxes), default=None)
+    heaviest = max((weigh(folder, box, line) for box in boxes), default=None)
     with_food = {diet: served[diet] + waiting[diet] for diet in demand if labels(diet)}
     order = sections(report, "To .*, buy:")
+    if not order or sum(with_food.values()) == sum(demand[diet] for diet in with_food):
+        audit_ages(folder, boxes, used + reserved, Counter())  # No stock is left for anyone.
     if not order:
         assert "New box" not in report and "after buying" not in report
         audit_unserved(report, demand - served)
@@ -257,10 +344,19 @@ def audit(folder, line):
     bought = Counter({name: whole(packages) for packages, name, _ in order[0][1]})
     assert used + reserved - stock == bought and not bought - used
     audit_lots(folder, report, "Packages to pull from each lot after buying:", used, reserved, bought)
+    audit_ages(folder, new_boxes, used + reserved, bought)
     audit_kept(boxes + reserves, waiting, stock + bought - used)
     sizes = {row["item"]: amount(row["size"]) for row in read(folder, "inventory")}
     assert all(amount(size) == sizes[name] for _, name, size in order[0][1])
     audit_unserved(report, demand - served)
-    audit_waiting(folder, new_boxes, kept, line, demand - served, stock - used - reserved)
+    audit_waiting(folder, new_boxes, kept, demand - served, stock - used - reserved)
     assert ("To close the shortfall" in report) == (served == demand)
     return Findings(now, served.total(), heaviest, with_food)
+
+
+def audit_swaps(folder, line):
+    """Audits a month with and without swaps, and checks that they never make today's plan worse."""
+    without, found = audit(folder, line._replace(swaps=0)), audit(folder, line)
+    reach = [(sum(plan.with_food.values()), plan.now) for plan in [without, found]]
+    assert reach[0] <= reach[1], (folder, reach)
+    return found
