@@ -21,10 +21,22 @@ pub fn Slot.entry(self, choice: Choice) -> Entry {
 }
 
 pub fn Slot.weight(self, problem: Problem) -> Int {
+  claim every entry: Entry {
+    if is_choice(self, entry) {
+      result >= entry.packages * weight_of_one_package(problem, entry)
+    }
+  }
+
   @choices.map(choice => choice.packages * problem.items[choice.item].weight).max() else 0
 }
 
 pub fn Slot.parts(self, problem: Problem) -> Int {
+  claim every entry: Entry {
+    if is_choice(self, entry) {
+      result <= entry.packages * parts_in_one_package(problem, entry)
+    }
+  }
+
   parts =
     @choices.map(choice => choice.packages * problem.items[choice.item].worth[@category].parts)
   parts.min() else 0
@@ -54,9 +66,25 @@ pub fn Design.slots_of(self, category: Size) -> List<Slot> {
 
 // Returns the weight of the heaviest box that the choices can make.
 pub fn Design.weight(self, problem: Problem) -> Int {
+  claim every mix: List<Entry> {
+    if is_mix(@slots, mix) {
+      result
+        >= problem.line.empty_box + weight_among(problem, @entries) + weight_among(problem, mix)
+    }
+  }
+
+  var heaviest = 0
+  for at, slot in @slots {
+    invariant every mix: List<Entry> {
+      if is_mix(@slots, mix) { heaviest >= weight_among(problem, mix[..at]) }
+    }
+
+    heaviest += slot.weight(problem)
+  }
+
   problem.line.empty_box
+    + heaviest
     + @entries.sum(entry => entry.packages * problem.items[entry.item].weight)
-    + @slots.sum(slot => slot.weight(problem))
 }
 
 pub fn Design.suits(self, problem: Problem, diet: Size) -> Bool {
@@ -67,6 +95,12 @@ pub fn Design.suits(self, problem: Problem, diet: Size) -> Bool {
 }
 
 pub fn Design.lists(self, item: Int) -> Bool {
+  claim result or every mix: List<Entry> {
+    if is_mix(@slots, mix) {
+      packages_among(@entries, item) + packages_among(mix, item) == 0
+    }
+  }
+
   @entries.any(entry => entry.item == item)
     or @slots.any(slot => slot.choices.any(choice => choice.item == item))
 }
@@ -77,13 +111,19 @@ pub fn packages_in(entries: [Entry], item: Int) -> Int {
 
 // This is for all of a design's boxes together.
 pub fn Design.packages_of(self, item: Int) -> Int {
+  claim result == packages_for(self, item)
+
   @count() * packages_in(@entries, item) + @slots.sum(slot => {
     slot.choices.sum(choice => if choice.item == item { choice.boxes * choice.packages } else { 0 })
   })
 }
 
 pub fn packages_used(designs: [Design], item: Int) -> Int {
-  designs.sum(design => design.packages_of(item))
+  claim result == packages_taken(designs, item)
+
+  var total = 0
+  for design in designs { total += design.packages_of(item) }
+  total
 }
 
 // Returns the food of some of a design's households, as reserved boxes. Those have no swaps, so
@@ -236,16 +276,14 @@ spec fn swaps_as_allowed(problem: Problem, design: Design) -> Bool {
     }
 }
 
-spec fn packages_taken(designs: [Design], item: Int) -> Int {
-  designs.sum(design => {
-    design.households.sum() * packages_among(design.entries, item) + design.slots.sum(slot => {
-      slot.choices.sum(choice => if choice.item == item {
-        choice.boxes * choice.packages
-      } else {
-        0
-      })
-    })
+spec fn packages_for(design: Design, item: Int) -> Int {
+  design.households.sum() * packages_among(design.entries, item) + design.slots.sum(slot => {
+    slot.choices.sum(choice => if choice.item == item { choice.boxes * choice.packages } else { 0 })
   })
+}
+
+spec fn packages_taken(designs: [Design], item: Int) -> Int {
+  designs.sum(design => packages_for(design, item))
 }
 
 spec fn is_within_stock(problem: Problem, designs: [Design]) -> Bool {
@@ -402,13 +440,28 @@ spec fn reserves_only_if_the_line_is_full(problem: Problem, designs: [Design]) -
 
 // Returns the least that any mix gives.
 pub fn Design.parts_in(self, problem: Problem, category: Int) -> Int {
-  @entries.sum(entry => {
+  claim every mix: List<Entry> {
+    if is_mix(@slots, mix) {
+      result <= parts_among(problem, @entries, category) + parts_among(problem, mix, category)
+    }
+  }
+
+  var least = 0
+  for at, slot in @slots {
+    invariant every mix: List<Entry> {
+      if is_mix(@slots, mix) { least <= parts_among(problem, mix[..at], category) }
+    }
+
+    if slot.category == category { least += slot.parts(problem) }
+  }
+
+  least + @entries.sum(entry => {
     if entry.category == category {
       entry.packages * problem.items[entry.item].worth[entry.category].parts
     } else {
       0
     }
-  }) + @slots.sum(slot => if slot.category == category { slot.parts(problem) } else { 0 })
+  })
 }
 
 pub fn Design.rows_for(self, category: Size, item: Size) -> Int {
