@@ -334,7 +334,7 @@ spec fn left_over(problem: Problem, designs: [Design], item: Int) -> Int {
   stocked.lots.sum(lot => lot.packages) - packages_taken(designs, item)
 }
 
-spec fn restricted_in(problem: Problem, design: Design) -> Int {
+pub spec fn restricted_in(problem: Problem, design: Design) -> Int {
   range_list(0, design.households.size).sum(diet => {
     if problem.diets.get(diet) is some(listed) and listed.is_restricted {
       design.households[diet]

@@ -288,9 +288,20 @@ fn keeps_the_promise(given: Problem, promised: [Design], designs: [Design]) -> B
 
 pub data Outcome { plan: Plan, remedy: Remedy? }
 
-// Whether more restricted households have food, or else as many do and as many households have a
-// box.
+// Rule 13. It shares no code with the check below.
+spec fn is_no_worse(given: Problem, designs: [Design], others: [Design]) -> Bool {
+  with_food = designs.sum(design => plan.restricted_in(given, design))
+  before = others.sum(design => plan.restricted_in(given, design))
+  with_food >= before and (with_food > before or with_box(designs) >= with_box(others))
+}
+
+spec fn with_box(designs: [Design]) -> Int {
+  designs.sum(design => if design.is_packed { design.households.sum() } else { 0 })
+}
+
 fn reaches_as_far(given: Problem, designs: [Design], others: [Design]) -> Bool {
+  claim result == is_no_worse(given, designs, others)
+
   (with_food, to_match) =
     (restricted_households(given, designs), restricted_households(given, others))
   with_food > to_match or (with_food == to_match and plan.served(designs) >= plan.served(others))
@@ -298,6 +309,8 @@ fn reaches_as_far(given: Problem, designs: [Design], others: [Design]) -> Bool {
 
 // `unswapped` is the outcome for the same month with no swaps, if this one may have any.
 fn plans_to_beat(given: Problem, limits: Limits, unswapped: Outcome?) -> Outcome {
+  claim if unswapped is some(rival) { is_no_worse(given, result.plan.designs, rival.plan.designs) }
+
   first = restricted_first(given, limits)
   var effort = Effort {}, to_beat = List<Design>()
   var boxes = if unswapped is some(rival) {
@@ -339,6 +352,17 @@ pub fn make_plans(given: Problem, limits: Limits) -> Outcome {
   // Buying costs no restricted household its food.
   claim if result.remedy is some(found) {
     no_diet_loses_food(given, result.plan.designs, found.plan.designs)
+  }
+
+  // Swaps never do worse than the plan that's made when none are allowed.
+  claim if given.line.max_swaps > 0 {
+    is_no_worse(
+      given,
+      result.plan.designs,
+      plans_to_beat(given.without_swaps(), limits, none).plan.designs,
+    )
+  } else {
+    identical(result, plans_to_beat(given, limits, none))
   }
 
   unswapped = if given.line.max_swaps > 0 {

@@ -199,6 +199,34 @@ test "a spare design leaves as much of a waiting diet's stock as it can" {
     == (["[3, 0]: 1 rice 12, 1 beef 12", "[7, 0]: 1 pasta 12, 1 beef 12"], [])
 }
 
+test "a swap leaves more of a waiting diet's stock, though that's the oldest" {
+  rice = lot("rice", 12, 10, "gf", received: "2025-01-01")
+  stock = [
+    rice,
+    lot("pasta", 12, 4, ""),
+    lot("oats", 12, 3, ""),
+    lot("beef", 12, 10, ""),
+    lot("tuna", 12, 0, "gf"),
+  ]
+  (max_swaps, rice_used) = each((0, 6), (1, 3))
+  given = warehouse(stock, "general,10 gf,10", 2, max_swaps: max_swaps)
+  designs = make_plans(given, quick).plan.designs
+  expect plan.served(designs) == 10 and plan.packages_used(designs, 0) == rice_used
+}
+
+test "a diet whose design had swaps keeps its food after buying, one table for each mix" {
+  stock = [
+    lot("rice", 12, 3, "gf"),
+    lot("oats", 12, 2, "gf"),
+    lot("pasta", 12, 9, "veg"),
+    lot("tofu", 12, 0, "veg"),
+    lot("tuna", 12, 5, "gf"),
+  ]
+  given = warehouse(stock, "gf,5 veg,9", 1, max_swaps: 1)
+  expect planned(given) == (["[5, 0]: 1 rice 12 in 3 or 1 oats 12 in 2, 1 tuna 12"], [])
+  expect remedied(given)?.2 == ["[2, 0]: 1 oats 12, 1 tuna 12", "[3, 0]: 1 rice 12, 1 tuna 12"]
+}
+
 test "food that's kept after buying is today's, even if that changed for a waiting diet" {
   stock = [
     lot("rice", 12, 10, received: "2025-01-01"),
