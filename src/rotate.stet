@@ -25,15 +25,24 @@ data Run { each: Draw, choice: Size, boxes: Int }
 fn ordinal(date: time.Date) -> Int { (date.year * 12 + date.month) * 31 + date.day }
 
 // One slot of a design, or one of its entries, while everything else stays as it is.
-type Place { boxes: read Draft, to_leave: [Int], at: Size, slots: [Slot], index: Size }
+type Place {
+  boxes: read Draft,
+  to_leave: [Int],
+  at: Size,
+  slots: [Slot],  // All of the category's.
+  index: Size,
+  held: Map<Size, Int>,  // The slot's own packages, by item.
+}
+
+fn Place.new(boxes: Draft, to_leave: [Int], at: Size, slots: [Slot], index: Size) -> Place {
+  held = Map.of(slots[index].choices, choice => (choice.item, choice.boxes * choice.packages))
+  Place { boxes, to_leave, at, slots, index, held }
+}
 
 fn Place.slot(self) -> read Slot { @slots[@index] }
 
 // Returns how much of an item there would be if the slot were empty.
-fn Place.left(self, item: Size) -> Int {
-  held = @slot().choices.first_where(choice => choice.item == item) else return @boxes.left[item]
-  @boxes.left[item] + held.boxes * held.packages
-}
+fn Place.left(self, item: Size) -> Int { @boxes.left[item] + (@held.get(item) else 0) }
 
 // Lists the runs in which a choice could fill up to `wanted` boxes. Each is worse than the last.
 fn Place.runs(self, choice: Choice, position: Size, wanted: Int) -> List<Run> {
@@ -85,21 +94,33 @@ fn Place.split(self, choices: [Choice]) -> List<Choice>? {
   if missing > 0 { none } else { shared.filter(choice => choice.boxes > 0) }
 }
 
-fn Place.split_without(self, choices: [Choice], dropped: Size) -> List<Choice>? {
-  @split(choices[..dropped] + choices[dropped + 1..])
+// Returns the fewest of the slot's choices that draw as little as all of them can. One that draws
+// only as well as the worst box isn't needed, if the others have room for its boxes.
+fn Place.needed_choices(self) -> List<Choice> {
+  count = @boxes.designs[@at].count()
+  best = @split(@slot().choices) else panic("the slot's own choices fill its boxes")
+  worst = best.flat_map(choice => @runs(choice, 0, choice.boxes).map(run => run.each)).max()
+    else panic("a design has boxes")
+  var offers = @slot().choices.map(choice => {
+    runs = @runs(choice, 0, count).filter(run => run.each <= worst)
+    (runs.sum(run => run.boxes), runs.all(run => run.each == worst), choice)
+  })
+
+  offers.sort_by(((room, _, _)) => room)
+  var spare = offers.sum(((room, _, _)) => room) - count, needed = List<Choice>()
+  for (room, is_no_better, choice) in offers {
+    if is_no_better and room <= spare { spare -= room } else { needed.push(choice) }
+  }
+
+  needed
 }
 
 // Returns a better split of the slot's own choices, or one as good that needs fewer of them.
 fn Place.better_split(self) -> List<Choice>? {
   choices = @slot().choices
   if choices.size == 1 { return none }
-  now = @draw(choices)
-  if @split(choices) is some(best) and @draw(best) < now { return best }
-  for dropped in 0..choices.size {
-    if @split_without(choices, dropped) is some(fewer) and @draw(fewer) <= now { return fewer }
-  }
-
-  none
+  best = @split(@needed_choices()) else panic("they have room for every box")
+  if (@draw(best), best.size) < (@draw(choices), choices.size) { best } else { none }
 }
 
 // Returns the packages of an item that could stand in for the slot's choices, if any could.
@@ -117,11 +138,15 @@ fn Place.stand_in(self, item: Size) -> Choice? {
 
 // Returns the splits that have one more choice, or that have it in place of another if the design
 // has no swap to spare.
-fn Place.splits_with(self, added: Choice) -> List<List<Choice>> {
+fn Place.splits_with(self, added: Choice, edit steps: Int) -> List<List<Choice>> {
   choices = @slot().choices + [added]
+  steps += 20 * choices.size
   best = @split(choices) else panic("the slot's own choices fill its boxes")
   if best.size - @slot().choices.size <= @boxes.spare_swaps(@at) { return [best] }
-  List<Size>.filled_by(choices.size - 1, at => at).filter_map(at => @split_without(choices, at))
+  steps += 20 * choices.size * choices.size
+  List<Size>
+    .filled_by(choices.size - 1, at => at)
+    .filter_map(at => @split(choices[..at] + choices[at + 1..]))
 }
 
 fn Place.price(self, choices: [Choice], tastes: Tastes) -> F64 {
@@ -133,7 +158,7 @@ fn Place.price(self, choices: [Choice], tastes: Tastes) -> F64 {
 }
 
 // New choices for one of the slots that `Design.slots_of` lists.
-data Change { index: Size, slot: Slot, gain: F64 = 0.0 }
+data Change { index: Size, slot: Slot, gain: F64 }
 
 // Returns the new choice that does most for a slot. It has to draw less, and as for any other
 // food, its age mustn't be outweighed by waste or sameness.
@@ -144,8 +169,7 @@ fn Place.best_addition(self, tastes: Tastes, edit steps: Int, max_steps: Int) ->
   for item in @boxes.approved[slot.category] {
     if steps > max_steps { break }
     steps += @boxes.designs[@at].entries.size + @boxes.designs[@at].swaps()
-    for choices in @splits_with(@stand_in(item) else continue) {
-      steps += 10 * choices.size
+    for choices in @splits_with((@stand_in(item) else continue), edit steps) {
       if @draw(choices) >= now { continue }
       gain = price - @price(choices, tastes)
       if gain > (best?.gain else 0.0) {
@@ -157,43 +181,51 @@ fn Place.best_addition(self, tastes: Tastes, edit steps: Int, max_steps: Int) ->
   best
 }
 
-fn apply(edit boxes: Draft, at: Size, change: Change) {
-  var slots = boxes.designs[at].slots_of(change.slot.category)
-  slots[change.index] = change.slot
-  boxes.empty(at, change.slot.category)
+fn refill_with(edit boxes: Draft, at: Size, category: Size, take slots: List<Slot>) {
+  boxes.empty(at, category)
   for slot in take slots { boxes.fill(at, slot) }
 }
 
-fn for_each_place(boxes: Draft, to_leave: [Int], at: Size, visit: fn(Place)) {
+// Returns whether it changed any of a design's slots.
+fn split_again(edit boxes: Draft, to_leave: [Int], at: Size) -> Bool {
+  var has_changed = false
   for category in 0..boxes.problem.categories.size {
-    slots = boxes.designs[at].slots_of(category)
-    for index in 0..slots.size { visit(Place { boxes, to_leave, at, slots, index }) }
+    var slots = boxes.designs[at].slots_of(category), is_better = false
+    for index in 0..slots.size {
+      choices = Place(boxes, to_leave, at, slots, index).better_split() else continue
+      slots[index].choices = choices
+      is_better = true
+    }
+
+    if is_better { refill_with(edit boxes, at, category, slots) }
+    has_changed = has_changed or is_better
   }
+
+  has_changed
 }
 
-// Makes the most of a design's choices before it looks for new ones.
-fn next_change(
-  boxes: Draft,
+// Adds the one choice that does most for a design, if any does.
+fn add_a_choice(
+  edit boxes: Draft,
   to_leave: [Int],
   at: Size,
   tastes: Tastes,
   edit steps: Int,
   max_steps: Int,
-) -> Change? {
+) {
   var best: Change? = none
-  for_each_place(boxes, to_leave, at, place => {
-    if best is none and place.better_split() is some(choices) {
-      best = Change { index: place.index, slot: Slot { ..place.slot(), choices } }
+  for category in 0..boxes.problem.categories.size {
+    slots = boxes.designs[at].slots_of(category)
+    for index in 0..slots.size {
+      found = Place(boxes, to_leave, at, slots, index).best_addition(tastes, edit steps, max_steps)
+      if (found?.gain else 0.0) > (best?.gain else 0.0) { best = found }
     }
-  })
+  }
 
-  if best is not none { return best }
-  for_each_place(boxes, to_leave, at, place => {
-    found = place.best_addition(tastes, edit steps, max_steps)
-    if (found?.gain else 0.0) > (best?.gain else 0.0) { best = found }
-  })
-
-  best
+  Change { index, slot, .. } = best else return
+  var slots = boxes.designs[at].slots_of(slot.category)
+  slots[index] = slot
+  refill_with(edit boxes, at, slot.category, slots)
 }
 
 // No household loses its box or its food, and the stock that's freed may make more boxes.
@@ -206,9 +238,8 @@ pub fn rotate(edit boxes: Draft, to_leave: [Int], limits: Limits) {
     before = copy boxes.designs
     for at in 0..boxes.designs.size {
       if not boxes.designs[at].is_packed { continue }
-      if next_change(boxes, to_leave, at, tastes, edit steps, limits.max_steps) is some(change) {
-        apply(edit boxes, at, change)
-      }
+      if split_again(edit boxes, to_leave, at) or steps > limits.max_steps { continue }
+      add_a_choice(edit boxes, to_leave, at, tastes, edit steps, limits.max_steps)
     }
 
     boxes.top_up()

@@ -46,3 +46,13 @@ test "leaving stock comes ahead of age and waste, but not of the lifting limit" 
   grains = [dated("rice", 12, 10, 1), dated("oats", ounces, 4, 2)]
   expect rotated(grains, [(0, 10)], 1, [3]) == expected
 }
+
+test "a slot with thousands of choices is cut down to the oldest that it needs" {
+  packets = List.filled_by(3000, at => "packet {at},rice,12 oz,12 oz,,2,2026-0{1 + at % 2}-01")
+  stock = packets + [lot("tuna", 12, 3000)]
+  given = warehouse(stock.map(row => row[..]), "general,3000", 1, max_swaps: 9999)
+  choices = List<(Size, Size)>.filled_by(3000, at => (at, 1))
+  var boxes = Draft.of(given, [swapping_box([3000], choices, [(3000, 3000)])])
+  rotate(edit boxes, List.filled(3001, 0), Limits { patience: 0, max_steps: 0 })
+  expect boxes.swaps() == 1499 and boxes.designs[0].slots[0].choices.all(one => one.item % 2 == 0)
+}
