@@ -4,7 +4,7 @@ import ./mix { find_mix }
 import ./plan { Choice, Design, Entry, Slot, packages_in }
 import ./portion { Offer, Pick, Portion, Request }
 import ./problem { Problem }
-import ./swaps { Allowance, Filler, Filling }
+import ./swaps { Allowance }
 
 // The search's random choices, and its work so far. It counts steps and not seconds, so that the
 // same files give the same plan on any machine.
@@ -428,17 +428,12 @@ pub fn Draft.has_swaps(self, at: Size, category: Size) -> Bool {
   @designs[at].slots.any(slot => slot.category == category)
 }
 
-// Whether any of the items that a design has for one category passes a test.
-fn Draft.any_item(self, at: Size, category: Size, is_wanted: fn(Size) -> Bool) -> Bool {
-  design = @designs[at]
-  design.entries.any(entry => entry.category == category and is_wanted(entry.item))
-    or design.slots.any(slot => {
-      slot.category == category and slot.choices.any(choice => is_wanted(choice.item))
-    })
-}
-
 pub fn Draft.is_overdrawn(self, at: Size, category: Size) -> Bool {
-  @any_item(at, category, item => @left[item] < 0)
+  design = @designs[at]
+  design.entries.any(entry => @left[entry.item] < 0 and entry.category == category)
+    or design.slots.any(slot => {
+      slot.category == category and slot.choices.any(choice => @left[choice.item] < 0)
+    })
 }
 
 pub fn Draft.suits(self, at: Size, diet: Size) -> Bool { @designs[at].suits(@problem, diet) }
@@ -454,8 +449,12 @@ pub fn Draft.may_hold(self, at: Size, item: Size) -> Bool {
 
 // Whether a box has its food for this category, and all of its households may eat that.
 pub fn Draft.is_filled(self, at: Size, category: Size) -> Bool {
-  @any_item(at, category, _ => true)
-    and not @any_item(at, category, item => not @may_hold(at, item))
+  design = @designs[at]
+  (design.entries.any(entry => entry.category == category) or @has_swaps(at, category))
+    and design.entries.all(entry => entry.category != category or @may_hold(at, entry.item))
+    and design.slots.all(slot => {
+      slot.category != category or slot.choices.all(choice => @may_hold(at, choice.item))
+    })
 }
 
 // Puts a box's food for one category back on the shelf, and returns one mix of it.
@@ -506,6 +505,7 @@ fn in_boxes(pick: Pick, boxes: Size) -> Choice {
 fn Draft.offers(self, at: Size, category: Size, edit effort: Effort, price: Price) -> List<Offer> {
   count = @designs[at].count()
   var ranked = List<(F64, Offer)>()
+  ranked.reserve(@approved[category].size)
   for item in @approved[category] {
     if not @may_hold(at, item) { continue }
     stocked = @problem.items[item]
@@ -582,25 +582,20 @@ pub fn Draft.refill(
 
   effort.steps += answer.steps + @designs[at].entries.size + @approved[category].size
   if @allowance(at, terms) is some(allowance) {
-    plain = answer.portion.map(found => {
-      Filling {
-        slots: found.picks.map(pick => List.filled(1, in_boxes(pick, count))),
-        cost: found.cost,
-      }
-    })
+    filling = swaps.cheapest(
+      request,
+      allowance,
+      offers,
+      @left,
+      answer.portion,
+      swapping,
+      edit effort.rng,
+      (picks, choice) => { price(picks, choice, @left[choice.item]) },
+    )
 
-    var filler = Filler.new(request, allowance, offers, @left, plain)
-    if not swapping.is_empty() {
-      filler.try_keeping(
-        swapping.map(slot => slot.choices),
-        (picks, choice) => price(picks, choice, @left[choice.item]),
-      )
-    }
-
-    filler.search(edit effort.rng, (picks, choice) => price(picks, choice, @left[choice.item]))
-    effort.steps += filler.steps
-    filling = (copy filler.best) else return false
-    for choices in filling.slots { @fill(at, Slot { category, choices }) }
+    effort.steps += filling.steps
+    slots = filling.slots else return false
+    for choices in slots { @fill(at, Slot { category, choices }) }
     return true
   }
 

@@ -65,7 +65,7 @@ pub fn Design.slots_of(self, category: Size) -> List<Slot> {
 }
 
 // Returns the weight of the heaviest box that the choices can make.
-pub fn Design.weight(self, problem: Problem) -> Int {
+pub inline fn Design.weight(self, problem: Problem) -> Int {
   claim every mix: List<Entry> {
     if is_mix(@slots, mix) {
       result

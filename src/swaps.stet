@@ -3,8 +3,8 @@
 // It tries numbers of packages as portion.stet does. Where an item would run out, it also tries a
 // slot that backs it up with others, which are chosen greedily.
 import random
-import ./plan { Choice }
-import ./portion { Offer, Pick, Request }
+import ./plan { Choice, Slot }
+import ./portion { Offer, Pick, Portion, Request }
 
 pub data Allowance {
   boxes: Size,
@@ -19,14 +19,14 @@ fn Allowance.cost(self, swaps: Int) -> F64 {
 }
 
 // Each slot is a list of its choices, and may have just one.
-pub data Filling { slots: List<List<Choice>>, cost: F64 }
+data Filling { slots: List<List<Choice>>, cost: F64 }
 
 // The cost of adding a choice to some other picks, which can't be negative.
 type Price = fn([Pick], Choice) -> F64
 
 type Partial { missing: Int, weight: Int = 0, swaps: Int = 0, cost: F64 = 0.0 }
 
-pub type Filler {
+type Filler {
   request: Request,
   allowance: Allowance,
   offers: [Offer],
@@ -34,32 +34,14 @@ pub type Filler {
   lightest_part: F64,
   slots: List<List<Spare>> = [],
   picks: List<Pick> = [],  // All of the choices in `slots`.
-  pub readonly best: Filling?,
-  pub readonly steps: Int = 0,
+  best: Filling?,
+  steps: Int = 0,
 }
 
 // A choice, with what its packages come to in one box, and how many boxes its stock would fill.
 type Spare { choice: Choice, parts: Int, weight: Int, room: Int }
 
 fn Spare.for_boxes(self, boxes: Size) -> Choice { Choice { ..@choice, boxes } }
-
-pub fn Filler.new(
-  request: Request,
-  allowance: Allowance,
-  offers: [Offer],
-  left: [Int],
-  take best: Filling?,
-) -> Filler {
-  weights = offers.map(offer => F64(offer.weight) / F64(offer.parts))
-  Filler {
-    request,
-    allowance,
-    offers,
-    left,
-    lightest_part: weights.min_by(weight => weight) else 0.0,
-    best,
-  }
-}
 
 fn Filler.spare(self, offer: Offer, packages: Size) -> Spare {
   Spare {
@@ -95,7 +77,7 @@ fn Filler.split(edit self, edit slot: List<Spare>, price: Price) {
 
   if waiting > 0 {
     @steps += 2 * slot.size
-    each_more = (slot.map(spare => @cost_of_more(spare, waiting, price)))
+    each_more = slot.map(spare => @cost_of_more(spare, waiting, price))
     cheapest = each_more.find_min_by(cost => cost) else panic("a slot has choices")
     for at, edit spare in slot {
       // Odd packages make the first box that's overdrawn cheaper than the rest.
@@ -162,11 +144,11 @@ fn Filler.propose(edit self, done: Partial) {
 }
 
 // Tries the slots that a design has now, both as they are and with their boxes shared out again.
-pub fn Filler.try_keeping(edit self, slots: [List<Choice>], price: Price) {
+fn Filler.try_keeping(edit self, slots: [Slot], price: Price) {
   for is_split_again in [false, true] {
     var partial = Partial { missing: @request.parts }
-    for choices in slots {
-      var slot = choices.map(choice => {
+    for current in slots {
+      var slot = current.choices.map(choice => {
         offer = @offers.first_where(offer => offer.item == choice.item) else panic("it suits")
         Spare { ..@spare(offer, choice.packages), choice }
       })
@@ -272,8 +254,34 @@ fn Filler.complete(edit self, first: Size, partial: Partial, edit rng: random.Rn
   }
 }
 
-pub fn Filler.search(edit self, edit rng: random.Rng, price: Price) {
-  if @allowance.max_swaps > 0 {
-    @complete(0, Partial { missing: @request.parts }, edit rng, price)
+pub data Answer { slots: List<List<Choice>>?, steps: Int }
+
+// Returns the cheapest filling that it finds. `plain` is the best with no swaps, and `current` has
+// the category's slots as they are, if they have swaps and may stay.
+pub fn cheapest(
+  request: Request,
+  allowance: Allowance,
+  offers: [Offer],
+  left: [Int],
+  plain: Portion?,
+  current: [Slot],
+  edit rng: random.Rng,
+  price: Price,
+) -> Answer {
+  best = plain.map(found => Filling {
+    slots: found.picks.map(pick => {
+      List.filled(1, Choice { item: pick.item, packages: pick.packages, boxes: allowance.boxes })
+    }),
+    cost: found.cost,
+  })
+
+  weights = offers.map(offer => F64(offer.weight) / F64(offer.parts))
+  lightest_part = weights.min_by(weight => weight) else 0.0
+  var filler = Filler { request, allowance, offers, left, lightest_part, best }
+  if not current.is_empty() { filler.try_keeping(current, price) }
+  if allowance.max_swaps > 0 {
+    filler.complete(0, Partial { missing: request.parts }, edit rng, price)
   }
+
+  Answer { slots: filler.best?.slots, steps: filler.steps }
 }
