@@ -1,7 +1,8 @@
 # Notes
 
 ## Open questions
-None.
+- **Should rule 6 count two choices of one slot as both in the same general household's box?** It does, as the ticket words it, though taking that box apart frees only one of them. So in rare months a general household may not share a design, though no restricted household gains by that, and a small purchase is listed for it.
+- **Should a swap bring up older stock however much it wastes?** It doesn't. A new swap is weighed against waste and sameness as any older stock is, so an old sack isn't swapped in for a small need. Once a slot has a choice, its older stock goes first whatever the waste.
 
 ## Rules that must always hold
 If a design has swaps, "a box" is any combination of its choices, and the design suits a diet only if all of its choices do.
@@ -23,7 +24,7 @@ If a design has swaps, "a box" is any combination of its choices, and the design
 ## Other rules
 - A restricted box gives up its place on the line only if more households are fed that way, including restricted ones that share the new box.
 - Only a whole box's food is set aside. That may cost general households their boxes, but never a restricted household its box or its food, though what's in its box may change.
-- Nothing is set aside for a restricted household that can't have a whole box until we buy, and nobody loses a box for it. The stock that today's plan tries to leave for it is counted in packages, and includes items that are also on order. If its diet has several new boxes, its own is one that needs a purchase.
+- Nothing is set aside for a restricted household that can't have a whole box until we buy, and nobody loses a box for it. The stock that today's plan tries to leave for it is counted in packages, and includes items that are also on order. If its diet has several new boxes or choices, its own is one that needs a purchase.
 - Today's boxes leave no stock for general households that wait for a purchase.
 - Food that's freed only by buying isn't set aside. After buying, only those who have a box or reserved food today have any.
 - Nothing is bought for a household that has nothing today and gets no new box.
@@ -38,7 +39,8 @@ If a design has swaps, "a box" is any combination of its choices, and the design
 - A spare design is used only if it serves more households, or clearly helps variety, age or waste.
 - A swap is used only to feed more households, leave stock for a waiting diet, shrink the order or use older stock. It's never used for variety, to waste less or to save a design.
 - A slot's choices count as one food for variety.
-- Within a slot, older stock goes first, unless that would feed fewer, take a waiting diet's stock or add to the order.
+- Within a slot, older stock goes first, unless that would feed fewer, take a waiting diet's stock or add to the order. A choice is as old as the oldest package that the next box would get.
+- If a diet's design had swaps and its food is set aside, there's a table for each mix.
 - "The least food to buy" counts each package as a fraction of its category's minimum.
 - Rows of one item that disagree on its food, size, weight or diets are refused, and so is a package that weighs less than its contents.
 - A count is at most 100,000,000, and an amount at most 1,000,000 with four decimals. A package that's under a millionth of a minimum is refused as a mistake in the units.
