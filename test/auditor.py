@@ -158,7 +158,7 @@ def audit_boxes(folder, boxes, line):
             for name, packages, in_boxes, size in choices:
                 item = items[name]
                 assert packages > 0 and amount(size) == amount(item["size"]), (heading, name)
-                assert all(labels(diet) <= labels(item["suits"]) for diet in groups), (heading, name)
+                assert all(labels(diet) <= labels(item["suits"]) for diet in groups), heading
                 worth.append(packages * amount(item["size"]) * rates[item["food"], category])
                 used[name] += packages * in_boxes
             provided[category] += min(worth)

@@ -21,7 +21,8 @@ def uneven_month(folder, rng):
     write(folder, "equivalents", "food,category,amount,counts_as", foods)
     write(folder, "inventory", "item,food,size,weight,suits,packages,received", lots)
     write(folder, "households", "diet,households",
-          [["general", rng.randint(1, 2 * most)], *([diet, rng.randint(0, most)] for diet in "abc")])
+          [["general", rng.randint(1, 2 * most)],
+           *([diet, rng.randint(0, most)] for diet in "abc")])
     return Line(rng.randint(1, 3), f"{rng.randint(34, 50)} oz", swaps=rng.randint(1, 4))
 
 
