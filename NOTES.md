@@ -1,11 +1,11 @@
 # Notes
 
 ## Open questions
-- **Should rule 6 count two choices of one slot as both in the same general household's box?** It does, as the ticket words it, though taking that box apart frees only one of them. So in rare months a general household may not share a design, though no restricted household gains by that, and a small purchase is listed for it.
-- **Should a swap bring up older stock however much it wastes?** It doesn't. A new swap is weighed against waste and sameness as any older stock is, so an old sack isn't swapped in for a small need. Once a slot has a choice, its older stock goes first whatever the waste.
+- **Should part of a shared design get an extra that doesn't suit all of its households?** It doesn't. The report can't say whose boxes get one, so stew in 70 of 75 boxes could reach one of 5 vegetarians (rule 2). That whole design gets none. Likewise, a design with swaps gets none if its heaviest mix has no weight to spare (rule 3), even if a lighter mix has.
+- **Should today's extras spare the stock that's left for a restricted diet that waits for a purchase?** They don't, since it shows as Left and the ticket takes extras from that. The new boxes replace today's, so the order is still right for staff who buy before they pack.
 
 ## Rules that must always hold
-If a design has swaps, "a box" is any combination of its choices, and the design suits a diet only if all of its choices do.
+If a design has swaps, "a box" is any combination of its choices, and the design suits a diet only if all of its choices do. Rules 2 to 4 and 11 count a box's extra too, and any of a design's boxes may be one that gets it.
 
 1. Every box has at least the promised amount of each category, in whole packages, and no package counts twice.
 2. Nobody gets a food that their diet rules out.
@@ -13,13 +13,15 @@ If a design has swaps, "a box" is any combination of its choices, and the design
 4. The plan never takes more of an item than the warehouse has. Each choice counts for its own boxes.
 5. The line is never asked for more different boxes than it can handle, nor for more boxes than there are households.
 6. No restricted household has neither a box nor reserved food in today's plan, if a plain box that suits it could be made from what's left over together with what's in general households' boxes. Where they share a design, each choice counts as being in their boxes, up to their number. What's set aside for one stays so until it has a box, and then goes first to restricted households with nothing.
-7. If we buy what the report lists, we can pack the boxes that it shows, and rules 1 to 5, 8 to 10 and 12 hold for them too. A restricted household that has a box or reserved food today still has one or the other, even if that means buying more.
+7. If we buy what the report lists, we can pack the boxes that it shows, and rules 1 to 5, 8 to 10, 12 and 14 hold for them too. A restricted household that has a box or reserved food today still has one or the other, even if that means buying more.
 8. No box goes to a general household while a restricted household that it suits has no box.
 9. No restricted household goes without a box if one more of a box on the line that suits it could be packed from what's left over, together with what's set aside for that household.
 10. A box is left unpacked, with its food reserved, only if it's for restricted households and the line is full of different boxes.
 11. The list of lots after buying pulls exactly what the new boxes need, and reserves exactly what's set aside. Each row adds up to its lot or its purchase.
 12. No design has more swaps than `--swaps` allows, and reserved food has none. A slot's choices are from one category, each goes in at least one box, and together they go in every box. An item appears only once in each category of a design.
 13. Today's plan with swaps allowed has a box or reserved food for at least as many restricted households as without. If that's the same number, it serves at least as many households.
+14. Extras, boxes and reserved food together never take more than the stock. After buying, that's the stock plus the purchases.
+15. An extra changes nothing else in the plan: who is served, the rest of each box, the food that's reserved and what's bought. It counts toward no category, and is neither a swap nor another design. Without `--extra`, the report has no trace of one.
 
 ## Other rules
 - A restricted box gives up its place on the line only if more households are fed that way, including restricted ones that share the new box.
@@ -38,9 +40,14 @@ If a design has swaps, "a box" is any combination of its choices, and the design
 - Sizes and brands of one food don't count as variety.
 - A spare design is used only if it serves more households, or clearly helps variety, age or waste.
 - A swap is used only to feed more households, leave stock for a waiting diet, shrink the order or use older stock. It's never used for variety, to waste less or to save a design.
+- A new swap for older stock is weighed against waste and sameness as any older stock is, so an old sack isn't swapped in for a small need. Once a slot has a choice, its older stock goes first whatever the waste.
+- Rule 6 counts two choices of one slot as both in the same general household's box, though taking it apart frees only one. So in rare months a general household may not share a design, and a small purchase is listed for it.
 - A slot's choices count as one food for variety.
 - Within a slot, older stock goes first, unless that would feed fewer, take a waiting diet's stock or add to the order. A choice is as old as the oldest package that the next box would get.
 - If a diet's design had swaps and its food is set aside, there's a table for each mix.
+- An extra goes in as many packed boxes as can take one, beginning with Box 1, from what would have been left. A design that can't take it is passed over, and the later ones still get theirs.
+- Extras are pulled with the rest, oldest first, so reserved food may come from a newer lot than it would have.
+- An item with 0 packages may be named as the extra, and no box gets it.
 - "The least food to buy" counts each package as a fraction of its category's minimum.
 - Rows of one item that disagree on its food, size, weight or diets are refused, and so is a package that weighs less than its contents.
 - A count is at most 100,000,000, and an amount at most 1,000,000 with four decimals. A package that's under a millionth of a minimum is refused as a mistake in the units.
