@@ -313,3 +313,11 @@ pub fn read_problem(files: Files, line: PackingLine) -> Problem {
 
   read_records(files).problem(line)
 }
+
+// Returns an item's position in the Problem. It goes by the inventory's own spelling, since an
+// Item's name has been made safe to print.
+pub fn find_item(files: Files, name: Str) -> Size? {
+  key = name_key(name)
+  read_listings(files.inventory)
+    .find_where(listing => name_key(listing.first_row.text("item")) == key)
+}

@@ -132,3 +132,15 @@ test "lots of one item have to agree" {
 test "a damaged file is read or refused, and never crashes" (before: Char, after: Text) {
   _ = complaint("{before}", after)
 }
+
+test "an item is found by its whole name, whatever the case" {
+  var given = files()
+  given.inventory += "\nCafé,coffee,8 oz,9 oz,,1,2026-01-01"
+  given.inventory += "\nIced\ttea,tea,8 oz,9 oz,,1,2026-01-01"
+  expect find_item(given, each("rice", " RICE ")) == 0
+  expect find_item(given, "tuna") == 2
+  expect find_item(given, "rice sack") == 3
+  expect find_item(given, "CAFÉ") == 5
+  expect find_item(given, "iced\ttea") == 6
+  expect find_item(given, each("", "sack", "cafe", "coffee")) is none
+}

@@ -20,11 +20,15 @@ data Options {
   limit: Text,               // the lifting limit, such as 40lb, which every box stays under
   empty_box: Text = "0lb",   // the weight of an empty box
   swaps: SwapCount = 0,      // the most swaps that each design may have
+  extra: Text?,              // an item to add to every box that can take one, from what's left
   effort: EffortFactor = 1,  // search N times as long
 }
 
 Options is cli.Cli {
-  folder as "FOLDER", limit as "--limit WEIGHT", empty_box as "--empty-box WEIGHT"
+  folder as "FOLDER",
+  limit as "--limit WEIGHT",
+  empty_box as "--empty-box WEIGHT",
+  extra as "--extra ITEM"
 }
 
 fn read_weight(option: Str, text: Str, rounding: Rounding) -> (Quantity, Micrograms) {
@@ -68,10 +72,17 @@ fn read_packing_line(options: Options) -> (PackingLine, Quantity) {
   )
 }
 
+fn read_extra(files: input.Files, name: Str) -> Size {
+  input.find_item(files, name)
+    else fail Mistake { message: "--extra should be an item in inventory.csv, but is \"{name}\"" }
+}
+
 fn run(options: Options) -> Text {
   (line, limit) = read_packing_line(options)
-  given = input.read_problem(read_files(options.folder.path()), line)
-  report.report(planner.make_plans(given, planner.search_limits(options.effort)), limit)
+  files = read_files(options.folder.path())
+  given = input.read_problem(files, line)
+  extra_item = options.extra.map(name => read_extra(files, name))
+  report.report(planner.make_plans(given, planner.search_limits(options.effort)), limit, extra_item)
 }
 
 fn main() -> u8 {

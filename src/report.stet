@@ -1,6 +1,7 @@
 // Writes a plan out for the staff.
 import unicode { format_table }
 import ./buy
+import ./extra { Extra }
 import ./plan { Design, Plan, Slot }
 import ./planner { Outcome }
 import ./problem { Problem }
@@ -99,14 +100,23 @@ fn contents(given: Problem, design: Design) -> Text {
   indented(rows, [:left, :right, :left, :right, :right, :right, :right])
 }
 
-fn boxes(made: Plan, title: Str, limit: Quantity) -> Text {
+fn boxes(made: Plan, title: Str, limit: Quantity, extra: Extra?) -> Text {
   var text = ""
   for index, design in plan.packed(made.designs) {
-    load = F64(design.weight(made.problem)) / F64(made.problem.line.lifting_limit)
+    var weight = design.weight(made.problem), is_uniform = design.swaps() == 0, extra_line = ""
+    if extra is some(added) and added.boxes[index] > 0 {
+      item = made.problem.items[added.item]
+      count = added.boxes[index]
+      weight += item.weight
+      is_uniform = is_uniform and count == design.count()
+      extra_line = "  Extra: 1 {item.name} ({item.size}) in {count.with_commas()} of these boxes.\n"
+    }
+
+    load = F64(weight) / F64(made.problem.line.lifting_limit)
     text += "\n{title} {index + 1}: pack {design.count().with_commas()} "
-    weighs = if design.swaps() == 0 { "weighs" } else { "weighs at most" }
+    weighs = if is_uniform { "weighs" } else { "weighs at most" }
     text += "({recipients(made.problem, design)}). Each {weighs} {box_weight(limit, load)}.\n"
-    text += contents(made.problem, design)
+    text += contents(made.problem, design) + extra_line
   }
 
   text
@@ -123,13 +133,18 @@ fn reserves(made: Plan, title: Str) -> Text {
   text
 }
 
+fn extras_of(extra: Extra?, item: Size) -> Int {
+  if extra is some(added) and added.item == item { added.packages() } else { 0 }
+}
+
 // `given` has the stock before any purchase. A lot that it doesn't have is one to buy.
-fn pull_list(given: Problem, made: Plan, title: Str) -> Text {
+fn pull_list(given: Problem, made: Plan, title: Str, extra: Extra?) -> Text {
   packed = plan.packed(made.designs)
   var rows: List<List<Text>> = [["Item", "Received", "Pull", "Reserve", "Left"]]
   for index, item in made.problem.items {
-    to_pull = plan.packages_used(packed, index)
-    for at, split in item.split_lots(to_pull, plan.packages_used(made.designs, index) - to_pull) {
+    in_boxes = plan.packages_used(packed, index)
+    reserved = plan.packages_used(made.designs, index) - in_boxes
+    for at, split in item.split_lots(in_boxes + extras_of(extra, index), reserved) {
       if item.lots[at].packages == 0 { continue }
       received = if given.items[index].lots.get(at) is some(lot) {
         "{lot.received}"
@@ -149,14 +164,18 @@ fn pull_list(given: Problem, made: Plan, title: Str) -> Text {
   "\n{title}:\n" + indented(rows, [:left, :left, :right, :right, :right])
 }
 
-fn unapproved(given: Problem) -> Text {
-  items = given.items.filter(item => item.worth.all(worth => worth.parts == 0))
-  if items.is_empty() { return "" }
-  names = items.map(item => "  {item.name}\n").join("")
+fn unapproved(given: Problem, extra: Extra?, extra_after_buying: Extra?) -> Text {
+  var names = ""
+  for index, item in given.items {
+    is_given_out = extras_of(extra, index) > 0 or extras_of(extra_after_buying, index) > 0
+    if not is_given_out and item.worth.all(worth => worth.parts == 0) { names += "  {item.name}\n" }
+  }
+
+  if names.is_empty() { return "" }
   "\nThese weren't used, because equivalents.csv doesn't list their food:\n{names}"
 }
 
-fn purchases(found: Remedy, limit: Quantity) -> Text {
+fn purchases(found: Remedy, limit: Quantity, extra: Extra?) -> Text {
   given = found.plan.problem
   var rows: List<List<Text>> = [["Packages", "Item", "Size"]]
   for index, item in given.items {
@@ -174,7 +193,7 @@ fn purchases(found: Remedy, limit: Quantity) -> Text {
   "\nTo {goal}, buy:\n"
     + indented(rows, [:right, :left, :right])
     + "\nWith those purchases, pack these boxes in place of the ones above.\n"
-    + boxes(found.plan, "New box", limit)
+    + boxes(found.plan, "New box", limit, extra)
     + reserves(found.plan, "After buying")
 }
 
@@ -209,20 +228,32 @@ fn obstacles(fullest: Plan) -> Text {
 }
 
 // `limit` is the lifting limit as it was given. Weights are shown in its unit.
-pub fn report(outcome: Outcome, limit: Quantity) -> Text {
+pub fn report(outcome: Outcome, limit: Quantity, extra_item: Size?) -> Text {
   made = outcome.plan
+  extra = extra_item.map(item => Extra(made, item))
+  new_extra = if extra_item is some(item) {
+    outcome.remedy.map(found => Extra(found.plan, item))
+  } else {
+    none
+  }
+
   shortfall = if outcome.remedy is some(found) {
-    purchases(found, limit)
-      + pull_list(made.problem, found.plan, "Packages to pull from each lot after buying")
+    purchases(found, limit, new_extra)
+      + pull_list(
+        made.problem,
+        found.plan,
+        "Packages to pull from each lot after buying",
+        new_extra,
+      )
       + obstacles(found.plan)
   } else {
     obstacles(made)
   }
 
   summary(made)
-    + boxes(made, "Box", limit)
+    + boxes(made, "Box", limit, extra)
     + reserves(made, "Reserved")
-    + pull_list(made.problem, made, "Packages to pull from each lot")
-    + unapproved(made.problem)
+    + pull_list(made.problem, made, "Packages to pull from each lot", extra)
+    + unapproved(made.problem, extra, new_extra)
     + shortfall
 }

@@ -29,5 +29,5 @@ test "choices are in inventory order, with the least that they provide and the m
       protein          1  tuna 12  12 oz  1,500     12 oz    12 oz
 
     """
-  expect boxes(Plan.checked(given, [design]), "Box", read("100 oz")) == expected
+  expect boxes(Plan.checked(given, [design]), "Box", read("100 oz"), none) == expected
 }
