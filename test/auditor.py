@@ -63,8 +63,9 @@ def labels(text):
 def sections(report, title):
     """Returns the heading and the rows of cells of each table whose heading starts with title."""
     found = re.findall(rf"^({title}.*)\n(.*)\n((?:  .*\n)*)", report, re.MULTILINE)
-    for heading, columns, _ in found:
-        assert (columns.split()[3:5] == ["Size", "Boxes"]) == has_swaps(heading), heading
+    for heading, columns, rows in found:
+        if "  Extra: " not in rows:  # With one, audit_extra checks the heading and the columns.
+            assert (columns.split()[3:5] == ["Size", "Boxes"]) == has_swaps(heading), heading
     return [(heading, [re.split(r"  +", row)[1:] for row in rows.splitlines()])
             for heading, _, rows in found]
 
@@ -305,10 +306,14 @@ def audit_unserved(report, short):
     assert all(map(labels, short)) or ": pack " not in report, ending
 
 
-def audit(folder, line):
+def run(folder, line, *options):
     command = [os.environ["PROGRAM"], folder, "--boxes", str(line.designs), "--limit", line.limit,
-               "--empty-box", line.empty_box, "--swaps", str(line.swaps)]
-    report = subprocess.run(command, check=True, capture_output=True, text=True).stdout
+               "--empty-box", line.empty_box, "--swaps", str(line.swaps), *options]
+    return subprocess.run(command, check=True, capture_output=True, text=True).stdout
+
+
+def audit(folder, line):
+    report = run(folder, line)
     demand = Counter({row["diet"]: int(row["households"]) for row in read(folder, "households")})
     stock = Counter()
     for row in read(folder, "inventory"):
@@ -360,3 +365,55 @@ def audit_swaps(folder, line):
     reach = [(sum(plan.with_food.values()), plan.now) for plan in [without, found]]
     assert reach[0] <= reach[1], (folder, reach)
     return found
+
+
+def audit_extra_boxes(folder, plain, report, title, line, item, left):
+    """Checks the extras and the weights of the boxes under title, and returns how many get one."""
+    given_out = 0
+    for box, (heading, rows) in zip(sections(plain, title), sections(report, title), strict=True):
+        groups, weight = recipients(heading), weigh(folder, box, line) + amount(item["weight"])
+        suits_all = all(labels(diet) <= labels(item["suits"]) for diet in groups)
+        can_take = sum(groups.values()) if suits_all and weight < amount(line.limit) else 0
+        count = min(can_take, left - given_out)
+        given_out += count
+        if count == 0:
+            assert (heading, rows) == box, (folder, heading)
+            continue
+        size = re.fullmatch(rf"Extra: 1 {re.escape(item['item'])} \((.*)\) in {count:,} of these "
+                            r"boxes\.", rows[-1][0])[1]
+        assert rows[:-1] == box[1] and amount(size) == amount(item["size"]), (folder, heading)
+        at_most, weighs = re.search(r"Each weighs (at most )?(.*)\.$", heading).groups()
+        assert bool(at_most) == (has_swaps(box[0]) or count < can_take), (folder, heading)
+        assert is_shown(weighs, weight) and amount(weighs) < amount(line.limit), (folder, heading)
+    return given_out
+
+
+def audit_extra(folder, line, name):
+    """Checks that an extra goes wherever it can, and changes nothing else in the report.
+
+    Returns how many boxes get one, today and after buying.
+    """
+    plain, report = run(folder, line), run(folder, line, "--extra", name.upper())
+    lots = [row for row in read(folder, "inventory") if row["item"] == name]
+    order = Counter({item: whole(packages) for _, rows in sections(plain, "To .*, buy:")
+                     for packages, item, _ in rows})
+    plans, counts = [("Box ", "Reserved", "", Counter())], []
+    if order:
+        plans.append(("New box ", "After buying", " after buying", order))
+    for title, reserves, when, bought in plans:
+        used, _ = audit_boxes(folder, sections(plain, title), line)
+        reserved, _ = audit_boxes(folder, sections(plain, reserves), line)
+        left = sum(int(lot["packages"]) for lot in lots) + bought[name] - (used + reserved)[name]
+        counts.append(audit_extra_boxes(folder, plain, report, title, line, lots[0], left))
+        used[name] += counts[-1]
+        audit_lots(folder, report, f"Packages to pull from each lot{when}:", used, reserved, bought)
+
+    def the_rest(text):
+        text = re.sub(r"(?m)^(Packages to pull.*\n)(  .*\n)*", r"\1", text)
+        return re.sub(r"(?m) Each weighs .*(\n.*\n)(  .*\n)*", r"\1", text)
+
+    if any(counts):
+        plain = plain.replace(f"\n  {name}\n", "\n")
+        plain = re.sub(r"\nThese weren't used.*\n(?!  )", "", plain)
+    assert the_rest(report) == the_rest(plain), folder
+    return counts
