@@ -27,6 +27,11 @@ pub fn Slot.weight(self, problem: Problem) -> Int {
     }
   }
 
+  claim if @choices.size > 0 {
+    entry = heaviest_choice(problem, self)
+    is_choice(self, entry) and result == entry.packages * weight_of_one_package(problem, entry)
+  }
+
   @choices.map(choice => choice.packages * problem.items[choice.item].weight).max() else 0
 }
 
@@ -73,8 +78,21 @@ pub inline fn Design.weight(self, problem: Problem) -> Int {
     }
   }
 
+  // Some box does weigh that much.
+  claim if @has_a_mix() {
+    mix = @slots.map(slot => heaviest_choice(problem, slot))
+    is_mix(@slots, mix)
+      and result
+        == problem.line.empty_box + weight_among(problem, @entries) + weight_among(problem, mix)
+  }
+
   var heaviest = 0
   for at, slot in @slots {
+    invariant if @has_a_mix() {
+      mix = @slots[..at].map(earlier => heaviest_choice(problem, earlier))
+      is_mix(@slots[..at], mix) and heaviest == weight_among(problem, mix)
+    }
+
     invariant every mix: List<Entry> {
       if is_mix(@slots, mix) { heaviest >= weight_among(problem, mix[..at]) }
     }
@@ -209,6 +227,21 @@ pub spec fn is_mix(slots: [Slot], mix: [Entry]) -> Bool {
   mix.size == slots.size and every at in 0..slots.size { is_choice(slots[at], mix[at]) }
 }
 
+pub spec fn Design.has_a_mix(self) -> Bool {
+  every slot in @slots { slot.choices.size > 0 }
+}
+
+spec fn heaviest_choice(problem: Problem, slot: Slot) -> Entry {
+  entries = slot.choices.map(choice => Entry {
+    item: choice.item,
+    category: slot.category,
+    packages: choice.packages,
+  })
+
+  entries.max_by(entry => entry.packages * weight_of_one_package(problem, entry))
+    else Entry { item: 0, category: slot.category, packages: 0 }
+}
+
 spec fn parts_among(problem: Problem, entries: [Entry], category: Int) -> Int {
   entries.sum(entry => {
     if entry.category == category {
@@ -243,7 +276,7 @@ spec fn suits_its_households(problem: Problem, design: Design) -> Bool {
   }
 }
 
-spec fn weight_among(problem: Problem, entries: [Entry]) -> Int {
+pub spec fn weight_among(problem: Problem, entries: [Entry]) -> Int {
   entries.sum(entry => entry.packages * weight_of_one_package(problem, entry))
 }
 
@@ -329,7 +362,7 @@ pub spec fn packages_among(entries: [Entry], item: Int) -> Int {
   entries.sum(entry => if entry.item == item { entry.packages } else { 0 })
 }
 
-spec fn left_over(problem: Problem, designs: [Design], item: Int) -> Int {
+pub spec fn left_over(problem: Problem, designs: [Design], item: Int) -> Int {
   stocked = problem.items.get(item) else return 0
   stocked.lots.sum(lot => lot.packages) - packages_taken(designs, item)
 }
