@@ -42,7 +42,7 @@ households.csv has `general,10` and equivalents.csv has `rice,Grains,1 oz,1 oz`.
   for 10 gluten-free households, while 100 general households are served with pasta.
 
 The second kind is far commoner. In 258 generated months with a limit at most 3 oz above the
-lightest box, it happened in over half of those where about half the items had 0 packages, and in 5
+lightest box, it happened in over half of those where about half the items had 0 packages, and in 6
 of the 129 with everything in stock.
 
 ### For the owner to decide
