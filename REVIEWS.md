@@ -77,3 +77,69 @@ README.md or NOTES.md allows each of these. All were tried.
 - 1,800 items, 42 diets, 12,000 lots and 30 designs, each in under a minute. Small months can be
   slow too: one of seven items and 15,559 households took 9 s, and 33 s with three swaps.
 - Running the example again with its order in stock, which served everyone.
+
+## 2027-01-08, a second review of the same code
+
+### Bug: where diets share a box, it misses the purchase that would serve a waiting diet
+This isn't the bug above, since weight plays no part: no box here is over 2 lb, and the limit is 40.
+In both cases each minimum is 12 oz, and equivalents.csv counts each food ounce for ounce.
+
+**It lists nothing to buy, though a purchase would serve 495 more households.** The one category is
+Protein. households.csv has `general,100`, `vegetarian,3`, `halal,2` and `low-sodium,500`. Run it
+with `--boxes 1 --limit 40lb`.
+
+    item,food,size,weight,suits,packages,received
+    Beans,beans,12 oz,13 oz,vegetarian; halal,200,2026-01-01
+    Tuna,tuna,12 oz,13 oz,low-sodium,0,
+
+- Right: buy 600 Tuna, serve 600 of 605, and keep the beans for the other 5. SPEC.md asks for as
+  many households as possible, and for the purchases. NOTES.md lets buying give a place on the line
+  to a larger diet. With `vegetarian,5` in place of the two small diets, the program gives just
+  that order.
+- Seen: 105 served, no order, and "Buying the listed items won't serve these: low-sodium (500
+  households)". `--effort 100` says the same.
+
+**A purchase would serve everyone, and it says to raise `--boxes`.** Rice and oats are Grains, and
+beans and tuna are Protein. households.csv has `general,76`, `gluten-free,11`, `vegetarian,7`,
+`dairy-free,29`, `halal,23` and `kosher,22`. Run it with `--boxes 2 --limit 40lb`.
+
+    item,food,size,weight,suits,packages,received
+    Rice,rice,12 oz,12 oz,gluten-free; vegetarian; dairy-free; halal,0,
+    Oats,oats,12 oz,12 oz,vegetarian; dairy-free; halal; kosher,1000,2026-01-01
+    Beans,beans,12 oz,12 oz,vegetarian; kosher,0,
+    Tuna,tuna,12 oz,12 oz,gluten-free; dairy-free; halal; kosher,1000,2026-01-01
+
+- Right: close the shortfall, as SPEC.md asks. Buy 63 Rice and 105 Beans. Rice with tuna goes to the
+  gluten-free, dairy-free and halal households, and oats with beans to the rest.
+- Seen: "To serve 161 of 168 households, buy" 11 Rice, and "Buying the listed items won't serve
+  these: vegetarian (7 households): no way was found to fit them in. Raise --boxes, or list items
+  that suit more diets." Here `--effort 2` finds the right order, but the report doesn't suggest it.
+
+Against the exact answer, buying served too few in 10 of 646 generated months with three to eight
+restricted diets, 9 of them with one design. It also did in 18 of about 2,400 months in which two or
+three designs could serve everyone, and half the items had 0 packages.
+
+### For the owner to decide
+README.md or NOTES.md allows each of these, or says nothing. All were tried.
+- **A misspelled label in `suits` gets no warning.** In the example, write `gluten free` for White
+  rice's `gluten-free`, and run it with four designs and 25 lb. The 75 gluten-free households go
+  from all served to none, other boxes use their rice, and the order has 560 Brown rice. A
+  misspelled food is at least named under "These weren't used".
+- **The order can be a third larger than it need be, even in a small warehouse.** With one design
+  and only general households, it was over 20% above the least in 10 of 501 months. In one with 11
+  items and 1,000 households, it lists 20,763 oz where 15,795 would do, even with `--effort 10`.
+  README.md warns of this only for a large warehouse.
+- **An option that's given twice takes its last value, with no warning.** `--extra tea --extra
+  coffee` gives out only coffee. `--limit` does the same.
+
+### What else was tried, with no bug found
+- About 16,000 months with plenty of everything and up to nine overlapping diets, against the exact
+  answer. None served too few.
+- Those 501 months, with packages of 1 to 80 oz. Today's plan always served the most possible.
+- About 1,200 months through test/auditor.py, with foods in several categories, up to ten swaps,
+  and from a handful of households to millions. None panicked or broke a rule. The slowest took
+  35 s, and one of 13 households took 25 s with two swaps.
+- The example with 2 to 40 designs and up to 50 swaps, and with its stock split into 6,300 lots.
+  Each took under 40 s. README.md's figures of 908 and 1,107 are right.
+- Dates in other forms or cut short, CR line ends, Latin-1, a folder reached through a link, the
+  largest `--boxes` and `--swaps`, and a full disk. Each was read rightly or refused.
