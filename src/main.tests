@@ -1545,3 +1545,96 @@ test "an extra that only the new boxes get isn't named as unused" with scenarios
     expect not output.contains("These weren't used")
   })
 }
+
+// This is like `expect_swaps`, and only lists the foods that the stock has.
+fn expect_month(minimums: Str, stock: Str, households: Str, options: Str, expected: Str) {
+  foods: [(Str, Str)] = [
+    ("rice", "Grains"),
+    ("oats", "Grains"),
+    ("beans", "Protein"),
+    ("tuna", "Protein"),
+  ]
+  var rates = "food,category,amount,counts_as\n"
+  for (food, category) in foods {
+    if stock.contains(",{food},") { rates += "{food},{category},1 oz,1 oz\n" }
+  }
+
+  expect_output(minimums, rates, stock, households, options, expected)
+}
+
+test "a box is found when only a mix of sizes stays under the limit" with scenarios {
+  stock = """
+    Rice 32,rice,32 oz,34 oz,,1000,2026-01-01
+    Rice 2,rice,2 oz,5 oz,,1000,2026-01-01
+    Rice 28,rice,28 oz,29 oz,,1000,2026-01-01
+    Rice 1,rice,1 oz,4 oz,,1000,2026-01-01
+    Rice 42,rice,42 oz,43 oz,,1000,2026-01-01
+    Rice 15,rice,15 oz,16 oz,,1000,2026-01-01
+    Rice 14,rice,14 oz,17 oz,,1000,2026-01-01
+    """
+  households = "general,10"
+  expected = """
+    This plan serves 10 of 10 households.
+
+      Diet     Households  Served  Short
+      general          10      10      0
+
+    Box 1: pack 10 (10 for general). Each weighs 10.44 lb.
+      Category  Packages  Item      Size  Provides  Minimum
+      Grains           1  Rice 32  32 oz     10 lb    10 lb
+                       2  Rice 28  28 oz
+                       1  Rice 42  42 oz
+                       2  Rice 15  15 oz
+
+    Packages to pull from each lot:
+      Item     Received    Pull   Left
+      Rice 32  2026-01-01    10    990
+      Rice 2   2026-01-01     0  1,000
+      Rice 28  2026-01-01    20    980
+      Rice 1   2026-01-01     0  1,000
+      Rice 42  2026-01-01    10    990
+      Rice 15  2026-01-01    20    980
+      Rice 14  2026-01-01     0  1,000
+
+    """
+  expect_month("Grains,10 lb", stock, households, "--boxes 1 --limit 10.5lb", expected)
+}
+
+test "a purchase is found when only a mix of sizes stays under the limit" with scenarios {
+  stock = """
+    Rice 8,rice,8 oz,10 oz,,10,2026-01-01
+    Rice 24,rice,24 oz,26 oz,,0,
+    Rice 15,rice,15 oz,17 oz,,0,
+    Rice 5,rice,5 oz,6 oz,,0,
+    Rice 4,rice,4 oz,6 oz,,0,
+    """
+  households = "general,10"
+  expected = """
+    This plan serves 0 of 10 households.
+
+      Diet     Households  Served  Short
+      general          10       0     10
+
+    Packages to pull from each lot:
+      Item    Received    Pull  Left
+      Rice 8  2026-01-01     0    10
+
+    To close the shortfall, buy:
+      Packages  Item      Size
+            50  Rice 24  24 oz
+
+    With those purchases, pack these boxes in place of the ones above.
+
+    New box 1: pack 10 (10 for general). Each weighs 8.75 lb.
+      Category  Packages  Item      Size  Provides  Minimum
+      Grains           1  Rice 8    8 oz      8 lb     8 lb
+                       5  Rice 24  24 oz
+
+    Packages to pull from each lot after buying:
+      Item     Received    Pull  Left
+      Rice 8   2026-01-01    10     0
+      Rice 24  to buy        50     0
+
+    """
+  expect_month("Grains,8 lb", stock, households, "--boxes 1 --limit 8.8lb", expected)
+}
