@@ -4,6 +4,7 @@ import ./input
 import ./model { Product, Tiny }
 import ./problem { Lot, PackingLine }
 import ./samples { describe, lot, warehouse }
+import ./sizes { Month }
 
 const quick = Limits { patience: 300, max_steps: 10_000_000 }
 
@@ -472,6 +473,24 @@ test "a swap isn't used if rule 6 would count both of its choices as in one gene
   given = input.read_problem(files, line)
   expect planned(given) == (["[0, 2, 0]: 1 rice 12, 1 beans 12, 1 apples 12"], [])
   expect remedied(given)?.0 == [0, 1, 0, 0, 0]
+}
+
+// What's promised for these months mustn't depend on the search's luck.
+const hasty = Limits { patience: 10, max_steps: 100_000 }
+
+test "however tight the limit, one design serves as many as any box could" {
+  set_time_limit(120s)
+  month = Month.tight_today(each(0..150))
+  expect make_plans(month.problem(), hasty).plan.served() == month.most_today(0)
+}
+
+test "however tight the limit, a restricted diet gets its boxes ahead of general households" {
+  set_time_limit(120s)
+  var month = Month.tight_today(each(150..250))
+  month.households = [5, month.households[0]]
+  for edit product in month.products { product.marks = 1 }
+  designs = make_plans(month.problem(), hasty).plan.designs
+  expect plan.households_of_diet(plan.packed(designs), 1) == month.most_today(1)
 }
 
 type Ounces = Int where 1 <= it <= 20

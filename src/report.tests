@@ -1,4 +1,7 @@
+import ./planner
 import ./samples { lot, swapping_box, warehouse }
+import ./search { Limits }
+import ./sizes { Month }
 
 fn read(text: Str) -> Quantity { Quantity.read(text) else panic("{text} is a quantity") }
 
@@ -30,4 +33,14 @@ test "choices are in inventory order, with the least that they provide and the m
 
     """
   expect boxes(Plan.checked(given, [design]), "Box", read("100 oz"), none) == expected
+}
+
+test "it says that no box stays under the limit only if that's so, and otherwise serves everyone" {
+  set_time_limit(120s)
+  month = Month.tight(each(200..400))
+  outcome = planner.make_plans(month.problem(), Limits { patience: 10, max_steps: 100_000 })
+  has_box = month.has_box(0)
+  expect (outcome.remedy?.plan else outcome.plan).served()
+    == if has_box { month.households[0] } else { 0 }
+  expect report(outcome, read("{month.limit} oz"), none).contains("no box was found") == not has_box
 }

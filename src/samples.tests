@@ -3,7 +3,7 @@ import ./input
 import ./plan { Choice, Design, Entry, Slot }
 import ./problem { PackingLine, Problem }
 
-// A box needs 12 oz of grains and 12 oz of protein. Each food counts ounce for ounce, and beans
+// A box needs `minimum_oz` each of grains and protein. Each food counts ounce for ounce, and beans
 // count toward either category.
 pub fn warehouse(
   stock: [Str],
@@ -11,12 +11,13 @@ pub fn warehouse(
   max_designs: Size,
   limit_oz: Size = 1000,
   max_swaps: Size = 0,
+  minimum_oz: Size = 12,
 ) -> Problem {
   var equivalents = "food,category,amount,counts_as\n"
   for food in ["rice", "pasta", "oats", "beans"] { equivalents += "{food},grains,1 oz,1 oz\n" }
   for food in ["tuna", "beef", "tofu", "beans"] { equivalents += "{food},protein,1 oz,1 oz\n" }
   files = input.Files {
-    requirements: "category,minimum\ngrains,12 oz\nprotein,12 oz\n",
+    requirements: "category,minimum\ngrains,{minimum_oz} oz\nprotein,{minimum_oz} oz\n",
     equivalents,
     inventory: "item,food,size,weight,suits,packages,received\n" + stock.join("\n"),
     households: "diet,households\n" + households.replace(" ", "\n"),

@@ -1,0 +1,120 @@
+// A warehouse whose boxes hold dozens of packages in many sizes, and the exact answers for it.
+// They're worked out ounce by ounce, with none of the program's code.
+import random
+import ./problem { Problem }
+import ./samples { lot, warehouse }
+
+const foods: [Str] = ["rice", "tuna", "beans"]
+const beans = 2  // These count toward either category, and a month has at most one size of them.
+const restrictions: [Str] = ["a", "b", "c", "d", "e", "f", "g", "h"]
+
+// `marks` has a bit for each restriction that the product suits.
+pub data Product { food: Size, ounces: Int, weight: Int, stock: Int, marks: Int = 0 }
+
+pub data Month {
+  products: List<Product>,
+  minimum: Size,          // In each of the two categories.
+  households: List<Int>,  // The general ones, and then those with each restriction.
+  max_designs: Size = 1,
+  limit: Size = 1000,
+}
+
+// The stock is about enough for the households, but some products have none.
+fn Month.draw(edit rng: random.Rng) -> Month {
+  (minimum, households) = (rng.between(60, 200), rng.between(2, 40))
+  kinds = List<Size>.filled(rng.between(4, 9), 0)
+    + List<Size>.filled(rng.between(1, 5), 1)
+    + List<Size>.filled(rng.below(2), beans)
+  products = kinds.map(food => {
+    ounces = rng.between(1, if rng.chance(0.4) { 8 } else { 45 })
+    stock = if rng.chance(0.2) { 0 } else { rng.below(households * minimum / ounces + 2) }
+    Product { food, ounces, weight: ounces + rng.between(1, 3), stock }
+  })
+
+  Month { products, minimum, households: [households] }
+}
+
+// The limit is at most three ounces above the lightest box, and may just rule that out.
+pub fn Month.tight(seed: Int) -> Month {
+  var rng = random.new(seed), month = Month.draw(edit rng)
+  lightest = month.lightest_box(month.for_sale(0)) else panic("each category has products")
+  Month { ..month, limit: lightest + rng.below(4) }
+}
+
+// The limit only just allows the lightest box that some of the households could have from stock.
+pub fn Month.tight_today(seed: Int) -> Month {
+  var rng = random.new(seed), month = Month.draw(edit rng)
+  count = rng.between(1, month.households[0])
+  lightest = month.lightest_box(month.products.map(product => product.stock / count))
+  Month { ..month, limit: (lightest else 1000) + 1 }
+}
+
+pub fn Month.problem(self) -> Problem {
+  rows = List.filled_by(@products.size, at => {
+    Product { food, ounces, weight, stock, marks } = @products[at]
+    var labels = List<Str>()
+    for bit, label in restrictions {
+      if (marks >> bit) % 2 == 1 { labels.push(label) }
+    }
+
+    "{at}" + lot(foods[food], ounces, stock, labels.join(";"), weight)
+  })
+
+  counts = List.filled_by(@households.size, diet => {
+    "{if diet == 0 { "general" } else { restrictions[diet - 1] }},{@households[diet]}"
+  })
+
+  warehouse(rows.map(row => row[..]), counts.join(" "), @max_designs, @limit, minimum_oz: @minimum)
+}
+
+// Returns how many of each product a box with these marks could hold, if they're bought.
+fn Month.for_sale(self, marks: Int) -> List<Int> {
+  @products.map(product => if (product.marks & marks) == marks { 2 * @minimum } else { 0 })
+}
+
+// Returns the least weight that meets a minimum, for each number of beans up to what's allowed.
+fn Month.lightest_portions(self, category: Size, allowed: [Int]) -> List<Int?> {
+  var weights = List<Int?>.filled(@minimum + 1, none)  // Of at least this many ounces.
+  weights[0] = 0
+  var by_beans: List<Int?> = [none]
+  for food in [category, beans] {
+    for at, product in @products {
+      if product.food != food { continue }
+      for _ in 0..min(allowed[at], 2 * @minimum.ceil_div(product.ounces)) {
+        for ounces in reverse 1..=@minimum {
+          weight = (weights[max(ounces - product.ounces, 0)] else continue) + product.weight
+          weights[ounces] = min(weights[ounces] else weight, weight)
+        }
+
+        if food == beans { by_beans.push(weights[@minimum]) }
+      }
+    }
+
+    if food == category { by_beans[0] = weights[@minimum] }
+  }
+
+  by_beans
+}
+
+// `allowed` has the most packages of each product that the box may hold.
+fn Month.lightest_box(self, allowed: [Int]) -> Int? {
+  (grains, protein) = (@lightest_portions(0, allowed), @lightest_portions(1, allowed))
+  weights = List.filled_by(grains.size, at => (grains[at], protein[grains.size - 1 - at]))
+  weights.filter_map(((one, other)) => (try one) + (try other)).min()
+}
+
+// Whether some box has these marks and can be lifted, whatever must be bought for it.
+pub fn Month.has_box(self, marks: Int) -> Bool {
+  @lightest_box(@for_sale(marks)) is some(weight) and weight < @limit
+}
+
+// Returns the most households of one diet that a single design could serve from the stock.
+pub fn Month.most_today(self, diet: Size) -> Int {
+  suitable = @for_sale(if diet == 0 { 0 } else { 1 << (diet - 1) })
+  for count in 1..=@households[diet] {
+    allowed = List.filled_by(suitable.size, at => min(suitable[at], @products[at].stock / count))
+    if not (@lightest_box(allowed) is some(weight) and weight < @limit) { return count - 1 }
+  }
+
+  @households[diet]
+}
