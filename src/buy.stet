@@ -4,6 +4,7 @@
 // `today` is always the plan that needs no purchases. A restricted household that gets no box here
 // keeps its food from that plan.
 import ./draft { Draft, Effort, Terms }
+import ./lift
 import ./plan { Design }
 import ./priority
 import ./problem { Problem }
@@ -77,7 +78,8 @@ fn complete(edit boxes: Draft, at: Size, edit effort: Effort) -> Bool {
   // Some category was crowded out, so this starts again from the lightest box there is.
   for category in categories { boxes.empty(at, category) }
   for category in categories {
-    if not lighten(edit boxes, at, category, edit effort) { return false }
+    if lighten(edit boxes, at, category, edit effort) { continue }
+    if lift.repack_by_buying(edit boxes, at, edit effort) { break } else { return false }
   }
 
   for category in categories { refill(edit boxes, at, category, edit effort) }
@@ -185,14 +187,6 @@ fn change(edit boxes: Draft, diets: [Size], today: [Design], edit effort: Effort
   true
 }
 
-// Whether some box suits a diet and can be lifted, if any item can be bought.
-pub fn has_possible_box(given: Problem, diet: Size) -> Bool {
-  var boxes = Draft.new(given), effort = Effort {}
-  at = boxes.open()
-  boxes.adjust(at, diet, 1)
-  complete(edit boxes, at, edit effort)
-}
-
 // A diet stays short if it has no possible box, or if it can't share one and the line is full. The
 // result has only the boxes to pack, and is no worse than `to_beat`.
 pub fn serve_by_buying(
@@ -209,7 +203,8 @@ pub fn serve_by_buying(
   }
 
   diets = List<Size>.filled_by(given.diets.size, diet => diet).filter(diet => {
-    first.unserved(diet) < given.diets[diet].households or has_possible_box(given, diet)
+    first.unserved(diet) < given.diets[diet].households
+      or lift.box_for_diet(given, diet) is not :impossible
   })
 
   if diets.all(diet => first.unserved(diet) == 0) { return first }

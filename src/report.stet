@@ -1,7 +1,7 @@
 // Writes a plan out for the staff.
 import unicode { format_table }
-import ./buy
 import ./extra { Extra }
+import ./lift
 import ./plan { Design, Plan, Slot }
 import ./planner { Outcome }
 import ./problem { Problem }
@@ -207,12 +207,15 @@ fn obstacle(given: Problem, diet: Size) -> Text {
   }
 
   if not missing.is_empty() {
-    "no item that suits them counts toward {missing.join(", ")}. List one in inventory.csv, "
+    return "no item that suits them counts toward {missing.join(", ")}. List one in inventory.csv, "
       + "even with 0 packages."
-  } else if not buy.has_possible_box(given, diet) {
-    "no box was found that suits them and stays under the lifting limit."
-  } else {
-    "no way was found to fit them in. Raise --boxes, or list items that suit more diets."
+  }
+
+  match lift.box_for_diet(given, diet) {
+    :impossible => "no box was found that suits them and stays under the lifting limit."
+    :undecided =>
+      "there may be a box for them, but there were too many mixes to try. Raise --limit."
+    :box(_) => "no way was found to fit them in. Raise --boxes, or list items that suit more diets."
   }
 }
 

@@ -44,3 +44,13 @@ test "it says that no box stays under the limit only if that's so, and otherwise
     == if has_box { month.households[0] } else { 0 }
   expect report(outcome, read("{month.limit} oz"), none).contains("no box was found") == not has_box
 }
+
+test "it doesn't say that there's no box if the search gave up" {
+  set_time_limit(120s)
+
+  // Every package is an even number of ounces, and the limit only allows an odd number.
+  var stock = List.filled_by(20, at => lot("rice", 1000 + 2 * at * at, 0))
+  stock.push(lot("tuna", 600_001, 0))
+  given = warehouse(stock.map(row => row[..]), "general,1", 1, 1_200_003, minimum_oz: 600_001)
+  expect obstacle(given, 0).starts_with("there may be a box for them")
+}

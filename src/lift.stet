@@ -1,0 +1,167 @@
+// Finds a box that can be lifted, however tight the limit is, or shows that there's none.
+import ./draft { Draft, Effort }
+import ./knapsack { Goal, Load }
+import ./plan { Choice, Entry, Slot }
+import ./portion { Offer }
+import ./problem { Problem }
+
+// It's `undecided` only if the search gave up.
+pub type Finding = box(List<Entry>) | impossible | undecided
+
+// What's known of one category's lightest portion. `floor` is a weight that none is under.
+type Bounds { floor: Int, lightest: List<Entry>? }
+
+fn weight_of(given: Problem, entries: [Entry]) -> Int {
+  entries.sum(entry => entry.packages * given.items[entry.item].weight)
+}
+
+fn room_for_food(given: Problem) -> Int { given.line.lifting_limit - 1 - given.line.empty_box }
+
+// Lists each category's items, from the lightest for their parts. `allowed` gives the most packages
+// of an item that a box may hold.
+fn offers_in(given: Problem, allowed: fn(Size) -> Int) -> List<List<Offer>> {
+  var offers = List<List<Offer>>.filled(given.categories.size, [])
+  for index, item in given.items {
+    most = min(allowed(index), room_for_food(given) / item.weight)
+    for category, worth in item.worth {
+      if most <= 0 or worth.parts == 0 { continue }
+      in_stock = min(most, given.categories[category].parts.ceil_div(worth.parts))
+      offers[category].push(Offer {
+        item: index,
+        parts: worth.parts,
+        weight: item.weight,
+        in_stock,
+      })
+    }
+  }
+
+  for edit listed in offers {
+    listed.sort_with((a, b) => i128(a.weight) * b.parts < i128(b.weight) * a.parts)
+  }
+
+  offers
+}
+
+// Returns bounds that take no search, or none if the category can't be filled.
+fn first_bounds(given: Problem, category: Size, offers: [Offer]) -> Bounds? {
+  parts = given.categories[category].parts
+  if offers.sum(offer => offer.in_stock * offer.parts) < parts { return none }
+  floor = try parts.mul_div(offers[0].weight, offers[0].parts, :ceiling)
+  if floor > room_for_food(given) { return none }
+  alone = offers
+    .filter(offer => offer.in_stock * offer.parts >= parts)
+    .min_by(offer => offer.in_stock * offer.weight)
+  Bounds {
+    floor,
+    lightest: alone.map(offer => [Entry { item: offer.item, category, packages: offer.in_stock }]),
+  }
+}
+
+// Splits each offer into bundles of 1, 2, 4 and more packages, which can make up any number.
+fn bundles(offers: [Offer]) -> List<Offer> {
+  var found = List<Offer>()
+  for offer in offers {
+    var left = offer.in_stock, packages = 1
+    while left > 0 {
+      found.push(Offer { ..offer, in_stock: min(packages, left) })
+      left -= packages
+      packages *= 2
+    }
+  }
+
+  found
+}
+
+// Looks for a lighter portion, of at most `max_weight`.
+fn Bounds.tighten(
+  edit self,
+  given: Problem,
+  category: Size,
+  offers: [Offer],
+  max_weight: Int,
+  edit steps: Int,
+) {
+  to_beat =
+    min(@lightest.map(entries => weight_of(given, entries)) else max_weight + 1, max_weight + 1)
+  pieces = bundles(offers)
+  groups = pieces.map(piece => {
+    List.filled(1, Load {
+      parts: piece.in_stock * piece.parts,
+      weight: piece.in_stock * piece.weight,
+    })
+  })
+
+  goal = Goal { parts: given.categories[category].parts, max_weight: to_beat - 1 }
+  answer = knapsack.best_portion(groups, goal)
+  steps += answer.steps
+  var least = to_beat
+  if answer.chosen is some(chosen) {
+    var packages = Map<Size, Size>()
+    for (piece, _) in chosen {
+      packages.get_or_insert(pieces[piece].item, 0) += pieces[piece].in_stock
+    }
+
+    entries = packages.map((item, count) => Entry { item, category, packages: count })
+    least = weight_of(given, entries)
+    @lightest = entries
+  }
+
+  if answer.is_exact { @floor = least }
+}
+
+fn box_from(given: Problem, bounds: [Bounds]) -> List<Entry>? {
+  var box = List<Entry>()
+  for known in bounds { box.extend(try known.lightest) }
+  if weight_of(given, box) <= room_for_food(given) { box } else { none }
+}
+
+// An item that's offered in two categories may be used in full by both.
+fn find_box(given: Problem, offers: [List<Offer>], edit steps: Int) -> Finding {
+  steps += offers.sum(listed => listed.size)
+  var bounds = List<Bounds>()
+  for category, listed in offers {
+    bounds.push(first_bounds(given, category, listed) else return :impossible)
+  }
+
+  for category in 0..=offers.size {
+    if box_from(given, bounds) is some(box) { return :box(box) }
+    spare = room_for_food(given) - bounds.sum(known => known.floor)
+    if spare < 0 { return :impossible }
+    if category == offers.size { break }
+    max_weight = bounds[category].floor + spare
+    bounds[category].tighten(given, category, offers[category], max_weight, edit steps)
+  }
+
+  :undecided
+}
+
+// Looks for a box that suits all of these diets, whatever must be bought for it.
+pub fn box_to_buy(given: Problem, diets: [Size], edit steps: Int) -> Finding {
+  offers = offers_in(given, item => {
+    if diets.all(diet => given.items[item].suits[diet]) { Int.max_value() } else { 0 }
+  })
+
+  find_box(given, offers, edit steps)
+}
+
+pub fn box_for_diet(given: Problem, diet: Size) -> Finding {
+  var steps = 0
+  box_to_buy(given, [diet], edit steps)
+}
+
+fn put_in(edit boxes: Draft, at: Size, box: [Entry]) {
+  for category in 0..boxes.problem.categories.size { boxes.empty(at, category) }
+  for entry in box {
+    choice = Choice { item: entry.item, packages: entry.packages, boxes: boxes.designs[at].count() }
+    boxes.fill(at, Slot { category: entry.category, choices: [choice] })
+  }
+}
+
+// Replaces all of a design's food, whatever is in stock. Returns false if no box would do.
+pub fn repack_by_buying(edit boxes: Draft, at: Size, edit effort: Effort) -> Bool {
+  households = boxes.designs[at].households
+  diets = List<Size>.filled_by(households.size, diet => diet).filter(diet => households[diet] > 0)
+  :box(box) = box_to_buy(boxes.problem, diets, edit effort.steps) else return false
+  put_in(edit boxes, at, box)
+  true
+}
