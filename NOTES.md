@@ -22,6 +22,7 @@ If a design has swaps, "a box" is any combination of its choices, and the design
 13. Today's plan with swaps allowed has a box or reserved food for at least as many restricted households as without. If that's the same number, it serves at least as many households.
 14. Extras, boxes and reserved food together never take more than the stock. After buying, that's the stock plus the purchases.
 15. An extra changes nothing else in the plan: who is served, the rest of each box, the food that's reserved and what's bought. It counts toward no category, and is neither a swap nor another design. Without `--extra`, the report has no trace of one.
+16. The report says that no box suits a diet and stays under the limit only if that's so, whatever is bought. If the search gives up, it says that there may be one.
 
 ## Other rules
 - A restricted box gives up its place on the line only if more households are fed that way, including restricted ones that share the new box.

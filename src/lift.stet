@@ -1,7 +1,7 @@
 // Finds a box that can be lifted, however tight the limit is, or shows that there's none.
 import ./draft { Draft, Effort }
 import ./knapsack { Goal, Load }
-import ./plan { Choice, Entry, Slot }
+import ./plan { Choice, Entry, Slot, packages_in }
 import ./portion { Offer }
 import ./problem { Problem }
 
@@ -164,4 +164,45 @@ pub fn repack_by_buying(edit boxes: Draft, at: Size, edit effort: Effort) -> Boo
   :box(box) = box_to_buy(boxes.problem, diets, edit effort.steps) else return false
   put_in(edit boxes, at, box)
   true
+}
+
+// Where categories compete for an item, no more ways than this are tried to share it out.
+const max_shares = 1000
+
+// Returns the ways to let one of a box's categories have a package less of an item.
+fn with_less(offers: [List<Offer>], box: [Entry], item: Size) -> List<List<List<Offer>>> {
+  box.filter(entry => entry.item == item).map(entry => {
+    var fewer = copy offers
+    for edit offer in fewer[entry.category] {
+      if offer.item == item { offer.in_stock = entry.packages - 1 }
+    }
+
+    fewer
+  })
+}
+
+// Replaces all of a design's food from what the other designs leave. If it returns false, the draft
+// is only fit to be thrown away.
+pub fn repack_from_stock(edit boxes: Draft, at: Size, edit effort: Effort) -> Bool {
+  given = boxes.problem
+  put_in(edit boxes, at, [])
+  allowed = List.filled_by(given.items.size, item => {
+    if boxes.may_hold(at, item) { boxes.left[item] / boxes.designs[at].count() } else { 0 }
+  })
+
+  var to_try: List<List<List<Offer>>> = [offers_in(given, item => allowed[item])]
+  var tried = Set<List<List<Offer>>>()
+  while tried.size < max_shares and to_try.pop() is some(offers) {
+    if not tried.add(offers) { continue }
+    :box(box) = find_box(given, offers, edit effort.steps) else continue
+    overdrawn = box.first_where(entry => packages_in(box, entry.item) > allowed[entry.item])
+    if overdrawn is some(entry) {
+      to_try.append(with_less(offers, box, entry.item))
+    } else {
+      put_in(edit boxes, at, box)
+      return true
+    }
+  }
+
+  false
 }

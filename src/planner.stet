@@ -15,10 +15,6 @@ pub fn search_limits(factor: Int) -> Limits {
   Limits { patience: 5000 * factor, max_steps: 150_000_000 * factor }
 }
 
-fn briefly(limits: Limits) -> Limits {
-  Limits { patience: limits.patience / 5, max_steps: limits.max_steps / 5 }
-}
-
 // Plans for the restricted diets as if they had the warehouse and the line to themselves, and sets
 // food aside for those that the line has no room for.
 fn restricted_first(given: Problem, limits: Limits) -> Draft {
@@ -31,7 +27,7 @@ fn restricted_first(given: Problem, limits: Limits) -> Draft {
   }
 
   if not (found.is_line_full() and is_restricted_short(found)) { return found }
-  fuller = serve(found, Scope { ..scope, may_reserve: true }, briefly(limits), edit effort)
+  fuller = serve(found, Scope { ..scope, may_reserve: true }, limits.briefly(), edit effort)
   if restricted_households(given, fuller.designs) > found.served() { fuller } else { found }
 }
 
@@ -84,7 +80,7 @@ fn share_the_line(take start: Draft, limits: Limits, edit effort: Effort) -> Dra
     }
 
     boxes = serve(trial, scope, limits, edit effort)
-    shared = serve_waiting(boxes, briefly(limits))
+    shared = serve_waiting(boxes, limits.briefly())
     if shared.served() <= best.served() { break }
     best = shared
   }
@@ -139,7 +135,7 @@ fn serve_everyone(
   var everyone = serve(start, Scope { may_reserve: has_reserves }, limits, edit effort)
   everyone.top_up()
   var boxes = share_the_line(everyone, limits, edit effort)
-  if repay(edit boxes, promised) { boxes = serve_waiting(boxes, briefly(limits)) }
+  if repay(edit boxes, promised) { boxes = serve_waiting(boxes, limits.briefly()) }
   boxes = refine(boxes, limits, edit effort)
 
   // Reworking the boxes may have freed more that's owed.

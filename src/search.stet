@@ -23,6 +23,10 @@ pub data Limits {
   max_steps: Int,  // or after this much work.
 }
 
+pub fn Limits.briefly(self) -> Limits {
+  Limits { patience: @patience / 5, max_steps: @max_steps / 5 }
+}
+
 // A change is kept if it's no worse than the draft was this many changes ago, which lets the search
 // leave a dead end. This is known as late acceptance.
 const memory = 30

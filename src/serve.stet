@@ -2,6 +2,7 @@
 //
 // Each change takes some households out of the draft, and then adds as many as it can.
 import ./draft { Draft, Effort }
+import ./lift
 import ./plan
 import ./priority { keeps_their_food }
 import ./search { Limits, Score }
@@ -11,6 +12,8 @@ pub data Scope {
   has_general: Bool = true,
   max_restricted_designs: Int? = none,  // The other places on the line are for general boxes.
   may_reserve: Bool = false,  // Whether to set food aside for those that the line has no room for.
+  // Whether to look for the close fits that `settle` misses, which is slow.
+  is_tight: Bool = false,
 }
 
 pub fn is_restricted_box(boxes: Draft, at: Size) -> Bool {
@@ -40,7 +43,7 @@ fn Scope.diets(self, boxes: Draft) -> List<Size> {
 }
 
 // Gives a design to as many more households of a diet as it can, reworking any box to make room.
-fn grow(edit boxes: Draft, at: Size, diet: Size, edit effort: Effort) {
+fn grow(edit boxes: Draft, at: Size, diet: Size, scope: Scope, edit effort: Effort) {
   var step = 1
   while boxes.unserved(diet) > 0 {
     if boxes.designs[at].count() > 0 and boxes.suits(at, diet) {
@@ -51,7 +54,14 @@ fn grow(edit boxes: Draft, at: Size, diet: Size, edit effort: Effort) {
     step = min(step, boxes.unserved(diet))
     var trial = boxes
     trial.adjust(at, diet, step)
-    if settle(edit trial, at, edit effort) {
+    var fits = settle(edit trial, at, edit effort)
+    if not fits and scope.is_tight {
+      trial = boxes
+      trial.adjust(at, diet, step)
+      fits = lift.repack_from_stock(edit trial, at, edit effort)
+    }
+
+    if fits {
       boxes = trial
       step *= 4
     } else if step == 1 {
@@ -79,7 +89,7 @@ fn add_diet(
     if at == existing {
       add_design(edit boxes, diet, scope, edit effort)
     } else if boxes.suits(at, diet) or effort.rng.chance(of_sharing) {
-      if scope.allows(boxes, at, diet) { grow(edit boxes, at, diet, edit effort) }
+      if scope.allows(boxes, at, diet) { grow(edit boxes, at, diet, scope, edit effort) }
     }
   }
 }
@@ -88,7 +98,7 @@ fn add_design(edit boxes: Draft, diet: Size, scope: Scope, edit effort: Effort) 
   if boxes.is_line_full() { return false }
   before = boxes.designs.size
   at = boxes.open()
-  if scope.allows(boxes, at, diet) { grow(edit boxes, at, diet, edit effort) }
+  if scope.allows(boxes, at, diet) { grow(edit boxes, at, diet, scope, edit effort) }
   boxes.drop_unused()
   boxes.designs.size > before
 }
@@ -100,14 +110,14 @@ fn set_aside(edit boxes: Draft, diet: Size, scope: Scope, edit effort: Effort) {
     if boxes.designs[at].is_packed or boxes.designs[at].households[diet] == 0 { continue }
 
     // Passing one by leaves its households to a new design, which can use an odd lot.
-    if effort.rng.chance(0.5) { grow(edit boxes, at, diet, edit effort) }
+    if effort.rng.chance(0.5) { grow(edit boxes, at, diet, scope, edit effort) }
   }
 
   while boxes.unserved(diet) > 0 {
     is_full = boxes.is_line_full()
     at = boxes.open()
     if is_full or not scope.allows(boxes, at, diet) { boxes.reserve(at) }
-    grow(edit boxes, at, diet, edit effort)
+    grow(edit boxes, at, diet, scope, edit effort)
     if boxes.designs[at].count() == 0 { break }
   }
 
@@ -186,17 +196,16 @@ fn Scope.robs(self, start: Draft, boxes: Draft) -> Bool {
     and not keeps_their_food(start.problem, start.designs, boxes.designs)
 }
 
-pub fn serve(take start: Draft, scope: Scope, limits: Limits, edit effort: Effort) -> Draft {
-  diets = scope.diets(start).map(diet => start.problem.diets[diet])
+// `first` is the draft in which nobody has been robbed.
+fn improve(edit best: Draft, first: Draft, scope: Scope, limits: Limits, edit effort: Effort) {
+  diets = scope.diets(first).map(diet => first.problem.diets[diet])
   ideal = Score {
     restricted: diets.filter(diet => diet.is_restricted).sum(diet => diet.households),
     households: diets.sum(diet => diet.households),
   }
 
-  var first = start
-  add_households(edit first, scope, 1.0, none, edit effort)
-  search.improve(
-    first,
+  best = search.improve(
+    best,
     ideal,
     150,
     limits,
@@ -207,6 +216,60 @@ pub fn serve(take start: Draft, scope: Scope, limits: Limits, edit effort: Effor
       not scope.robs(first, boxes)
     },
   )
+}
+
+// Gives a design to one more household, with no regard to its food. The position after the last is
+// a new design. If the diet takes over, the others lose their boxes. Returns false if it can't.
+fn Scope.add_one(self, edit boxes: Draft, at: Size, diet: Size, takes_over: Bool) -> Bool {
+  (is_new, is_full) = (at == boxes.designs.size, boxes.is_line_full())
+  if is_new { _ = boxes.open() }
+  count = if takes_over { boxes.designs[at].count() + 1 } else { 1 }
+  if takes_over { boxes.clear_households(at) }
+  if count > boxes.unserved(diet) { return false }
+  if (is_new and is_full) or not @allows(boxes, at, diet) {
+    if not (is_new and @may_reserve and boxes.problem.diets[diet].is_restricted) { return false }
+    boxes.reserve(at)
+  }
+
+  boxes.adjust(at, diet, count)
+  true
+}
+
+// Feeds one more household by a close fit that the search has missed, or returns false.
+fn Scope.add_close_fit(self, edit boxes: Draft, first: Draft) -> Bool {
+  var effort = Effort {}
+  for diet in @diets(boxes).filter(diet => boxes.unserved(diet) > 0) {
+    for at in 0..=boxes.designs.size {
+      for takes_over in [false, true] {
+        var trial = boxes
+        if @add_one(edit trial, at, diet, takes_over)
+            and @score(boxes).is_below(@score(trial))
+            and not @robs(first, trial)
+            and lift.repack_from_stock(edit trial, at, edit effort) {
+          boxes = trial
+          return true
+        }
+      }
+    }
+  }
+
+  false
+}
+
+pub fn serve(take start: Draft, scope: Scope, limits: Limits, edit effort: Effort) -> Draft {
+  var best = start
+  add_households(edit best, scope, 1.0, none, edit effort)
+  first = copy best
+  improve(edit best, first, scope, limits, edit effort)
+
+  // Only a month that's shown to need the slower search gets it.
+  if scope.add_close_fit(edit best, first) {
+    tight = Scope { ..scope, is_tight: true }
+    add_households(edit best, tight, 1.0, none, edit effort)
+    improve(edit best, first, tight, limits.briefly(), edit effort)
+  }
+
+  best
 }
 
 // After a box has given up its place, this fits waiting restricted households into the boxes on the
