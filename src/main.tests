@@ -1638,3 +1638,110 @@ test "a purchase is found when only a mix of sizes stays under the limit" with s
     """
   expect_month("Grains,8 lb", stock, households, "--boxes 1 --limit 8.8lb", expected)
 }
+
+test "buying gives the line to a larger diet, in place of two that share a box" with scenarios {
+  stock = """
+    Beans,beans,12 oz,13 oz,vegetarian; halal,200,2026-01-01
+    Tuna,tuna,12 oz,13 oz,low-sodium,0,
+    """
+  households = "general,100\nvegetarian,3\nhalal,2\nlow-sodium,500"
+  expected = """
+    This plan serves 105 of 605 households.
+
+      Diet        Households  Served  Short
+      general            100     100      0
+      vegetarian           3       3      0
+      halal                2       2      0
+      low-sodium         500       0    500
+
+    Box 1: pack 105 (100 for general, 3 for vegetarian, 2 for halal). Each weighs 0.81 lb.
+      Category  Packages  Item    Size  Provides  Minimum
+      Protein          1  Beans  12 oz     12 oz    12 oz
+
+    Packages to pull from each lot:
+      Item   Received    Pull  Left
+      Beans  2026-01-01   105    95
+
+    To serve 600 of 605 households, buy:
+      Packages  Item   Size
+           600  Tuna  12 oz
+
+    With those purchases, pack these boxes in place of the ones above.
+
+    New box 1: pack 600 (100 for general, 500 for low-sodium). Each weighs 0.81 lb.
+      Category  Packages  Item   Size  Provides  Minimum
+      Protein          1  Tuna  12 oz     12 oz    12 oz
+
+    After buying: the line has no room for this box, but its food is set aside (3 for vegetarian, 2 for halal).
+      Category  Packages  Item    Size  Provides  Minimum
+      Protein          1  Beans  12 oz     12 oz    12 oz
+
+    Packages to pull from each lot after buying:
+      Item   Received    Pull  Reserve  Left
+      Beans  2026-01-01     0        5   195
+      Tuna   to buy       600        0     0
+
+    Buying the listed items won't serve these:
+      vegetarian (3 households): no way was found to fit them in. Raise --boxes, or list items that suit more diets.
+      halal (2 households): no way was found to fit them in. Raise --boxes, or list items that suit more diets.
+
+    """
+  expect_month("Protein,12 oz", stock, households, "--boxes 1 --limit 40lb", expected)
+}
+
+test "buying may regroup the diets that share boxes" with scenarios {
+  stock = """
+    Rice,rice,16 oz,16 oz,gluten-free; vegetarian; dairy-free; halal,0,
+    Oats,oats,12 oz,12 oz,vegetarian; dairy-free; halal; kosher,1000,2026-01-01
+    Beans,beans,12 oz,12 oz,vegetarian; kosher,0,
+    Tuna,tuna,12 oz,12 oz,gluten-free; dairy-free; halal; kosher,1000,2026-01-01
+    """
+  households = "general,76\ngluten-free,11\nvegetarian,7\ndairy-free,29\nhalal,23\nkosher,22"
+  expected = """
+    This plan serves 150 of 168 households.
+
+      Diet         Households  Served  Short
+      general              76      76      0
+      gluten-free          11       0     11
+      vegetarian            7       0      7
+      dairy-free           29      29      0
+      halal                23      23      0
+      kosher               22      22      0
+
+    Box 1: pack 150 (76 for general, 29 for dairy-free, 23 for halal, 22 for kosher). Each weighs 1.5 lb.
+      Category  Packages  Item   Size  Provides  Minimum
+      Grains           1  Oats  12 oz     12 oz    12 oz
+      Protein          1  Tuna  12 oz     12 oz    12 oz
+
+    Packages to pull from each lot:
+      Item  Received    Pull  Left
+      Oats  2026-01-01   150   850
+      Tuna  2026-01-01   150   850
+
+    To close the shortfall, buy:
+      Packages  Item    Size
+            63  Rice   16 oz
+           105  Beans  12 oz
+
+    With those purchases, pack these boxes in place of the ones above.
+
+    New box 1: pack 105 (76 for general, 7 for vegetarian, 22 for kosher). Each weighs 1.5 lb.
+      Category  Packages  Item    Size  Provides  Minimum
+      Grains           1  Oats   12 oz     12 oz    12 oz
+      Protein          1  Beans  12 oz     12 oz    12 oz
+
+    New box 2: pack 63 (11 for gluten-free, 29 for dairy-free, 23 for halal). Each weighs 1.75 lb.
+      Category  Packages  Item   Size  Provides  Minimum
+      Grains           1  Rice  16 oz     16 oz    12 oz
+      Protein          1  Tuna  12 oz     12 oz    12 oz
+
+    Packages to pull from each lot after buying:
+      Item   Received    Pull  Left
+      Rice   to buy        63     0
+      Oats   2026-01-01   105   895
+      Beans  to buy       105     0
+      Tuna   2026-01-01    63   937
+
+    """
+  expect_month("Grains,12 oz\nProtein,12 oz", stock, households, "--boxes 2 --limit 40lb", expected)
+}
