@@ -493,6 +493,16 @@ test "however tight the limit, a restricted diet gets its boxes ahead of general
   expect plan.households_of_diet(plan.packed(designs), 1) == month.most_today(1)
 }
 
+test "with up to eight restricted diets, no other purchase would serve more" {
+  set_time_limit(120s)
+  seed = each(0..400)
+  month = Month.crowded(seed)
+  var given = month.problem()
+  if seed % 5 == 0 { given.line.max_swaps = 2 }
+  outcome = make_plans(given, hasty)
+  expect (outcome.remedy?.plan else outcome.plan).served() == month.most_after_buying()
+}
+
 type Ounces = Int where 1 <= it <= 20
 type Few = Int where 0 <= it <= 40
 type DesignCount = Int where 1 <= it <= 4

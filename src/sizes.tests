@@ -49,6 +49,27 @@ pub fn Month.tight_today(seed: Int) -> Month {
   Month { ..month, limit: (lightest else 1000) + 1 }
 }
 
+// Up to eight restricted diets compete for a few designs. About half of the products have to be
+// bought, and their weight may decide which diets can share a box.
+pub fn Month.crowded(seed: Int) -> Month {
+  var rng = random.new(seed), products = List<Product>()
+  diets = rng.between(3, 8)
+  for at in 0..rng.between(4, 9) {
+    var marks = 0
+    for diet in 0..diets {
+      if rng.chance(0.65) { marks |= 1 << diet }
+    }
+
+    ounces = rng.between(4, 16)
+    stock = if rng.chance(0.5) { 0 } else { rng.below(300) }
+    products.push(Product { food: at % 2, ounces, weight: ounces + rng.below(3), stock, marks })
+  }
+
+  households = List.filled_by(diets + 1, _ => rng.below(if rng.chance(0.2) { 200 } else { 30 }))
+  limit = if rng.chance(0.5) { 1000 } else { rng.between(27, 36) }
+  Month { products, minimum: 12, households, max_designs: rng.between(1, 3), limit }
+}
+
 pub fn Month.problem(self) -> Problem {
   rows = List.filled_by(@products.size, at => {
     Product { food, ounces, weight, stock, marks } = @products[at]
@@ -117,4 +138,20 @@ pub fn Month.most_today(self, diet: Size) -> Int {
   }
 
   @households[diet]
+}
+
+// Returns the most households that any purchase could serve.
+pub fn Month.most_after_buying(self) -> Int {
+  if not @has_box(0) { return 0 }
+  boxes = List.filled_by(1 << (@households.size - 1), marks => marks).filter(one => @has_box(one))
+  var reached = Set.of([0])  // The restrictions that some box on the line suits.
+  for _ in 0..@max_designs {
+    for marks in reached.keys() { reached.extend(boxes.map(box => box | marks)) }
+  }
+
+  served = reached.keys().map(marks => {
+    List.filled_by(@households.size - 1, at => (marks >> at) % 2 * @households[at + 1]).sum()
+  })
+
+  @households[0] + (served.max() else 0)
 }

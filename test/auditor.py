@@ -3,6 +3,7 @@
 This shares no code with the program, so it covers the reading and printing that the proofs don't.
 """
 import csv
+import functools
 import itertools
 import math
 import os
@@ -306,6 +307,43 @@ def audit_unserved(report, short):
     assert all(map(labels, short)) or ": pack " not in report, ending
 
 
+def has_box(folder, line, diets):
+    """Whether some box suits all of these diets and can be lifted, whatever is bought for it."""
+    rates = {(row["food"], row["category"]): amount(row["counts_as"]) / amount(row["amount"])
+             for row in read(folder, "equivalents")}
+    items = [row for row in read(folder, "inventory")
+             if all(labels(diet) <= labels(row["suits"]) for diet in diets)]
+
+    @functools.cache
+    def lightest(offers, missing):
+        return 0 if missing <= 0 else min((weight + lightest(offers, missing - worth)
+                                           for worth, weight in offers), default=math.inf)
+
+    def offers(category):
+        return frozenset((amount(item["size"]) * rates[item["food"], category],
+                          amount(item["weight"]))
+                         for item in items if (item["food"], category) in rates)
+
+    food = sum(lightest(offers(row["category"]), amount(row["minimum"]))
+               for row in read(folder, "requirements"))
+    return amount(line.empty_box) + food < amount(line.limit)
+
+
+def audit_purchase(folder, report, line, demand, served):
+    """Checks that no purchase would serve more, and what's said of diets that have no box."""
+    if served == demand:
+        return
+    groups = [frozenset(diets) for size in range(len(demand) + 1)
+              for diets in itertools.combinations(demand, size) if has_box(folder, line, diets)]
+    reached = {frozenset()}
+    for _ in range(line.designs):
+        reached |= {diets | group for diets in reached for group in groups}
+    assert served.total() == max(sum(demand[diet] for diet in diets) for diets in reached), folder
+    for diet in demand - served:
+        reason = re.search(rf"(?m)^  {re.escape(diet)} \(.* households?\): (.*)", report)[1]
+        assert reason.startswith("no way was found") == ({diet} in groups), (folder, diet)
+
+
 def run(folder, line, *options):
     command = [os.environ["PROGRAM"], folder, "--boxes", str(line.designs), "--limit", line.limit,
                "--empty-box", line.empty_box, "--swaps", str(line.swaps), *options]
@@ -339,6 +377,7 @@ def audit(folder, line):
     if not order:
         assert "New box" not in report and "after buying" not in report
         audit_unserved(report, demand - served)
+        audit_purchase(folder, report, line, demand, served)
         return Findings(now, now, heaviest, with_food)
     new_boxes, kept = sections(report, "New box "), sections(report, "After buying")
     used, served = audit_boxes(folder, new_boxes, line)
@@ -354,6 +393,7 @@ def audit(folder, line):
     sizes = {row["item"]: amount(row["size"]) for row in read(folder, "inventory")}
     assert all(amount(size) == sizes[name] for _, name, size in order[0][1])
     audit_unserved(report, demand - served)
+    audit_purchase(folder, report, line, demand, served)
     audit_waiting(folder, new_boxes, kept, demand - served, stock - used - reserved)
     assert ("To close the shortfall" in report) == (served == demand)
     return Findings(now, served.total(), heaviest, with_food)
