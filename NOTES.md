@@ -23,6 +23,7 @@ If a design has swaps, "a box" is any combination of its choices, and the design
 14. Extras, boxes and reserved food together never take more than the stock. After buying, that's the stock plus the purchases.
 15. An extra changes nothing else in the plan: who is served, the rest of each box, the food that's reserved and what's bought. It counts toward no category, and is neither a swap nor another design. Without `--extra`, the report has no trace of one.
 16. The report says that no box suits a diet and stays under the limit only if that's so, whatever is bought. If the search gives up, it says that there may be one.
+17. With up to eight restricted diets, no other purchase would serve more households than the one listed, or than today's plan if none is. A diet with 0 households isn't counted among the eight.
 
 ## Other rules
 - A restricted box gives up its place on the line only if more households are fed that way, including restricted ones that share the new box.
@@ -34,7 +35,7 @@ If a design has swaps, "a box" is any combination of its choices, and the design
 - A diet's reserved food may take several tables, if that feeds more households. Diets whose reserved food is the same share one.
 - Restricted diets aren't ranked among themselves. Food that two of them need goes wherever it feeds more households.
 - The general households may decide which of two restricted diets gets the line, if either choice feeds as many restricted households. The one that loses keeps its food. That's for as many of its boxes as can be made without the other restricted diets' food.
-- Buying may give a restricted diet's place on the line to a larger one. The smaller keeps its food.
+- Buying may regroup the diets that share boxes, and give a place on the line to those with more households. Those that lose it keep their food.
 - If the boxes that suit them are too few, restricted households with nothing set aside get them first, since the others keep their food.
 - General households may be given a restricted diet's box, once that diet has all that it can use.
 - Every diet has the same category minimums.

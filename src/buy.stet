@@ -4,6 +4,7 @@
 // `today` is always the plan that needs no purchases. A restricted household that gets no box here
 // keeps its food from that plan.
 import ./draft { Draft, Effort, Terms }
+import ./grouping
 import ./lift
 import ./plan { Design }
 import ./priority
@@ -187,6 +188,23 @@ fn change(edit boxes: Draft, diets: [Size], today: [Design], edit effort: Effort
   true
 }
 
+fn improve(edit best: Draft, diets: [Size], today: [Design], limits: Limits, edit effort: Effort) {
+  given = best.problem
+  ideal = Score { restricted: given.restricted_households(), households: given.households() }
+
+  // A change here touches few items, so the more there are, the longer a gain takes to turn up.
+  max_stall = 25 * given.items.size
+  best = search.improve(
+    best,
+    ideal,
+    max_stall,
+    limits,
+    edit effort,
+    boxes => score(boxes, today),
+    (edit boxes, edit work) => change(edit boxes, diets, today, edit work),
+  )
+}
+
 // A diet stays short if it has no possible box, or if it can't share one and the line is full. The
 // result has only the boxes to pack, and is no worse than `to_beat`.
 pub fn serve_by_buying(
@@ -197,35 +215,33 @@ pub fn serve_by_buying(
 ) -> Draft {
   given = start.problem
   today = start.designs
-  var first = Draft.of(given, plan.packed(today))
-  for at in 0..first.designs.size {
-    if first.spare_swaps(at) < 0 { _ = complete(edit first, at, edit effort) }
+  var best = Draft.of(given, plan.packed(today))
+  for at in 0..best.designs.size {
+    if best.spare_swaps(at) < 0 { _ = complete(edit best, at, edit effort) }
   }
 
   diets = List<Size>.filled_by(given.diets.size, diet => diet).filter(diet => {
-    first.unserved(diet) < given.diets[diet].households
+    best.unserved(diet) < given.diets[diet].households
       or lift.box_for_diet(given, diet) is not :impossible
   })
 
-  if diets.all(diet => first.unserved(diet) == 0) { return first }
+  if diets.all(diet => best.unserved(diet) == 0) { return best }
 
-  for diet in diets { place(edit first, diet, today, edit effort) }
+  for diet in diets { place(edit best, diet, today, edit effort) }
   if not to_beat.is_empty() {
     rival = Draft.of(given, copy to_beat)
-    if not score(rival, today).is_below(score(first, today)) { first = rival }
+    if not score(rival, today).is_below(score(best, today)) { best = rival }
   }
 
-  ideal = Score { restricted: given.restricted_households(), households: given.households() }
+  improve(edit best, diets, today, limits, edit effort)
 
-  // A change here touches few items, so the more there are, the longer a gain takes to turn up.
-  max_stall = 25 * given.items.size
-  search.improve(
-    first,
-    ideal,
-    max_stall,
-    limits,
-    edit effort,
-    boxes => score(boxes, today),
-    (edit boxes, edit work) => change(edit boxes, diets, today, edit work),
-  )
+  // A change moves one diet, so the search can miss a grouping in which several move together.
+  with_box = plan.restricted_households(given, best.designs)
+  if grouping.serve_more(given, diets, with_box, limits.briefly().max_steps) is some(designs) {
+    best = Draft.of(given, designs)
+    for diet in diets { place(edit best, diet, today, edit effort) }
+    improve(edit best, diets, today, limits, edit effort)
+  }
+
+  best
 }
