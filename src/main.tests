@@ -1248,6 +1248,10 @@ test "an extra goes in every box, from its oldest lot first" with scenarios {
       Coffee  2026-02-01    900     0
       Coffee  2026-09-01    300   400
 
+    These labels in inventory.csv match no diet in households.csv, so check their spelling:
+      gluten-free (first on Rice)
+      vegetarian (first on Rice)
+
     """
   expect_extra(stock, households, "--boxes 1 --limit 25lb --extra coffee", expected)
 }
@@ -1290,6 +1294,9 @@ test "when an extra runs out, the later boxes go without" with scenarios {
 
     These weren't used, because equivalents.csv doesn't list their food:
       Tea
+
+    These labels in inventory.csv match no diet in households.csv, so check their spelling:
+      gluten-free (first on Rice)
 
     """
   expect_extra(stock, households, "--boxes 2 --limit 25lb --extra Coffee", expected)
@@ -1348,6 +1355,9 @@ test "an extra leaves reserved food alone, and may be something that the box hol
       Beans  2026-04-01     5     0
       Beans  to buy        70     0
 
+    These labels in inventory.csv match no diet in households.csv, so check their spelling:
+      gluten-free (first on Rice)
+
     """
   expect_extra(stock, households, "--boxes 1 --limit 25lb --extra Rice", expected)
 }
@@ -1395,6 +1405,10 @@ test "the new boxes get their extras from the same stock" with scenarios {
       Rice    to buy        40     0
       Tuna    2026-05-01   100     0
       Coffee  2026-06-01    80     0
+
+    These labels in inventory.csv match no diet in households.csv, so check their spelling:
+      gluten-free (first on Rice)
+      vegetarian (first on Rice)
 
     """
   expect_extra(stock, households, "--boxes 1 --limit 25lb --extra Coffee", expected)
@@ -1446,6 +1460,10 @@ test "nothing is bought for an extra" with scenarios {
       Tuna    2026-05-01   100     0
       Coffee  2026-06-01     0    80
 
+    These labels in inventory.csv match no diet in households.csv, so check their spelling:
+      gluten-free (first on Rice)
+      vegetarian (first on Rice)
+
     """
   expect_extra(stock, households, "--boxes 1 --limit 25lb --extra Tuna", expected)
 }
@@ -1478,6 +1496,10 @@ test "an extra isn't a swap" with scenarios {
       Tuna    2026-05-01   100     0
       Coffee  2026-06-01   100     0
 
+    These labels in inventory.csv match no diet in households.csv, so check their spelling:
+      gluten-free (first on Rice)
+      vegetarian (first on Rice)
+
     """
   expect_extra(stock, households, "--boxes 1 --limit 25lb --swaps 1 --extra Coffee", expected)
 }
@@ -1508,6 +1530,10 @@ test "an extra that's all in the boxes already changes nothing" with scenarios {
 
     These weren't used, because equivalents.csv doesn't list their food:
       Coffee
+
+    These labels in inventory.csv match no diet in households.csv, so check their spelling:
+      gluten-free (first on Rice)
+      vegetarian (first on Rice)
 
     """
   expect_extra(stock, households, "--boxes 1 --limit 25lb --extra Rice", expected)
@@ -1744,4 +1770,91 @@ test "buying may regroup the diets that share boxes" with scenarios {
 
     """
   expect_month("Grains,12 oz\nProtein,12 oz", stock, households, "--boxes 2 --limit 40lb", expected)
+}
+
+test "a misspelled label is named, and the plan is as it would have been" with scenarios {
+  stock = """
+    White rice,rice,12 oz,13 oz,Gluten free,10,2026-01-01
+    Beans,beans,12 oz,15 oz,gluten-free,12,2026-01-01
+    Brown rice,rice,12 oz,13 oz,gluten-free,0,
+    """
+  households = "general,10\ngluten-free,2"
+  expected = """
+    This plan serves 10 of 12 households.
+
+      Diet         Households  Served  Short
+      general              10      10      0
+      gluten-free           2       0      2
+
+    Box 1: pack 10 (10 for general). Each weighs 1.75 lb.
+      Category  Packages  Item         Size  Provides  Minimum
+      Grains           1  White rice  12 oz     12 oz    12 oz
+      Protein          1  Beans       12 oz     12 oz    12 oz
+
+    Packages to pull from each lot:
+      Item        Received    Pull  Left
+      White rice  2026-01-01    10     0
+      Beans       2026-01-01    10     2
+
+    To close the shortfall, buy:
+      Packages  Item         Size
+             2  Brown rice  12 oz
+
+    With those purchases, pack these boxes in place of the ones above.
+
+    New box 1: pack 10 (10 for general). Each weighs 1.75 lb.
+      Category  Packages  Item         Size  Provides  Minimum
+      Grains           1  White rice  12 oz     12 oz    12 oz
+      Protein          1  Beans       12 oz     12 oz    12 oz
+
+    New box 2: pack 2 (2 for gluten-free). Each weighs 1.75 lb.
+      Category  Packages  Item         Size  Provides  Minimum
+      Grains           1  Brown rice  12 oz     12 oz    12 oz
+      Protein          1  Beans       12 oz     12 oz    12 oz
+
+    Packages to pull from each lot after buying:
+      Item        Received    Pull  Left
+      White rice  2026-01-01    10     0
+      Beans       2026-01-01    12     0
+      Brown rice  to buy         2     0
+
+    These labels in inventory.csv match no diet in households.csv, so check their spelling:
+      gluten free (first on White rice)
+
+    """
+  expect_month("Grains,12 oz\nProtein,12 oz", stock, households, "--boxes 2 --limit 40lb", expected)
+}
+
+test "labels are checked for every item and against every diet" with scenarios {
+  stock = """
+    Beans,beans,12 oz,13 oz,Vegetarian; low-sodium; halal; gluten-free; general,20,2026-01-01
+    Coffee,coffee,8 oz,9 oz,low-sodium; Kosher; vegetarian,5,2026-01-01
+    """
+  households = "general,10\ngluten-free; vegetarian,2\nhalal,0"
+  expected = """
+    This plan serves 12 of 12 households.
+
+      Diet                     Households  Served  Short
+      general                          10      10      0
+      gluten-free; vegetarian           2       2      0
+      halal                             0       0      0
+
+    Box 1: pack 12 (10 for general, 2 for gluten-free; vegetarian). Each weighs 0.81 lb.
+      Category  Packages  Item    Size  Provides  Minimum
+      Protein          1  Beans  12 oz     12 oz    12 oz
+
+    Packages to pull from each lot:
+      Item    Received    Pull  Left
+      Beans   2026-01-01    12     8
+      Coffee  2026-01-01     0     5
+
+    These weren't used, because equivalents.csv doesn't list their food:
+      Coffee
+
+    These labels in inventory.csv match no diet in households.csv, so check their spelling:
+      kosher (first on Coffee)
+      low-sodium (first on Beans)
+
+    """
+  expect_month("Protein,12 oz", stock, households, "--boxes 1 --limit 40lb", expected)
 }
