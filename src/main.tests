@@ -1858,3 +1858,31 @@ test "labels are checked for every item and against every diet" with scenarios {
     """
   expect_month("Protein,12 oz", stock, households, "--boxes 1 --limit 40lb", expected)
 }
+
+test "any label that no diet has is named, and changes nothing else" with scenarios {
+  // Each is as it's typed and as it's shown, in alphabetical order.
+  slips: [(Str, Str)] = [
+    ("\u{c9}picé", "épicé"),
+    ("Gluten Free ", "gluten free"),
+    ("gluten-fre", "gluten-fre"),
+    ("low\u{1b}salt", "low\u{fffd}salt"),
+  ]
+  chosen = each(1..16)
+  var typed = "general", named = ""
+  for at, (label, shown) in slips {
+    if (chosen >> at) % 2 == 0 { continue }
+    typed = "{label};{typed}"
+    named += "  {shown} (first on Candy)\n"
+  }
+
+  with_tool(() => {
+    labeled = inventory
+      .replace("2 oz,,5", "2 oz,{typed},5")
+      .replace("12 oz,gluten-free", "12 oz,{typed};GLUTEN-FREE")
+    write_file("in/inventory.csv", labeled)
+    expect run_command("in --boxes 2 --limit 40lb --empty-box 1lb").stdout
+      == full_plan
+        + "\nThese labels in inventory.csv match no diet in households.csv, so check their "
+        + "spelling:\n{named}"
+  })
+}

@@ -344,6 +344,17 @@ def audit_purchase(folder, report, line, demand, served):
         assert reason.startswith("no way was found") == ({diet} in groups), (folder, diet)
 
 
+def audit_labels(folder, report):
+    """Checks that the report ends with exactly the labels that no diet has."""
+    known = set().union(*(labels(row["diet"]) for row in read(folder, "households")))
+    first = {label: row["item"] for row in reversed(read(folder, "inventory"))
+             for label in labels(row["suits"]) - known}
+    _, heading, ending = report.partition("\n\nThese labels in inventory.csv match no diet in "
+                                          "households.csv, so check their spelling:\n")
+    assert ending == "".join(f"  {label} (first on {first[label]})\n" for label in sorted(first))
+    assert bool(heading) == bool(first), folder
+
+
 def run(folder, line, *options):
     command = [os.environ["PROGRAM"], folder, "--boxes", str(line.designs), "--limit", line.limit,
                "--empty-box", line.empty_box, "--swaps", str(line.swaps), *options]
@@ -366,6 +377,7 @@ def audit(folder, line):
     audit_waiting(folder, boxes, reserves, demand - served, stock - used - reserved)
     audit_priority(folder, boxes, reserves, line, demand - served - waiting, stock)
     audit_diets(report, demand, served)
+    audit_labels(folder, report)
     audit_lots(folder, report, "Packages to pull from each lot:", used, reserved, Counter())
 
     now = served.total()
