@@ -24,6 +24,7 @@ If a design has swaps, "a box" is any combination of its choices, and the design
 15. An extra changes nothing else in the plan: who is served, the rest of each box, the food that's reserved and what's bought. It counts toward no category, and is neither a swap nor another design. Without `--extra`, the report has no trace of one.
 16. The report says that no box suits a diet and stays under the limit only if that's so, whatever is bought. If the search gives up, it says that there may be one.
 17. With up to eight restricted diets, no other purchase would serve more households than the one listed, or than today's plan if none is. A diet with 0 households isn't counted among the eight.
+18. Naming a label that matches no diet changes nothing else in the report.
 
 ## Other rules
 - A restricted box gives up its place on the line only if more households are fed that way, including restricted ones that share the new box.
@@ -52,6 +53,7 @@ If a design has swaps, "a box" is any combination of its choices, and the design
 - An item with 0 packages may be named as the extra, and no box gets it.
 - "The least food to buy" counts each package as a fraction of its category's minimum.
 - Rows of one item that disagree on its food, size, weight or diets are refused, and so is a package that weighs less than its contents.
+- Labels that match no diet are listed in alphabetical order, in which accents don't count and a space comes before a hyphen.
 - A count is at most 100,000,000, and an amount at most 1,000,000 with four decimals. A package that's under a millionth of a minimum is refused as a mistake in the units.
 - A unit is letters, spaces and dots, so an amount such as 1½ qt is refused. Write 1.5 qt.
 - A lot's date only puts it in order. One that's dated in the future counts as in stock.

@@ -1,5 +1,6 @@
 // Turns the four files that staff supply into a Problem.
 import printf
+import text_search
 import unicode { name_key }
 import ./problem { Category, Count, Diet, Item, Lot, PackingLine, Problem, Worth, max_parts }
 import ./quantity { Quantity, Ratio }
@@ -320,4 +321,28 @@ pub fn find_item(files: Files, name: Str) -> Size? {
   key = name_key(name)
   read_listings(files.inventory)
     .find_where(listing => name_key(listing.first_row.text("item")) == key)
+}
+
+// Both names are safe to print.
+pub data UnmatchedLabel { label: Text, first_item: Text }
+
+// Returns the labels in `suits` that are no diet's restriction, in alphabetical order.
+pub fn unmatched_labels(files: Files) -> List<UnmatchedLabel> {
+  groups = read_groups(files.households)
+  var first_items = Map<Text, Text>()
+  for listing in read_listings(files.inventory) {
+    for label in listing.labels {
+      if label == "general" or groups.any(group => group.restrictions.has(label)) { continue }
+      if not first_items.has(label) {
+        first_items[label] = printable_name(listing.first_row, "item")
+      }
+    }
+  }
+
+  first_items
+    .map((label, first_item) => UnmatchedLabel {
+      label: printf.replace_control_chars(label),
+      first_item,
+    })
+    .sorted_by(found => (text_search.fold(found.label), copy found.label))
 }

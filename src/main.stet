@@ -83,6 +83,7 @@ fn run(options: Options) -> Text {
   given = input.read_problem(files, line)
   extra_item = options.extra.map(name => read_extra(files, name))
   report.report(planner.make_plans(given, planner.search_limits(options.effort)), limit, extra_item)
+    + report.spelling_warning(input.unmatched_labels(files))
 }
 
 fn main() -> u8 {

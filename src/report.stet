@@ -1,6 +1,7 @@
 // Writes a plan out for the staff.
 import unicode { format_table }
 import ./extra { Extra }
+import ./input { UnmatchedLabel }
 import ./lift
 import ./plan { Design, Plan, Slot }
 import ./planner { Outcome }
@@ -259,4 +260,11 @@ pub fn report(outcome: Outcome, limit: Quantity, extra_item: Size?) -> Text {
     + pull_list(made.problem, made, "Packages to pull from each lot", extra)
     + unapproved(made.problem, extra, new_extra)
     + shortfall
+}
+
+// This follows the rest of the report.
+pub fn spelling_warning(labels: [UnmatchedLabel]) -> Text {
+  if labels.is_empty() { return "" }
+  "\nThese labels in inventory.csv match no diet in households.csv, so check their spelling:\n"
+    + labels.map(found => "  {found.label} (first on {found.first_item})\n").join("")
 }
