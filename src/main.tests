@@ -1886,3 +1886,22 @@ test "any label that no diet has is named, and changes nothing else" with scenar
         + "spelling:\n{named}"
   })
 }
+
+test "an option that's given twice is refused, even with the same value" with scenarios {
+  (option, again) = each(
+    ("--extra", "--extra Tuna"),
+    ("--extra", "--extra Candy"),
+    ("--boxes", "--boxes 2"),
+    ("--limit", "--limit=25lb"),
+    ("--empty-box", "--empty-box 1lb"),
+    ("--swaps", "--swaps 0"),
+    ("--effort", "--effort 1"),
+  )
+  once = "in --boxes 2 --limit 40lb --empty-box 1lb --swaps 0 --extra Candy --effort 1"
+  with_tool(() => {
+    expect run_command(once).exit_code == 0
+    refused = run_command("{once} {again}")
+    expect refused.exit_code == 2 and refused.stdout == ""
+    expect refused.stderr.contains("{option} was given twice")
+  })
+}
