@@ -87,7 +87,7 @@ fn run(options: Options) -> Text {
 }
 
 fn main() -> u8 {
-  options = cli.read<Options>("foodbox") catch e { return cli.report(e) }
+  options = cli.read<Options>("foodbox", reject_repeats: true) catch e { return cli.report(e) }
   text = run(options) catch e {
     return match e {
       Mistake(mistake) => io.report(2, "foodbox: {system.unquoted_line(mistake.message)}")
