@@ -1905,3 +1905,56 @@ test "an option that's given twice is refused, even with the same value" with sc
     expect refused.stderr.contains("{option} was given twice")
   })
 }
+
+test "the order tops up the sizes in stock, whatever else is listed" with scenarios {
+  stock = """
+    Rice 5,rice,5 oz,6 oz,,550,2026-01-01
+    Rice 6,rice,6 oz,7 oz,,1250,2026-01-01
+    Rice 10,rice,10 oz,11 oz,,160,2026-01-01
+    Rice 20,rice,20 oz,21 oz,,0,
+    """
+  households = "general,100"
+  expected = """
+    This plan serves 83 of 100 households.
+
+      Diet     Households  Served  Short
+      general         100      83     17
+
+    Box 1: pack 83 (83 for general). Each weighs 9.5 lb.
+      Category  Packages  Item      Size  Provides  Minimum
+      Grains           6  Rice 5    5 oz    130 oz   128 oz
+                      15  Rice 6    6 oz
+                       1  Rice 10  10 oz
+
+    Packages to pull from each lot:
+      Item     Received     Pull  Left
+      Rice 5   2026-01-01    498    52
+      Rice 6   2026-01-01  1,245     5
+      Rice 10  2026-01-01     83    77
+
+    To close the shortfall, buy:
+      Packages  Item      Size
+            50  Rice 5    5 oz
+            50  Rice 6    6 oz
+            40  Rice 10  10 oz
+
+    With those purchases, pack these boxes in place of the ones above.
+
+    New box 1: pack 100 (100 for general). Each weighs 9.31 lb.
+      Category  Packages  Item      Size  Provides  Minimum
+      Grains           6  Rice 5    5 oz    128 oz   128 oz
+                      13  Rice 6    6 oz
+                       2  Rice 10  10 oz
+
+    Packages to pull from each lot after buying:
+      Item     Received     Pull  Left
+      Rice 5   2026-01-01    550     0
+      Rice 5   to buy         50     0
+      Rice 6   2026-01-01  1,250     0
+      Rice 6   to buy         50     0
+      Rice 10  2026-01-01    160     0
+      Rice 10  to buy         40     0
+
+    """
+  expect_month("Grains,128 oz", stock, households, "--boxes 1 --limit 40lb", expected)
+}
