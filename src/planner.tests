@@ -503,6 +503,21 @@ test "with up to eight restricted diets, no other purchase would serve more" {
   expect (outcome.remedy?.plan else outcome.plan).served() == month.most_after_buying()
 }
 
+test "with one design, reworking one category can't shrink the order" {
+  set_time_limit(120s)
+  month = Month.short(each(0..100))
+  found = make_plans(month.problem(), hasty).remedy else return
+  [box] = found.plan.designs else panic("there's one design")
+  items = List<Size>.filled_by(month.products.size, item => item)
+  price = month.order_price(items.map(item => box.packages_of(item)))
+  for category in 0..2 {
+    rest = box.entries.filter(entry => entry.category != category)
+    used = items.map(item => box.count() * plan.packages_in(rest, item))
+    weight = rest.sum(entry => entry.packages * month.products[entry.item].weight)
+    expect month.least_price(category, box.count(), used, weight) == price
+  }
+}
+
 type Ounces = Int where 1 <= it <= 20
 type Few = Int where 0 <= it <= 40
 type DesignCount = Int where 1 <= it <= 4

@@ -49,6 +49,14 @@ pub fn Month.tight_today(seed: Int) -> Month {
   Month { ..month, limit: (lightest else 1000) + 1 }
 }
 
+// There's too little of most products. The limit may be far off, or rule out most of the boxes.
+pub fn Month.short(seed: Int) -> Month {
+  var rng = random.new(seed), month = Month.draw(edit rng)
+  for edit product in month.products { product.stock /= rng.between(2, 4) }
+  lightest = month.lightest_box(month.for_sale(0)) else panic("each category has products")
+  Month { ..month, limit: lightest + rng.between(1, if rng.chance(0.5) { 40 } else { 300 }) }
+}
+
 // Up to eight restricted diets compete for a few designs. About half of the products have to be
 // bought, and their weight may decide which diets can share a box.
 pub fn Month.crowded(seed: Int) -> Month {
@@ -154,4 +162,37 @@ pub fn Month.most_after_buying(self) -> Int {
   })
 
   @households[0] + (served.max() else 0)
+}
+
+// The price of an order's line, in hundredths of an ounce. Being there at all costs 1% of a
+// minimum.
+fn Month.price(self, at: Size, packages: Int) -> Int {
+  lacking = packages - @products[at].stock
+  if lacking > 0 { 100 * lacking * @products[at].ounces + @minimum } else { 0 }
+}
+
+// `used` has the packages of each product in all of the boxes.
+pub fn Month.order_price(self, used: [Int]) -> Int {
+  List.filled_by(used.size, at => @price(at, used[at])).sum()
+}
+
+// Returns the least price of the order, with any food for one category of `count` boxes. The rest
+// of their food has these packages, and this weight in each box.
+pub fn Month.least_price(self, category: Size, count: Int, used: [Int], weight: Int) -> Int? {
+  var prices = Map.of_pairs([((0, weight), @order_price(used))])  // By ounces and weight.
+  for at, product in @products {
+    if product.food != category and product.food != beans { continue }
+    for (ounces, weight_before), before in copy prices {
+      for packages in 1..=(@minimum - ounces).ceil_div(product.ounces) {
+        heavier = weight_before + packages * product.weight
+        if heavier >= @limit { break }
+        price = before + @price(at, used[at] + count * packages) - @price(at, used[at])
+        key = (min(ounces + packages * product.ounces, @minimum), heavier)
+        edit least = prices.get_or_insert(key, price)
+        least = min(least, price)
+      }
+    }
+  }
+
+  prices.filter_map((key, price) => if key.0 == @minimum { price } else { none }).min()
 }
