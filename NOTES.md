@@ -51,7 +51,7 @@ If a design has swaps, "a box" is any combination of its choices, and the design
 - An extra goes in as many packed boxes as can take one, beginning with Box 1, from what would have been left. A design that can't take it is passed over, and the later ones still get theirs.
 - Extras are pulled with the rest, oldest first, so reserved food may come from a newer lot than it would have.
 - An item with 0 packages may be named as the extra, and no box gets it.
-- "The least food to buy" counts each package as a fraction of its category's minimum.
+- "The least food to buy" counts each package as a fraction of its category's minimum, or the largest such fraction if its food is approved for several.
 - Rows of one item that disagree on its food, size, weight or diets are refused, and so is a package that weighs less than its contents.
 - Labels that match no diet are listed in alphabetical order, in which accents don't count and a space comes before a hyphen.
 - A count is at most 100,000,000, and an amount at most 1,000,000 with four decimals. A package that's under a millionth of a minimum is refused as a mistake in the units.

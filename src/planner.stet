@@ -10,6 +10,7 @@ import ./remedy { Remedy }
 import ./rotate { rotate }
 import ./search { Limits }
 import ./serve { Scope, restricted_boxes, restricted_with_box, serve, serve_waiting }
+import ./trim { trim }
 
 pub fn search_limits(factor: Int) -> Limits {
   Limits { patience: 5000 * factor, max_steps: 150_000_000 * factor }
@@ -194,6 +195,21 @@ fn stocked_for(today: Draft, new_boxes: [Design]) -> Problem {
   remedy.after_buying(given, remedy.lacking(given, new_boxes + kept))
 }
 
+// Returns the new boxes and the kept food, once reworking no category would shrink the order. Any
+// change to the boxes can free the weight or the stock for that, so this has to come last.
+fn finish_order(
+  today: Draft,
+  new_boxes: [Design],
+  stocked: Problem,
+  limits: Limits,
+) -> List<Design> {
+  fuller = with_kept_food(today, new_boxes, stocked, limits)
+  var packed = Draft.of(today.problem, plan.packed(fuller))
+  kept = food_to_keep(today.problem, today.designs, packed.designs)
+  if not trim(edit packed, kept, limits) { return fuller }
+  finish_order(today, packed.designs, stocked_for(today, packed.designs), limits)
+}
+
 // Returns boxes that serve more households than `boxes` does, if buying food allows that.
 fn with_purchases(
   boxes: Draft,
@@ -202,14 +218,16 @@ fn with_purchases(
   edit effort: Effort,
 ) -> List<Design>? {
   given = boxes.problem
-  wanted = buy.serve_by_buying(boxes, limits, edit effort, to_beat)
+  var wanted = buy.serve_by_buying(boxes, limits, edit effort, to_beat)
   if wanted.served() <= boxes.served() { return none }
+  kept = food_to_keep(given, boxes.designs, wanted.designs)
+  trim(edit wanted, kept, limits)
 
   // The reserved food is left out of the refining, so that it stays what today's plan set aside.
   stocked = stocked_for(boxes, wanted.designs)
   var packed = Draft.of(stocked, wanted.designs)
-  packed.withhold(food_to_keep(given, boxes.designs, wanted.designs))
-  with_kept_food(boxes, refine(packed, limits, edit effort).designs, stocked, limits)
+  packed.withhold(kept)
+  finish_order(boxes, refine(packed, limits, edit effort).designs, stocked, limits)
 }
 
 // Reworks today's boxes to leave more of the stock that restricted households are waiting to use.
@@ -256,7 +274,7 @@ fn close_the_shortfall(
         and leave_stock_for(edit boxes, fuller, promised, limits, edit effort) {
       if reach(boxes) > before { continue }  // The shortfall is now a different one.
       (today, new_boxes) = (Draft.of(for_buying, copy boxes.designs), plan.packed(fuller))
-      fuller = with_kept_food(today, new_boxes, stocked_for(today, new_boxes), limits)
+      fuller = finish_order(today, new_boxes, stocked_for(today, new_boxes), limits)
     }
 
     if needs_purchases(given, fuller) { return fuller }
