@@ -4,7 +4,7 @@ import ./input
 import ./model { Product, Tiny }
 import ./problem { Lot, PackingLine }
 import ./samples { describe, lot, warehouse }
-import ./sizes { Month }
+import ./sizes { Gap, Month }
 
 const quick = Limits { patience: 300, max_steps: 10_000_000 }
 
@@ -503,18 +503,50 @@ test "with up to eight restricted diets, no other purchase would serve more" {
   expect (outcome.remedy?.plan else outcome.plan).served() == month.most_after_buying()
 }
 
+// Returns a design with one category taken out.
+fn gap_in(month: Month, box: Design, category: Size) -> Gap {
+  var rest = box
+  rest.entries.retain(entry => entry.category != category)
+  rest.slots.retain(slot => slot.category != category)
+  in_every_box = rest.entries.sum(entry => entry.packages * month.products[entry.item].weight)
+  in_slots = rest.slots.sum(slot => {
+    slot.choices.map(choice => choice.packages * month.products[choice.item].weight).max() else 0
+  })
+
+  used = List.filled_by(month.products.size, item => rest.packages_of(item))
+  Gap { category, count: box.count(), used, weight: in_every_box + in_slots }
+}
+
+fn price_of(month: Month, box: Design) -> Int {
+  month.order_price(List.filled_by(month.products.size, item => box.packages_of(item)))
+}
+
 test "with one design, reworking one category can't shrink the order" {
   set_time_limit(120s)
   month = Month.short(each(0..100))
-  found = make_plans(month.problem(), hasty).remedy else return
-  [box] = found.plan.designs else panic("there's one design")
-  items = List<Size>.filled_by(month.products.size, item => item)
-  price = month.order_price(items.map(item => box.packages_of(item)))
+  box = (make_plans(month.problem(), hasty).remedy else return).plan.designs[0]
   for category in 0..2 {
-    rest = box.entries.filter(entry => entry.category != category)
-    used = items.map(item => box.count() * plan.packages_in(rest, item))
-    weight = rest.sum(entry => entry.packages * month.products[entry.item].weight)
-    expect month.least_price(category, box.count(), used, weight) == price
+    expect month.least_price(gap_in(month, box, category)) == price_of(month, box)
+  }
+}
+
+test "nor can reworking it with a swap, unless that saves under 2.5% of a minimum" {
+  set_time_limit(120s)
+  var month = Month.short(each(100..160))
+
+  // This leaves six products at most, with some for each category.
+  last = month.products.size - 1
+  month.products = month.products[..4] + month.products[max(last - 1, 4)..]
+  var given = month.problem()
+  given.line.max_swaps = 1
+  box = (make_plans(given, hasty).remedy else return).plan.designs[0]
+  for category in 0..2 {
+    (gap, price) = (gap_in(month, box, category), price_of(month, box))
+    if month.least_price(gap) is some(least) { expect price <= least }
+    if box.slots.any(slot => slot.category != category) { continue }
+    if month.least_price_with_swap(gap) is some(least) {
+      expect 2 * price <= 2 * least + 5 * month.minimum
+    }
   }
 }
 

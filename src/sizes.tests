@@ -176,23 +176,76 @@ pub fn Month.order_price(self, used: [Int]) -> Int {
   List.filled_by(used.size, at => @price(at, used[at])).sum()
 }
 
-// Returns the least price of the order, with any food for one category of `count` boxes. The rest
-// of their food has these packages, and this weight in each box.
-pub fn Month.least_price(self, category: Size, count: Int, used: [Int], weight: Int) -> Int? {
-  var prices = Map.of_pairs([((0, weight), @order_price(used))])  // By ounces and weight.
-  for at, product in @products {
-    if product.food != category and product.food != beans { continue }
-    for (ounces, weight_before), before in copy prices {
-      for packages in 1..=(@minimum - ounces).ceil_div(product.ounces) {
-        heavier = weight_before + packages * product.weight
+// The least price of the order, by the ounces and the weight of a box so far.
+type Prices = Map<(Int, Int), Int>
+
+fn keep_least(edit prices: Prices, ounces: Int, weight: Int, price: Int) {
+  edit least = prices.get_or_insert((ounces, weight), price)
+  least = min(least, price)
+}
+
+// One category of `count` boxes is empty. The rest of their food has these packages in all, and
+// this weight in each box.
+pub data Gap { category: Size, count: Int, used: List<Int>, weight: Int }
+
+fn Month.products_for(self, gap: Gap) -> List<Size> {
+  List<Size>
+    .filled_by(@products.size, at => at)
+    .filter(at => @products[at].food == gap.category or @products[at].food == beans)
+}
+
+fn Month.added_price(self, gap: Gap, at: Size, packages: Int) -> Int {
+  @price(at, gap.used[at] + packages) - @price(at, gap.used[at])
+}
+
+// Finishes each of these boxes in every way, with the same number of each product in every box.
+fn Month.finish(self, gap: Gap, take started: Prices, products: [Size]) -> Int? {
+  var prices = started
+  for at in products {
+    for (ounces, weight), price in copy prices {
+      for packages in 1..=(@minimum - ounces).ceil_div(@products[at].ounces) {
+        heavier = weight + packages * @products[at].weight
         if heavier >= @limit { break }
-        price = before + @price(at, used[at] + count * packages) - @price(at, used[at])
-        key = (min(ounces + packages * product.ounces, @minimum), heavier)
-        edit least = prices.get_or_insert(key, price)
-        least = min(least, price)
+        more = min(ounces + packages * @products[at].ounces, @minimum)
+        keep_least(edit prices, more, heavier, price + @added_price(gap, at, gap.count * packages))
       }
     }
   }
 
-  prices.filter_map((key, price) => if key.0 == @minimum { price } else { none }).min()
+  prices
+    .filter_map((key, price) => if key.0 == @minimum and key.1 < @limit { price } else { none })
+    .min()
+}
+
+// Returns the least price of the order, with no swaps in the gap.
+pub fn Month.least_price(self, gap: Gap) -> Int? {
+  @finish(gap, Map.of_pairs([((0, gap.weight), @order_price(gap.used))]), @products_for(gap))
+}
+
+// Returns the least price of the order, with one swap in the gap.
+pub fn Month.least_price_with_swap(self, gap: Gap) -> Int? {
+  products = @products_for(gap)
+  var found = List<Int>()
+  for position, one in products {
+    for other in products[..position] {
+      (first, second) = (@products[one], @products[other])
+      var prices = Map<(Int, Int), Int>()
+      for ones in 1..=@minimum.ceil_div(first.ounces) {
+        for others in 1..=@minimum.ceil_div(second.ounces) {
+          ounces = min(min(ones * first.ounces, others * second.ounces), @minimum)
+          weight = gap.weight + max(ones * first.weight, others * second.weight)
+          for boxes in 1..gap.count {
+            price = @added_price(gap, one, boxes * ones)
+              + @added_price(gap, other, (gap.count - boxes) * others)
+            keep_least(edit prices, ounces, weight, price)
+          }
+        }
+      }
+
+      rest = products.filter(at => at != one and at != other)
+      if @finish(gap, prices, rest) is some(price) { found.push(@order_price(gap.used) + price) }
+    }
+  }
+
+  found.min()
 }
