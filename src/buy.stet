@@ -17,7 +17,7 @@ const price_of_order_line = 0.01
 const price_of_use = 0.0001
 
 // A swap has to save food, and not just a line or two of the order.
-const price_of_swap = 0.025
+pub const price_of_swap = 0.025
 
 pub fn purchase_cost(left: Int, share: F64) -> F64 {
   if left >= 0 { 0.0 } else { price_of_order_line + F64(-left) * share }

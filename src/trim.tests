@@ -33,3 +33,17 @@ test "each design is reworked, with only what suits its households" {
   expect describe(given, boxes.designs)
     == ["[0, 5]: 1 oats 12, 1 tuna 12", "[10, 0]: 1 pasta 12, 1 tuna 12"]
 }
+
+test "a slot takes as many choices as the design has swaps for" {
+  stock = [lot("rice", 12, 0), lot("oats", 8, 7), lot("pasta", 16, 4), lot("tuna", 12, 99)]
+  (max_swaps, grains) = each(
+    (1, "2 oats 8 in 6 or 1 pasta 16 in 4"),
+    (2, "1 rice 12 in 2 or 2 oats 8 in 4 or 1 pasta 16 in 4"),
+  )
+  given = warehouse(stock, "general,10", 1, max_swaps: max_swaps)
+  var boxes = Draft.of(given, [box([10], 0, 3)])
+  expect trim(edit boxes, [], limits)
+  expect describe(given, boxes.designs) == ["[10]: {grains}, 1 tuna 12"]
+}
+
+expect [0, 1, 2, 5].map(swaps => layouts([0, 1, 2, 3, 4, 5], swaps).size) == [1, 16, 81, 203]
