@@ -222,7 +222,7 @@ pub fn serve_by_buying(
 
   diets = List<Size>.filled_by(given.diets.size, diet => diet).filter(diet => {
     best.unserved(diet) < given.diets[diet].households
-      or lift.box_for_diet(given, diet) is not :impossible
+      or lift.box_for_diet(given, diet) is not :impossible(_)
   })
 
   if diets.all(diet => best.unserved(diet) == 0) { return best }

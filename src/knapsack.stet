@@ -88,7 +88,10 @@ fn Packer.extend(edit self, partials: [Partial], group: Size, options: [Load]) -
 
 pub data Answer {
   chosen: List<(Size, Size)>?,  // Each is a group, and one of its options.
-  is_exact: Bool,               // If false, it gave up, and may have missed a better portion.
+
+  // The part-filled portions that it kept, from the most parts down. If this is none, it gave up,
+  // and may have missed a better portion.
+  partials: List<Load>?,
   steps: Int,
 }
 
@@ -114,7 +117,7 @@ pub fn best_portion(groups: [List<Load>], goal: Goal) -> Answer {
 
   Answer {
     chosen: packer.best.map(best => options_in(best.trail)),
-    is_exact: partials is not none,
+    partials: partials.map(kept => kept.map(partial => partial.load)),
     steps: packer.steps,
   }
 }

@@ -38,7 +38,8 @@ test "it finds the cheapest of all portions, and the lightest of those" (
 
   answer = best_portion(groups, goal)
   found = answer.chosen.map(chosen => total(groups, chosen))
-  expect answer.is_exact and found.map(load => (load.cost, load.weight)) == every_way.min_by(x => x)
+  expect answer.partials is not none
+  expect found.map(load => (load.cost, load.weight)) == every_way.min_by(x => x)
   if found is some(load) { expect load.parts >= goal.parts }
 }
 
@@ -49,9 +50,9 @@ fn doubling(count: Size) -> List<List<Load>> {
 
 test "it says when there are too many portions to keep, or too few steps" {
   goal = Goal { parts: 1 << 30, max_weight: 1 << 30 }
-  expect best_portion(doubling(17), goal).is_exact
-  expect not best_portion(doubling(18), goal).is_exact
-  expect not best_portion(doubling(5), Goal { ..goal, max_steps: 20 }).is_exact
+  expect best_portion(doubling(17), goal).partials is not none
+  expect best_portion(doubling(18), goal).partials is none
+  expect best_portion(doubling(5), Goal { ..goal, max_steps: 20 }).partials is none
 }
 
 expect best_portion([], Goal { parts: 1, max_weight: 9 }).chosen is none

@@ -1,15 +1,16 @@
 // Finds a box that can be lifted, however tight the limit is, or shows that there's none.
 import ./draft { Draft, Effort }
+import ./floor { Amount, Floor, has_no_box, rules_out_every_box }
 import ./knapsack { Goal, Load }
 import ./plan { Choice, Entry, Slot, packages_in }
 import ./portion { Offer }
 import ./problem { Problem }
 
-// It's `undecided` only if the search gave up.
-pub type Finding = box(List<Entry>) | impossible | undecided
+// The floors are by category. It's `undecided` only if the search gave up.
+pub type Finding = box(List<Entry>) | impossible(List<Floor>) | undecided
 
-// What's known of one category's lightest portion. `floor` is a weight that none is under.
-type Bounds { floor: Int, lightest: List<Entry>? }
+// What's known of one category's lightest portion.
+type Bounds { floor: Floor, lightest: List<Entry>? }
 
 fn weight_of(given: Problem, entries: [Entry]) -> Int {
   entries.sum(entry => entry.packages * given.items[entry.item].weight)
@@ -42,17 +43,17 @@ fn offers_in(given: Problem, allowed: fn(Size) -> Int) -> List<List<Offer>> {
   offers
 }
 
-// Returns bounds that take no search, or none if the category can't be filled.
-fn first_bounds(given: Problem, category: Size, offers: [Offer]) -> Bounds? {
-  parts = given.categories[category].parts
-  if offers.sum(offer => offer.in_stock * offer.parts) < parts { return none }
-  floor = try parts.mul_div(offers[0].weight, offers[0].parts, :ceiling)
-  if floor > room_for_food(given) { return none }
+// Returns bounds that take no search.
+fn first_bounds(given: Problem, category: Size, offers: [Offer]) -> Bounds {
+  (parts, too_heavy) = (given.categories[category].parts, room_for_food(given) + 1)
+  leanest = offers.first().map(offer => Amount { parts: offer.parts, weight: offer.weight })
+    else Amount { parts: 0, weight: 1 }
+  weight = min(parts.mul_div(leanest.weight, leanest.parts, :ceiling) else too_heavy, too_heavy)
   alone = offers
     .filter(offer => offer.in_stock * offer.parts >= parts)
     .min_by(offer => offer.in_stock * offer.weight)
   Bounds {
-    floor,
+    floor: Floor { weight, leanest },
     lightest: alone.map(offer => [Entry { item: offer.item, category, packages: offer.in_stock }]),
   }
 }
@@ -106,7 +107,10 @@ fn Bounds.tighten(
     @lightest = entries
   }
 
-  if answer.is_exact { @floor = least }
+  if answer.partials is some(kept) {
+    @floor.weight = least
+    @floor.partials = kept.map(load => Amount { parts: load.parts, weight: load.weight })
+  }
 }
 
 fn box_from(given: Problem, bounds: [Bounds]) -> List<Entry>? {
@@ -118,17 +122,13 @@ fn box_from(given: Problem, bounds: [Bounds]) -> List<Entry>? {
 // An item that's offered in two categories may be used in full by both.
 fn find_box(given: Problem, offers: [List<Offer>], edit steps: Int) -> Finding {
   steps += offers.sum(listed => listed.size)
-  var bounds = List<Bounds>()
-  for category, listed in offers {
-    bounds.push(first_bounds(given, category, listed) else return :impossible)
-  }
-
+  var bounds = List.filled_by(offers.size, at => first_bounds(given, at, offers[at]))
   for category in 0..=offers.size {
     if box_from(given, bounds) is some(box) { return :box(box) }
-    spare = room_for_food(given) - bounds.sum(known => known.floor)
-    if spare < 0 { return :impossible }
+    spare = room_for_food(given) - bounds.sum(known => known.floor.weight)
+    if spare < 0 { return :impossible(bounds.map(known => known.floor)) }
     if category == offers.size { break }
-    max_weight = bounds[category].floor + spare
+    max_weight = bounds[category].floor.weight + spare
     bounds[category].tighten(given, category, offers[category], max_weight, edit steps)
   }
 
@@ -145,8 +145,15 @@ pub fn box_to_buy(given: Problem, diets: [Size], edit steps: Int) -> Finding {
 }
 
 pub fn box_for_diet(given: Problem, diet: Size) -> Finding {
+  claim if result is :impossible(_) { has_no_box(given, diet) }
+
   var steps = 0
-  box_to_buy(given, [diet], edit steps)
+  finding = box_to_buy(given, [diet], edit steps)
+  if finding is :impossible(floors) and not rules_out_every_box(given, diet, floors) {
+    panic("the search ruled out a box without good reason")
+  }
+
+  finding
 }
 
 fn put_in(edit boxes: Draft, at: Size, box: [Entry]) {
@@ -168,6 +175,16 @@ pub fn repack_by_buying(edit boxes: Draft, at: Size, edit effort: Effort) -> Boo
 
 // Where categories compete for an item, no more ways than this are tried to share it out.
 const max_shares = 1000
+
+// This saves a search where the stock is plainly too little.
+fn has_enough(given: Problem, offers: [List<Offer>]) -> Bool {
+  for category, listed in offers {
+    parts = listed.sum(offer => offer.in_stock * offer.parts)
+    if parts < given.categories[category].parts { return false }
+  }
+
+  true
+}
 
 // Returns the ways to let one of a box's categories have a package less of an item.
 fn with_less(offers: [List<Offer>], box: [Entry], item: Size) -> List<List<List<Offer>>> {
@@ -193,7 +210,7 @@ pub fn repack_from_stock(edit boxes: Draft, at: Size, edit effort: Effort) -> Bo
   var to_try: List<List<List<Offer>>> = [offers_in(given, item => allowed[item])]
   var tried = Set<List<List<Offer>>>()
   while tried.size < max_shares and to_try.pop() is some(offers) {
-    if not tried.add(offers) { continue }
+    if not (has_enough(given, offers) and tried.add(offers)) { continue }
     :box(box) = find_box(given, offers, edit effort.steps) else continue
     overdrawn = box.first_where(entry => packages_in(box, entry.item) > allowed[entry.item])
     if overdrawn is some(entry) {

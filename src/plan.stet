@@ -201,7 +201,7 @@ pub fn restricted_households(problem: Problem, designs: [Design]) -> Int {
 
 // The rules, in the words of NOTES.md. They share no code with the check below.
 
-spec fn parts_in_one_package(problem: Problem, entry: Entry) -> Int {
+pub spec fn parts_in_one_package(problem: Problem, entry: Entry) -> Int {
   item = problem.items.get(entry.item) else return 0
   worth = item.worth.get(entry.category) else return 0
   worth.parts
@@ -242,7 +242,7 @@ spec fn heaviest_choice(problem: Problem, slot: Slot) -> Entry {
     else Entry { item: 0, category: slot.category, packages: 0 }
 }
 
-spec fn parts_among(problem: Problem, entries: [Entry], category: Int) -> Int {
+pub spec fn parts_among(problem: Problem, entries: [Entry], category: Int) -> Int {
   entries.sum(entry => {
     if entry.category == category {
       entry.packages * parts_in_one_package(problem, entry)

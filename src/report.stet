@@ -1,6 +1,7 @@
 // Writes a plan out for the staff.
 import unicode { format_table }
 import ./extra { Extra }
+import ./floor { has_no_box }
 import ./input { UnmatchedLabel }
 import ./lift
 import ./plan { Design, Plan, Slot }
@@ -198,8 +199,12 @@ fn purchases(found: Remedy, limit: Quantity, extra: Extra?) -> Text {
     + reserves(found.plan, "After buying")
 }
 
+const no_box = "no box was found that suits them and stays under the lifting limit."
+
 // Says why buying the listed items wouldn't serve all of a diet's households.
 fn obstacle(given: Problem, diet: Size) -> Text {
+  claim if result == no_box { has_no_box(given, diet) }
+
   var missing = List<Text>()
   for index, category in given.categories {
     if not given.items.any(item => item.suits[diet] and item.worth[index].parts > 0) {
@@ -213,7 +218,7 @@ fn obstacle(given: Problem, diet: Size) -> Text {
   }
 
   match lift.box_for_diet(given, diet) {
-    :impossible => "no box was found that suits them and stays under the lifting limit."
+    :impossible(_) => no_box
     :undecided =>
       "there may be a box for them, but there were too many mixes to try. Raise --limit."
     :box(_) => "no way was found to fit them in. Raise --boxes, or list items that suit more diets."
