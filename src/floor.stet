@@ -101,7 +101,6 @@ proof fn packages_stay_covered(
   claim is_covered(floor, minimum, parts + packages * each.parts, weight + packages * each.weight)
 
   if packages > 0 {
-    prove is_covered(floor, minimum, parts + each.parts, weight + each.weight)
     packages_stay_covered(
       floor,
       minimum,
