@@ -1,8 +1,7 @@
 # Notes
 
 ## Open questions
-- **Should part of a shared design get an extra that doesn't suit all of its households?** It doesn't. The report can't say whose boxes get one, so stew in 70 of 75 boxes could reach one of 5 vegetarians (rule 2). That whole design gets none. Likewise, a design with swaps gets none if its heaviest mix has no weight to spare (rule 3), even if a lighter mix has.
-- **Should today's extras spare the stock that's left for a restricted diet that waits for a purchase?** They don't, since it shows as Left and the ticket takes extras from that. The new boxes replace today's, so the order is still right for staff who buy before they pack.
+None.
 
 ## Rules that must always hold
 If a design has swaps, "a box" is any combination of its choices, and the design suits a diet only if all of its choices do. Rules 2 to 4 and 11 count a box's extra too, and any of a design's boxes may be one that gets it.
@@ -49,6 +48,8 @@ If a design has swaps, "a box" is any combination of its choices, and the design
 - Within a slot, older stock goes first, unless that would feed fewer, take a waiting diet's stock or add to the order. A choice is as old as the oldest package that the next box would get.
 - If a diet's design had swaps and its food is set aside, there's a table for each mix.
 - An extra goes in as many packed boxes as can take one, beginning with Box 1, from what would have been left. A design that can't take it is passed over, and the later ones still get theirs.
+- A shared design gets no extra unless it suits all of its households, and a design with swaps gets none unless its heaviest mix has the weight to spare.
+- Today's extras may use the stock that's left for a restricted diet that waits for a purchase, since it shows as Left.
 - Extras are pulled with the rest, oldest first, so reserved food may come from a newer lot than it would have.
 - An item with 0 packages may be named as the extra, and no box gets it.
 - "The least food to buy" counts each package as a fraction of its category's minimum, or the largest such fraction if its food is approved for several.

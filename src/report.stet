@@ -219,8 +219,7 @@ fn obstacle(given: Problem, diet: Size) -> Text {
 
   match lift.box_for_diet(given, diet) {
     :impossible(_) => no_box
-    :undecided =>
-      "there may be a box for them, but there were too many mixes to try. Raise --limit."
+    :undecided => "there may be a box for them, but there were too many mixes of sizes to try."
     :box(_) => "no way was found to fit them in. Raise --boxes, or list items that suit more diets."
   }
 }
