@@ -173,8 +173,9 @@ pub fn repack_by_buying(edit boxes: Draft, at: Size, edit effort: Effort) -> Boo
   true
 }
 
-// Where categories compete for an item, no more ways than this are tried to share it out.
+// Where categories compete for an item, these limit the ways that are tried to share it out.
 const max_shares = 1000
+const max_sharing_steps = 5_000_000
 
 // This saves a search where the stock is plainly too little.
 fn has_enough(given: Problem, offers: [List<Offer>]) -> Bool {
@@ -209,7 +210,8 @@ pub fn repack_from_stock(edit boxes: Draft, at: Size, edit effort: Effort) -> Bo
 
   var to_try: List<List<List<Offer>>> = [offers_in(given, item => allowed[item])]
   var tried = Set<List<List<Offer>>>()
-  while tried.size < max_shares and to_try.pop() is some(offers) {
+  last_step = effort.steps + max_sharing_steps
+  while tried.size < max_shares and effort.steps < last_step and to_try.pop() is some(offers) {
     if not (has_enough(given, offers) and tried.add(offers)) { continue }
     :box(box) = find_box(given, offers, edit effort.steps) else continue
     overdrawn = box.first_where(entry => packages_in(box, entry.item) > allowed[entry.item])
