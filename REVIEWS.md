@@ -1,4 +1,6 @@
 # Reviews
+Both bugs below have been fixed, and so have the second review's three points for the owner. The
+owner has left the first review's points as they are.
 
 ## 2027-01-08, after `--extra`
 
