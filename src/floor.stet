@@ -1,4 +1,4 @@
-// Rule 16: the report says that a diet has no box only if that's so. The search in lift.stet hands
+// Rule 14: the report says that a diet has no box only if that's so. The search in lift.stet hands
 // over its reasons, and they're checked here.
 import ./plan {
   Entry, may_eat, parts_among, parts_in_one_package, weight_among, weight_of_one_package,

@@ -302,7 +302,7 @@ fn keeps_the_promise(given: Problem, promised: [Design], designs: [Design]) -> B
 
 pub data Outcome { plan: Plan, remedy: Remedy? }
 
-// Rule 13. It shares no code with the check below.
+// Rule 12. It shares no code with the check below.
 spec fn is_no_worse(given: Problem, designs: [Design], others: [Design]) -> Bool {
   with_food = designs.sum(design => plan.restricted_in(given, design))
   before = others.sum(design => plan.restricted_in(given, design))
