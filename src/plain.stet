@@ -1,4 +1,4 @@
-// Plain boxes, which can be found with no search. They're a floor under what the search finds for
+// Plain boxes, which can be found with no search. The search has to do at least as well as them for
 // the restricted diets.
 //
 // A plain box has a single item for each category. So that no item is needed twice, a food that's
