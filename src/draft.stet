@@ -74,6 +74,8 @@ pub fn Draft.served(self) -> Int { plan.served(@designs) }
 
 pub fn Draft.swaps(self) -> Int { @designs.sum(design => design.swaps()) }
 
+pub fn Draft.largest_first(self) -> List<Design> { @designs.sorted_by(design => -design.count()) }
+
 pub fn Draft.is_line_full(self) -> Bool {
   @designs.count(design => design.is_packed) >= @problem.line.max_designs
 }

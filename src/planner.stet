@@ -1,89 +1,20 @@
 // Runs the searches in order, and has their result checked.
-import ./buy
 import ./draft { Draft, Effort }
+import ./order
 import ./plain { no_plain_box_serves_more }
 import ./plan { Design, Plan, restricted_households }
-import ./priority { food_to_keep, no_diet_loses_food, puts_each_diet_first }
+import ./priority { no_diet_loses_food, puts_each_diet_first }
 import ./problem { Problem }
 import ./reach { is_no_worse, reach, reaches_as_far }
-import ./refine { refine }
 import ./remedy { Remedy }
-import ./rotate { rotate }
 import ./search { Limits }
 import ./today {
   keeps_the_promise, leave_stock_for, nothing_to_leave, repay_and_rotate, restricted_first,
   serve_everyone, serve_more_with_swaps,
 }
-import ./trim { trim }
 
 pub fn search_limits(factor: Int) -> Limits {
   Limits { patience: 5000 * factor, max_steps: 150_000_000 * factor }
-}
-
-fn largest_first(boxes: Draft) -> List<Design> {
-  boxes.designs.sorted_by(design => -design.count())
-}
-
-// Adds today's food for the restricted households that the new boxes leave out.
-fn with_kept_food(
-  today: Draft,
-  new_boxes: [Design],
-  stocked: Problem,
-  limits: Limits,
-) -> List<Design> {
-  var fuller = Draft.of(stocked, new_boxes + food_to_keep(today.problem, today.designs, new_boxes))
-  fuller.top_up()
-  fuller.join_twins()
-
-  // What's bought is the stock to leave, since any that's left needn't be ordered.
-  purchases = List.filled_by(stocked.items.size, item => {
-    stocked.items[item].stock() - today.problem.items[item].stock()
-  })
-
-  rotate(edit fuller, purchases, limits)
-  largest_first(fuller)
-}
-
-// Returns the warehouse once it has what these boxes and the kept food need.
-fn stocked_for(today: Draft, new_boxes: [Design]) -> Problem {
-  given = today.problem
-  kept = food_to_keep(given, today.designs, new_boxes)
-  remedy.after_buying(given, remedy.lacking(given, new_boxes + kept))
-}
-
-// Returns the new boxes and the kept food, once reworking no category would shrink the order. Any
-// change to the boxes can free the weight or the stock for that, so this has to come last.
-fn finish_order(
-  today: Draft,
-  new_boxes: [Design],
-  stocked: Problem,
-  limits: Limits,
-) -> List<Design> {
-  fuller = with_kept_food(today, new_boxes, stocked, limits)
-  var packed = Draft.of(today.problem, plan.packed(fuller))
-  kept = food_to_keep(today.problem, today.designs, packed.designs)
-  if not trim(edit packed, kept, limits) { return fuller }
-  finish_order(today, packed.designs, stocked_for(today, packed.designs), limits)
-}
-
-// Returns boxes that serve more households than `boxes` does, if buying food allows that.
-fn with_purchases(
-  boxes: Draft,
-  to_beat: [Design],
-  limits: Limits,
-  edit effort: Effort,
-) -> List<Design>? {
-  given = boxes.problem
-  var wanted = buy.serve_by_buying(boxes, limits, edit effort, to_beat)
-  if wanted.served() <= boxes.served() { return none }
-  kept = food_to_keep(given, boxes.designs, wanted.designs)
-  trim(edit wanted, kept, limits)
-
-  // The reserved food is left out of the refining, so that it stays what today's plan set aside.
-  stocked = stocked_for(boxes, wanted.designs)
-  var packed = Draft.of(stocked, wanted.designs)
-  packed.withhold(kept)
-  finish_order(boxes, refine(packed, limits, edit effort).designs, stocked, limits)
 }
 
 fn needs_purchases(given: Problem, designs: [Design]) -> Bool {
@@ -102,18 +33,21 @@ fn close_the_shortfall(
   given = boxes.problem
   var for_buying = copy given
   loop {
-    var fuller =
-      try with_purchases(Draft.of(for_buying, copy boxes.designs), to_beat, limits, edit effort)
+    var after_buying = try order.plan_after_buying(
+      Draft.of(for_buying, copy boxes.designs),
+      to_beat,
+      limits,
+      edit effort,
+    )
     before = reach(boxes)
-    if needs_purchases(given, fuller)
-        and leave_stock_for(edit boxes, fuller, promised, limits, edit effort) {
+    if needs_purchases(given, after_buying)
+        and leave_stock_for(edit boxes, after_buying, promised, limits, edit effort) {
       if reach(boxes) > before { continue }  // The shortfall is now a different one.
-      (today, new_boxes) = (Draft.of(for_buying, copy boxes.designs), plan.packed(fuller))
-      fuller = finish_order(today, new_boxes, stocked_for(today, new_boxes), limits)
+      after_buying = order.refit(Draft.of(for_buying, copy boxes.designs), after_buying, limits)
     }
 
-    if needs_purchases(given, fuller) { return fuller }
-    var better = Draft.of(given, fuller)
+    if needs_purchases(given, after_buying) { return after_buying }
+    var better = Draft.of(given, after_buying)
     reached = reach(better)
     repay_and_rotate(edit better, promised, nothing_to_leave(given), limits)
     if reach(better) <= before {
@@ -144,8 +78,8 @@ fn plan_month(given: Problem, limits: Limits, unswapped: Outcome?) -> Outcome {
     serve_everyone(first, first.designs, limits, edit effort)
   }
 
-  fuller = close_the_shortfall(edit boxes, first.designs, to_beat, limits, edit effort)
-  designs = largest_first(boxes)
+  after_buying = close_the_shortfall(edit boxes, first.designs, to_beat, limits, edit effort)
+  designs = boxes.largest_first()
   if not keeps_the_promise(given, first.designs, designs) {
     panic("a general box took reserved food")
   }
@@ -154,7 +88,7 @@ fn plan_month(given: Problem, limits: Limits, unswapped: Outcome?) -> Outcome {
     panic("swaps made the plan worse")
   }
 
-  found = fuller.map(new_boxes => Remedy.checked(given, designs, new_boxes))
+  found = after_buying.map(new_boxes => Remedy.checked(given, designs, new_boxes))
   Outcome { plan: Plan.checked(given, designs), remedy: found }
 }
 
