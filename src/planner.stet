@@ -1,65 +1,17 @@
 // Runs the searches in order, and has their result checked.
-import ./draft { Draft, Effort }
-import ./order
+import ./draft { Effort }
 import ./plain { no_plain_box_serves_more }
 import ./plan { Design, Plan, restricted_households }
 import ./priority { no_diet_loses_food, puts_each_diet_first }
 import ./problem { Problem }
-import ./reach { is_no_worse, reach, reaches_as_far }
+import ./reach { is_no_worse, reaches_as_far }
 import ./remedy { Remedy }
 import ./search { Limits }
-import ./today {
-  keeps_the_promise, leave_stock_for, nothing_to_leave, repay_and_rotate, restricted_first,
-  serve_everyone, serve_more_with_swaps,
-}
+import ./shortfall { close_the_shortfall }
+import ./today { keeps_the_promise, restricted_first, serve_everyone, serve_more_with_swaps }
 
 pub fn search_limits(factor: Int) -> Limits {
   Limits { patience: 5000 * factor, max_steps: 150_000_000 * factor }
-}
-
-fn needs_purchases(given: Problem, designs: [Design]) -> Bool {
-  remedy.lacking(given, designs).sum() > 0
-}
-
-// Returns the boxes to pack after buying, if a purchase would serve more. On the way, the search
-// may find a better use of the stock as it is, which replaces `boxes`.
-fn close_the_shortfall(
-  edit boxes: Draft,
-  promised: [Design],
-  to_beat: [Design],
-  limits: Limits,
-  edit effort: Effort,
-) -> List<Design>? {
-  given = boxes.problem
-  var for_buying = copy given
-  loop {
-    var after_buying = try order.plan_after_buying(
-      Draft.of(for_buying, copy boxes.designs),
-      to_beat,
-      limits,
-      edit effort,
-    )
-    before = reach(boxes)
-    if needs_purchases(given, after_buying)
-        and leave_stock_for(edit boxes, after_buying, promised, limits, edit effort) {
-      if reach(boxes) > before { continue }  // The shortfall is now a different one.
-      after_buying = order.refit(Draft.of(for_buying, copy boxes.designs), after_buying, limits)
-    }
-
-    if needs_purchases(given, after_buying) { return after_buying }
-    var better = Draft.of(given, after_buying)
-    reached = reach(better)
-    repay_and_rotate(edit better, promised, nothing_to_leave(given), limits)
-    if reach(better) <= before {
-      // Rule 6 doesn't allow these swaps today, and with nothing to buy they can't be new boxes.
-      for_buying.line.max_swaps = 0
-      continue
-    }
-
-    // Repaying may leave general households short again. Each time, more have a box or food.
-    boxes = better
-    if reach(boxes) == reached { return none }
-  }
 }
 
 pub data Outcome { plan: Plan, remedy: Remedy? }

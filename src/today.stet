@@ -102,7 +102,7 @@ fn repay(edit boxes: Draft, promised: [Design]) -> ignorable Bool {
 
 // Repays what's owed, and puts the finishing touch on the swaps. Either may give the other more to
 // do.
-pub fn repay_and_rotate(edit boxes: Draft, promised: [Design], to_leave: [Int], limits: Limits) {
+fn repay_and_rotate(edit boxes: Draft, promised: [Design], to_leave: [Int], limits: Limits) {
   repay(edit boxes, promised)
   while boxes.problem.line.max_swaps > 0 {
     var rotated = boxes
@@ -117,7 +117,7 @@ pub fn repay_and_rotate(edit boxes: Draft, promised: [Design], to_leave: [Int], 
   }
 }
 
-pub fn nothing_to_leave(given: Problem) -> List<Int> { List.filled(given.items.size, 0) }
+fn nothing_to_leave(given: Problem) -> List<Int> { List.filled(given.items.size, 0) }
 
 // Adds the general households to `start`, and reworks the boxes.
 pub fn serve_everyone(
@@ -180,6 +180,24 @@ pub fn leave_stock_for(
   if reach(reworked) < reach(boxes) { return false }
   boxes = reworked
   true
+}
+
+// How much of another plan's gain is left, once it has repaid what it owes.
+pub type Gain = all | part | nothing
+
+// Replaces today's plan with another that needs no purchases, unless that gains nothing.
+pub fn adopt(
+  edit boxes: Draft,
+  take other: List<Design>,
+  promised: [Design],
+  limits: Limits,
+) -> Gain {
+  var better = Draft.of(boxes.problem, other)
+  hoped_for = reach(better)
+  repay_and_rotate(edit better, promised, nothing_to_leave(boxes.problem), limits)
+  if reach(better) <= reach(boxes) { return :nothing }
+  boxes = better
+  if reach(boxes) == hoped_for { :all } else { :part }
 }
 
 pub fn keeps_the_promise(given: Problem, promised: [Design], designs: [Design]) -> Bool {
