@@ -3,10 +3,12 @@
 //
 // `today` is always the plan that needs no purchases. A restricted household that gets no box here
 // keeps its food from that plan.
-import ./draft { Draft, Effort, Terms }
+import ./draft { Draft, Terms }
+import ./effort { Effort }
 import ./grouping
 import ./lift
 import ./plan { Design }
+import ./positions { positions }
 import ./priority
 import ./problem { Problem }
 import ./search { Limits, Score }
@@ -220,7 +222,7 @@ pub fn serve_by_buying(
     if best.spare_swaps(at) < 0 { _ = complete(edit best, at, edit effort) }
   }
 
-  diets = List<Size>.filled_by(given.diets.size, diet => diet).filter(diet => {
+  diets = positions(given.diets.size).filter(diet => {
     best.unserved(diet) < given.diets[diet].households
       or lift.box_for_diet(given, diet) is not :impossible(_)
   })

@@ -1,20 +1,11 @@
 // A plan while it's being searched for. Its boxes may be too heavy, and it may overdraw the stock.
-import random
+import ./effort { Effort }
 import ./mix { find_mix }
 import ./plan { Choice, Design, Entry, Slot, packages_in }
 import ./portion { Offer, Pick, Portion, Request }
+import ./positions { positions }
 import ./problem { Problem }
 import ./swaps { Allowance }
-
-// The search's random choices, and its work so far. It counts steps and not seconds, so that the
-// same files give the same plan on any machine.
-pub data Effort { rng: random.Rng = random.new(1), steps: Int = 0 }
-
-pub fn Effort.shuffled(edit self, size: Size) -> List<Size> {
-  var order = List<Size>.filled_by(size, index => index)
-  @rng.shuffle(edit order)
-  order
-}
 
 pub type Draft {
   pub readonly problem: read Problem,
@@ -25,7 +16,7 @@ pub type Draft {
 }
 
 pub fn Draft.new(given: Problem) -> Draft {
-  items = List<Size>.filled_by(given.items.size, index => index)
+  items = positions(given.items.size)
   approved = List.filled_by(given.categories.size, category => {
     items.filter(item => given.items[item].worth[category].parts > 0)
   })
@@ -390,7 +381,7 @@ pub fn Draft.reclaim(edit self, diet: Size, entries: [Entry], households: Size) 
     wanted /= 2
   }
 
-  shared = List<Size>.filled_by(@designs.size, at => at).filter(at => {
+  shared = positions(@designs.size).filter(at => {
     design = @designs[at]
     0 < @general_households(at) < design.count() and design.slots.any(slot => {
       slot.choices.any(choice => packages_in(entries, choice.item) > 0)

@@ -1,3 +1,4 @@
+import random
 import ./samples { box, describe, lot, swapping_box, warehouse }
 
 fn topped_up(given: Problem, take designs: List<Design>) -> List<Design> {

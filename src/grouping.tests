@@ -1,7 +1,8 @@
+import ./positions { positions }
 import ./samples { describe, lot, warehouse }
 
 fn grouped(given: Problem, to_beat: Int, max_steps: Int) -> List<Text>? {
-  diets = List<Size>.filled_by(given.diets.size, diet => diet)
+  diets = positions(given.diets.size)
   serve_more(given, diets, to_beat, max_steps).map(designs => describe(given, designs))
 }
 

@@ -1,9 +1,11 @@
 // Finds a box that can be lifted, however tight the limit is, or shows that there's none.
-import ./draft { Draft, Effort }
+import ./draft { Draft }
+import ./effort { Effort }
 import ./floor { Amount, Floor, has_no_box, rules_out_every_box }
 import ./knapsack { Goal, Load }
 import ./plan { Choice, Entry, Slot, packages_in }
 import ./portion { Offer }
+import ./positions { positions }
 import ./problem { Problem }
 
 // The floors are by category. It's `undecided` only if the search gave up.
@@ -167,7 +169,7 @@ fn put_in(edit boxes: Draft, at: Size, box: [Entry]) {
 // Replaces all of a design's food, whatever is in stock. Returns false if no box would do.
 pub fn repack_by_buying(edit boxes: Draft, at: Size, edit effort: Effort) -> Bool {
   households = boxes.designs[at].households
-  diets = List<Size>.filled_by(households.size, diet => diet).filter(diet => households[diet] > 0)
+  diets = positions(households.size).filter(diet => households[diet] > 0)
   :box(box) = box_to_buy(boxes.problem, diets, edit effort.steps) else return false
   put_in(edit boxes, at, box)
   true

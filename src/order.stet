@@ -3,7 +3,8 @@
 //
 // `today` is always the plan that needs no purchases.
 import ./buy
-import ./draft { Draft, Effort }
+import ./draft { Draft }
+import ./effort { Effort }
 import ./plan { Design }
 import ./priority { food_to_keep }
 import ./problem { Problem }

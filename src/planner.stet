@@ -1,5 +1,5 @@
 // Runs the searches in order, and has their result checked.
-import ./draft { Effort }
+import ./effort { Effort }
 import ./plain { no_plain_box_serves_more }
 import ./plan { Design, Plan, restricted_households }
 import ./priority { no_diet_loses_food, puts_each_diet_first }
@@ -40,7 +40,7 @@ fn plan_month(given: Problem, limits: Limits, unswapped: Outcome?) -> Outcome {
     panic("swaps made the plan worse")
   }
 
-  found = after_buying.map(new_boxes => Remedy.checked(given, designs, new_boxes))
+  found = after_buying.map(after => Remedy.checked(given, designs, after))
   Outcome { plan: Plan.checked(given, designs), remedy: found }
 }
 

@@ -4,9 +4,11 @@
 //
 // A box pays 1 for each minimum's worth of food in it, so waste costs in proportion. The prices
 // below are on the same scale, for one category of one box.
-import ./draft { Draft, Effort, Terms }
+import ./draft { Draft, Terms }
+import ./effort { Effort }
 import ./plan { Choice }
 import ./portion { Pick }
+import ./positions { positions }
 import ./problem { Problem }
 import ./search { Limits, Score }
 import ./settle { settle }
@@ -182,9 +184,8 @@ fn Tastes.save_a_swap(self, edit boxes: Draft, edit effort: Effort) -> Bool {
 }
 
 fn Tastes.change(self, edit boxes: Draft, edit effort: Effort) -> Bool {
-  taken = List<Size>
-    .filled_by(@to_leave.size, item => item)
-    .filter(item => boxes.left[item] < min(@to_leave[item], @stock[item]))
+  taken =
+    positions(@to_leave.size).filter(item => boxes.left[item] < min(@to_leave[item], @stock[item]))
   if not taken.is_empty() and effort.rng.chance(0.2) {
     return @give_back(edit boxes, taken[effort.rng.below(taken.size)], edit effort)
   }

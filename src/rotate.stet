@@ -5,6 +5,7 @@ import time
 import ./draft { Draft }
 import ./plan { Choice, Slot }
 import ./portion { Pick }
+import ./positions { positions }
 import ./refine { Tastes }
 import ./search { Limits }
 
@@ -144,9 +145,7 @@ fn Place.splits_with(self, added: Choice, edit steps: Int) -> List<List<Choice>>
   best = @split(choices) else panic("the slot's own choices fill its boxes")
   if best.size - @slot().choices.size <= @boxes.spare_swaps(@at) { return [best] }
   steps += 20 * choices.size * choices.size
-  List<Size>
-    .filled_by(choices.size - 1, at => at)
-    .filter_map(at => @split(choices[..at] + choices[at + 1..]))
+  positions(choices.size - 1).filter_map(at => @split(choices[..at] + choices[at + 1..]))
 }
 
 fn Place.price(self, choices: [Choice], tastes: Tastes) -> F64 {

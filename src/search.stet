@@ -1,5 +1,6 @@
 // Improves a draft by trying random changes to it.
-import ./draft { Draft, Effort }
+import ./draft { Draft }
+import ./effort { Effort }
 
 // Higher is better, and an earlier field outranks a later one.
 pub data Score {

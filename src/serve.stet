@@ -1,9 +1,11 @@
 // Looks for the boxes and counts that feed the most households, with restricted diets first.
 //
 // Each change takes some households out of the draft, and then adds as many as it can.
-import ./draft { Draft, Effort }
+import ./draft { Draft }
+import ./effort { Effort }
 import ./lift
 import ./plan
+import ./positions { positions }
 import ./priority { keeps_their_food }
 import ./search { Limits, Score }
 import ./settle { settle }
@@ -21,7 +23,7 @@ pub fn is_restricted_box(boxes: Draft, at: Size) -> Bool {
 }
 
 pub fn restricted_boxes(boxes: Draft) -> List<Size> {
-  List<Size>.filled_by(boxes.designs.size, at => at).filter(at => is_restricted_box(boxes, at))
+  positions(boxes.designs.size).filter(at => is_restricted_box(boxes, at))
 }
 
 pub fn restricted_with_box(boxes: Draft) -> Int {
@@ -37,9 +39,7 @@ fn Scope.allows(self, boxes: Draft, at: Size, diet: Size) -> Bool {
 
 fn Scope.diets(self, boxes: Draft) -> List<Size> {
   diets = boxes.problem.diets
-  List<Size>
-    .filled_by(diets.size, diet => diet)
-    .filter(diet => @has_general or diets[diet].is_restricted)
+  positions(diets.size).filter(diet => @has_general or diets[diet].is_restricted)
 }
 
 // Gives a design to as many more households of a diet as it can, reworking any box to make room.

@@ -3,7 +3,8 @@
 //
 // The boxes negotiate. Each takes what's cheapest for it, and whatever is overdrawn gets dearer
 // after each round, so that the boxes which have another choice give way.
-import ./draft { Draft, Effort, Terms }
+import ./draft { Draft, Terms }
+import ./effort { Effort }
 
 const rounds = 8
 

@@ -1,6 +1,7 @@
 // Brings today's plan and the order into agreement, since each can change the other. `boxes` is
 // always today's plan.
-import ./draft { Draft, Effort }
+import ./draft { Draft }
+import ./effort { Effort }
 import ./order
 import ./plan { Design }
 import ./problem { Problem }

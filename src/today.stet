@@ -1,7 +1,8 @@
 // Makes today's plan, which needs no purchases. README.md gives its steps, under "How it chooses".
 //
 // `promised` is always what `restricted_first` gave the restricted diets.
-import ./draft { Draft, Effort }
+import ./draft { Draft }
+import ./effort { Effort }
 import ./plain
 import ./plan { Design, restricted_households }
 import ./priority

@@ -4,6 +4,7 @@ import ./buy { price_of_swap, purchase_cost }
 import ./draft { Draft }
 import ./knapsack { Goal, Load }
 import ./plan { Choice, Design, Slot }
+import ./positions { positions }
 import ./search { Limits }
 
 // With one design, a category within these gets all the steps that it needs. README.md gives them.
@@ -59,7 +60,7 @@ fn Gap.split(self, choices: [Choice], main: Size) -> List<Choice> {
 
   extra_costs = shared.map(one => @cost(Choice { ..one, boxes: one.boxes + 1 }))
   per_box = F64(shared[main].packages) * @boxes.problem.items[shared[main].item].share()
-  for at in List<Size>.filled_by(shared.size, at => at).sorted_by(at => extra_costs[at]) {
+  for at in positions(shared.size).sorted_by(at => extra_costs[at]) {
     if at == main or waiting <= 1 or extra_costs[at] >= per_box { continue }
     shared[at].boxes += 1
     waiting -= 1
