@@ -3,12 +3,13 @@
 //
 // `today` is always the plan that needs no purchases. A restricted household that gets no box here
 // keeps its food from that plan.
-import ./draft { Draft, Terms }
+import ./draft { Draft }
 import ./effort { Effort }
 import ./grouping
 import ./lift
 import ./plan { Design }
 import ./positions { positions }
+import ./pricing { Terms }
 import ./priority
 import ./problem { Problem }
 import ./search { Limits, Score }
@@ -43,7 +44,7 @@ fn refill(edit boxes: Draft, at: Size, category: Size, edit effort: Effort) -> i
   items = boxes.problem.items
   count = boxes.designs[at].count()
   terms = Terms { lowest_price: price_of_use, swap_price: price_of_swap }
-  boxes.refill(at, category, terms, edit effort, (_, choice, left) => {
+  pricing.refill(edit boxes, at, category, terms, edit effort, (_, choice, left) => {
     share = items[choice.item].share()
     to_buy =
       purchase_cost(left - choice.boxes * choice.packages, share) - purchase_cost(left, share)
@@ -55,14 +56,14 @@ fn refill(edit boxes: Draft, at: Size, category: Size, edit effort: Effort) -> i
 fn scramble(edit boxes: Draft, at: Size, category: Size, edit effort: Effort) {
   prices = boxes.problem.items.map(item => item.share() * (0.5 + effort.rng.float()))
   growth = 1.0 + effort.rng.float()
-  boxes.refill(at, category, Terms {}, edit effort, (_, pick, _) => {
+  pricing.refill(edit boxes, at, category, Terms {}, edit effort, (_, pick, _) => {
     prices[pick.item] * F64(pick.packages).pow(growth)
   })
 }
 
 fn lighten(edit boxes: Draft, at: Size, category: Size, edit effort: Effort) -> ignorable Bool {
   items = boxes.problem.items
-  boxes.refill(at, category, Terms {}, edit effort, (_, pick, _) => {
+  pricing.refill(edit boxes, at, category, Terms {}, edit effort, (_, pick, _) => {
     F64(pick.packages) * F64(items[pick.item].weight)
   })
 }
@@ -146,7 +147,7 @@ fn shake_swaps(edit boxes: Draft, at: Size, category: Size, edit effort: Effort)
   hidden = if effort.rng.chance(0.5) { effort.rng.between(0, max(boxes.left[item], 0)) } else { 0 }
   boxes.withhold_packages(item, hidden)
   terms = Terms { swap_price: F64(count) * effort.rng.float().powi(8) }
-  is_filled = boxes.refill(at, category, terms, edit effort, (_, choice, left) => {
+  is_filled = pricing.refill(edit boxes, at, category, terms, edit effort, (_, choice, left) => {
     packages = choice.boxes * choice.packages
     to_buy = max(packages - max(left, 0), 0)
     prices[choice.item] * (F64(to_buy) + use_price * F64(packages))

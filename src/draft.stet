@@ -1,17 +1,14 @@
 // A plan while it's being searched for. Its boxes may be too heavy, and it may overdraw the stock.
-import ./effort { Effort }
 import ./mix { find_mix }
 import ./plan { Choice, Design, Entry, Slot, packages_in }
-import ./portion { Offer, Pick, Portion, Request }
+import ./portion { Pick }
 import ./positions { positions }
 import ./problem { Problem }
-import ./swaps { Allowance }
 
 pub type Draft {
   pub readonly problem: read Problem,
   pub readonly designs: List<Design> = [],
   pub readonly left: List<Int>,  // The packages that no box uses, by item. Negative if overdrawn.
-  swap_limit: (Size, Int)? = none,  // A design that's held to fewer swaps than the line allows.
   pub readonly approved: Frozen<List<List<Size>>>,  // The items that count toward each category.
 }
 
@@ -402,20 +399,8 @@ pub fn Draft.spare_weight(self, at: Size) -> Int {
 
 // Returns how many more swaps a design could have. It's negative if the design has too many.
 pub fn Draft.spare_swaps(self, at: Size) -> Int {
-  if not @designs[at].is_packed { return 0 }
-  most = if @swap_limit is some((held, fewer)) and held == at {
-    fewer
-  } else {
-    @problem.line.max_swaps
-  }
-
-  most - @designs[at].swaps()
+  if @designs[at].is_packed { @problem.line.max_swaps - @designs[at].swaps() } else { 0 }
 }
-
-// Holds a design to one swap fewer than it has, until `allow_swaps` is called.
-pub fn Draft.withhold_swap(edit self, at: Size) { @swap_limit = (at, @designs[at].swaps() - 1) }
-
-pub fn Draft.allow_swaps(edit self) { @swap_limit = none }
 
 pub fn Draft.has_swaps(self, at: Size, category: Size) -> Bool {
   @designs[at].slots.any(slot => slot.category == category)
@@ -477,126 +462,8 @@ pub fn Draft.fill(edit self, at: Size, take slot: Slot) {
   add_slot(edit @designs[at], slot)
 }
 
-pub data Terms {
-  // What it costs to go over the lifting limit by as much again. If none, it isn't allowed.
-  overweight_price: F64? = none,
-  lowest_price: F64 = 0.0,  // No portion that meets a minimum costs less.
-  spreads: Bool = false,
-  swap_price: F64? = none,  // If none, the category gets no swaps.
-  // For each swap beyond the design's limit. If none, there can't be any.
-  excess_price: F64? = none,
-}
-
-// The cost of adding a choice to some other picks, given how much of its item other boxes leave.
-pub type Price = fn([Pick], Choice, Int) -> F64
-
-fn in_boxes(pick: Pick, boxes: Size) -> Choice {
-  Choice { item: pick.item, packages: pick.packages, boxes }
-}
-
-// Lists the items that a box may use, roughly from the cheapest up.
-fn Draft.offers(self, at: Size, category: Size, edit effort: Effort, price: Price) -> List<Offer> {
-  count = @designs[at].count()
-  var ranked = List<(F64, Offer)>()
-  ranked.reserve(@approved[category].size)
-  for item in @approved[category] {
-    if not @may_hold(at, item) { continue }
-    stocked = @problem.items[item]
-    parts = stocked.worth[category].parts
-    unit_price = price([], Choice { item, packages: 1, boxes: count }, @left[item]) / F64(parts)
-    offer = Offer { item, parts, weight: stocked.weight, in_stock: max(@left[item], 0) / count }
-    ranked.push((unit_price * (1.0 + effort.rng.float() / 2.0), offer))
-  }
-
-  ranked.sort_by(((rank, _)) => rank)
-  ranked.map(((_, offer)) => offer)
-}
-
-// Returns the swaps that one empty category of a design may have, if it may have any.
-fn Draft.allowance(self, at: Size, terms: Terms) -> Allowance? {
-  if not @designs[at].is_packed or @problem.line.max_swaps == 0 { return none }
-  free_swaps = max(@spare_swaps(at), 0)
-  Allowance {
-    boxes: @designs[at].count(),
-    max_swaps: if terms.excess_price is none { free_swaps } else { @problem.line.max_swaps },
-    free_swaps,
-    swap_price: try terms.swap_price,
-    excess_price: terms.excess_price else 0.0,
-  }
-}
-
-// Chooses a box's food for one category afresh, keeping what it has unless something is cheaper. If
-// nothing fits, it leaves the category empty and returns false.
-pub fn Draft.refill(
-  edit self,
-  at: Size,
-  category: Size,
-  terms: Terms,
-  edit effort: Effort,
-  price: Price,
-) -> ignorable Bool {
-  was_filled = @is_filled(at, category)
-  swapping = if was_filled and @has_swaps(at, category) {
-    @designs[at].slots_of(category)
-  } else {
-    []
-  }
-
-  count = @designs[at].count()
-  before = @empty(at, category)
-  offers = @offers(at, category, edit effort, price)
-  limit = @problem.line.lifting_limit
-  parts = @problem.categories[category].parts
-  spare = @spare_weight(at)
-  overweight_price = terms.overweight_price else 0.0
-  request = Request {
-    parts,
-    max_weight: if terms.overweight_price is none { spare } else { limit },
-    free_weight: spare,
-    weight_price: overweight_price / F64(limit),
-    weight_fee: overweight_price / 20.0,
-    lowest_price: terms.lowest_price / F64(parts),
-    spreads: terms.spreads,
-    max_steps: 300 + 10 * offers.size,
-  }
-
-  weight = before.sum(pick => pick.packages * @problem.items[pick.item].weight)
-  var cost = request.weight_cost(F64(weight))
-  for index, pick in before {
-    cost += price(before[..index], in_boxes(pick, count), @left[pick.item])
-  }
-
-  can_stay = was_filled and weight <= request.max_weight
-  current = if can_stay { Portion { picks: before, cost } } else { none }
-
-  answer = portion.cheapest(request, offers, current, (picks, pick) => {
-    price(picks, in_boxes(pick, count), @left[pick.item])
-  })
-
-  effort.steps += answer.steps + @designs[at].entries.size + @approved[category].size
-  if @allowance(at, terms) is some(allowance) {
-    filling = swaps.cheapest(
-      request,
-      allowance,
-      offers,
-      @left,
-      answer.portion,
-      swapping,
-      edit effort.rng,
-      (picks, choice) => { price(picks, choice, @left[choice.item]) },
-    )
-
-    effort.steps += filling.steps
-    slots = filling.slots else return false
-    for choices in slots { @fill(at, Slot { category, choices }) }
-    return true
-  }
-
-  chosen = answer.portion else return false
-  for pick in chosen.picks {
-    @designs[at].entries.push(Entry { item: pick.item, category, packages: pick.packages })
-    @left[pick.item] -= count * pick.packages
-  }
-
-  true
+// Takes an entry's food from the shelf, and adds it to each of a design's boxes.
+pub fn Draft.add_entry(edit self, at: Size, entry: Entry) {
+  @left[entry.item] -= @designs[at].count() * entry.packages
+  @designs[at].entries.push(entry)
 }

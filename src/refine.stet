@@ -4,11 +4,12 @@
 //
 // A box pays 1 for each minimum's worth of food in it, so waste costs in proportion. The prices
 // below are on the same scale, for one category of one box.
-import ./draft { Draft, Terms }
+import ./draft { Draft }
 import ./effort { Effort }
 import ./plan { Choice }
 import ./portion { Pick }
 import ./positions { positions }
+import ./pricing { Terms }
 import ./problem { Problem }
 import ./search { Limits, Score }
 import ./settle { settle }
@@ -130,9 +131,14 @@ fn Tastes.score(self, boxes: Draft) -> Score {
 fn Tastes.refill(self, edit boxes: Draft, at: Size, category: Size, edit effort: Effort) -> Bool {
   count = boxes.designs[at].count()
   terms = Terms { lowest_price: 1.0, spreads: true, swap_price: price_of_swap }
-  is_filled = boxes.refill(at, category, terms, edit effort, (others, choice, left) => {
-    @price(category, count, others, choice, left)
-  })
+  is_filled = pricing.refill(
+    edit boxes,
+    at,
+    category,
+    terms,
+    edit effort,
+    (others, choice, left) => { @price(category, count, others, choice, left) },
+  )
 
   is_filled and not boxes.is_overdrawn(at, category)
 }
@@ -177,10 +183,8 @@ fn Tastes.give_back(self, edit boxes: Draft, item: Size, edit effort: Effort) ->
 fn Tastes.save_a_swap(self, edit boxes: Draft, edit effort: Effort) -> Bool {
   at = effort.rng.below(boxes.designs.size)
   if boxes.designs[at].swaps() == 0 { return false }
-  boxes.withhold_swap(at)
-  is_settled = settle(edit boxes, at, edit effort)
-  boxes.allow_swaps()
-  is_settled and @refill_all(edit boxes, edit effort)
+  withheld_swaps = boxes.spare_swaps(at) + 1
+  settle(edit boxes, at, edit effort, withheld_swaps) and @refill_all(edit boxes, edit effort)
 }
 
 fn Tastes.change(self, edit boxes: Draft, edit effort: Effort) -> Bool {

@@ -3,8 +3,9 @@
 //
 // The boxes negotiate. Each takes what's cheapest for it, and whatever is overdrawn gets dearer
 // after each round, so that the boxes which have another choice give way.
-import ./draft { Draft, Terms }
+import ./draft { Draft }
 import ./effort { Effort }
+import ./pricing { Terms }
 
 const rounds = 8
 
@@ -20,8 +21,14 @@ fn shortage_cost(left: Int, share: F64) -> F64 {
 }
 
 // Returns false if it finds no way, and the draft is then only fit to be thrown away. `changed` is
-// the one design that may have food missing, or food that doesn't suit its households.
-pub fn settle(edit boxes: Draft, changed: Size, edit effort: Effort) -> Bool {
+// the one design that may have food missing, or food that doesn't suit its households. It may
+// have `withheld_swaps` fewer swaps than the line allows.
+pub fn settle(
+  edit boxes: Draft,
+  changed: Size,
+  edit effort: Effort,
+  withheld_swaps: Int = 0,
+) -> Bool {
   given = boxes.problem
   var item_prices = List.filled(given.items.size, 1.0)
   var weight_prices = List.filled(boxes.designs.size, 10.0)
@@ -37,22 +44,30 @@ pub fn settle(edit boxes: Draft, changed: Size, edit effort: Effort) -> Bool {
         lowest_price: price_of_use,
         swap_price: price_of_swap,
         excess_price: swap_prices[at],
+        withheld_swaps: if at == changed { withheld_swaps } else { 0 },
       }
 
       var is_heavy = boxes.spare_weight(at) < 0
       for category in effort.shuffled(given.categories.size) {
         is_unfilled = round == 0 and at == changed and not boxes.is_filled(at, category)
-        has_excess = boxes.has_swaps(at, category) and boxes.spare_swaps(at) < 0
+        has_excess = boxes.has_swaps(at, category) and boxes.spare_swaps(at) < terms.withheld_swaps
         if not (is_unfilled or is_heavy or has_excess or boxes.is_overdrawn(at, category)) {
           continue
         }
 
-        is_filled = boxes.refill(at, category, terms, edit effort, (_, choice, left) => {
-          share = given.items[choice.item].worth[category].share
-          shortage =
-            shortage_cost(left - choice.boxes * choice.packages, share) - shortage_cost(left, share)
-          item_prices[choice.item] * (shortage + price_of_use * share * choice.per_box(count))
-        })
+        is_filled = pricing.refill(
+          edit boxes,
+          at,
+          category,
+          terms,
+          edit effort,
+          (_, choice, left) => {
+            share = given.items[choice.item].worth[category].share
+            shortage = shortage_cost(left - choice.boxes * choice.packages, share)
+              - shortage_cost(left, share)
+            item_prices[choice.item] * (shortage + price_of_use * share * choice.per_box(count))
+          },
+        )
 
         if not is_filled { return false }
         is_heavy = boxes.spare_weight(at) < 0
@@ -73,7 +88,7 @@ pub fn settle(edit boxes: Draft, changed: Size, edit effort: Effort) -> Bool {
     }
 
     for at, edit price in swap_prices {
-      if boxes.spare_swaps(at) >= 0 { continue }
+      if boxes.spare_swaps(at) >= (if at == changed { withheld_swaps } else { 0 }) { continue }
       price *= 2.0 + 8.0 * effort.rng.float()
       is_settled = false
     }

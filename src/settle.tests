@@ -1,6 +1,6 @@
 import ./plan
 import ./problem { Problem }
-import ./samples { describe, lot, warehouse }
+import ./samples { describe, lot, swapping_box, warehouse }
 
 // Adds a design for each diet and count in turn, and describes the result.
 fn settled(given: Problem, wanted: [(Size, Int)]) -> List<Text>? {
@@ -41,4 +41,13 @@ test "a food that's approved for two categories is counted once" {
   given = warehouse([lot("beans", 12, 5)], "general,3", 1)
   expect settled(given, [(0, 2)]) == ["[2]: 1 beans 12, 1 beans 12"]
   expect settled(given, [(0, 3)]) is none
+}
+
+test "a design does without the swaps that are withheld from it" {
+  stock = [lot("rice", 12, 5), lot("oats", 12, 9), lot("tuna", 12, 9)]
+  given = warehouse(stock, "general,9", 1, max_swaps: 1)
+  (withheld, grains) = each((0, "1 rice 12 in 5 or 1 oats 12 in 4"), (1, "1 oats 12"))
+  var boxes = Draft.of(given, [swapping_box([9], [(0, 5), (1, 4)], [(2, 9)])]), effort = Effort {}
+  expect settle(edit boxes, 0, edit effort, withheld)
+  expect describe(given, boxes.designs) == ["[9]: {grains}, 1 tuna 12"]
 }
