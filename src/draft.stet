@@ -1,4 +1,5 @@
 // A plan while it's being searched for. Its boxes may be too heavy, and it may overdraw the stock.
+// Every change to its designs goes through this module, which keeps count of the stock that's left.
 import ./mix { find_mix }
 import ./plan { Choice, Design, Entry, Slot, packages_in }
 import ./portion { Pick }
@@ -160,6 +161,8 @@ pub fn Draft.reserve(edit self, at: Size) {
   @designs.replace_range(at, at + 1, reserved)
 }
 
+pub fn Draft.put_on_line(edit self, at: Size) { @designs[at].is_packed = true }
+
 pub fn Draft.clear_households(edit self, at: Size) {
   for diet in 0..@problem.diets.size { @adjust(at, diet, -@designs[at].households[diet]) }
 }
@@ -222,7 +225,7 @@ pub fn Draft.pack_more(
 }
 
 // Takes apart up to `wanted` of a design's boxes for general households.
-fn Draft.drop_general(edit self, at: Size, wanted: Int) {
+pub fn Draft.drop_general(edit self, at: Size, wanted: Int) {
   var taken = 0
   for index, diet in @problem.diets {
     if diet.is_restricted { continue }
@@ -233,7 +236,7 @@ fn Draft.drop_general(edit self, at: Size, wanted: Int) {
 }
 
 // Gives a diet up to `wanted` of a design's boxes for general households, and returns how many.
-fn Draft.take_from_general(edit self, at: Size, diet: Size, wanted: Int) -> Int {
+pub fn Draft.take_from_general(edit self, at: Size, diet: Size, wanted: Int) -> Int {
   edit households = @designs[at].households
   var taken = 0
   for index, other in @problem.diets {
@@ -247,149 +250,22 @@ fn Draft.take_from_general(edit self, at: Size, diet: Size, wanted: Int) -> Int 
   taken
 }
 
-// Gives boxes on the line to a diet's households: those whose food is in the design `reserved`, or
-// else those with nothing. Returns whether any got one.
-fn Draft.hand_out(edit self, diet: Size, reserved: Size?) -> ignorable Bool {
-  wanted = if reserved is some(from) { @designs[from].households[diet] } else { @unserved(diet) }
-  var waiting: Int = wanted
-  for at in 0..@designs.size {
-    if waiting == 0 { break }
-    if not (@designs[at].is_packed and @suits(at, diet)) { continue }
-    waiting -= @pack_more(at, diet, waiting, reserved)
-    if not @problem.diets[diet].is_restricted { continue }
-    taken = @take_from_general(at, diet, waiting)
-    if reserved is some(from) { @adjust(from, diet, -taken) }
-    waiting -= taken
-  }
+// Moves a design's households to another that holds the same food, and removes it.
+pub fn Draft.merge(edit self, kept: Size, dropped: Size) {
+  require kept < dropped
 
-  waiting < wanted
-}
-
-// Gives boxes to one group of restricted households, or returns false if none can have any. Those
-// with nothing go first, since the others keep their food if the boxes run out.
-fn Draft.hand_out_to_restricted(edit self) -> Bool {
-  for index, diet in @problem.diets {
-    if diet.is_restricted and @hand_out(index, none) { return true }
-  }
-
-  for at in 0..@designs.size {
-    if @designs[at].is_packed { continue }
-    for diet in 0..@problem.diets.size {
-      if @hand_out(diet, at) { return true }
+  twin = @designs.remove(dropped)
+  for diet, count in twin.households { @designs[kept].households[diet] += count }
+  for edit slot in @designs[kept].slots {
+    same = twin.slots.first_where(other => slot.has_choices_of(other)) else panic("it's a twin")
+    for edit choice in slot.choices {
+      choice.boxes += same.choices.sum(other => if other.item == choice.item {
+        other.boxes
+      } else {
+        0
+      })
     }
   }
-
-  false
-}
-
-// Serves whoever can be served without changing the contents of any box, with restricted households
-// ahead of general ones. The stock mustn't be overdrawn. Designs may change their positions.
-pub fn Draft.top_up(edit self) {
-  for at in 0..@designs.size {
-    if not @is_line_full() { @designs[at].is_packed = true }
-  }
-
-  // The food that one group no longer needs may make boxes for another.
-  while @hand_out_to_restricted() {}
-  @drop_unused()
-  for index, diet in @problem.diets {
-    if not diet.is_restricted { @hand_out(index, none) }
-  }
-}
-
-fn Draft.find_reserved_twins(self) -> (Size, Size)? {
-  for later, box in @designs {
-    if box.is_packed { continue }
-    twin = @designs[..later].find_where(
-      other => not other.is_packed and not other.differs_from(box, @problem)
-    )
-    if twin is some(earlier) { return (earlier, later) }
-  }
-
-  none
-}
-
-// Joins the boxes that hold the same food, and gives any places that that frees to reserved boxes.
-pub fn Draft.join_twins(edit self) {
-  while (plan.find_twins(@problem, @designs) else @find_reserved_twins()) is some((kept, dropped)) {
-    twin = @designs.remove(dropped)
-    for diet, count in twin.households { @designs[kept].households[diet] += count }
-    for edit slot in @designs[kept].slots {
-      same = twin.slots.first_where(other => slot.has_choices_of(other)) else panic("it's a twin")
-      for edit choice in slot.choices {
-        choice.boxes += same.choices.sum(other => if other.item == choice.item {
-          other.boxes
-        } else {
-          0
-        })
-      }
-    }
-
-    @top_up()
-  }
-}
-
-fn Draft.general_households(self, at: Size) -> Int {
-  @designs[at].count() - @designs[at].restricted_households(@problem)
-}
-
-// Takes apart a design's general boxes for as long as that gives back an item that's overdrawn.
-fn Draft.recover(edit self, at: Size, item: Size) {
-  while @left[item] < 0 and @designs[at].lists(item) and @general_households(at) > 0 {
-    choices =
-      @designs[at].slots.flat_map(slot => slot.choices.filter(choice => choice.item == item))
-    per_box = packages_in(@designs[at].entries, item) + choices.sum(choice => choice.packages)
-    wanted = (-@left[item]).ceil_div(per_box)
-    @drop_general(at, min(wanted, choices.map(choice => choice.boxes).min() else wanted))
-  }
-}
-
-// Returns false if that leaves the stock overdrawn.
-fn Draft.try_to_reclaim(edit self, diet: Size, entries: [Entry], households: Size) -> Bool {
-  reserved = @open()
-  @designs[reserved].entries = copy entries
-  @reserve(reserved)
-  @adjust(reserved, diet, households)
-  for item in 0..@left.size {
-    for at in 0..reserved { @recover(at, item) }
-  }
-
-  @left.all(left => left >= 0)
-}
-
-// Gives this food to more households of a diet, and takes general boxes apart for whatever isn't
-// left over. They get a box if the line has room for it, and otherwise the food is reserved.
-//
-// Rule 6 counts two choices of one slot as both being in a general household's box, though taking
-// that apart frees only one. So fewer may get the food. If none can, a general household stops
-// sharing the design, since it's then the only way to keep the rule.
-pub fn Draft.reclaim(edit self, diet: Size, entries: [Entry], households: Size) {
-  var wanted = households
-  while wanted > 0 {
-    var trial = self
-    if trial.try_to_reclaim(diet, entries, wanted) {
-      self = trial
-      @drop_unused()
-      @top_up()
-      @join_twins()
-      return
-    }
-
-    wanted /= 2
-  }
-
-  shared = positions(@designs.size).filter(at => {
-    design = @designs[at]
-    0 < @general_households(at) < design.count() and design.slots.any(slot => {
-      slot.choices.any(choice => packages_in(entries, choice.item) > 0)
-    })
-  })
-
-  at = shared.min_by(at => @general_households(at)) else panic("any other box frees what it holds")
-  @drop_general(at, 1)
-  while @hand_out_to_restricted() {}
-  @drop_unused()
-  @join_twins()
 }
 
 // Returns how much weight a box could still take. It's negative if the box is too heavy.

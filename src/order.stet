@@ -5,6 +5,7 @@
 import ./buy
 import ./draft { Draft }
 import ./effort { Effort }
+import ./handout { join_twins, top_up }
 import ./plan { Design }
 import ./priority { food_to_keep }
 import ./problem { Problem }
@@ -51,8 +52,8 @@ fn Proposal.refined(self, stocked: Problem, limits: Limits, edit effort: Effort)
 // and has its swaps finished.
 fn Proposal.topped_up(self, stocked: Problem, limits: Limits) -> List<Design> {
   var boxes = Draft.of(stocked, @new_boxes + @kept)
-  boxes.top_up()
-  boxes.join_twins()
+  top_up(edit boxes)
+  join_twins(edit boxes)
 
   // What's bought is the stock to leave, since any that's left needn't be ordered.
   purchases = List.filled_by(stocked.items.size, item => {

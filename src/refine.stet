@@ -6,6 +6,7 @@
 // below are on the same scale, for one category of one box.
 import ./draft { Draft }
 import ./effort { Effort }
+import ./handout { join_twins, top_up }
 import ./plan { Choice }
 import ./portion { Pick }
 import ./positions { positions }
@@ -150,7 +151,7 @@ fn Tastes.refill_all(self, edit boxes: Draft, edit effort: Effort) -> Bool {
     }
   }
 
-  boxes.top_up()
+  top_up(edit boxes)
   true
 }
 
@@ -163,7 +164,7 @@ fn Tastes.deal_again(self, edit boxes: Draft, edit effort: Effort) -> Bool {
     if not @refill(edit boxes, at, category, edit effort) { return false }
   }
 
-  boxes.top_up()
+  top_up(edit boxes)
   true
 }
 
@@ -225,6 +226,6 @@ pub fn refine_leaving(
     (edit boxes, edit work) => tastes.change(edit boxes, edit work),
   )
 
-  best.join_twins()
+  join_twins(edit best)
   best
 }

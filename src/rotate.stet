@@ -3,6 +3,7 @@
 // `to_leave` on the shelf if it can.
 import time
 import ./draft { Draft }
+import ./handout { join_twins, top_up }
 import ./plan { Choice, Slot }
 import ./portion { Pick }
 import ./positions { positions }
@@ -241,8 +242,8 @@ pub fn rotate(edit boxes: Draft, to_leave: [Int], limits: Limits) {
       add_a_choice(edit boxes, to_leave, at, tastes, edit steps, limits.max_steps)
     }
 
-    boxes.top_up()
-    boxes.join_twins()
+    top_up(edit boxes)
+    join_twins(edit boxes)
     if boxes.designs == before { return }
   }
 }

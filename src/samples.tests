@@ -27,6 +27,12 @@ pub fn warehouse(
   input.read_problem(files, line) catch e { panic("{e.message}") }
 }
 
+// Each category has two short items, and the only design has a swap for each.
+pub fn swapping_month(households: Str) -> Problem {
+  stock = [lot("rice", 12, 5), lot("oats", 12, 5), lot("tuna", 12, 7), lot("tofu", 12, 2)]
+  warehouse(stock, households, 1, max_swaps: 2)
+}
+
 // Returns a row of the inventory, for an item that's named as in "rice 6".
 pub fn lot(
   food: Str,

@@ -3,6 +3,7 @@
 // Each change takes some households out of the draft, and then adds as many as it can.
 import ./draft { Draft }
 import ./effort { Effort }
+import ./handout { top_up }
 import ./lift
 import ./plan
 import ./positions { positions }
@@ -277,7 +278,7 @@ pub fn serve(take start: Draft, scope: Scope, limits: Limits, edit effort: Effor
 // take the place back.
 pub fn serve_waiting(take start: Draft, limits: Limits) -> Draft {
   var first = start, effort = Effort {}
-  first.top_up()
+  top_up(edit first)
   given = first.problem
   search.improve(
     first,
@@ -288,7 +289,7 @@ pub fn serve_waiting(take start: Draft, limits: Limits) -> Draft {
     boxes => Score { households: boxes.served(), merit: F64(restricted_with_box(boxes)) },
     (edit boxes, edit work) => {
       change(edit boxes, Scope {}, edit work)
-      boxes.top_up()
+      top_up(edit boxes)
       keeps_their_food(given, first.designs, boxes.designs)
     },
   )

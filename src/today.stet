@@ -3,6 +3,7 @@
 // `promised` is always what `restricted_first` gave the restricted diets.
 import ./draft { Draft }
 import ./effort { Effort }
+import ./handout { reclaim, top_up }
 import ./plain
 import ./plan { Design, restricted_households }
 import ./priority
@@ -94,7 +95,7 @@ fn share_the_line(take start: Draft, limits: Limits, edit effort: Effort) -> Dra
 fn repay(edit boxes: Draft, promised: [Design]) -> ignorable Bool {
   var has_repaid = false
   while priority.find_debt(boxes.problem, promised, boxes.designs) is some(debt) {
-    boxes.reclaim(debt.diet, debt.entries, debt.households)
+    reclaim(edit boxes, debt.diet, debt.entries, debt.households)
     has_repaid = true
   }
 
@@ -110,7 +111,7 @@ fn repay_and_rotate(edit boxes: Draft, promised: [Design], to_leave: [Int], limi
     rotate(edit rotated, to_leave, limits)
     was_owed = repay(edit rotated, promised)
 
-    // A new choice in a shared design can cost a general household its box. See `Draft.reclaim`.
+    // A new choice in a shared design can cost a general household its box. See `reclaim`.
     if reach(rotated) < reach(boxes) { return }
     has_gained = reach(rotated) > reach(boxes)
     boxes = rotated
@@ -129,7 +130,7 @@ pub fn serve_everyone(
 ) -> Draft {
   has_reserves = start.designs.any(design => not design.is_packed)
   var everyone = serve(start, Scope { may_reserve: has_reserves }, limits, edit effort)
-  everyone.top_up()
+  top_up(edit everyone)
   var boxes = share_the_line(everyone, limits, edit effort)
   if repay(edit boxes, promised) { boxes = serve_waiting(boxes, limits.briefly()) }
   boxes = refine(boxes, limits, edit effort)
