@@ -283,11 +283,7 @@ pub fn Draft.has_swaps(self, at: Size, category: Size) -> Bool {
 }
 
 pub fn Draft.is_overdrawn(self, at: Size, category: Size) -> Bool {
-  design = @designs[at]
-  design.entries.any(entry => @left[entry.item] < 0 and entry.category == category)
-    or design.slots.any(slot => {
-      slot.category == category and slot.choices.any(choice => @left[choice.item] < 0)
-    })
+  @designs[at].any_item(category, item => @left[item] < 0)
 }
 
 pub fn Draft.suits(self, at: Size, diet: Size) -> Bool { @designs[at].suits(@problem, diet) }
@@ -304,28 +300,17 @@ pub fn Draft.may_hold(self, at: Size, item: Size) -> Bool {
 // Whether a box has its food for this category, and all of its households may eat that.
 pub fn Draft.is_filled(self, at: Size, category: Size) -> Bool {
   design = @designs[at]
-  (design.entries.any(entry => entry.category == category) or @has_swaps(at, category))
-    and design.entries.all(entry => entry.category != category or @may_hold(at, entry.item))
-    and design.slots.all(slot => {
-      slot.category != category or slot.choices.all(choice => @may_hold(at, choice.item))
-    })
+  design.any_item(category, _ => true)
+    and not design.any_item(category, item => not @may_hold(at, item))
 }
 
 // Puts a box's food for one category back on the shelf, and returns one mix of it.
 pub fn Draft.empty(edit self, at: Size, category: Size) -> ignorable List<Pick> {
-  count = @designs[at].count()
   var picks = List<Pick>()
-  for entry in @designs[at].entries {
-    if entry.category != category { continue }
-    picks.push(Pick { item: entry.item, packages: entry.packages })
-    @left[entry.item] += count * entry.packages
-  }
-
-  for slot in @designs[at].slots {
-    if slot.category != category { continue }
-    picks.push(Pick { item: slot.choices[0].item, packages: slot.choices[0].packages })
-    for choice in slot.choices { @left[choice.item] += choice.boxes * choice.packages }
-  }
+  @designs[at].each_slot(category, choices => {
+    picks.push(Pick.of(choices[0]))
+    for choice in choices { @left[choice.item] += choice.boxes * choice.packages }
+  })
 
   @designs[at].entries.retain(entry => entry.category != category)
   @designs[at].slots.retain(slot => slot.category != category)
@@ -342,4 +327,10 @@ pub fn Draft.fill(edit self, at: Size, take slot: Slot) {
 pub fn Draft.add_entry(edit self, at: Size, entry: Entry) {
   @left[entry.item] -= @designs[at].count() * entry.packages
   @designs[at].entries.push(entry)
+}
+
+// Puts a box's food for one category back on the shelf, and takes these slots' food in its place.
+pub fn Draft.replace(edit self, at: Size, category: Size, take slots: List<Slot>) {
+  @empty(at, category)
+  for slot in take slots { @fill(at, slot) }
 }

@@ -3,7 +3,7 @@ import ./draft { Draft }
 import ./effort { Effort }
 import ./floor { Amount, Floor, has_no_box, rules_out_every_box }
 import ./knapsack { Goal, Load }
-import ./plan { Choice, Entry, Slot, packages_in }
+import ./plan { Design, Entry, packages_in }
 import ./portion { Offer }
 import ./positions { positions }
 import ./problem { Problem }
@@ -159,10 +159,9 @@ pub fn box_for_diet(given: Problem, diet: Size) -> Finding {
 }
 
 fn put_in(edit boxes: Draft, at: Size, box: [Entry]) {
-  for category in 0..boxes.problem.categories.size { boxes.empty(at, category) }
-  for entry in box {
-    choice = Choice { item: entry.item, packages: entry.packages, boxes: boxes.designs[at].count() }
-    boxes.fill(at, Slot { category: entry.category, choices: [choice] })
+  recipe = Design { households: boxes.designs[at].households, entries: copy box }
+  for category in 0..boxes.problem.categories.size {
+    boxes.replace(at, category, recipe.slots_of(category))
   }
 }
 

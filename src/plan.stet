@@ -8,6 +8,11 @@ pub data Entry { item: Size, category: Size, packages: Size }
 // This many of a design's boxes get these packages.
 pub data Choice { item: Size, packages: Size, boxes: Size }
 
+// An entry is like a slot's only choice, which all of a design's boxes get.
+pub fn Entry.in_boxes(self, boxes: Size) -> Choice {
+  Choice { item: @item, packages: @packages, boxes }
+}
+
 // Returns the packages that each of a design's boxes gets on average.
 pub fn Choice.per_box(self, count: Int) -> F64 {
   if @boxes == count { F64(@packages) } else { F64(@packages * @boxes) / F64(count) }
@@ -59,14 +64,32 @@ pub fn Design.count(self) -> Int { @households.sum() }
 
 pub fn Design.swaps(self) -> Int { @slots.sum(slot => slot.choices.size - 1) }
 
-// Returns all of a category's food, with each entry as a slot of one choice.
-pub fn Design.slots_of(self, category: Size) -> List<Slot> {
-  plain = @entries.filter(entry => entry.category == category).map(entry => Slot {
-    category,
-    choices: [Choice { item: entry.item, packages: entry.packages, boxes: @count() }],
-  })
+// Calls `visit` with the choices of each of a category's slots. Its entries come first, each as a
+// slot of one choice.
+pub fn Design.each_slot(self, category: Size, visit: fn([Choice])) {
+  count = @count()
+  for entry in @entries {
+    if entry.category == category { visit([entry.in_boxes(count)]) }
+  }
 
-  plain + @slots.filter(slot => slot.category == category)
+  for slot in @slots {
+    if slot.category == category { visit(slot.choices) }
+  }
+}
+
+// Returns all of a category's food, in the order of `each_slot`.
+pub fn Design.slots_of(self, category: Size) -> List<Slot> {
+  var slots = List<Slot>()
+  @each_slot(category, choices => slots.push(Slot { category, choices: copy choices }))
+  slots
+}
+
+// Whether any item in a category passes this test, be it an entry or a choice.
+pub fn Design.any_item(self, category: Size, passes: fn(Size) -> Bool) -> Bool {
+  @entries.any(entry => entry.category == category and passes(entry.item))
+    or @slots.any(
+      slot => slot.category == category and slot.choices.any(choice => passes(choice.item))
+    )
 }
 
 // Returns the weight of the heaviest box that the choices can make.

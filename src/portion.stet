@@ -1,4 +1,5 @@
 // Chooses whole packages that meet one category's minimum in one box, by branch and bound.
+import ./plan { Choice }
 
 pub data Offer {
   item: Size,
@@ -7,7 +8,14 @@ pub data Offer {
   in_stock: Int,  // How many each box could have before the item ran out.
 } where parts > 0 and weight > 0
 
+// What one box gets of an item.
 pub data Pick { item: Size, packages: Size }
+
+pub fn Pick.of(choice: Choice) -> Pick { Pick { item: choice.item, packages: choice.packages } }
+
+pub fn Pick.in_boxes(self, boxes: Size) -> Choice {
+  Choice { item: @item, packages: @packages, boxes }
+}
 
 pub data Request {
   parts: Int,

@@ -19,10 +19,6 @@ pub data Terms {
 // The cost of adding a choice to some other picks, given how much of its item other boxes leave.
 pub type Price = fn([Pick], Choice, Int) -> F64
 
-fn in_boxes(pick: Pick, boxes: Size) -> Choice {
-  Choice { item: pick.item, packages: pick.packages, boxes }
-}
-
 // Lists the items that a box may use, roughly from the cheapest up.
 fn list_offers(
   boxes: Draft,
@@ -105,14 +101,14 @@ pub fn refill(
   weight = before.sum(pick => pick.packages * boxes.problem.items[pick.item].weight)
   var cost = request.weight_cost(F64(weight))
   for index, pick in before {
-    cost += price(before[..index], in_boxes(pick, count), boxes.left[pick.item])
+    cost += price(before[..index], pick.in_boxes(count), boxes.left[pick.item])
   }
 
   can_stay = was_filled and weight <= request.max_weight
   current = if can_stay { Portion { picks: before, cost } } else { none }
 
   answer = portion.cheapest(request, offers, current, (picks, pick) => {
-    price(picks, in_boxes(pick, count), boxes.left[pick.item])
+    price(picks, pick.in_boxes(count), boxes.left[pick.item])
   })
 
   effort.steps += answer.steps + boxes.designs[at].entries.size + boxes.approved[category].size

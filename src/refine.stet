@@ -89,7 +89,7 @@ pub fn Tastes.price(
   Choice { item, packages, boxes } = choice
   left_after = left - boxes * packages
   if left_after < 0 { return F64.infinity() }
-  food = F64(boxes) / F64(count) * @food_price(category, others, Pick { item, packages })
+  food = F64(boxes) / F64(count) * @food_price(category, others, Pick.of(choice))
   newness = @newness(item, left_after) - @newness(item, left)
   taken = min(left, @to_leave[item]) - min(left_after, @to_leave[item])
   food + newness / F64(count) + price_of_taking * F64(taken)
@@ -98,24 +98,17 @@ pub fn Tastes.price(
 fn Tastes.score(self, boxes: Draft) -> Score {
   var cost = price_of_design * F64(boxes.served()) * F64(boxes.designs.size)
   for item, left in boxes.left { cost += @newness(item, left) }
+  var earlier = List<Pick>()
   for design in boxes.designs {
     for category in 0..@given.categories.size {
-      var picks = design.entries
-        .filter(entry => entry.category == category)
-        .map(entry => Pick { item: entry.item, packages: entry.packages })
-      for index, pick in picks {
-        cost += F64(design.count()) * @food_price(category, picks[..index], pick)
-      }
-
-      for slot in design.slots {
-        if slot.category != category { continue }
-        choices = slot.choices.map(choice => Pick { item: choice.item, packages: choice.packages })
-        for index, pick in choices {
-          cost += F64(slot.choices[index].boxes) * @food_price(category, picks, pick)
+      earlier.clear()
+      design.each_slot(category, choices => {
+        for choice in choices {
+          cost += F64(choice.boxes) * @food_price(category, earlier, Pick.of(choice))
         }
 
-        picks.append(choices)
-      }
+        for choice in choices { earlier.push(Pick.of(choice)) }
+      })
     }
   }
 

@@ -150,9 +150,7 @@ fn Place.splits_with(self, added: Choice, edit steps: Int) -> List<List<Choice>>
 }
 
 fn Place.price(self, choices: [Choice], tastes: Tastes) -> F64 {
-  others = (@slots[..@index] + @slots[@index + 1..]).flat_map(
-    slot => slot.choices.map(choice => Pick { item: choice.item, packages: choice.packages })
-  )
+  others = (@slots[..@index] + @slots[@index + 1..]).flat_map(slot => slot.choices.map(Pick.of))
   count = @boxes.designs[@at].count()
   choices.sum(choice => tastes.price(@slot().category, count, others, choice, @left(choice.item)))
 }
@@ -181,11 +179,6 @@ fn Place.best_addition(self, tastes: Tastes, edit steps: Int, max_steps: Int) ->
   best
 }
 
-fn refill_with(edit boxes: Draft, at: Size, category: Size, take slots: List<Slot>) {
-  boxes.empty(at, category)
-  for slot in take slots { boxes.fill(at, slot) }
-}
-
 // Returns whether it changed any of a design's slots.
 fn split_again(edit boxes: Draft, to_leave: [Int], at: Size) -> Bool {
   var has_changed = false
@@ -197,7 +190,7 @@ fn split_again(edit boxes: Draft, to_leave: [Int], at: Size) -> Bool {
       is_better = true
     }
 
-    if is_better { refill_with(edit boxes, at, category, slots) }
+    if is_better { boxes.replace(at, category, slots) }
     has_changed = has_changed or is_better
   }
 
@@ -225,7 +218,7 @@ fn add_a_choice(
   Change { index, slot, .. } = best else return
   var slots = boxes.designs[at].slots_of(slot.category)
   slots[index] = slot
-  refill_with(edit boxes, at, slot.category, slots)
+  boxes.replace(at, slot.category, slots)
 }
 
 // No household loses its box or its food, and the stock that's freed may make more boxes.

@@ -122,10 +122,7 @@ fn Filler.push(edit self, partial: Partial, slot: [Spare], price: Price) -> Part
     cost: partial.cost + slot.sum(spare => price(@picks, spare.choice)),
   }
 
-  for spare in slot {
-    @picks.push(Pick { item: spare.choice.item, packages: spare.choice.packages })
-  }
-
+  for spare in slot { @picks.push(Pick.of(spare.choice)) }
   @slots.push(copy slot)
   next
 }
@@ -269,9 +266,7 @@ pub fn cheapest(
   price: Price,
 ) -> Answer {
   best = plain.map(found => Filling {
-    slots: found.picks.map(pick => {
-      List.filled(1, Choice { item: pick.item, packages: pick.packages, boxes: allowance.boxes })
-    }),
+    slots: found.picks.map(pick => List.filled(1, pick.in_boxes(allowance.boxes))),
     cost: found.cost,
   })
 

@@ -145,13 +145,12 @@ fn Gap.cheapest(self, max_cost: F64, limits: Limits) -> List<Slot>? {
 // Returns whether it shrank the order.
 fn rework(edit boxes: Draft, at: Size, category: Size, limits: Limits) -> Bool {
   if not boxes.is_overdrawn(at, category) { return false }
-  var trial = boxes
-  trial.empty(at, category)
+  var emptied = copy boxes
+  emptied.empty(at, category)
   before = order_cost(boxes) * (1.0 - 1e-12)
-  slots = Gap { boxes: trial, at, category }.cheapest(before - order_cost(trial), limits)
+  slots = Gap { boxes: emptied, at, category }.cheapest(before - order_cost(emptied), limits)
     else return false
-  for slot in take slots { trial.fill(at, slot) }
-  boxes = trial
+  boxes.replace(at, category, slots)
   true
 }
 
