@@ -299,9 +299,13 @@ pub fn Draft.may_hold(self, at: Size, item: Size) -> Bool {
 
 // Whether a box has its food for this category, and all of its households may eat that.
 pub fn Draft.is_filled(self, at: Size, category: Size) -> Bool {
-  design = @designs[at]
-  design.any_item(category, _ => true)
-    and not design.any_item(category, item => not @may_hold(at, item))
+  var has_food = false, is_suitable = true
+  @designs[at].each_slot(category, choices => {
+    has_food = true
+    is_suitable = is_suitable and choices.all(choice => @may_hold(at, choice.item))
+  })
+
+  has_food and is_suitable
 }
 
 // Puts a box's food for one category back on the shelf, and returns one mix of it.

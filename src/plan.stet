@@ -84,9 +84,10 @@ pub fn Design.slots_of(self, category: Size) -> List<Slot> {
   slots
 }
 
-// Whether any item in a category passes this test, be it an entry or a choice.
+// Whether any item in a category passes this test, be it an entry or a choice. The test comes
+// before an entry's category, since the searches are faster that way with one that seldom passes.
 pub fn Design.any_item(self, category: Size, passes: fn(Size) -> Bool) -> Bool {
-  @entries.any(entry => entry.category == category and passes(entry.item))
+  @entries.any(entry => passes(entry.item) and entry.category == category)
     or @slots.any(
       slot => slot.category == category and slot.choices.any(choice => passes(choice.item))
     )
