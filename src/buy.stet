@@ -7,7 +7,7 @@ import ./draft { Draft }
 import ./effort { Effort }
 import ./grouping
 import ./lift
-import ./plan { Design }
+import ./plan { Choice, Design }
 import ./positions { positions }
 import ./pricing { Terms }
 import ./priority
@@ -22,21 +22,31 @@ const price_of_use = 0.0001
 // A swap has to save food, and not just a line or two of the order.
 pub const price_of_swap = 0.025
 
-pub fn purchase_cost(left: Int, share: F64) -> F64 {
+fn purchase_cost(left: Int, share: F64) -> F64 {
   if left >= 0 { 0.0 } else { price_of_order_line + F64(-left) * share }
 }
 
-fn score(boxes: Draft, today: [Design]) -> Score {
-  kept = priority.food_to_keep(boxes.problem, today, boxes.designs)
-  var cost = price_of_swap * F64(boxes.swaps())
+// Returns what a choice adds to the order, when this much of its item is left.
+pub fn added_cost(choice: Choice, left: Int, share: F64) -> F64 {
+  purchase_cost(left - choice.boxes * choice.packages, share) - purchase_cost(left, share)
+}
+
+// Returns the cost of buying what the boxes and the kept food overdraw, and of this many swaps.
+pub fn order_cost(boxes: Draft, kept: [Design] = [], swaps: Int = 0) -> F64 {
+  var cost = price_of_swap * F64(swaps)
   for item, left in boxes.left {
     cost += purchase_cost(left - plan.packages_used(kept, item), boxes.problem.items[item].share())
   }
 
+  cost
+}
+
+fn score(boxes: Draft, today: [Design]) -> Score {
+  kept = priority.food_to_keep(boxes.problem, today, boxes.designs)
   Score {
     restricted: plan.restricted_households(boxes.problem, boxes.designs),
     households: boxes.served(),
-    merit: -cost,
+    merit: -order_cost(boxes, kept, boxes.swaps()),
   }
 }
 
@@ -46,9 +56,7 @@ fn refill(edit boxes: Draft, at: Size, category: Size, edit effort: Effort) -> i
   terms = Terms { lowest_price: price_of_use, swap_price: price_of_swap }
   pricing.refill(edit boxes, at, category, terms, edit effort, (_, choice, left) => {
     share = items[choice.item].share()
-    to_buy =
-      purchase_cost(left - choice.boxes * choice.packages, share) - purchase_cost(left, share)
-    to_buy + price_of_use * share * choice.per_box(count)
+    added_cost(choice, left, share) + price_of_use * share * choice.per_box(count)
   })
 }
 

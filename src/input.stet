@@ -307,30 +307,33 @@ fn Records.problem(self, line: PackingLine) -> Problem {
   Problem { categories: @categories, diets, items, line }
 }
 
-pub fn read_problem(files: Files, line: PackingLine) -> Problem {
+// The Problem, and the records that it was made from, which still have the staff's own spelling.
+pub type Input { pub readonly problem: Problem, records: Records }
+
+pub fn read_input(files: Files, line: PackingLine) -> Input {
   claim if succeeds {
-    is_as_recorded(read_records(files), result) and result.line == line
+    is_as_recorded(read_records(files), result.problem) and result.problem.line == line
   }
 
-  read_records(files).problem(line)
+  records = read_records(files)
+  Input { problem: records.problem(line), records }
 }
 
 // Returns an item's position in the Problem. It goes by the inventory's own spelling, since an
 // Item's name has been made safe to print.
-pub fn find_item(files: Files, name: Str) -> Size? {
+pub fn Input.find_item(self, name: Str) -> Size? {
   key = name_key(name)
-  read_listings(files.inventory)
-    .find_where(listing => name_key(listing.first_row.text("item")) == key)
+  @records.listings.find_where(listing => name_key(listing.first_row.text("item")) == key)
 }
 
 // Both names are safe to print.
 pub data UnmatchedLabel { label: Text, first_item: Text }
 
 // Returns the labels in `suits` that are no diet's restriction, in alphabetical order.
-pub fn unmatched_labels(files: Files) -> List<UnmatchedLabel> {
-  groups = read_groups(files.households)
+pub fn Input.unmatched_labels(self) -> List<UnmatchedLabel> {
+  groups = @records.groups
   var first_items = Map<Text, Text>()
-  for listing in read_listings(files.inventory) {
+  for listing in @records.listings {
     for label in listing.labels {
       if label == "general" or groups.any(group => group.restrictions.has(label)) { continue }
       if not first_items.has(label) {

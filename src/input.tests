@@ -21,9 +21,9 @@ fn files() -> Files {
   }
 }
 
-fn read(files: Files) -> Problem {
-  read_problem(files, PackingLine { max_designs: 2, lifting_limit: 1, empty_box: 0 })
-}
+const any_line = PackingLine { max_designs: 2, lifting_limit: 1, empty_box: 0 }
+
+fn read(files: Files) -> Problem { read_input(files, any_line).problem }
 
 // Returns the complaint that follows from replacing some text, in whichever file has it.
 fn complaint(before: Str, after: Str) -> Text {
@@ -137,10 +137,11 @@ test "an item is found by its whole name, whatever the case" {
   var given = files()
   given.inventory += "\nCafé,coffee,8 oz,9 oz,,1,2026-01-01"
   given.inventory += "\nIced\ttea,tea,8 oz,9 oz,,1,2026-01-01"
-  expect find_item(given, each("rice", " RICE ")) == 0
-  expect find_item(given, "tuna") == 2
-  expect find_item(given, "rice sack") == 3
-  expect find_item(given, "CAFÉ") == 5
-  expect find_item(given, "iced\ttea") == 6
-  expect find_item(given, each("", "sack", "cafe", "coffee")) is none
+  month = read_input(given, any_line)
+  expect month.find_item(each("rice", " RICE ")) == 0
+  expect month.find_item("tuna") == 2
+  expect month.find_item("rice sack") == 3
+  expect month.find_item("CAFÉ") == 5
+  expect month.find_item("iced\ttea") == 6
+  expect month.find_item(each("", "sack", "cafe", "coffee")) is none
 }

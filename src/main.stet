@@ -72,18 +72,17 @@ fn read_packing_line(options: Options) -> (PackingLine, Quantity) {
   )
 }
 
-fn read_extra(files: input.Files, name: Str) -> Size {
-  input.find_item(files, name)
+fn read_extra(month: input.Input, name: Str) -> Size {
+  month.find_item(name)
     else fail Mistake { message: "--extra should be an item in inventory.csv, but is \"{name}\"" }
 }
 
 fn run(options: Options) -> Text {
   (line, limit) = read_packing_line(options)
-  files = read_files(options.folder.path())
-  given = input.read_problem(files, line)
-  extra_item = options.extra.map(name => read_extra(files, name))
-  report.report(planner.make_plans(given, planner.search_limits(options.effort)), limit, extra_item)
-    + report.spelling_warning(input.unmatched_labels(files))
+  month = input.read_input(read_files(options.folder.path()), line)
+  extra_item = options.extra.map(name => read_extra(month, name))
+  outcome = planner.make_plans(month.problem, planner.search_limits(options.effort))
+  report.report(outcome, limit, extra_item) + report.spelling_warning(month.unmatched_labels())
 }
 
 fn main() -> u8 {

@@ -470,7 +470,7 @@ test "a swap isn't used if rule 6 would count both of its choices as in one gene
   }
 
   line = PackingLine { max_designs: 1, max_swaps: 1, lifting_limit: 2_000_000_000, empty_box: 0 }
-  given = input.read_problem(files, line)
+  given = input.read_input(files, line).problem
   expect planned(given) == (["[0, 2, 0]: 1 rice 12, 1 beans 12, 1 apples 12"], [])
   expect remedied(given)?.0 == [0, 1, 0, 0, 0]
 }

@@ -24,7 +24,8 @@ pub fn warehouse(
   }
 
   line = PackingLine { max_designs, max_swaps, lifting_limit: limit_oz * 28_349_523, empty_box: 0 }
-  input.read_problem(files, line) catch e { panic("{e.message}") }
+  month = input.read_input(files, line) catch e { panic("{e.message}") }
+  month.problem
 }
 
 // Each category has two short items, and the only design has a swap for each.

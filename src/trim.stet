@@ -1,6 +1,6 @@
 // Shrinks the order by finding the cheapest food for one category of one design at a time. Unlike
 // the search in buy.stet, this is exact, unless the category has too many portions to try.
-import ./buy { price_of_swap, purchase_cost }
+import ./buy { added_cost, order_cost, price_of_swap }
 import ./draft { Draft }
 import ./knapsack { Goal, Load }
 import ./plan { Choice, Design, Slot }
@@ -13,15 +13,6 @@ const max_small_packages = 256
 
 // Six items can be put in slots in 203 ways. With more, only food without swaps is tried.
 const max_swapping_items = 6
-
-fn order_cost(boxes: Draft) -> F64 {
-  var cost = 0.0
-  for item, left in boxes.left {
-    cost += purchase_cost(left, boxes.problem.items[item].share())
-  }
-
-  cost
-}
 
 // One category of a design, whose food has been put back on the shelf.
 type Gap { boxes: read Draft, at: Size, category: Size }
@@ -37,8 +28,7 @@ fn Gap.most_packages(self, item: Size) -> Int {
 }
 
 fn Gap.cost(self, choice: Choice) -> F64 {
-  (left, share) = (@boxes.left[choice.item], @boxes.problem.items[choice.item].share())
-  purchase_cost(left - choice.boxes * choice.packages, share) - purchase_cost(left, share)
+  added_cost(choice, @boxes.left[choice.item], @boxes.problem.items[choice.item].share())
 }
 
 fn Gap.load(self, slot: Slot) -> Load {
