@@ -168,6 +168,29 @@ fn shake_swaps(edit boxes: Draft, at: Size, category: Size, edit effort: Effort)
   refill(edit boxes, at, category, edit effort)
 }
 
+// The kinds of change that the search tries. Each column has their odds.
+table Move        | without_swaps: Int | with_swaps: Int {
+  shake_category  | 4                  | 4
+  shake_weight    | 1                  | 1
+  unseat_diet     | 1                  | 1  // It loses its boxes in one design, and is placed afresh.
+  move_households | 4                  | 4
+  shake_swaps     | 0                  | 5
+}
+
+fn Move.odds(self, has_swaps: Bool) -> Int {
+  if has_swaps { @with_swaps } else { @without_swaps }
+}
+
+fn random_move(has_swaps: Bool, edit effort: Effort) -> Move {
+  var roll = effort.rng.below(Move.all.sum(move => move.odds(has_swaps)))
+  for move in Move.all {
+    if roll < move.odds(has_swaps) { return move }
+    roll -= move.odds(has_swaps)
+  }
+
+  panic("the roll is below the sum of the odds")
+}
+
 fn change(edit boxes: Draft, diets: [Size], today: [Design], edit effort: Effort) -> Bool {
   (at, diet) = search.random_group(boxes, edit effort) else return false
   category = effort.rng.below(boxes.problem.categories.size)
@@ -176,15 +199,15 @@ fn change(edit boxes: Draft, diets: [Size], today: [Design], edit effort: Effort
   has_swaps = boxes.problem.line.max_swaps > 0
   kept = if has_swaps { priority.food_to_keep(boxes.problem, today, boxes.designs) } else { [] }
   boxes.withhold(kept)
-  match effort.rng.below(if has_swaps { 15 } else { 10 }) {
-    0..=3 => shake_category(edit boxes, at, category, edit effort)
-    4 => shake_weight(edit boxes, at, edit effort)
-    10..=14 => if not shake_swaps(edit boxes, at, category, edit effort) { return false }
-    5 => {
+  match random_move(has_swaps, edit effort) {
+    :shake_category => shake_category(edit boxes, at, category, edit effort)
+    :shake_weight => shake_weight(edit boxes, at, edit effort)
+    :shake_swaps => if not shake_swaps(edit boxes, at, category, edit effort) { return false }
+    :unseat_diet => {
       boxes.adjust(at, diet, -boxes.designs[at].households[diet])
       boxes.drop_unused()
     }
-    else => {
+    :move_households => {
       to = search.move_households(edit boxes, edit effort) else return false
       if not complete(edit boxes, to, edit effort) { return false }
       if effort.rng.chance(0.3) { shake_category(edit boxes, to, category, edit effort) }

@@ -4,12 +4,22 @@ import ./effort { Effort }
 import ./floor { Amount, Floor, has_no_box, rules_out_every_box }
 import ./knapsack { Goal, Load }
 import ./plan { Design, Entry, packages_in }
-import ./portion { Offer }
 import ./positions { positions }
 import ./problem { Problem }
 
 // The floors are by category. It's `undecided` only if the search gave up.
 pub type Finding = box(List<Entry>) | impossible(List<Floor>) | undecided
+
+// An item that a box may use in one category. The parts and the weight are for one package.
+data Supply {
+  item: Size,
+  parts: Int,
+  weight: Int,
+  max_packages: Int,  // A box may not have more, or has no use for more.
+} where parts > 0 and weight > 0
+
+// Some packages of an item, which go in a box together or not at all.
+data Bundle { item: Size, packages: Size, load: Load }
 
 // What's known of one category's lightest portion.
 type Bounds { floor: Floor, lightest: List<Entry>? }
@@ -22,53 +32,57 @@ fn room_for_food(given: Problem) -> Int { given.line.lifting_limit - 1 - given.l
 
 // Lists each category's items, from the lightest for their parts. `allowed` gives the most packages
 // of an item that a box may hold.
-fn offers_in(given: Problem, allowed: fn(Size) -> Int) -> List<List<Offer>> {
-  var offers = List<List<Offer>>.filled(given.categories.size, [])
+fn supplies_in(given: Problem, allowed: fn(Size) -> Int) -> List<List<Supply>> {
+  var supplies = List<List<Supply>>.filled(given.categories.size, [])
   for index, item in given.items {
     most = min(allowed(index), room_for_food(given) / item.weight)
     for category, worth in item.worth {
       if most <= 0 or worth.parts == 0 { continue }
-      in_stock = min(most, given.categories[category].parts.ceil_div(worth.parts))
-      offers[category].push(Offer {
+      max_packages = min(most, given.categories[category].parts.ceil_div(worth.parts))
+      supplies[category].push(Supply {
         item: index,
         parts: worth.parts,
         weight: item.weight,
-        in_stock,
+        max_packages,
       })
     }
   }
 
-  for edit listed in offers {
+  for edit listed in supplies {
     listed.sort_with((a, b) => i128(a.weight) * b.parts < i128(b.weight) * a.parts)
   }
 
-  offers
+  supplies
 }
 
 // Returns bounds that take no search.
-fn first_bounds(given: Problem, category: Size, offers: [Offer]) -> Bounds {
+fn first_bounds(given: Problem, category: Size, supplies: [Supply]) -> Bounds {
   (parts, too_heavy) = (given.categories[category].parts, room_for_food(given) + 1)
-  leanest = offers.first().map(offer => Amount { parts: offer.parts, weight: offer.weight })
+  leanest = supplies.first().map(supply => Amount { parts: supply.parts, weight: supply.weight })
     else Amount { parts: 0, weight: 1 }
   weight = min(parts.mul_div(leanest.weight, leanest.parts, :ceiling) else too_heavy, too_heavy)
-  alone = offers
-    .filter(offer => offer.in_stock * offer.parts >= parts)
-    .min_by(offer => offer.in_stock * offer.weight)
+  alone = supplies
+    .filter(supply => supply.max_packages * supply.parts >= parts)
+    .min_by(supply => supply.max_packages * supply.weight)
   Bounds {
     floor: Floor { weight, leanest },
-    lightest: alone.map(offer => [Entry { item: offer.item, category, packages: offer.in_stock }]),
+    lightest: alone.map(supply => [
+      Entry { item: supply.item, category, packages: supply.max_packages },
+    ]),
   }
 }
 
-// Splits each offer into bundles of 1, 2, 4 and more packages, which can make up any number.
-fn bundles(offers: [Offer]) -> List<Offer> {
-  var found = List<Offer>()
-  for offer in offers {
-    var left = offer.in_stock, packages = 1
+// Splits each supply into bundles of 1, 2, 4 and more packages, which can make up any number.
+fn bundles(supplies: [Supply]) -> List<Bundle> {
+  var found = List<Bundle>()
+  for supply in supplies {
+    var left = supply.max_packages, size = 1
     while left > 0 {
-      found.push(Offer { ..offer, in_stock: min(packages, left) })
+      packages = min(size, left)
+      load = Load { parts: packages * supply.parts, weight: packages * supply.weight }
+      found.push(Bundle { item: supply.item, packages, load })
       left -= packages
-      packages *= 2
+      size *= 2
     }
   }
 
@@ -80,20 +94,14 @@ fn Bounds.tighten(
   edit self,
   given: Problem,
   category: Size,
-  offers: [Offer],
+  supplies: [Supply],
   max_weight: Int,
   edit steps: Int,
 ) {
   to_beat =
     min(@lightest.map(entries => weight_of(given, entries)) else max_weight + 1, max_weight + 1)
-  pieces = bundles(offers)
-  groups = pieces.map(piece => {
-    List.filled(1, Load {
-      parts: piece.in_stock * piece.parts,
-      weight: piece.in_stock * piece.weight,
-    })
-  })
-
+  pieces = bundles(supplies)
+  groups = pieces.map(piece => List.filled(1, piece.load))
   goal = Goal { parts: given.categories[category].parts, max_weight: to_beat - 1 }
   answer = knapsack.best_portion(groups, goal)
   steps += answer.steps
@@ -101,7 +109,7 @@ fn Bounds.tighten(
   if answer.chosen is some(chosen) {
     var packages = Map<Size, Size>()
     for (piece, _) in chosen {
-      packages.get_or_insert(pieces[piece].item, 0) += pieces[piece].in_stock
+      packages.get_or_insert(pieces[piece].item, 0) += pieces[piece].packages
     }
 
     entries = packages.map((item, count) => Entry { item, category, packages: count })
@@ -122,16 +130,16 @@ fn box_from(given: Problem, bounds: [Bounds]) -> List<Entry>? {
 }
 
 // An item that's offered in two categories may be used in full by both.
-fn find_box(given: Problem, offers: [List<Offer>], edit steps: Int) -> Finding {
-  steps += offers.sum(listed => listed.size)
-  var bounds = List.filled_by(offers.size, at => first_bounds(given, at, offers[at]))
-  for category in 0..=offers.size {
+fn find_box(given: Problem, supplies: [List<Supply>], edit steps: Int) -> Finding {
+  steps += supplies.sum(listed => listed.size)
+  var bounds = List.filled_by(supplies.size, at => first_bounds(given, at, supplies[at]))
+  for category in 0..=supplies.size {
     if box_from(given, bounds) is some(box) { return :box(box) }
     spare = room_for_food(given) - bounds.sum(known => known.floor.weight)
     if spare < 0 { return :impossible(bounds.map(known => known.floor)) }
-    if category == offers.size { break }
+    if category == supplies.size { break }
     max_weight = bounds[category].floor.weight + spare
-    bounds[category].tighten(given, category, offers[category], max_weight, edit steps)
+    bounds[category].tighten(given, category, supplies[category], max_weight, edit steps)
   }
 
   :undecided
@@ -139,11 +147,11 @@ fn find_box(given: Problem, offers: [List<Offer>], edit steps: Int) -> Finding {
 
 // Looks for a box that suits all of these diets, whatever must be bought for it.
 pub fn box_to_buy(given: Problem, diets: [Size], edit steps: Int) -> Finding {
-  offers = offers_in(given, item => {
+  supplies = supplies_in(given, item => {
     if diets.all(diet => given.items[item].suits[diet]) { Int.max_value() } else { 0 }
   })
 
-  find_box(given, offers, edit steps)
+  find_box(given, supplies, edit steps)
 }
 
 pub fn box_for_diet(given: Problem, diet: Size) -> Finding {
@@ -179,9 +187,9 @@ const max_shares = 1000
 const max_sharing_steps = 5_000_000
 
 // This saves a search where the stock is plainly too little.
-fn has_enough(given: Problem, offers: [List<Offer>]) -> Bool {
-  for category, listed in offers {
-    parts = listed.sum(offer => offer.in_stock * offer.parts)
+fn has_enough(given: Problem, supplies: [List<Supply>]) -> Bool {
+  for category, listed in supplies {
+    parts = listed.sum(supply => supply.max_packages * supply.parts)
     if parts < given.categories[category].parts { return false }
   }
 
@@ -189,11 +197,11 @@ fn has_enough(given: Problem, offers: [List<Offer>]) -> Bool {
 }
 
 // Returns the ways to let one of a box's categories have a package less of an item.
-fn with_less(offers: [List<Offer>], box: [Entry], item: Size) -> List<List<List<Offer>>> {
+fn with_less(supplies: [List<Supply>], box: [Entry], item: Size) -> List<List<List<Supply>>> {
   box.filter(entry => entry.item == item).map(entry => {
-    var fewer = copy offers
-    for edit offer in fewer[entry.category] {
-      if offer.item == item { offer.in_stock = entry.packages - 1 }
+    var fewer = copy supplies
+    for edit supply in fewer[entry.category] {
+      if supply.item == item { supply.max_packages = entry.packages - 1 }
     }
 
     fewer
@@ -209,15 +217,15 @@ pub fn repack_from_stock(edit boxes: Draft, at: Size, edit effort: Effort) -> Bo
     if boxes.may_hold(at, item) { boxes.left[item] / boxes.designs[at].count() } else { 0 }
   })
 
-  var to_try: List<List<List<Offer>>> = [offers_in(given, item => allowed[item])]
-  var tried = Set<List<List<Offer>>>()
+  var to_try: List<List<List<Supply>>> = [supplies_in(given, item => allowed[item])]
+  var tried = Set<List<List<Supply>>>()
   last_step = effort.steps + max_sharing_steps
-  while tried.size < max_shares and effort.steps < last_step and to_try.pop() is some(offers) {
-    if not (has_enough(given, offers) and tried.add(offers)) { continue }
-    :box(box) = find_box(given, offers, edit effort.steps) else continue
+  while tried.size < max_shares and effort.steps < last_step and to_try.pop() is some(supplies) {
+    if not (has_enough(given, supplies) and tried.add(supplies)) { continue }
+    :box(box) = find_box(given, supplies, edit effort.steps) else continue
     overdrawn = box.first_where(entry => packages_in(box, entry.item) > allowed[entry.item])
     if overdrawn is some(entry) {
-      to_try.append(with_less(offers, box, entry.item))
+      to_try.append(with_less(supplies, box, entry.item))
     } else {
       put_in(edit boxes, at, box)
       return true

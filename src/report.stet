@@ -37,6 +37,12 @@ fn indented(rows: [List<Text>], alignments: [unicode.Align]) -> Text {
   format_table(rows, alignments).lines().map(line => "  {line}\n").join("")
 }
 
+// The first row has the headings.
+fn drop_column(edit rows: [List<Text>], heading: Str) {
+  column = rows[0].find_where(cell => cell == heading) else panic("the table has this column")
+  for edit row in rows { row.remove(column) }
+}
+
 fn summary(made: Plan) -> Text {
   var rows: List<List<Text>> = [["Diet", "Households", "Served", "Short"]]
   for index, diet in made.problem.diets {
@@ -95,10 +101,7 @@ fn contents(given: Problem, design: Design) -> Text {
     rows[first_row].append([amount_provided(category.minimum, share), "{category.minimum}"])
   }
 
-  if design.swaps() == 0 {
-    for edit row in rows { _ = row.remove(4) }
-  }
-
+  if design.swaps() == 0 { drop_column(edit rows, "Boxes") }
   indented(rows, [:left, :right, :left, :right, :right, :right, :right])
 }
 
@@ -159,10 +162,7 @@ fn pull_list(given: Problem, made: Plan, title: Str, extra: Extra?) -> Text {
     }
   }
 
-  if packed.size == made.designs.size {
-    for edit row in rows { _ = row.remove(3) }
-  }
-
+  if packed.size == made.designs.size { drop_column(edit rows, "Reserve") }
   "\n{title}:\n" + indented(rows, [:left, :left, :right, :right, :right])
 }
 

@@ -11,6 +11,10 @@ import ./priority { keeps_their_food }
 import ./search { Limits, Score }
 import ./settle { settle }
 
+// After this many changes with no gain, the search wanders off and climbs again. A change here may
+// rework every box, so unlike in buy.stet, the number doesn't grow with the warehouse.
+const max_stall = 150
+
 pub data Scope {
   has_general: Bool = true,
   max_restricted_designs: Int? = none,  // The other places on the line are for general boxes.
@@ -208,7 +212,7 @@ fn improve(edit best: Draft, first: Draft, scope: Scope, limits: Limits, edit ef
   best = search.improve(
     best,
     ideal,
-    150,
+    max_stall,
     limits,
     edit effort,
     boxes => scope.score(boxes),
@@ -237,6 +241,10 @@ fn Scope.add_one(self, edit boxes: Draft, at: Size, diet: Size, takes_over: Bool
 }
 
 // Feeds one more household by a close fit that the search has missed, or returns false.
+//
+// A household can only join a design if some box suits both it and those who have that design. If
+// none does, and the line is full, the close fit may be a box for its diet alone. So each design is
+// also tried with the diet taking it over, for one more household than it had.
 fn Scope.add_close_fit(self, edit boxes: Draft, first: Draft) -> Bool {
   var effort = Effort {}
   for diet in @diets(boxes).filter(diet => boxes.unserved(diet) > 0) {
@@ -283,7 +291,7 @@ pub fn serve_waiting(take start: Draft, limits: Limits) -> Draft {
   search.improve(
     first,
     Score { households: given.households() },
-    150,
+    max_stall,
     limits,
     edit effort,
     boxes => Score { households: boxes.served(), merit: F64(restricted_with_box(boxes)) },

@@ -61,7 +61,7 @@ fn Gap.split(self, choices: [Choice], main: Size) -> List<Choice> {
 }
 
 // Returns the cheapest slot with these items as its choices, for each amount that it might provide.
-fn Gap.slots_of(self, items: [Size]) -> List<Slot> {
+fn Gap.cheapest_slots(self, items: [Size]) -> List<Slot> {
   minimum = @boxes.problem.categories[@category].parts
   amounts = items.flat_map(item => {
     List.filled_by(@most_packages(item), fewer => min((fewer + 1) * @parts(item), minimum))
@@ -122,7 +122,7 @@ fn Gap.cheapest(self, max_cost: F64, limits: Limits) -> List<Slot>? {
   var goal = Goal { parts, max_weight: @boxes.spare_weight(@at), max_cost, max_steps }
   var best: List<Slot>? = none
   for layout in ways {
-    groups = layout.map(choices => @slots_of(choices))
+    groups = layout.map(choices => @cheapest_slots(choices))
     answer = knapsack.best_portion(groups.map(slots => slots.map(slot => @load(slot))), goal)
     slots = (answer.chosen else continue).map(((group, option)) => groups[group][option])
     goal.max_cost = slots.sum(slot => @load(slot).cost)
@@ -147,19 +147,23 @@ fn rework(edit boxes: Draft, at: Size, category: Size, limits: Limits) -> Bool {
 // `kept` is the food that has to stay on the shelf. Returns whether the order shrank.
 pub fn trim(edit boxes: Draft, kept: [Design], limits: Limits) -> ignorable Bool {
   boxes.withhold(kept)
-  categories = boxes.problem.categories.size
-  places = boxes.designs.size * categories
+  places = positions(boxes.designs.size).flat_map(at => {
+    List.filled_by(boxes.problem.categories.size, category => (at, category))
+  })
 
   // It goes round until every place has had a turn since the last gain.
-  var turn = 0, last_turn = places
-  while turn < last_turn {
-    if rework(edit boxes, turn % places / categories, turn % categories, limits) {
-      last_turn = turn + 1 + places
+  var next = 0, turns_left = places.size, has_shrunk = false
+  while turns_left > 0 {
+    (at, category) = places[next]
+    next = (next + 1) % places.size
+    if rework(edit boxes, at, category, limits) {
+      has_shrunk = true
+      turns_left = places.size
+    } else {
+      turns_left -= 1
     }
-
-    turn += 1
   }
 
   boxes.release(kept)
-  last_turn > places
+  has_shrunk
 }
