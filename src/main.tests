@@ -1,70 +1,6 @@
 // These tests run the real main on a simulated machine.
 import server/scenarios { CommandResult, run_command, start_command, write_file }
-
-const inventory = """
-  item,food,size,weight,suits,packages,received
-  Rice,rice,1 lb,17 oz,gluten-free,8,2026-10-01
-  Pasta,pasta,2 lb,33 oz,,13,2026-11-01
-  Pasta,pasta,2 lb,33 oz,,7,2026-02-01
-  Candy,candy,1 bar,2 oz,,5,2026-02-01
-  Tuna,tuna,5 oz,6 oz,gluten-free,14,2026-12-01
-  Chicken,chicken,10 oz,12 oz,gluten-free,14,2026-12-01
-  """
-
-const equivalents = """
-  food,category,amount,counts_as
-  rice,grains,1 lb,1 lb
-  pasta,grains,1 lb,1 lb
-  tuna,protein,1 oz,1 oz
-  chicken,protein,1 oz,1 oz
-  """
-
-fn with_tool(scene: fn()) {
-  files: [(Str, [u8])] = [
-    ("in/requirements.csv", "category,minimum\ngrains,2 lb\nprotein,15 oz\n"),
-    ("in/equivalents.csv", equivalents),
-    ("in/inventory.csv", inventory),
-    ("in/households.csv", "diet,households\ngeneral,10\ngluten-free,4\n"),
-  ]
-  scenarios.run(main, autostart: false, files: files, scene)
-}
-
-fn refusal(message: Str) -> CommandResult {
-  CommandResult { exit_code: 2, stderr: "foodbox: {message}\n" }
-}
-
-const full_plan = """
-  This plan serves 14 of 14 households.
-
-    Diet         Households  Served  Short
-    general              10      10      0
-    gluten-free           4       4      0
-
-  Box 1: pack 10 (10 for general). Each weighs 4.19 lb.
-    Category  Packages  Item      Size  Provides  Minimum
-    grains           1  Pasta     2 lb      2 lb     2 lb
-    protein          1  Tuna      5 oz     15 oz    15 oz
-                     1  Chicken  10 oz
-
-  Box 2: pack 4 (4 for gluten-free). Each weighs 4.25 lb.
-    Category  Packages  Item      Size  Provides  Minimum
-    grains           2  Rice      1 lb      2 lb     2 lb
-    protein          1  Tuna      5 oz     15 oz    15 oz
-                     1  Chicken  10 oz
-
-  Packages to pull from each lot:
-    Item     Received    Pull  Left
-    Rice     2026-10-01     8     0
-    Pasta    2026-02-01     7     0
-    Pasta    2026-11-01     3    10
-    Candy    2026-02-01     0     5
-    Tuna     2026-12-01    14     0
-    Chicken  2026-12-01    14     0
-
-  These weren't used, because equivalents.csv doesn't list their food:
-    Candy
-
-  """
+import ./command { expect_report, full_plan, inventory, refusal, with_tool }
 
 test "it prints each box and how many to pack" with scenarios {
   with_tool(() => {
@@ -185,31 +121,6 @@ test "a reader that goes away ends the tool with 141" with scenarios {
   })
 }
 
-// Each argument has the rows of one file. Every food counts ounce for ounce.
-fn expect_report(minimums: Str, stock: Str, households: Str, designs: Int, expected: Str) {
-  var rates = "food,category,amount,counts_as\n"
-  for food in ["tofu", "tuna", "chicken", "beans", "stew"] { rates += "{food},Protein,1 oz,1 oz\n" }
-  if minimums.contains("Grains") { rates += "rice,Grains,1 oz,1 oz\npasta,Grains,1 oz,1 oz\n" }
-  expect_output(minimums, rates, stock, households, "--boxes {designs} --limit 80oz", expected)
-}
-
-fn expect_output(
-  minimums: Str,
-  rates: Str,
-  stock: Str,
-  households: Str,
-  options: Str,
-  expected: Str,
-) {
-  with_tool(() => {
-    write_file("in/requirements.csv", "category,minimum\n{minimums}")
-    write_file("in/equivalents.csv", rates)
-    write_file("in/inventory.csv", "item,food,size,weight,suits,packages,received\n{stock}")
-    write_file("in/households.csv", "diet,households\n{households}")
-    expect run_command("in {options}") == CommandResult { stdout: expected }
-  })
-}
-
 test "a restricted household gets a box that suits it, ahead of general households" with scenarios {
   stock = """
     Tofu,tofu,12 oz,14 oz,gluten-free; vegetarian,10,2026-10-01
@@ -254,7 +165,7 @@ test "a restricted household gets a box that suits it, ahead of general househol
       Tuna  2026-10-01     0    50
 
     """
-  expect_report("Protein,12 oz", stock, households, 1, expected)
+  expect_report("Protein,12 oz", stock, households, "--boxes 1 --limit 80oz", expected)
 }
 
 test "food that's left over makes boxes for households whose food was set aside" with scenarios {
@@ -301,7 +212,7 @@ test "food that's left over makes boxes for households whose food was set aside"
       Tuna  2026-10-01     0   100
 
     """
-  expect_report("Protein,12 oz", stock, households, 1, expected)
+  expect_report("Protein,12 oz", stock, households, "--boxes 1 --limit 80oz", expected)
 }
 
 test "the food set aside for a household is freed once it has a box" with scenarios {
@@ -356,7 +267,13 @@ test "the food set aside for a household is freed once it has a box" with scenar
       Tuna  2026-10-01     0   100
 
     """
-  expect_report("Grains,16 oz\nProtein,12 oz", stock, households, 1, expected)
+  expect_report(
+    "Grains,16 oz\nProtein,12 oz",
+    stock,
+    households,
+    "--boxes 1 --limit 80oz",
+    expected,
+  )
 }
 
 test "a restricted household goes first even if nothing was set aside for it" with scenarios {
@@ -404,7 +321,7 @@ test "a restricted household goes first even if nothing was set aside for it" wi
       Beans  to buy        94     0
 
     """
-  expect_report("Protein,12 oz", stock, households, 1, expected)
+  expect_report("Protein,12 oz", stock, households, "--boxes 1 --limit 80oz", expected)
 }
 
 test "when the boxes that suit a diet run out, the rest of it keep their food" with scenarios {
@@ -466,7 +383,7 @@ test "when the boxes that suit a diet run out, the rest of it keep their food" w
       Beans  to buy        130     0
 
     """
-  expect_report("Protein,12 oz", stock, households, 2, expected)
+  expect_report("Protein,12 oz", stock, households, "--boxes 2 --limit 80oz", expected)
 }
 
 test "households that no box on the line suits keep their food" with scenarios {
@@ -513,7 +430,7 @@ test "households that no box on the line suits keep their food" with scenarios {
       Stew  2026-10-01     0   100
 
     """
-  expect_report("Protein,12 oz", stock, households, 1, expected)
+  expect_report("Protein,12 oz", stock, households, "--boxes 1 --limit 80oz", expected)
 }
 
 test "food is set aside for a diet that has no place on the line" with scenarios {
@@ -553,7 +470,13 @@ test "food is set aside for a diet that has no place on the line" with scenarios
       gluten-free (10 households): no way was found to fit them in. Raise --boxes, or list items that suit more diets.
 
     """
-  expect_report("Grains,32 oz\nProtein,12 oz", stock, households, 1, expected)
+  expect_report(
+    "Grains,32 oz\nProtein,12 oz",
+    stock,
+    households,
+    "--boxes 1 --limit 80oz",
+    expected,
+  )
 }
 
 test "food is set aside even if general households lose boxes by it" with scenarios {
@@ -614,7 +537,13 @@ test "food is set aside even if general households lose boxes by it" with scenar
       gluten-free (6 households): no way was found to fit them in. Raise --boxes, or list items that suit more diets.
 
     """
-  expect_report("Grains,16 oz\nProtein,12 oz", stock, households, 1, expected)
+  expect_report(
+    "Grains,16 oz\nProtein,12 oz",
+    stock,
+    households,
+    "--boxes 1 --limit 80oz",
+    expected,
+  )
 }
 
 test "only whole boxes are set aside, and none is bought to be" with scenarios {
@@ -678,7 +607,13 @@ test "only whole boxes are set aside, and none is bought to be" with scenarios {
       gluten-free (6 households): no way was found to fit them in. Raise --boxes, or list items that suit more diets.
 
     """
-  expect_report("Grains,16 oz\nProtein,12 oz", stock, households, 1, expected)
+  expect_report(
+    "Grains,16 oz\nProtein,12 oz",
+    stock,
+    households,
+    "--boxes 1 --limit 80oz",
+    expected,
+  )
 }
 
 test "a box that's set aside may mix the items of a category" with scenarios {
@@ -744,7 +679,13 @@ test "a box that's set aside may mix the items of a category" with scenarios {
       gluten-free (3 households): no way was found to fit them in. Raise --boxes, or list items that suit more diets.
 
     """
-  expect_report("Grains,16 oz\nProtein,12 oz", stock, households, 1, expected)
+  expect_report(
+    "Grains,16 oz\nProtein,12 oz",
+    stock,
+    households,
+    "--boxes 1 --limit 80oz",
+    expected,
+  )
 }
 
 test "today's boxes leave the stock that a diet's new box needs" with scenarios {
@@ -797,7 +738,13 @@ test "today's boxes leave the stock that a diet's new box needs" with scenarios 
       Tuna   to buy        10     0
 
     """
-  expect_report("Grains,32 oz\nProtein,12 oz", stock, households, 2, expected)
+  expect_report(
+    "Grains,32 oz\nProtein,12 oz",
+    stock,
+    households,
+    "--boxes 2 --limit 80oz",
+    expected,
+  )
 }
 
 test "nobody loses a box today for a diet that waits for a purchase" with scenarios {
@@ -849,24 +796,13 @@ test "nobody loses a box today for a diet that waits for a purchase" with scenar
       Tuna  to buy        10     0
 
     """
-  expect_report("Grains,16 oz\nProtein,12 oz", stock, households, 2, expected)
-}
-
-// This is like `expect_report`, with more foods and any options.
-fn expect_swaps(minimums: Str, stock: Str, households: Str, options: Str, expected: Str) {
-  foods: [(Str, Str, [Str])] = [
-    ("Grains", "oz", ["rice", "pasta", "oats", "quinoa", "barley"]),
-    ("Protein", "oz", ["tuna", "tofu", "stew"]),
-    ("Fruit", "oz", ["pears", "peaches", "plums", "raisins"]),
-    ("Juice", "fl oz", ["apple juice", "grape juice"]),
-  ]
-  var rates = "food,category,amount,counts_as\n"
-  for (category, unit, names) in foods {
-    if not minimums.contains(category) { continue }
-    for food in names { rates += "{food},{category},1 {unit},1 {unit}\n" }
-  }
-
-  expect_output(minimums, rates, stock, households, options, expected)
+  expect_report(
+    "Grains,16 oz\nProtein,12 oz",
+    stock,
+    households,
+    "--boxes 2 --limit 80oz",
+    expected,
+  )
 }
 
 test "when an item runs out, another takes its place" with scenarios {
@@ -902,7 +838,7 @@ test "when an item runs out, another takes its place" with scenarios {
       Grape juice  2026-02-01    40     0
 
     """
-  expect_swaps(minimums, stock, households, "--boxes 1 --limit 25lb --swaps 2", expected)
+  expect_report(minimums, stock, households, "--boxes 1 --limit 25lb --swaps 2", expected)
 }
 
 test "a design's only swap goes where it feeds the most, before and after buying" with scenarios {
@@ -959,7 +895,7 @@ test "a design's only swap goes where it feeds the most, before and after buying
       Grape juice  2026-02-01    40     0
 
     """
-  expect_swaps(minimums, stock, households, "--boxes 1 --limit 25lb --swaps 1", expected)
+  expect_report(minimums, stock, households, "--boxes 1 --limit 25lb --swaps 1", expected)
 }
 
 test "a slot may have three choices, beside food that every box gets" with scenarios {
@@ -992,7 +928,7 @@ test "a slot may have three choices, beside food that every box gets" with scena
       Raisins  2026-05-01     6     0
 
     """
-  expect_swaps(minimums, stock, households, "--boxes 1 --limit 400oz --swaps 2", expected)
+  expect_report(minimums, stock, households, "--boxes 1 --limit 400oz --swaps 2", expected)
 }
 
 test "the heaviest mix stays under the lifting limit" with scenarios {
@@ -1044,7 +980,7 @@ test "the heaviest mix stays under the lifting limit" with scenarios {
       Stew  2026-09-01     5     0
 
     """
-  expect_swaps(minimums, stock, households, "--boxes 1 --limit 80oz --swaps 2", expected)
+  expect_report(minimums, stock, households, "--boxes 1 --limit 80oz --swaps 2", expected)
 }
 
 test "a restricted diet's design may have swaps" with scenarios {
@@ -1112,7 +1048,7 @@ test "a restricted diet's design may have swaps" with scenarios {
       Tuna    2026-05-01    40     0
 
     """
-  expect_swaps(minimums, stock, households, "--boxes 2 --limit 400oz --swaps 1", expected)
+  expect_report(minimums, stock, households, "--boxes 2 --limit 400oz --swaps 1", expected)
 }
 
 test "sharing a design doesn't keep a scarce choice from a restricted diet" with scenarios {
@@ -1179,7 +1115,7 @@ test "sharing a design doesn't keep a scarce choice from a restricted diet" with
       gluten-free (10 households): no way was found to fit them in. Raise --boxes, or list items that suit more diets.
 
     """
-  expect_swaps(minimums, stock, households, "--boxes 1 --limit 400oz --swaps 1", expected)
+  expect_report(minimums, stock, households, "--boxes 1 --limit 400oz --swaps 1", expected)
 }
 
 test "a swap brings up older stock, and isn't used for anything less" with scenarios {
@@ -1211,14 +1147,7 @@ test "a swap brings up older stock, and isn't used for anything less" with scena
       Grape juice  2026-01-05     4     0
 
     """
-  expect_swaps(minimums, stock, households, "--boxes 1 --limit 25lb --swaps 3", expected)
-}
-
-fn expect_extra(stock: Str, households: Str, options: Str, expected: Str) {
-  var rates = "food,category,amount,counts_as\n"
-  for food in ["rice", "pasta"] { rates += "{food},Grains,1 oz,1 oz\n" }
-  for food in ["tuna", "beans"] { rates += "{food},Protein,1 oz,1 oz\n" }
-  expect_output("Grains,2 lb\nProtein,12 oz", rates, stock, households, options, expected)
+  expect_report(minimums, stock, households, "--boxes 1 --limit 25lb --swaps 3", expected)
 }
 
 test "an extra goes in every box, from its oldest lot first" with scenarios {
@@ -1253,7 +1182,13 @@ test "an extra goes in every box, from its oldest lot first" with scenarios {
       vegetarian (first on Rice)
 
     """
-  expect_extra(stock, households, "--boxes 1 --limit 25lb --extra coffee", expected)
+  expect_report(
+    "Grains,2 lb\nProtein,12 oz",
+    stock,
+    households,
+    "--boxes 1 --limit 25lb --extra coffee",
+    expected,
+  )
 }
 
 test "when an extra runs out, the later boxes go without" with scenarios {
@@ -1299,7 +1234,13 @@ test "when an extra runs out, the later boxes go without" with scenarios {
       gluten-free (first on Rice)
 
     """
-  expect_extra(stock, households, "--boxes 2 --limit 25lb --extra Coffee", expected)
+  expect_report(
+    "Grains,2 lb\nProtein,12 oz",
+    stock,
+    households,
+    "--boxes 2 --limit 25lb --extra Coffee",
+    expected,
+  )
 }
 
 test "an extra leaves reserved food alone, and may be something that the box holds" with scenarios {
@@ -1359,7 +1300,13 @@ test "an extra leaves reserved food alone, and may be something that the box hol
       gluten-free (first on Rice)
 
     """
-  expect_extra(stock, households, "--boxes 1 --limit 25lb --extra Rice", expected)
+  expect_report(
+    "Grains,2 lb\nProtein,12 oz",
+    stock,
+    households,
+    "--boxes 1 --limit 25lb --extra Rice",
+    expected,
+  )
 }
 
 test "the new boxes get their extras from the same stock" with scenarios {
@@ -1411,7 +1358,13 @@ test "the new boxes get their extras from the same stock" with scenarios {
       vegetarian (first on Rice)
 
     """
-  expect_extra(stock, households, "--boxes 1 --limit 25lb --extra Coffee", expected)
+  expect_report(
+    "Grains,2 lb\nProtein,12 oz",
+    stock,
+    households,
+    "--boxes 1 --limit 25lb --extra Coffee",
+    expected,
+  )
 }
 
 test "nothing is bought for an extra" with scenarios {
@@ -1465,7 +1418,13 @@ test "nothing is bought for an extra" with scenarios {
       vegetarian (first on Rice)
 
     """
-  expect_extra(stock, households, "--boxes 1 --limit 25lb --extra Tuna", expected)
+  expect_report(
+    "Grains,2 lb\nProtein,12 oz",
+    stock,
+    households,
+    "--boxes 1 --limit 25lb --extra Tuna",
+    expected,
+  )
 }
 
 test "an extra isn't a swap" with scenarios {
@@ -1501,7 +1460,13 @@ test "an extra isn't a swap" with scenarios {
       vegetarian (first on Rice)
 
     """
-  expect_extra(stock, households, "--boxes 1 --limit 25lb --swaps 1 --extra Coffee", expected)
+  expect_report(
+    "Grains,2 lb\nProtein,12 oz",
+    stock,
+    households,
+    "--boxes 1 --limit 25lb --swaps 1 --extra Coffee",
+    expected,
+  )
 }
 
 test "an extra that's all in the boxes already changes nothing" with scenarios {
@@ -1536,7 +1501,13 @@ test "an extra that's all in the boxes already changes nothing" with scenarios {
       vegetarian (first on Rice)
 
     """
-  expect_extra(stock, households, "--boxes 1 --limit 25lb --extra Rice", expected)
+  expect_report(
+    "Grains,2 lb\nProtein,12 oz",
+    stock,
+    households,
+    "--boxes 1 --limit 25lb --extra Rice",
+    expected,
+  )
 }
 
 test "an extra has to be the name of an item" with scenarios {
@@ -1570,22 +1541,6 @@ test "an extra that only the new boxes get isn't named as unused" with scenarios
     expect output.contains("\n  Extra: 1 Candy (1 bar) in 5 of these boxes.\n")
     expect not output.contains("These weren't used")
   })
-}
-
-// This is like `expect_swaps`, and only lists the foods that the stock has.
-fn expect_month(minimums: Str, stock: Str, households: Str, options: Str, expected: Str) {
-  foods: [(Str, Str)] = [
-    ("rice", "Grains"),
-    ("oats", "Grains"),
-    ("beans", "Protein"),
-    ("tuna", "Protein"),
-  ]
-  var rates = "food,category,amount,counts_as\n"
-  for (food, category) in foods {
-    if stock.contains(",{food},") { rates += "{food},{category},1 oz,1 oz\n" }
-  }
-
-  expect_output(minimums, rates, stock, households, options, expected)
 }
 
 test "a box is found when only a mix of sizes stays under the limit" with scenarios {
@@ -1623,7 +1578,7 @@ test "a box is found when only a mix of sizes stays under the limit" with scenar
       Rice 14  2026-01-01     0  1,000
 
     """
-  expect_month("Grains,10 lb", stock, households, "--boxes 1 --limit 10.5lb", expected)
+  expect_report("Grains,10 lb", stock, households, "--boxes 1 --limit 10.5lb", expected)
 }
 
 test "a purchase is found when only a mix of sizes stays under the limit" with scenarios {
@@ -1662,7 +1617,7 @@ test "a purchase is found when only a mix of sizes stays under the limit" with s
       Rice 24  to buy        50     0
 
     """
-  expect_month("Grains,8 lb", stock, households, "--boxes 1 --limit 8.8lb", expected)
+  expect_report("Grains,8 lb", stock, households, "--boxes 1 --limit 8.8lb", expected)
 }
 
 test "buying gives the line to a larger diet, in place of two that share a box" with scenarios {
@@ -1712,7 +1667,7 @@ test "buying gives the line to a larger diet, in place of two that share a box" 
       halal (2 households): no way was found to fit them in. Raise --boxes, or list items that suit more diets.
 
     """
-  expect_month("Protein,12 oz", stock, households, "--boxes 1 --limit 40lb", expected)
+  expect_report("Protein,12 oz", stock, households, "--boxes 1 --limit 40lb", expected)
 }
 
 test "buying may regroup the diets that share boxes" with scenarios {
@@ -1769,7 +1724,13 @@ test "buying may regroup the diets that share boxes" with scenarios {
       Tuna   2026-01-01    63   937
 
     """
-  expect_month("Grains,12 oz\nProtein,12 oz", stock, households, "--boxes 2 --limit 40lb", expected)
+  expect_report(
+    "Grains,12 oz\nProtein,12 oz",
+    stock,
+    households,
+    "--boxes 2 --limit 40lb",
+    expected,
+  )
 }
 
 test "a misspelled label is named, and the plan is as it would have been" with scenarios {
@@ -1822,7 +1783,13 @@ test "a misspelled label is named, and the plan is as it would have been" with s
       gluten free (first on White rice)
 
     """
-  expect_month("Grains,12 oz\nProtein,12 oz", stock, households, "--boxes 2 --limit 40lb", expected)
+  expect_report(
+    "Grains,12 oz\nProtein,12 oz",
+    stock,
+    households,
+    "--boxes 2 --limit 40lb",
+    expected,
+  )
 }
 
 test "labels are checked for every item and against every diet" with scenarios {
@@ -1856,7 +1823,7 @@ test "labels are checked for every item and against every diet" with scenarios {
       low-sodium (first on Beans)
 
     """
-  expect_month("Protein,12 oz", stock, households, "--boxes 1 --limit 40lb", expected)
+  expect_report("Protein,12 oz", stock, households, "--boxes 1 --limit 40lb", expected)
 }
 
 test "any label that no diet has is named, and changes nothing else" with scenarios {
@@ -1956,5 +1923,5 @@ test "the order tops up the sizes in stock, whatever else is listed" with scenar
       Rice 10  to buy         40     0
 
     """
-  expect_month("Grains,128 oz", stock, households, "--boxes 1 --limit 40lb", expected)
+  expect_report("Grains,128 oz", stock, households, "--boxes 1 --limit 40lb", expected)
 }
