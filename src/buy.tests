@@ -1,4 +1,4 @@
-import ./model { Tiny }
+import ./every_plan_model { Tiny }
 import ./planner
 import ./samples { lot, warehouse }
 

@@ -1,7 +1,7 @@
+import ./by_ounce_model { Month }
 import ./plan { Design }
 import ./remedy
 import ./samples { lot, warehouse }
-import ./sizes { Month }
 
 fn expect_valid(given: Problem, take entries: List<Entry>) {
   design = Design { households: [1], entries }

@@ -1,4 +1,4 @@
-import ./model { Tiny }
+import ./every_plan_model { Tiny }
 import ./samples { describe, lot, warehouse }
 
 fn best(given: Problem) -> Text { describe(given, [best_design(given)])[0] }

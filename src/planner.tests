@@ -1,21 +1,11 @@
-import random
 import time
+import ./by_ounce_model { Gap, Month }
 import ./input
-import ./model { Product, Tiny }
+import ./every_plan_model { Product, Tiny }
+import ./months { rival_diets, uneven_month }
+import ./planning { hasty, planned, quick, remedied }
 import ./problem { Lot, PackingLine }
-import ./samples { describe, lot, warehouse }
-import ./sizes { Gap, Month }
-
-const quick = Limits { patience: 300, max_steps: 10_000_000 }
-
-// Returns the boxes to pack, and those whose food is only reserved.
-fn planned(given: Problem) -> (List<Text>, List<Text>) {
-  designs = make_plans(given, quick).plan.designs
-  (
-    describe(given, plan.packed(designs)),
-    describe(given, designs.filter(design => not design.is_packed)),
-  )
-}
+import ./samples { lot, warehouse }
 
 test "scarce food goes to a restricted diet, even if it would feed more general households" {
   // Ten tofu make five vegetarian boxes, or with the tuna, ten general ones.
@@ -153,16 +143,6 @@ test "diets whose reserved food is the same share a table" {
   stock = [lot("rice", 12, 99, "a;b;c"), lot("tuna", 12, 9, "a"), lot("tofu", 12, 9, "b;c")]
   expect planned(warehouse(stock, "a,9 b,3 c,4", 1))
     == (["[9, 0, 0]: 1 rice 12, 1 tuna 12"], ["[0, 3, 4]: 1 rice 12, 1 tofu 12"])
-}
-
-// Returns the packages to buy of each item, the boxes to pack then, and those that are reserved.
-fn remedied(given: Problem) -> (List<Size>, List<Text>, List<Text>)? {
-  found = try make_plans(given, quick).remedy
-  (
-    found.purchases,
-    describe(given, plan.packed(found.plan.designs)),
-    describe(given, found.plan.designs.filter(design => not design.is_packed)),
-  )
 }
 
 test "reserved food stays reserved after buying, if its households still have no box" {
@@ -382,17 +362,6 @@ fn expect_best_swaps(tiny: Tiny, limits: Limits) {
   expect order == tiny.least_with_swaps(given.households())
 }
 
-// The diets share no protein, and compete for scarce grains.
-fn rival_diets(seed: Int) -> Problem {
-  var rng = random.new(seed)
-  grains: [(Str, Str)] = [("rice", "a;b;c"), ("oats", "b;c"), ("pasta", "b")]
-  proteins: [(Str, Str)] = [("tuna", "a"), ("tofu", "b"), ("beef", "c")]
-  rows = grains.map(((food, diets)) => lot(food, 4 * rng.between(1, 3), rng.below(30), diets))
-    + proteins.map(((food, diet)) => lot(food, 12, rng.below(40), diet))
-  households = "general,{rng.between(1, 20)} a,5 b,5 c,{rng.between(1, 8)}"
-  warehouse(rows.map(row => row[..]), households, rng.between(1, 2))
-}
-
 // Any box suits a general household, and more of its food can always be bought.
 fn expect_general_served(given: Problem, limits: Limits) {
   outcome = make_plans(given, limits)
@@ -411,24 +380,6 @@ test "it says what to buy when only a restricted diet's food would serve the res
 test "if any box can be packed, buying serves every general household" {
   set_time_limit(120s)
   expect_general_served(rival_diets(each(0..4000)), Limits { ..quick, patience: each(0, 10) })
-}
-
-// Short lots of several ages, for diets that overlap. Beans count toward either category.
-fn uneven_month(seed: Int) -> Problem {
-  var rng = random.new(seed), rows = List<Text>()
-  foods: [Str] = ["rice", "oats", "beans", "beans", "tuna", "tofu"]
-  marks: [Str] = ["", "a", "b", "a;b", "a;b"]
-  most = rng.between(3, 14)
-  for at in 0..rng.between(4, 8) {
-    (food, suits) = (foods[rng.below(foods.size)], marks[rng.below(marks.size)])
-    ounces = rng.choice([4, 6, 8, 12, 12, 16]) else panic("there are sizes")
-    received = "2026-0{rng.between(1, 3)}-01"
-    rows.push("{at}" + lot(food, ounces, rng.below(most), suits, ounces + rng.below(5), received))
-  }
-
-  households = "general,{rng.between(1, most)} a,{rng.below(most)} b,{rng.below(most)}"
-  (max_designs, max_swaps) = (rng.between(1, 3), rng.between(1, 4))
-  warehouse(rows.map(row => row[..]), households, max_designs, rng.between(30, 50), max_swaps)
 }
 
 // `make_plans` panics if one of its plans breaks a rule, so this tests all of those too.
@@ -474,9 +425,6 @@ test "a swap isn't used if rule 6 would count both of its choices as in one gene
   expect planned(given) == (["[0, 2, 0]: 1 rice 12, 1 beans 12, 1 apples 12"], [])
   expect remedied(given)?.0 == [0, 1, 0, 0, 0]
 }
-
-// What's promised for these months mustn't depend on the search's luck.
-const hasty = Limits { patience: 10, max_steps: 100_000 }
 
 test "however tight the limit, one design serves as many as any box could" {
   set_time_limit(120s)

@@ -1,7 +1,7 @@
+import ./by_ounce_model { Month }
 import ./planner
 import ./samples { lot, swapping_box, warehouse }
 import ./search { Limits }
-import ./sizes { Month }
 
 fn read(text: Str) -> Quantity { Quantity.read(text) else panic("{text} is a quantity") }
 

@@ -1,5 +1,6 @@
 // A tiny warehouse, and the best plans for it, found by trying them all. This is written from
-// SPEC.md, and uses none of the program's code.
+// SPEC.md, and uses none of the program's code. It can model several designs, but only five items.
+// by_ounce_model.tests is for larger boxes.
 import random
 import ./problem { Problem }
 import ./samples { lot, warehouse }

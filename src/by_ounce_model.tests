@@ -1,5 +1,6 @@
 // A warehouse whose boxes hold dozens of packages in many sizes, and the exact answers for it.
-// They're worked out ounce by ounce, with none of the program's code.
+// They're worked out ounce by ounce, with none of the program's code. That's quick, but looks at
+// one box at a time. every_plan_model.tests is for designs that compete for stock.
 import random
 import ./problem { Problem }
 import ./samples { lot, warehouse }
