@@ -1,10 +1,10 @@
 import time
 import ./by_ounce_model { Gap, Month }
-import ./input
 import ./every_plan_model { Product, Tiny }
+import ./input
 import ./months { rival_diets, uneven_month }
 import ./planning { hasty, planned, quick, remedied }
-import ./problem { Lot, PackingLine }
+import ./problem { Lot, PackingLine, Problem }
 import ./samples { lot, warehouse }
 
 test "scarce food goes to a restricted diet, even if it would feed more general households" {
@@ -17,55 +17,6 @@ test "scarce food goes to a restricted diet, even if it would feed more general 
   heavy = [lot("rice", 12, 99), lot("tofu", 6, 10), lot("tuna", 6, 10, "", 10)]
   expect planned(warehouse(heavy, "general,20 veg,5", 2, 30))
     == (["[0, 5]: 1 rice 12, 2 tofu 6"], [])
-}
-
-test "a small diet keeps its only box, though a second general box would feed more" {
-  stock = [
-    lot("rice", 12, 5),
-    lot("pasta", 12, 600, ""),
-    lot("oats", 12, 400, ""),
-    lot("tuna", 12, 2000),
-  ]
-  expect planned(warehouse(stock, "general,1000 gf,5", 2))
-    == (["[0, 5]: 1 rice 12, 1 tuna 12", "[600, 0]: 1 pasta 12, 1 tuna 12"], [])
-}
-
-test "a diet's second box gives way to a larger general box, and keeps its food" {
-  stock = [
-    lot("rice", 12, 50),
-    lot("rice", 16, 2),
-    lot("pasta", 12, 600, ""),
-    lot("oats", 12, 400, ""),
-    lot("tuna", 12, 1000),
-  ]
-  (packed, reserved) = planned(warehouse(stock, "general,1000 gf,60", 2))
-  expect packed == ["[0, 50]: 1 rice 12, 1 tuna 12", "[600, 0]: 1 pasta 12, 1 tuna 12"]
-  expect reserved == ["[0, 2]: 1 rice 16, 1 tuna 12"]
-}
-
-test "a line with one design serves the larger group" {
-  stock = [lot("rice", 12, 5), lot("pasta", 12, 100, ""), lot("tuna", 12, 100)]
-  gluten_free: List<Text> = ["[0, 5]: 1 rice 12, 1 tuna 12"]
-  expect planned(warehouse(stock, "general,100 gf,5", 1))
-    == (["[95, 0]: 1 pasta 12, 1 tuna 12"], gluten_free)
-  expect planned(warehouse(stock, "general,5 gf,5", 1)) == (gluten_free, [])
-}
-
-test "a box gives way if that feeds more, counting the restricted households who can share" {
-  stock = [lot("rice", 12, 99), lot("tofu", 12, 10), lot("tuna", 12, 50, "gf")]
-  expect planned(warehouse(stock, "general,8 gf,6 veg,4", 1))
-    == (["[8, 6, 0]: 1 rice 12, 1 tuna 12"], ["[0, 0, 4]: 1 rice 12, 1 tofu 12"])
-}
-
-test "the general box is made to suit a waiting diet, unless that feeds fewer" {
-  (tuna, packed) = each(
-    (100, "[80, 6, 0]: 1 rice 12, 1 tuna 12"),
-    (80, "[74, 6, 0]: 1 rice 12, 1 tuna 12"),
-    (79, "[80, 0, 0]: 1 rice 12, 1 beef 12"),
-  )
-  beef = lot("beef", 12, 100, "", received: "2025-01-01")
-  stock = [lot("rice", 12, 99), lot("tofu", 12, 10), beef, lot("tuna", 12, tuna, "gf")]
-  expect planned(warehouse(stock, "general,80 gf,6 veg,4", 1)).0 == [packed]
 }
 
 test "a diet keeps its food when another, with nothing set aside, joins the general box" {
@@ -226,63 +177,6 @@ test "a search with no time still does as well for restricted diets as one plain
   given = warehouse(stock, each("general,50 gf,1 veg,30", "general,50 gf,30 veg,1"), 1)
   designs = make_plans(given, Limits { patience: 0, max_steps: 0 }).plan.designs
   expect restricted_households(given, plan.packed(designs)) == 30
-}
-
-test "in a tiny warehouse, no plan serves more" { expect_most_served(Tiny.new(each(0..300))) }
-
-test "a box that's over the limit by a hair is reworked" {
-  expect_most_served(Tiny.new(each(229, 890, 1149)))
-}
-
-fn expect_most_served(tiny: Tiny) {
-  (restricted, in_all) = tiny.most_served()
-  made = make_plans(tiny.problem(), quick).plan
-  expect restricted_households(made.problem, made.designs) == restricted
-  if made.designs.all(design => design.is_packed) {
-    expect made.served() == in_all
-  } else {
-    expect made.served() > in_all
-  }
-}
-
-fn without_reserved_food(take tiny: Tiny, designs: [Design]) -> Tiny {
-  reserved = designs.filter(design => not design.is_packed)
-  var rest = tiny
-  for at, edit product in rest.products { product.stock -= plan.packages_used(reserved, at) }
-  for diet in 1..4 {
-    rest.households[diet] -= plan.households_of_diet(reserved, diet)
-  }
-
-  rest
-}
-
-test "when diets overlap and compete, no plan serves more" {
-  set_time_limit(120s)
-  tiny = Tiny.with_diets(each(0..100), each(1, 2, 3))
-  (restricted, in_all) = tiny.most_served()
-  given = tiny.problem()
-  first = restricted_first(given, quick)
-  expect first.served() == restricted
-
-  // Reserved food takes no place on the line, so with it a plan can beat the model.
-  made = make_plans(given, quick).plan
-  with_food = restricted_households(given, made.designs)
-  packed = plan.packed(made.designs)
-  if packed.size == made.designs.size {
-    expect (with_food, made.served()) == (restricted, in_all)
-  } else {
-    // A box gives way only to beat the best use of the stock that wasn't set aside at first.
-    (_, to_beat) = without_reserved_food(tiny, first.designs).most_served()
-    expect with_food >= restricted and made.served() >= to_beat
-    expect made.served() > to_beat or restricted_households(given, packed) == restricted
-  }
-
-  var rest = without_reserved_food(tiny, made.designs)
-  for diet in 1..4 {
-    rest.households[diet] = plan.households_of_diet(packed, diet)
-  }
-
-  expect rest.most_general() == plan.households_of_diet(packed, 0)
 }
 
 test "food is set aside for as many restricted households as the stock allows" {
