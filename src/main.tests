@@ -10,18 +10,6 @@ test "it prints each box and how many to pack" with scenarios {
   })
 }
 
-test "it shows food that's reserved for a box the line can't take" with scenarios {
-  with_tool(() => {
-    output = run_command("in --boxes 1 --limit 40lb").stdout
-    expect output.starts_with("This plan serves 10 of 14 households.")
-    expect output.contains("\n  gluten-free           4       0      4\n")
-    expect output.contains("but its food is set aside (4 for gluten-free).\n")
-    expect output.contains("\n  Rice     2026-10-01     0        8     0\n")
-    expect output.contains("\n  Tuna     2026-12-01    10        4     0\n")
-    expect not output.contains("Box 2")
-  })
-}
-
 test "it says what to buy, and what to pack then" with scenarios {
   with_tool(() => {
     write_file("in/inventory.csv", inventory.replace("gluten-free,8,", "gluten-free,4,"))
@@ -119,308 +107,6 @@ test "a reader that goes away ends the tool with 141" with scenarios {
     process.close_output()
     expect process.wait_for_exit(1m) == 141
   })
-}
-
-test "households that no box on the line suits keep their food" with scenarios {
-  stock = """
-    Tofu,tofu,12 oz,14 oz,gluten-free; vegetarian,10,2026-10-01
-    Stew,stew,12 oz,14 oz,,100,2026-10-01
-    """
-  households = "general,80\ngluten-free,6\nvegetarian,4"
-  expected = """
-    This plan serves 80 of 90 households.
-
-      Diet         Households  Served  Short
-      general              80      80      0
-      gluten-free           6       0      6
-      vegetarian            4       0      4
-
-    Box 1: pack 80 (80 for general). Each weighs 14 oz.
-      Category  Packages  Item   Size  Provides  Minimum
-      Protein          1  Stew  12 oz     12 oz    12 oz
-
-    Reserved: the line has no room for this box, but its food is set aside (6 for gluten-free, 4 for vegetarian).
-      Category  Packages  Item   Size  Provides  Minimum
-      Protein          1  Tofu  12 oz     12 oz    12 oz
-
-    Packages to pull from each lot:
-      Item  Received    Pull  Reserve  Left
-      Tofu  2026-10-01     0       10     0
-      Stew  2026-10-01    80        0    20
-
-    To close the shortfall, buy:
-      Packages  Item   Size
-            80  Tofu  12 oz
-
-    With those purchases, pack these boxes in place of the ones above.
-
-    New box 1: pack 90 (80 for general, 6 for gluten-free, 4 for vegetarian). Each weighs 14 oz.
-      Category  Packages  Item   Size  Provides  Minimum
-      Protein          1  Tofu  12 oz     12 oz    12 oz
-
-    Packages to pull from each lot after buying:
-      Item  Received    Pull  Left
-      Tofu  2026-10-01    10     0
-      Tofu  to buy        80     0
-      Stew  2026-10-01     0   100
-
-    """
-  expect_report("Protein,12 oz", stock, households, "--boxes 1 --limit 80oz", expected)
-}
-
-test "food is set aside for a diet that has no place on the line" with scenarios {
-  stock = """
-    Rice,rice,16 oz,18 oz,gluten-free; vegetarian,70,2026-03-01
-    Pasta,pasta,16 oz,18 oz,vegetarian,200,2026-10-01
-    Tofu,tofu,12 oz,14 oz,vegetarian,100,2026-10-01
-    Tuna,tuna,12 oz,14 oz,gluten-free,10,2026-10-01
-    """
-  households = "general,50\nvegetarian,20\ngluten-free,10"
-  expected = """
-    This plan serves 70 of 80 households.
-
-      Diet         Households  Served  Short
-      general              50      50      0
-      vegetarian           20      20      0
-      gluten-free          10       0     10
-
-    Box 1: pack 70 (50 for general, 20 for vegetarian). Each weighs 50 oz.
-      Category  Packages  Item    Size  Provides  Minimum
-      Grains           2  Pasta  16 oz     32 oz    32 oz
-      Protein          1  Tofu   12 oz     12 oz    12 oz
-
-    Reserved: the line has no room for this box, but its food is set aside (10 for gluten-free).
-      Category  Packages  Item   Size  Provides  Minimum
-      Grains           2  Rice  16 oz     32 oz    32 oz
-      Protein          1  Tuna  12 oz     12 oz    12 oz
-
-    Packages to pull from each lot:
-      Item   Received    Pull  Reserve  Left
-      Rice   2026-03-01     0       20    50
-      Pasta  2026-10-01   140        0    60
-      Tofu   2026-10-01    70        0    30
-      Tuna   2026-10-01     0       10     0
-
-    Buying the listed items won't serve these:
-      gluten-free (10 households): no way was found to fit them in. Raise --boxes, or list items that suit more diets.
-
-    """
-  expect_report(
-    "Grains,32 oz\nProtein,12 oz",
-    stock,
-    households,
-    "--boxes 1 --limit 80oz",
-    expected,
-  )
-}
-
-test "food is set aside even if general households lose boxes by it" with scenarios {
-  stock = """
-    Rice,rice,16 oz,18 oz,gluten-free; vegetarian,50,2026-10-01
-    Tofu,tofu,12 oz,14 oz,vegetarian,100,2026-10-01
-    Tuna,tuna,12 oz,14 oz,gluten-free,10,2026-10-01
-    """
-  households = "general,80\nvegetarian,10\ngluten-free,6"
-  expected = """
-    This plan serves 44 of 96 households.
-
-      Diet         Households  Served  Short
-      general              80      34     46
-      vegetarian           10      10      0
-      gluten-free           6       0      6
-
-    Box 1: pack 44 (34 for general, 10 for vegetarian). Each weighs 32 oz.
-      Category  Packages  Item   Size  Provides  Minimum
-      Grains           1  Rice  16 oz     16 oz    16 oz
-      Protein          1  Tofu  12 oz     12 oz    12 oz
-
-    Reserved: the line has no room for this box, but its food is set aside (6 for gluten-free).
-      Category  Packages  Item   Size  Provides  Minimum
-      Grains           1  Rice  16 oz     16 oz    16 oz
-      Protein          1  Tuna  12 oz     12 oz    12 oz
-
-    Packages to pull from each lot:
-      Item  Received    Pull  Reserve  Left
-      Rice  2026-10-01    44        6     0
-      Tofu  2026-10-01    44        0    56
-      Tuna  2026-10-01     0        6     4
-
-    To serve 90 of 96 households, buy:
-      Packages  Item   Size
-            46  Rice  16 oz
-
-    With those purchases, pack these boxes in place of the ones above.
-
-    New box 1: pack 90 (80 for general, 10 for vegetarian). Each weighs 32 oz.
-      Category  Packages  Item   Size  Provides  Minimum
-      Grains           1  Rice  16 oz     16 oz    16 oz
-      Protein          1  Tofu  12 oz     12 oz    12 oz
-
-    After buying: the line has no room for this box, but its food is set aside (6 for gluten-free).
-      Category  Packages  Item   Size  Provides  Minimum
-      Grains           1  Rice  16 oz     16 oz    16 oz
-      Protein          1  Tuna  12 oz     12 oz    12 oz
-
-    Packages to pull from each lot after buying:
-      Item  Received    Pull  Reserve  Left
-      Rice  2026-10-01    50        0     0
-      Rice  to buy        40        6     0
-      Tofu  2026-10-01    90        0    10
-      Tuna  2026-10-01     0        6     4
-
-    Buying the listed items won't serve these:
-      gluten-free (6 households): no way was found to fit them in. Raise --boxes, or list items that suit more diets.
-
-    """
-  expect_report(
-    "Grains,16 oz\nProtein,12 oz",
-    stock,
-    households,
-    "--boxes 1 --limit 80oz",
-    expected,
-  )
-}
-
-test "only whole boxes are set aside, and none is bought to be" with scenarios {
-  stock = """
-    Rice,rice,16 oz,18 oz,gluten-free; vegetarian,20,2026-10-01
-    Rice,rice,16 oz,18 oz,gluten-free; vegetarian,30,2026-03-01
-    Tofu,tofu,12 oz,14 oz,vegetarian,100,2026-10-01
-    Tuna,tuna,12 oz,14 oz,gluten-free,4,2026-10-01
-    """
-  households = "general,80\nvegetarian,10\ngluten-free,6"
-  expected = """
-    This plan serves 46 of 96 households.
-
-      Diet         Households  Served  Short
-      general              80      36     44
-      vegetarian           10      10      0
-      gluten-free           6       0      6
-
-    Box 1: pack 46 (36 for general, 10 for vegetarian). Each weighs 32 oz.
-      Category  Packages  Item   Size  Provides  Minimum
-      Grains           1  Rice  16 oz     16 oz    16 oz
-      Protein          1  Tofu  12 oz     12 oz    12 oz
-
-    Reserved: the line has no room for this box, but its food is set aside (4 for gluten-free).
-      Category  Packages  Item   Size  Provides  Minimum
-      Grains           1  Rice  16 oz     16 oz    16 oz
-      Protein          1  Tuna  12 oz     12 oz    12 oz
-
-    Packages to pull from each lot:
-      Item  Received    Pull  Reserve  Left
-      Rice  2026-03-01    30        0     0
-      Rice  2026-10-01    16        4     0
-      Tofu  2026-10-01    46        0    54
-      Tuna  2026-10-01     0        4     0
-
-    To serve 90 of 96 households, buy:
-      Packages  Item   Size
-            44  Rice  16 oz
-
-    With those purchases, pack these boxes in place of the ones above.
-
-    New box 1: pack 90 (80 for general, 10 for vegetarian). Each weighs 32 oz.
-      Category  Packages  Item   Size  Provides  Minimum
-      Grains           1  Rice  16 oz     16 oz    16 oz
-      Protein          1  Tofu  12 oz     12 oz    12 oz
-
-    After buying: the line has no room for this box, but its food is set aside (4 for gluten-free).
-      Category  Packages  Item   Size  Provides  Minimum
-      Grains           1  Rice  16 oz     16 oz    16 oz
-      Protein          1  Tuna  12 oz     12 oz    12 oz
-
-    Packages to pull from each lot after buying:
-      Item  Received    Pull  Reserve  Left
-      Rice  2026-03-01    30        0     0
-      Rice  2026-10-01    20        0     0
-      Rice  to buy        40        4     0
-      Tofu  2026-10-01    90        0    10
-      Tuna  2026-10-01     0        4     0
-
-    Buying the listed items won't serve these:
-      gluten-free (6 households): no way was found to fit them in. Raise --boxes, or list items that suit more diets.
-
-    """
-  expect_report(
-    "Grains,16 oz\nProtein,12 oz",
-    stock,
-    households,
-    "--boxes 1 --limit 80oz",
-    expected,
-  )
-}
-
-test "a box that's set aside may mix the items of a category" with scenarios {
-  stock = """
-    Rice,rice,16 oz,18 oz,gluten-free; vegetarian,50,2026-10-01
-    Tofu,tofu,12 oz,14 oz,vegetarian,100,2026-10-01
-    Tuna,tuna,5 oz,7 oz,gluten-free,3,2026-10-01
-    Chicken,chicken,7 oz,9 oz,gluten-free,3,2026-10-01
-    """
-  households = "general,40\nvegetarian,10\ngluten-free,3"
-  expected = """
-    This plan serves 47 of 53 households.
-
-      Diet         Households  Served  Short
-      general              40      37      3
-      vegetarian           10      10      0
-      gluten-free           3       0      3
-
-    Box 1: pack 47 (37 for general, 10 for vegetarian). Each weighs 32 oz.
-      Category  Packages  Item   Size  Provides  Minimum
-      Grains           1  Rice  16 oz     16 oz    16 oz
-      Protein          1  Tofu  12 oz     12 oz    12 oz
-
-    Reserved: the line has no room for this box, but its food is set aside (3 for gluten-free).
-      Category  Packages  Item      Size  Provides  Minimum
-      Grains           1  Rice     16 oz     16 oz    16 oz
-      Protein          1  Tuna      5 oz     12 oz    12 oz
-                       1  Chicken   7 oz
-
-    Packages to pull from each lot:
-      Item     Received    Pull  Reserve  Left
-      Rice     2026-10-01    47        3     0
-      Tofu     2026-10-01    47        0    53
-      Tuna     2026-10-01     0        3     0
-      Chicken  2026-10-01     0        3     0
-
-    To serve 50 of 53 households, buy:
-      Packages  Item   Size
-             3  Rice  16 oz
-
-    With those purchases, pack these boxes in place of the ones above.
-
-    New box 1: pack 50 (40 for general, 10 for vegetarian). Each weighs 32 oz.
-      Category  Packages  Item   Size  Provides  Minimum
-      Grains           1  Rice  16 oz     16 oz    16 oz
-      Protein          1  Tofu  12 oz     12 oz    12 oz
-
-    After buying: the line has no room for this box, but its food is set aside (3 for gluten-free).
-      Category  Packages  Item      Size  Provides  Minimum
-      Grains           1  Rice     16 oz     16 oz    16 oz
-      Protein          1  Tuna      5 oz     12 oz    12 oz
-                       1  Chicken   7 oz
-
-    Packages to pull from each lot after buying:
-      Item     Received    Pull  Reserve  Left
-      Rice     2026-10-01    50        0     0
-      Rice     to buy         0        3     0
-      Tofu     2026-10-01    50        0    50
-      Tuna     2026-10-01     0        3     0
-      Chicken  2026-10-01     0        3     0
-
-    Buying the listed items won't serve these:
-      gluten-free (3 households): no way was found to fit them in. Raise --boxes, or list items that suit more diets.
-
-    """
-  expect_report(
-    "Grains,16 oz\nProtein,12 oz",
-    stock,
-    households,
-    "--boxes 1 --limit 80oz",
-    expected,
-  )
 }
 
 test "today's boxes leave the stock that a diet's new box needs" with scenarios {

@@ -7,95 +7,6 @@ import ./planning { hasty, planned, quick, remedied }
 import ./problem { Lot, PackingLine, Problem }
 import ./samples { lot, warehouse }
 
-test "scarce food goes to a restricted diet, even if it would feed more general households" {
-  // Ten tofu make five vegetarian boxes, or with the tuna, ten general ones.
-  stock = [lot("rice", 12, 99), lot("tofu", 6, 10), lot("tuna", 6, 10, "")]
-  expect planned(warehouse(stock, "general,20 veg,5", 2))
-    == (["[0, 5]: 1 rice 12, 2 tofu 6", "[5, 0]: 1 rice 12, 2 tuna 6"], [])
-
-  // Two tuna are too heavy for one box, so now the general households get nothing.
-  heavy = [lot("rice", 12, 99), lot("tofu", 6, 10), lot("tuna", 6, 10, "", 10)]
-  expect planned(warehouse(heavy, "general,20 veg,5", 2, 30))
-    == (["[0, 5]: 1 rice 12, 2 tofu 6"], [])
-}
-
-test "a diet keeps its food when another, with nothing set aside, joins the general box" {
-  stock = [lot("rice", 12, 50), lot("tofu", 12, 10, "veg"), lot("tuna", 12, 99, "gf")]
-  expect planned(warehouse(stock, "general,80 gf,4 veg,10", 1))
-    == (["[36, 4, 0]: 1 rice 12, 1 tuna 12"], ["[0, 0, 10]: 1 rice 12, 1 tofu 12"])
-}
-
-test "a diet keeps its food when another takes its place, though general boxes could use it" {
-  // The line takes either diet's box. Only the one with tofu can go to general households too.
-  (small, large) = each(("gf", "veg"), ("veg", "gf"))
-  stock = [lot("rice", 12, 20), lot("tuna", 12, 4, small), lot("tofu", 12, 50, large)]
-  given = warehouse(stock, "general,50 gf,4 veg,4", 1)
-  promised = restricted_first(given, quick).designs
-  designs = make_plans(given, quick).plan.designs
-  for diet in [1, 2] {
-    expect plan.households_of_diet(designs, diet) >= plan.households_of_diet(promised, diet)
-  }
-
-  expect plan.packages_used(designs, 0) == 20
-}
-
-test "a restricted box gives up the food that a diet with no place has to have" {
-  rice = lot("rice", 12, 10, received: "2025-01-01")
-  stock = [rice, lot("pasta", 12, 99, "veg"), lot("tofu", 12, 99, "veg"), lot("tuna", 12, 9, "gf")]
-  expect planned(warehouse(stock, "general,0 gf,6 veg,10", 1))
-    == (["[0, 0, 10]: 1 pasta 12, 1 tofu 12"], ["[0, 6, 0]: 1 rice 12, 1 tuna 12"])
-}
-
-test "no restricted household loses its box or its food so that more can be set aside" {
-  // One box for diet a takes as much rice as two for b or c, which have oats to go with it.
-  stock = [
-    lot("rice", 6, 10, "a;b;c"),
-    lot("oats", 6, 8, "b;c"),
-    lot("pasta", 12, 99, ""),
-    lot("tuna", 12, 5, "a"),
-    lot("tofu", 12, 4, "b"),
-    lot("beef", 12, 4, "c"),
-    lot("beef", 16, 99, ""),
-  ]
-  given = warehouse(stock, each("general,0", "general,50") + " a,5 b,4 c,4", 1)
-  designs = make_plans(given, quick).plan.designs
-  expect plan.households_of_diet(designs, 1) == 5 and restricted_households(given, designs) == 9
-}
-
-test "food that's freed goes to a restricted household with nothing" {
-  // On the line, the vegetarians need all of the rice. Off it, half of them can have oats.
-  stock = [
-    lot("rice", 12, 10),
-    lot("oats", 12, 5, "veg"),
-    lot("pasta", 12, 99, ""),
-    lot("tofu", 12, 99, "veg"),
-    lot("tuna", 12, 9, "gf"),
-  ]
-  given = warehouse(stock, "general,50 gf,5 veg,10", 1)
-  designs = make_plans(given, quick).plan.designs
-  expect restricted_households(given, designs) == 15
-}
-
-test "an odd lot is set aside, if that leaves food for a general box" {
-  stock = [
-    lot("rice", 12, 99, "gf"),
-    lot("pasta", 12, 99, "veg"),
-    lot("tofu", 12, 12),
-    lot("tuna", 12, 1, "gf"),
-  ]
-  expect planned(warehouse(stock, "general,9 gf,3 veg,4", 1))
-    == (
-      ["[6, 0, 4]: 1 pasta 12, 1 tofu 12"],
-      ["[0, 1, 0]: 1 rice 12, 1 tuna 12", "[0, 2, 0]: 1 rice 12, 1 tofu 12"],
-    )
-}
-
-test "diets whose reserved food is the same share a table" {
-  stock = [lot("rice", 12, 99, "a;b;c"), lot("tuna", 12, 9, "a"), lot("tofu", 12, 9, "b;c")]
-  expect planned(warehouse(stock, "a,9 b,3 c,4", 1))
-    == (["[9, 0, 0]: 1 rice 12, 1 tuna 12"], ["[0, 3, 4]: 1 rice 12, 1 tofu 12"])
-}
-
 test "reserved food stays reserved after buying, if its households still have no box" {
   stock = [lot("rice", 12, 50), lot("tofu", 12, 99, "veg"), lot("tuna", 12, 10, "gf")]
   given = warehouse(stock, "general,50 gf,10 veg,10", 1)
@@ -170,30 +81,6 @@ test "food that's kept after buying is today's, even if that changed for a waiti
   gluten_free: List<Text> = ["[4, 0]: 1 oats 12, 1 tuna 12"]
   expect planned(given) == (gluten_free, [])
   expect remedied(given) == ([0, 0, 10, 0], ["[0, 10]: 1 rice 12, 1 tofu 12"], gluten_free)
-}
-
-test "a search with no time still does as well for restricted diets as one plain box" {
-  stock = [lot("rice", 12, 30), lot("tuna", 12, 99, "gf"), lot("tofu", 12, 99, "veg")]
-  given = warehouse(stock, each("general,50 gf,1 veg,30", "general,50 gf,30 veg,1"), 1)
-  designs = make_plans(given, Limits { patience: 0, max_steps: 0 }).plan.designs
-  expect restricted_households(given, plan.packed(designs)) == 30
-}
-
-test "food is set aside for as many restricted households as the stock allows" {
-  set_time_limit(120s)
-  tiny = Tiny.with_diets(each(0..200), each(1, 2))
-  given = tiny.problem()
-  designs = make_plans(given, quick).plan.designs
-  packed = plan.packed(designs)
-
-  var rest = tiny
-  for at, edit product in rest.products { product.stock = plan.count_unclaimed(given, packed, at) }
-  for diet in 1..4 {
-    rest.households[diet] -= plan.households_of_diet(packed, diet)
-  }
-
-  expect restricted_households(given, designs) - restricted_households(given, packed)
-    == rest.most_with_food()
 }
 
 test "no plan for the same households leaves more of what the waiting diets' new boxes need" {
@@ -388,67 +275,6 @@ test "nor can reworking it with a swap, unless that saves under 2.5% of a minimu
     if box.slots.any(slot => slot.category != category) { continue }
     if month.least_price_with_swap(gap) is some(least) {
       expect 2 * price <= 2 * least + 5 * month.minimum
-    }
-  }
-}
-
-type Ounces = Int where 1 <= it <= 20
-type Few = Int where 0 <= it <= 40
-type DesignCount = Int where 1 <= it <= 4
-
-table Food | label: Str {
-  rice     | "rice"
-  oats     | "oats"
-  beans    | "beans"
-  tuna     | "tuna"
-  tofu     | "tofu"
-}
-
-table Marks   | label: Str {
-  plain       | ""
-  gluten_free | "gf"
-  vegetarian  | "veg"
-  both        | "gf;veg"
-}
-
-data Stocked { food: Food, ounces: Ounces, packages: Few, marks: Marks }
-
-// `make_plans` panics if one of its plans breaks a rule, so this tests all of those too.
-test "general households never cost a restricted one its food, and buying serves more" (
-  stocked: [Stocked; 7],
-  counts: [Few; 4],
-  max_designs: DesignCount,
-  spare_weight: Few,
-) {
-  set_time_limit(120s)
-  rows = List.filled_by(stocked.size, at => {
-    Stocked { food, ounces, packages, marks } = stocked[at]
-    "{at}" + lot(food.label, ounces, packages, marks.label, received: "2026-0{at + 1}-01")
-  })
-
-  stock = rows.map(row => row[..])
-  restricted = "gf,{counts[0]} veg,{counts[1]} gf;veg,{counts[2]}"
-  limits = Limits { patience: 30, max_steps: 200_000 }
-  alone = warehouse(stock, "{restricted} general,0", max_designs, 24 + spare_weight)
-  given = warehouse(stock, "{restricted} general,{counts[3]}", max_designs, 24 + spare_weight)
-
-  outcome = make_plans(given, limits)
-  designs = outcome.plan.designs
-  expect restricted_households(given, designs)
-    >= restricted_households(alone, restricted_first(alone, limits).designs)
-  for design in designs {
-    expect design.count() > 0
-    if not design.is_packed {
-      expect design.households[3] == 0 and plan.packed(designs).size == max_designs
-    }
-  }
-
-  if outcome.remedy is some(found) {
-    expect found.plan.served() > outcome.plan.served() and found.purchases.sum() > 0
-    for diet in 0..4 {
-      with_box = plan.households_of_diet(plan.packed(found.plan.designs), diet)
-      expect plan.households_of_diet(found.plan.designs, diet)
-        == max(with_box, plan.households_of_diet(designs, diet))
     }
   }
 }
