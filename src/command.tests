@@ -88,10 +88,19 @@ fn ounce_for_ounce(minimums: Str) -> Text {
 }
 
 // Expects exactly this report. `minimums`, `stock` and `households` each have the rows of one file.
-pub fn expect_report(minimums: Str, stock: Str, households: Str, options: Str, expected: Str) {
+// So does `rates`, if the foods above won't do.
+pub fn expect_report(
+  minimums: Str,
+  stock: Str,
+  households: Str,
+  options: Str,
+  expected: Str,
+  rates: Text? = none,
+) {
+  rows = rates else ounce_for_ounce(minimums)
   with_tool(() => {
     write_file("in/requirements.csv", "category,minimum\n{minimums}")
-    write_file("in/equivalents.csv", "food,category,amount,counts_as\n{ounce_for_ounce(minimums)}")
+    write_file("in/equivalents.csv", "food,category,amount,counts_as\n{rows}")
     write_file("in/inventory.csv", "item,food,size,weight,suits,packages,received\n{stock}")
     write_file("in/households.csv", "diet,households\n{households}")
     expect run_command("in {options}") == CommandResult { stdout: expected }

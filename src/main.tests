@@ -63,3 +63,78 @@ test "an option that's given twice is refused, even with the same value" with sc
     expect refused.stderr.contains("{option} was given twice")
   })
 }
+
+test "columns and names may be in any order and case, and a future lot is the newest"
+    with scenarios {
+  rates = """
+    food,category,amount,counts_as
+    tuna,Protein,1 oz,1 oz
+    seitan,Protein,1 oz,1 oz
+    beans,Protein,1 oz,1 oz
+    """
+  stock = """
+    Received,Packages,Item,Aisle,Food,Size,Weight,Suits
+    2026-01-01,10,Tuna,4,Tuna,12 oz,13 oz,Gluten-Free
+    2026-01-01,7,Seitan,2,SEITAN,12 oz,13 oz,vegetarian
+    2031-01-01,3,Beans,1,beans,12 oz,14 oz,Vegetarian; gluten-free
+    2026-02-01,3,beans,7,Beans,12 oz,14 oz,gluten-free; vegetarian
+    """
+  expected = """
+    This plan serves 21 of 21 households.
+
+      Diet                     Households  Served  Short
+      gluten-free                      10      10      0
+      vegetarian                        7       7      0
+      gluten-free; vegetarian           4       4      0
+
+    Box 1: pack 10 (10 for gluten-free). Each weighs 13 oz.
+      Category  Packages  Item   Size  Provides  Minimum
+      Protein          1  Tuna  12 oz     12 oz    12 oz
+
+    Box 2: pack 7 (7 for vegetarian). Each weighs 13 oz.
+      Category  Packages  Item     Size  Provides  Minimum
+      Protein          1  Seitan  12 oz     12 oz    12 oz
+
+    Box 3: pack 4 (4 for gluten-free; vegetarian). Each weighs 14 oz.
+      Category  Packages  Item    Size  Provides  Minimum
+      Protein          1  Beans  12 oz     12 oz    12 oz
+
+    Packages to pull from each lot:
+      Item    Received    Pull  Left
+      Tuna    2026-01-01    10     0
+      Seitan  2026-01-01     7     0
+      Beans   2026-02-01     3     0
+      Beans   2031-01-01     1     2
+
+    """
+  with_tool(() => {
+    write_file("in/requirements.csv", "category,minimum\nProtein,12 oz\n")
+    write_file("in/equivalents.csv", rates)
+    write_file("in/inventory.csv", stock)
+    write_file(
+      "in/households.csv",
+      "diet,households\ngluten-free,10\nvegetarian,7\ngluten-free; vegetarian,4\n",
+    )
+    expect run_command("in --boxes 3 --limit 40oz --effort 2") == CommandResult { stdout: expected }
+  })
+}
+
+test "rows of one item that disagree are refused" with scenarios {
+  rates = """
+    food,category,amount,counts_as
+    tuna,Protein,1 oz,1 oz
+    """
+  stock = """
+    item,food,size,weight,suits,packages,received
+    Tuna,tuna,12 oz,13 oz,,10,2026-01-01
+    Tuna,tuna,5 oz,6 oz,,10,2026-02-01
+    """
+  with_tool(() => {
+    write_file("in/requirements.csv", "category,minimum\nProtein,12 oz\n")
+    write_file("in/equivalents.csv", rates)
+    write_file("in/inventory.csv", stock)
+    write_file("in/households.csv", "diet,households\ngeneral,5\n")
+    expect run_command("in --boxes 1 --limit 25lb")
+      == refusal("inventory.csv: line 3: Tuna has another food, size, weight or suits on line 2")
+  })
+}

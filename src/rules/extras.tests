@@ -394,3 +394,44 @@ test "an extra that only the new boxes get isn't named as unused" with scenarios
     expect not output.contains("These weren't used")
   })
 }
+
+test "designs that can't take an extra are passed over" with scenarios {
+  minimums = "Protein,12 oz"
+  stock = """
+    Stew,stew,12 oz,19 oz,,30,2026-01-01
+    Tuna,tuna,12 oz,13 oz,gluten-free,20,2026-01-01
+    Beans,beans,12 oz,14 oz,vegetarian,10,2026-01-01
+    Crackers,crackers,8 oz,9 oz,vegetarian,40,2026-01-01
+    """
+  households = "general,30\ngluten-free,20\nvegetarian,10"
+  expected = """
+    This plan serves 60 of 60 households.
+
+      Diet         Households  Served  Short
+      general              30      30      0
+      gluten-free          20      20      0
+      vegetarian           10      10      0
+
+    Box 1: pack 30 (30 for general). Each weighs 19 oz.
+      Category  Packages  Item   Size  Provides  Minimum
+      Protein          1  Stew  12 oz     12 oz    12 oz
+
+    Box 2: pack 20 (20 for gluten-free). Each weighs 13 oz.
+      Category  Packages  Item   Size  Provides  Minimum
+      Protein          1  Tuna  12 oz     12 oz    12 oz
+
+    Box 3: pack 10 (10 for vegetarian). Each weighs 23 oz.
+      Category  Packages  Item    Size  Provides  Minimum
+      Protein          1  Beans  12 oz     12 oz    12 oz
+      Extra: 1 Crackers (8 oz) in 10 of these boxes.
+
+    Packages to pull from each lot:
+      Item      Received    Pull  Left
+      Stew      2026-01-01    30     0
+      Tuna      2026-01-01    20     0
+      Beans     2026-01-01    10     0
+      Crackers  2026-01-01    10    30
+
+    """
+  expect_report(minimums, stock, households, "--boxes 3 --limit 28oz --extra Crackers", expected)
+}

@@ -130,3 +130,62 @@ test "a purchase is found when only a mix of sizes stays under the limit" with s
     """
   expect_report("Grains,8 lb", stock, households, "--boxes 1 --limit 8.8lb", expected)
 }
+
+test "a box of exactly the limit is too heavy, counting the empty box" with scenarios {
+  minimums = "Grains,16 oz\nProtein,12 oz"
+  stock = """
+    Rice,rice,16 oz,17 oz,vegetarian; halal,20,2026-01-01
+    Tuna,tuna,12 oz,13 oz,,10,2026-01-01
+    Beans,beans,12 oz,15 oz,vegetarian,20,2026-01-01
+    """
+  households = "general,10\nvegetarian,4\nhalal,1"
+  expected = """
+    This plan serves 10 of 15 households.
+
+      Diet        Households  Served  Short
+      general             10      10      0
+      vegetarian           4       0      4
+      halal                1       0      1
+
+    Box 1: pack 10 (10 for general). Each weighs 46 oz.
+      Category  Packages  Item   Size  Provides  Minimum
+      Grains           1  Rice  16 oz     16 oz    16 oz
+      Protein          1  Tuna  12 oz     12 oz    12 oz
+
+    Packages to pull from each lot:
+      Item   Received    Pull  Left
+      Rice   2026-01-01    10    10
+      Tuna   2026-01-01    10     0
+      Beans  2026-01-01     0    20
+
+    Buying the listed items won't serve these:
+      vegetarian (4 households): no box was found that suits them and stays under the lifting limit.
+      halal (1 household): no item that suits them counts toward Protein. List one in inventory.csv, even with 0 packages.
+
+    """
+  expect_report(minimums, stock, households, "--boxes 3 --limit 48oz --empty-box 1lb", expected)
+}
+
+test "a weight has four decimals if two would show it as the limit" with scenarios {
+  minimums = "Grains,24.004 lb"
+  stock = """
+    Rice sack,rice,24.004 lb,24.999 lb,,5,2026-01-01
+    """
+  households = "general,5"
+  expected = """
+    This plan serves 5 of 5 households.
+
+      Diet     Households  Served  Short
+      general           5       5      0
+
+    Box 1: pack 5 (5 for general). Each weighs 24.999 lb.
+      Category  Packages  Item            Size   Provides    Minimum
+      Grains           1  Rice sack  24.004 lb  24.004 lb  24.004 lb
+
+    Packages to pull from each lot:
+      Item       Received    Pull  Left
+      Rice sack  2026-01-01     5     0
+
+    """
+  expect_report(minimums, stock, households, "--boxes 1 --limit 25lb", expected)
+}
