@@ -9,11 +9,10 @@ import sys
 
 sys.path.insert(0, os.path.join(os.path.dirname(os.path.abspath(__file__)), "..", "test"))
 
-from audit import warehouse
 from auditor import Line, audit_swaps
-from swaps import uneven_month
+from months import largest_month, uneven_month
 
-everyone = warehouse("largest", categories=10, items_each=20, households=100_000_000)
+everyone = largest_month("largest")
 now, later, _, _ = audit_swaps("largest", Line(8, "40 lb", swaps=4))
 assert now >= everyone * 0.75 and later == everyone, (now, later)
 

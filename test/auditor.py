@@ -51,12 +51,6 @@ def read(folder, name):
         return list(csv.DictReader(file))
 
 
-def write(folder, name, header, rows):
-    os.makedirs(folder, exist_ok=True)
-    with open(f"{folder}/{name}.csv", "w") as file:
-        csv.writer(file).writerows([header.split(","), *rows])
-
-
 def labels(text):
     return {label.strip().lower() for label in re.split("[;,]", text)} - {"", "general"}
 

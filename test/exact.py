@@ -3,18 +3,8 @@
 import math
 import random
 
-from auditor import Line, audit, run, sections, whole, write
-
-
-def rice_month(folder, minimum, stock, households):
-    """Writes a warehouse with one category. Each item has a size, a weight and its packages."""
-    write(folder, "requirements", "category,minimum", [["Grains", f"{minimum} oz"]])
-    write(folder, "equivalents", "food,category,amount,counts_as",
-          [["rice", "Grains", "1 oz", "1 oz"]])
-    write(folder, "inventory", "item,food,size,weight,suits,packages,received",
-          [[f"Rice {size}", "rice", f"{size} oz", f"{weight} oz", "", packages, "2026-01-01"]
-           for size, weight, packages in stock])
-    write(folder, "households", "diet,households", [["general", households]])
+from auditor import Line, audit, run, sections, whole
+from months import rice_month
 
 
 def price(minimum, size, lacking):
