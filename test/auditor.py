@@ -23,9 +23,15 @@ VOLUMES = {"ml": 1, "milliliters": 1, "L": 1000, "liter": 1000, "fl oz": GALLON 
 SERVINGS = {"serving": 1, "Servings": 1}
 UNITS = WEIGHTS | VOLUMES | SERVINGS
 
+ORDER = "To .*, buy:"  # The heading of the purchases.
+
 Line = namedtuple("Line", "designs limit empty_box swaps", defaults=["0 lb", 0])
 Choice = namedtuple("Choice", "item packages boxes size")
 Slot = namedtuple("Slot", "category choices")
+
+# One of a report's two plans: its tables, the packages by item that are packed and reserved, and
+# the households by diet that get a box or wait with their food reserved.
+Plan = namedtuple("Plan", "boxes reserves used reserved served waiting")
 
 # The households that are served now and after buying, the weight of today's heaviest box, and the
 # households of each restricted diet that have a box or reserved food today.
@@ -49,6 +55,16 @@ def whole(text):
 def read(folder, name):
     with open(f"{folder}/{name}.csv") as file:
         return list(csv.DictReader(file))
+
+
+def read_rates(folder):
+    """Returns what one gram, milliliter or serving counts for, by its food and category."""
+    return {(row["food"], row["category"]): amount(row["counts_as"]) / amount(row["amount"])
+            for row in read(folder, "equivalents")}
+
+
+def read_minimums(folder):
+    return {row["category"]: amount(row["minimum"]) for row in read(folder, "requirements")}
 
 
 def labels(text):
@@ -138,9 +154,8 @@ def audit_slots(box, line, inventory):
 def audit_boxes(folder, boxes, line):
     """Checks each box, and returns the packages used by item and the households by diet."""
     items = {row["item"]: row for row in read(folder, "inventory")}
-    rates = {(row["food"], row["category"]): amount(row["counts_as"]) / amount(row["amount"])
-             for row in read(folder, "equivalents")}
-    minimums = {row["category"]: amount(row["minimum"]) for row in read(folder, "requirements")}
+    rates = read_rates(folder)
+    minimums = read_minimums(folder)
     used, served = Counter(), Counter()
     for box in boxes:
         heading, groups = box[0], recipients(box[0])
@@ -187,9 +202,8 @@ def audit_waiting(folder, boxes, reserves, short, left):
 
 def lightest_plain_box(folder, diet, stock):
     """Returns the weight of the food in a diet's lightest plain box, or infinity if it has none."""
-    rates = {(row["food"], row["category"]): amount(row["counts_as"]) / amount(row["amount"])
-             for row in read(folder, "equivalents")}
-    minimums = {row["category"]: amount(row["minimum"]) for row in read(folder, "requirements")}
+    rates = read_rates(folder)
+    minimums = read_minimums(folder)
     lightest = dict.fromkeys(minimums, math.inf)
     for item in read(folder, "inventory"):
         category = next((name for name in minimums if (item["food"], name) in rates), None)
@@ -303,8 +317,7 @@ def audit_unserved(report, short):
 
 def has_box(folder, line, diets):
     """Whether some box suits all of these diets and can be lifted, whatever is bought for it."""
-    rates = {(row["food"], row["category"]): amount(row["counts_as"]) / amount(row["amount"])
-             for row in read(folder, "equivalents")}
+    rates = read_rates(folder)
     items = [row for row in read(folder, "inventory")
              if all(labels(diet) <= labels(row["suits"]) for diet in diets)]
 
@@ -355,54 +368,80 @@ def run(folder, line, *options):
     return subprocess.run(command, check=True, capture_output=True, text=True).stdout
 
 
+def audit_tables(folder, report, line, box_title, reserve_title):
+    """Checks each table of one plan, and returns the plan."""
+    boxes, reserves = sections(report, box_title), sections(report, reserve_title)
+    used, served = audit_boxes(folder, boxes, line)
+    reserved, waiting = audit_boxes(folder, reserves, line)
+    assert len(boxes) <= line.designs, folder
+    assert not reserves or len(boxes) == line.designs, folder
+    return Plan(boxes, reserves, used, reserved, served, waiting)
+
+
+def restricted_with_food(plan, demand):
+    return {diet: plan.served[diet] + plan.waiting[diet] for diet in demand if labels(diet)}
+
+
+def audit_today(folder, report, line, demand, stock):
+    """Checks today's plan, and returns it."""
+    today = audit_tables(folder, report, line, "Box ", "Reserved")
+    boxes, reserves, used, reserved, served, waiting = today
+    assert all(map(labels, waiting)), folder
+    assert not used + reserved - stock and not served + waiting - demand
+    audit_waiting(folder, boxes, reserves, demand - served, stock - used - reserved)
+    audit_priority(folder, boxes, reserves, line, demand - served - waiting, stock)
+    audit_diets(report, demand, served)
+    audit_lots(folder, report, "Packages to pull from each lot:", used, reserved, Counter())
+
+    with_food = restricted_with_food(today, demand)
+    all_have_food = sum(with_food.values()) == sum(demand[diet] for diet in with_food)
+    if all_have_food or not sections(report, ORDER):
+        audit_ages(folder, boxes, used + reserved, Counter())  # No stock is left for anyone.
+    return today
+
+
+def audit_after_buying(folder, report, line, demand, stock, today):
+    """Checks the order and the plan after buying, and returns that plan."""
+    after = audit_tables(folder, report, line, "New box ", "After buying")
+    boxes, reserves, used, reserved, served, waiting = after
+    assert not served - demand
+    assert waiting == Counter(restricted_with_food(today, demand)) - served, folder
+    assert ("To close the shortfall" in report) == (served == demand)
+
+    _, order = sections(report, ORDER)[0]
+    bought = Counter({name: whole(packages) for packages, name, _ in order})
+    sizes = {row["item"]: amount(row["size"]) for row in read(folder, "inventory")}
+    assert all(amount(size) == sizes[name] for _, name, size in order)
+    assert used + reserved - stock == bought and not bought - used
+
+    title = "Packages to pull from each lot after buying:"
+    audit_lots(folder, report, title, used, reserved, bought)
+    audit_ages(folder, boxes, used + reserved, bought)
+    audit_kept(today.boxes + today.reserves, waiting, stock + bought - used)
+    audit_waiting(folder, boxes, reserves, demand - served, stock - used - reserved)
+    return after
+
+
 def audit(folder, line):
+    """Runs the program on a month, and checks its whole report."""
     report = run(folder, line)
     demand = Counter({row["diet"]: int(row["households"]) for row in read(folder, "households")})
     stock = Counter()
     for row in read(folder, "inventory"):
         stock[row["item"]] += int(row["packages"])
 
-    boxes, reserves = sections(report, "Box "), sections(report, "Reserved")
-    used, served = audit_boxes(folder, boxes, line)
-    reserved, waiting = audit_boxes(folder, reserves, line)
-    assert len(boxes) <= line.designs
-    assert not reserves or (len(boxes) == line.designs and all(map(labels, waiting))), folder
-    assert not used + reserved - stock and not served + waiting - demand
-    audit_waiting(folder, boxes, reserves, demand - served, stock - used - reserved)
-    audit_priority(folder, boxes, reserves, line, demand - served - waiting, stock)
-    audit_diets(report, demand, served)
-    audit_labels(folder, report)
-    audit_lots(folder, report, "Packages to pull from each lot:", used, reserved, Counter())
-
-    now = served.total()
-    heaviest = max((weigh(folder, box, line) for box in boxes), default=None)
-    with_food = {diet: served[diet] + waiting[diet] for diet in demand if labels(diet)}
-    order = sections(report, "To .*, buy:")
-    if not order or sum(with_food.values()) == sum(demand[diet] for diet in with_food):
-        audit_ages(folder, boxes, used + reserved, Counter())  # No stock is left for anyone.
-    if not order:
+    fullest = today = audit_today(folder, report, line, demand, stock)
+    if sections(report, ORDER):
+        fullest = audit_after_buying(folder, report, line, demand, stock, today)
+    else:
         assert "New box" not in report and "after buying" not in report
-        audit_unserved(report, demand - served)
-        audit_purchase(folder, report, line, demand, served)
-        return Findings(now, now, heaviest, with_food)
-    new_boxes, kept = sections(report, "New box "), sections(report, "After buying")
-    used, served = audit_boxes(folder, new_boxes, line)
-    reserved, waiting = audit_boxes(folder, kept, line)
-    assert len(new_boxes) <= line.designs and not served - demand
-    assert waiting == Counter(with_food) - served, folder
-    assert not kept or len(new_boxes) == line.designs, folder
-    bought = Counter({name: whole(packages) for packages, name, _ in order[0][1]})
-    assert used + reserved - stock == bought and not bought - used
-    audit_lots(folder, report, "Packages to pull from each lot after buying:", used, reserved, bought)
-    audit_ages(folder, new_boxes, used + reserved, bought)
-    audit_kept(boxes + reserves, waiting, stock + bought - used)
-    sizes = {row["item"]: amount(row["size"]) for row in read(folder, "inventory")}
-    assert all(amount(size) == sizes[name] for _, name, size in order[0][1])
-    audit_unserved(report, demand - served)
-    audit_purchase(folder, report, line, demand, served)
-    audit_waiting(folder, new_boxes, kept, demand - served, stock - used - reserved)
-    assert ("To close the shortfall" in report) == (served == demand)
-    return Findings(now, served.total(), heaviest, with_food)
+    audit_unserved(report, demand - fullest.served)
+    audit_purchase(folder, report, line, demand, fullest.served)
+    audit_labels(folder, report)
+
+    heaviest = max((weigh(folder, box, line) for box in today.boxes), default=None)
+    return Findings(today.served.total(), fullest.served.total(), heaviest,
+                    restricted_with_food(today, demand))
 
 
 def audit_swaps(folder, line):
@@ -441,7 +480,7 @@ def audit_extra(folder, line, name):
     """
     plain, report = run(folder, line), run(folder, line, "--extra", name.upper())
     lots = [row for row in read(folder, "inventory") if row["item"] == name]
-    order = Counter({item: whole(packages) for _, rows in sections(plain, "To .*, buy:")
+    order = Counter({item: whole(packages) for _, rows in sections(plain, ORDER)
                      for packages, item, _ in rows})
     plans, counts = [("Box ", "Reserved", "", Counter())], []
     if order:
